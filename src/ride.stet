@@ -1,0 +1,93 @@
+// The whole ride: the trains trip the sensors, the controller reads them, and its commands work the
+// devices that move the trains.
+import ./controller { Controller, Readings, Reports }
+import ./course { Course }
+import ./layout { max_trains }
+import ./sections { Sections, only }
+import ./train { Mishap, Train }
+import ./units { Tick }
+
+pub data Sensors { arrival: Sections = 0, exit: Sections = 0 }
+
+// `train` is an index, and `state` is that train just after the mishap.
+pub data Failure { mishap: Mishap, train: Int, state: Train }
+
+// A ride ends at its first failure, or when every train is held and will stay that way.
+pub data Ending { tick: Tick, failure: Failure? }
+
+// Everything that changes. It holds no pointers, so a branch of a run starts with a plain copy.
+pub type Ride {
+  pub readonly tick: Tick = 0,  // How many steps it has taken.
+  dispatches: Size = 0,
+  pub readonly trains: [Train; max_trains],  // Only as many as the course has bodies are in use.
+  pub readonly controller: Controller,
+}
+
+// The first train starts in the station, and the others wait at the devices behind it.
+pub fn Ride.new(course: Course) -> Ride {
+  var trains = [Train {}; max_trains], section = 0
+  for i in 0..course.bodies.size {
+    trains[i] = Train { section: u8(section), nose: units.from_mm(course.blocks[section].sensor) }
+    section = course.previous(section)
+  }
+
+  Ride { trains, controller: Controller.new(course.plan, readings(course, trains, Sensors {})) }
+}
+
+// Each circuit begins as the first train is dispatched. Until it first is, this is 0.
+pub fn Ride.circuit(self, course: Course) -> Int { @dispatches.ceil_div(course.bodies.size) }
+
+pub fn Ride.emergency_stop(edit self) { @controller.emergency_stop() }
+
+// Takes one tick. If several trains fail on it, the first in the layout is the one reported.
+pub fn Ride.step(edit self, course: Course, silent: Sensors = Sensors {}) -> Ending? {
+  claim never allocates
+
+  before = @controller
+  commands = @controller.step(course.plan, readings(course, @trains, silent))
+  if commands.release & ~before.released & sections.station != 0 { @dispatches += 1 }
+  @tick += 1
+
+  var is_at_rest = @controller == before, failure: Failure? = none
+  for i, body in course.bodies {
+    match @trains[i].step(course, body, commands) {
+      :held => {}
+      :moving => is_at_rest = false
+      :failed(mishap) => failure = failure else Failure { mishap, train: i, state: @trains[i] }
+    }
+  }
+
+  if is_at_rest or failure is not none { Ending { tick: @tick, failure } } else { none }
+}
+
+fn readings(course: Course, trains: [Train; max_trains], silent: Sensors) -> Readings {
+  covered = covered_sensors(course, trains)
+  all = sections.all(course.plan.section_count)
+  Readings {
+    arrival: reports(covered.arrival, heard: all & ~silent.arrival),
+    exit: reports(covered.exit, heard: all & ~silent.exit),
+  }
+}
+
+fn reports(covered: Sections, heard: Sections) -> Reports {
+  Reports { covered: heard & covered, clear: heard & ~covered }
+}
+
+// A sensor is covered from when a train's nose reaches it until its tail does.
+fn covered_sensors(course: Course, trains: [Train; max_trains]) -> Sensors {
+  var covered = Sensors {}
+  for i, body in course.bodies {
+    section = trains[i].section
+    nose = units.to_mm(trains[i].nose)
+    tail = nose - body.length
+    if tail < course.blocks[section].sensor <= nose { covered.arrival |= only(section) }
+    if tail < 0 {
+      previous = course.previous(section)
+      behind = course.blocks[previous]
+      covered.exit |= only(previous)
+      if behind.length + tail < behind.sensor { covered.arrival |= only(previous) }
+    }
+  }
+
+  covered
+}

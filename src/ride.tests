@@ -1,0 +1,101 @@
+import random
+import ./layout { Layout }
+import ./samples { altered_garden, garden }
+
+// Every section that has some part of a train in it, once for each train.
+fn occupied(course: Course, ride: Ride) -> List<Int> {
+  var found = List<Int>()
+  for i, body in course.bodies {
+    train = ride.trains[i]
+    found.push(train.section)
+    if train.nose < units.from_mm(body.length) {
+      found.push((Int(train.section) - 1).floor_mod(course.blocks.size))
+    }
+  }
+
+  found
+}
+
+fn run_until(edit ride: Ride, course: Course, circuit: Int) {
+  while ride.circuit(course) < circuit { expect ride.step(course) is none }
+}
+
+test "the trains start in a queue, and the first leaves when it has loaded" {
+  course = Course.new(garden())
+  var ride = Ride.new(course)
+  expect occupied(course, ride) == [0, 3, 2]
+  run_until(edit ride, course, circuit: 1)
+  expect ride.tick == 6001
+}
+
+test "the trains go around, and a stop parks them" {
+  course = Course.new(garden())
+  var ride = Ride.new(course)
+  run_until(edit ride, course, circuit: 3)
+  ride.emergency_stop()
+  loop {
+    ending = ride.step(course) else continue
+    expect ending.failure is none and ride.trains.all(train => train.speed == 0)
+    break
+  }
+}
+
+test "it makes no difference where the builder starts measuring" {
+  plain = garden()
+  shift = 9000
+  turned = Layout {
+    ..plain,
+    heights: plain.heights[8..].map(((at, height)) => (at - shift, height))
+      + plain.heights[1..9].map(((at, height)) => (at - shift + 19_000, height)),
+    devices: (plain.devices[2..] + plain.devices[..2]).map(device => layout.Device {
+      ..device,
+      from: (device.from - shift).floor_mod(19_000),
+      sensor: (device.sensor - shift).floor_mod(19_000),
+      to: (device.to - shift).floor_mod(19_000),
+    }),
+  }
+
+  turned.validate()
+
+  (course, turned_course) = (Course.new(plain), Course.new(turned))
+  var ride = Ride.new(course), turned_ride = Ride.new(turned_course)
+  run_until(edit ride, course, circuit: 2)
+  run_until(edit turned_ride, turned_course, circuit: 2)
+  expect ride == turned_ride
+  expect turned_course.distance(2, units.from_mm(5400)) == 100
+}
+
+test "a sensor is covered from the nose to just short of the tail" {
+  course = Course.new(Layout { ..garden(), trains: garden().trains[..1] })
+  (section, nose, expected) = each(
+    (0, 799, Sensors {}),
+    (0, 800, Sensors { arrival: 1 }),
+    (1, 0, Sensors { arrival: 1, exit: 1 }),
+    (1, 399, Sensors { arrival: 1, exit: 1 }),
+    (1, 400, Sensors { exit: 1 }),
+    (1, 599, Sensors { exit: 1 }),
+    (1, 600, Sensors {}),
+  )
+  train = Train { section: u8(section), nose: units.from_mm(nose) }
+  expect covered_sensors(course, [train; max_trains]) == expected
+}
+
+test "however sensors come and go, trains never share a section" {
+  seed = u64(each(0..40))
+  course = Course.new(altered_garden(seed))
+  var rng = random.new(seed), ride = Ride.new(course), silent = Sensors {}
+  for tick in 0..60_000 {
+    if tick % 100 == 0 {
+      silent = Sensors { arrival: only(rng.below(32)), exit: only(rng.below(8)) }
+    }
+
+    if ride.step(course, silent)?.failure is not none { break }
+    taken = occupied(course, ride)
+    expect taken.all(section => taken.count(other => other == section) == 1)
+    for train in ride.trains {
+      if train.is_released {
+        expect not taken.has((train.section + 1) % course.blocks.size)
+      }
+    }
+  }
+}
