@@ -3,6 +3,7 @@ import random
 import ./layout { Layout, Ratio, Seconds }
 
 pub const garden_json: Str = embed "../layouts/garden.json"
+pub const daredevil_json: Str = embed "../layouts/daredevil.json"
 
 pub fn garden() -> Layout { Layout.parse(garden_json) }
 

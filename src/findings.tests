@@ -1,0 +1,36 @@
+import ./train { Train }
+
+const rollback = Failure { mishap: :rollback, train: 0, state: Train {} }
+
+// Stop i is pressed at tick i, and ends 10 ticks later.
+fn tally(failures: [Failure?], from: Tick = 0) -> Findings {
+  var findings = Findings.new()
+  for i, failure in failures {
+    findings.record(from + i, Ending { tick: from + i + 10, failure })
+  }
+
+  findings
+}
+
+fn Findings.ranges(self) -> List<(Int, Int)> { @windows.map(window => (window.first, window.last)) }
+
+test "neighboring stops that fail alike share a window" {
+  further = Failure { ..rollback, state: Train { nose: 9 } }
+  findings = tally([none, rollback, further, none, rollback])
+  expect findings.ranges() == [(1, 2), (4, 4)]
+  expect findings.windows[0].failure == rollback and findings.windows[0].failed_at == 11
+  expect findings.parked == 2 and findings.failed == 3
+}
+
+test "another mishap, train or section starts a new window" {
+  other = each(
+    Failure { ..rollback, mishap: :stall },
+    Failure { ..rollback, train: 1 },
+    Failure { ..rollback, state: Train { section: 1 } },
+  )
+  expect tally([rollback, other]).ranges() == [(0, 0), (1, 1)]
+}
+
+test "of equally slow stops, the first is kept" {
+  expect tally([rollback, none, none]).slowest == SafeStop { pressed_at: 1, ticks_to_park: 10 }
+}

@@ -1,0 +1,21 @@
+import ./samples { garden }
+
+test "a sensor is named for its device" {
+  course = Course.new(garden())
+  expect find_sensor(course, "lift.arrival") == Sensors { arrival: 0b10 }
+  expect find_sensor(course, "final.exit") == Sensors { exit: 0b1000 }
+  expect find_sensor(course, each("lift", "lift.", "lift.top", "loop.exit", "")) is none
+}
+
+test "a silent sensor halts the ride, and no train is released into its section" {
+  course = Course.new(garden())
+  (section, from) = (each(0..4), each(0, 20_000, 27_000, 34_000))
+  sensors = each(Sensors { arrival: only(section) }, Sensors { exit: only(section) })
+  script = Script { circuits: 1, silences: [Silence { sensors, from }] }
+  ending = play(course, script, (before, after) => {
+    newly_released = after.controller.released & ~before.controller.released
+    if before.tick >= from { expect not sections.has(newly_released, (section + 3) % 4) }
+  })
+
+  expect ending is some(Ending { failure: none, .. })
+}

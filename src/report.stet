@@ -1,0 +1,73 @@
+// What the check command prints.
+import shlex
+import ./course { Course }
+import ./findings { Window }
+import ./layout { Seconds }
+import ./narration
+import ./sweep { Breakdown, Sweep }
+import ./units
+
+type PerHour = Decimal(1)
+
+const ticks_per_hour = 3600 * units.ticks_per_second
+
+pub fn sweep_lines(course: Course, file: Str, circuit: Int, sweep: Sweep) -> List<Text> {
+  ticks = sweep.end - sweep.start
+  findings = sweep.findings
+  throughput = PerHour.from_ratio(course.bodies.size * ticks_per_hour, ticks, :half_even)
+    else panic("a circuit takes at least a tick")
+  var lines: List<Text> = [
+    track_line(course),
+    "Circuit:     number {circuit} takes {seconds(ticks)}, from tick {sweep.start} to {sweep.end}",
+    "Throughput:  {throughput} trains an hour",
+    "Stops:       {ticks} tried, {findings.parked} safely parked, {findings.failed} failed",
+  ]
+  if findings.slowest is some(stop) {
+    lines.push("Slowest:     {seconds(stop.ticks_to_park)} to park, from tick {stop.pressed_at}")
+  }
+
+  for window in findings.windows { lines += window_lines(course, file, window) }
+  lines + ["", verdict(findings.is_safe())]
+}
+
+pub fn breakdown_lines(
+  course: Course,
+  file: Str,
+  circuit: Int,
+  breakdown: Breakdown,
+) -> List<Text> {
+  [
+    track_line(course),
+    "",
+    "No stops were tried, since the ride doesn't complete circuit {circuit}.",
+    "  {run_command(file)} --circuit {circuit}",
+    "  {narration.describe(course, breakdown.failure, breakdown.tick)}",
+    "",
+    "UNSAFE: the ride fails in normal running.",
+  ]
+}
+
+fn track_line(course: Course) -> Text {
+  trains = course.bodies.size.with_noun("train", "trains")
+  "Track:       {course.lap} mm, {course.blocks.size} sections, {trains}"
+}
+
+fn window_lines(course: Course, file: Str, window: Window) -> List<Text> {
+  [
+    "",
+    "A stop at any tick from {window.first} to {window.last} fails like this one.",
+    "  {run_command(file)} --stop-at {window.first}",
+    "  {narration.describe(course, window.failure, window.failed_at)}",
+  ]
+}
+
+table verdict(is_safe: Bool) -> Str {
+  true  => "SAFE: a stop at any tick of the circuit leaves every train parked."
+  false => "UNSAFE: some emergency stops fail."
+}
+
+fn run_command(file: Str) -> Text {
+  "coaster run {shlex.quote(if file.starts_with("-") { "./{file}" } else { file })}"
+}
+
+fn seconds(ticks: Int) -> Text { "{Seconds.units(ticks)} s" }
