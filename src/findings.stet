@@ -3,7 +3,7 @@ import ./ride { Ending, Failure }
 import ./units { Tick }
 
 // Stops at each tick from `first` to `last` fail in the same way. The details are the first one's.
-pub data Window { first: Tick, last: Tick, failed_at: Tick, failure: Failure }
+pub data Window { first: Tick, last: Tick, failed_at: Tick, failure: Failure } where first <= last
 
 pub data SafeStop { pressed_at: Tick, ticks_to_park: Int }
 
@@ -36,6 +36,19 @@ pub fn Findings.record(edit self, pressed_at: Tick, ending: Ending) {
       @parked += 1
       @note_time(SafeStop { pressed_at, ticks_to_park: ending.tick - pressed_at })
     }
+  }
+}
+
+// Adds the findings for the ticks that follow these.
+pub fn Findings.append(edit self, later: Findings) {
+  claim @failed == old @failed + later.failed
+
+  @parked += later.parked
+  if later.slowest is some(stop) { @note_time(stop) }
+  for i, window in later.windows {
+    invariant @failed == old @failed + later.windows[..i].sum(done => done.last - done.first + 1)
+
+    @add_window(window)
   }
 }
 

@@ -34,3 +34,11 @@ test "another mishap, train or section starts a new window" {
 test "of equally slow stops, the first is kept" {
   expect tally([rollback, none, none]).slowest == SafeStop { pressed_at: 1, ticks_to_park: 10 }
 }
+
+test "a tally in two parts is the same as in one" (first: List<Bool>, second: List<Bool>) {
+  failures: List<Failure?> =
+    (first + second).map(has_failed => if has_failed { some(rollback) } else { none })
+  var joined = tally(failures[..first.size])
+  joined.append(tally(failures[first.size..], from: first.size))
+  expect joined == tally(failures)
+}
