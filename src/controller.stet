@@ -2,6 +2,8 @@
 import ./layout { max_trains }
 import ./sections { Section, SectionCount, Sections, has, station }
 
+part separation
+
 // What one kind of sensor reports in each section. A sensor that's in neither set is silent.
 pub data Reports { covered: Sections, clear: Sections } where covered & clear == 0
 
@@ -48,7 +50,7 @@ pub fn Controller.new(plan: Plan, readings: Readings) -> Controller {
 
 // There's no way to reset this.
 pub fn Controller.emergency_stop(edit self) {
-  claim @is_stopped
+  claim self == Controller { ..old self, is_stopped: true }
 
   @is_stopped = true
 }
@@ -65,6 +67,16 @@ pub fn Controller.step(edit self, plan: Plan, readings: Readings) -> Commands {
     }
   } by bits
 
+  // Outside the station, a train that has been seen isn't kept waiting once that's so.
+  claim every i in 1..32 {
+    if not @is_stopped
+        and i < plan.section_count
+        and has(@entered, i)
+        and is_known_clear(old @reserved, readings, i, next(i, plan.section_count)) {
+      has(@released, i)
+    }
+  } by bits
+
   // A section becomes free only when its exit sensor reports a train, and later reports none.
   claim every i in 0..32 {
     if has(@leaving, i) { has(old @leaving, i) or has(readings.exit.covered, i) }
@@ -78,6 +90,13 @@ pub fn Controller.step(edit self, plan: Plan, readings: Readings) -> Commands {
 
   // No train is driven toward an arrival sensor that's silent.
   claim result.receive & ~readings.arrival.clear == 0 by bits
+
+  // The proof in separation.stet builds on this.
+  claim if old @is_stopped {
+    self == old self
+  } else {
+    is_lawful_step(old self, self, plan.section_count, readings)
+  } by bits
 
   if @is_stopped { return all_hold }
   @follow_trains(plan.section_count, readings)

@@ -16,6 +16,10 @@ pub inline fn all(count: SectionCount) -> Sections { u32.max_value() >> (max_sec
 
 // Moves each member one section on, around a track of `count` sections.
 pub inline fn ahead_of(set: Sections, count: SectionCount) -> Sections {
+  claim every i in 0..32 {
+    has(result, i) == (i < count and has(set, if i == 0 { count - 1 } else { i - 1 }))
+  } by bits
+
   ((set <<% 1) & all(count)) | ((set >> (count - 1)) & 1)
 }
 

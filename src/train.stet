@@ -33,6 +33,11 @@ pub inline fn Train.step(edit self, course: Course, body: Body, commands: Comman
     @section == old @section and (old @is_released or commands.mode(@section) == :release)
   }
 
+  // A train counts as held only if it's standing still on a lift or a brake.
+  claim if result == :held {
+    @speed == 0 and old @speed == 0 and @nose == old @nose and @is_on_a_device(course, body)
+  }
+
   block = course.blocks[@section]
   mode = commands.mode(@section)
   if mode == :release { @is_released = true }
@@ -69,6 +74,29 @@ pub inline fn Train.step(edit self, course: Course, body: Body, commands: Comman
   }
 
   :moving
+}
+
+// A train has no motor: between devices, it moves in the same way whatever the commands are. This
+// is a proof, and nothing calls it.
+pub fn coasting_ignores_commands(
+  train: Train,
+  course: Course,
+  body: Body,
+  a: Commands,
+  b: Commands,
+) -> Bool {
+  claim result or train.is_on_a_device(course, body)
+
+  var one = copy train, other = copy train
+  _ = one.step(course, body, a)
+  _ = other.step(course, body, b)
+  (one.section, one.nose, one.speed) == (other.section, other.nose, other.speed)
+}
+
+// Each section ends with a device, so a tail that's in the section before is on one.
+spec fn Train.is_on_a_device(self, course: Course, body: Body) -> Bool {
+  nose = units.to_mm(@nose)
+  nose < body.length or (course.blocks.get(@section) is some(block) and nose >= block.device_start)
 }
 
 // The speed after a tick of gravity, air and rolling resistance.
