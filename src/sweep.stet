@@ -17,26 +17,35 @@ pub data Breakdown { tick: Tick, failure: Failure }
 data Stretch { start: Ride, ticks: Int }
 const stretch_ticks = 256
 
+// Working in batches keeps memory small, even if a circuit takes hours.
+const batch_stretches = 4096
+
 pub fn sweep(course: Course, circuit: Int) -> Sweep {
-  var ride = Ride.new(course), stretches = List<Stretch>()
+  var ride = Ride.new(course), findings = Findings.new()
   while ride.circuit(course) < circuit { advance(edit ride, course) }
 
   start = ride.tick
   while ride.circuit(course) == circuit {
-    if (ride.tick - start) % stretch_ticks == 0 {
-      stretches.push(Stretch { start: ride, ticks: 0 })
+    batch = next_batch(edit ride, course, circuit)
+    for found in parallel.map(batch, stretch => sweep_stretch(course, stretch)) {
+      findings.append(found)
     }
-
-    stretches[stretches.size - 1].ticks += 1
-    advance(edit ride, course)
-  }
-
-  var findings = Findings.new()
-  for found in parallel.map(stretches, stretch => sweep_stretch(course, stretch)) {
-    findings.append(found)
   }
 
   Sweep { start, end: ride.tick, findings }
+}
+
+// Runs the ride on, keeping a copy of it at the start of each stretch.
+fn next_batch(edit ride: Ride, course: Course, circuit: Int) -> List<Stretch> {
+  var batch = List<Stretch>()
+  for elapsed in 0..batch_stretches * stretch_ticks {
+    if ride.circuit(course) != circuit { break }
+    if elapsed % stretch_ticks == 0 { batch.push(Stretch { start: ride, ticks: 0 }) }
+    batch[batch.size - 1].ticks += 1
+    advance(edit ride, course)
+  }
+
+  batch
 }
 
 fn sweep_stretch(course: Course, stretch: Stretch) -> Findings {
