@@ -66,7 +66,7 @@ test "a safe ride gets its throughput" with scenarios {
     Circuit:     number 3 takes 30.764 s, from tick 67607 to 98371
     Throughput:  351.1 trains an hour
     Stops:       30764 tried, 30764 safely parked, 0 failed
-    Slowest:     5.276 s to park, from tick 75866
+    Slowest:     5.329 s to park, from tick 75866
 
     SAFE: a stop at any tick of the circuit leaves every train parked.
 
@@ -80,18 +80,18 @@ test "a safe ride gets its throughput" with scenarios {
 test "a brake that slows a train without stopping it causes a rollback" with scenarios {
   stdout = """
     Track:       16000 mm, 4 sections, 2 trains
-    Circuit:     number 3 takes 33.609 s, from tick 79299 to 112908
+    Circuit:     number 3 takes 33.611 s, from tick 79299 to 112910
     Throughput:  214.2 trains an hour
-    Stops:       33609 tried, 30105 safely parked, 3504 failed
-    Slowest:     3.915 s to park, from tick 106170
+    Stops:       33611 tried, 30107 safely parked, 3504 failed
+    Slowest:     4.196 s to park, from tick 106171
 
     A stop at any tick from 87614 to 89365 fails like this one.
       coaster run daredevil --stop-at 87614
-      red rolls back in the final section at tick 92463 (11011 mm, 0 mm/s)
+      red rolls back in the final section at tick 92712 (11011 mm, 0 mm/s)
 
-    A stop at any tick from 104418 to 106169 fails like this one.
-      coaster run daredevil --stop-at 104418
-      blue rolls back in the final section at tick 109496 (11011 mm, 0 mm/s)
+    A stop at any tick from 104419 to 106170 fails like this one.
+      coaster run daredevil --stop-at 104419
+      blue rolls back in the final section at tick 109977 (11011 mm, 0 mm/s)
 
     UNSAFE: some emergency stops fail.
 
@@ -99,7 +99,7 @@ test "a brake that slows a train without stopping it causes a rollback" with sce
   with_tool(() => {
     expect run_command("check daredevil") == CommandResult { exit_code: 1, stdout }
     expect outcome("run daredevil --stop-at 87614")
-      == (1, "FAILED: red rolls back in the final section at tick 92463 (11011 mm, 0 mm/s).")
+      == (1, "FAILED: red rolls back in the final section at tick 92712 (11011 mm, 0 mm/s).")
     expect [87_613, 89_365, 89_366].map(tick => outcome("run daredevil --stop-at {tick}").0)
       == [0, 1, 0]
   })

@@ -43,26 +43,26 @@ pub inline fn Train.step(edit self, course: Course, body: Body, commands: Comman
   if mode == :release { @is_released = true }
 
   nose = units.to_mm(@nose)
-  var speed = coasting_speed(course, body, block.start + nose, @speed), is_gripped = false
+  var forces = Forces { speed: falling_speed(course, body, block.start + nose, @speed) }
   if nose < body.length {
     previous = course.previous(@section)
     behind = course.blocks[previous]
     overlap = min(body.length - nose, behind.length - behind.device_start)
-    speed = driven_speed(behind, commands.mode(previous), overlap * body.share_per_mm, speed)
-    is_gripped = commands.mode(previous) == :hold
+    forces.add(behind, commands.mode(previous), overlap * body.share_per_mm, course.friction)
   }
 
   if nose >= block.device_start {
     overlap = min(nose - block.device_start, body.length)
-    speed = driven_speed(block, mode, overlap * body.share_per_mm, speed)
-    is_gripped = is_gripped or mode == :hold
+    forces.add(block, mode, overlap * body.share_per_mm, course.friction)
   }
 
+  // Friction comes after the tires, or the weakest of them could move a train from rest.
+  speed = max(toward(forces.speed, 0, course.friction), forces.least_speed)
   if speed < sticking_speed and speed <= @speed {
     was_still = @speed == 0
     @speed = 0
     if speed < 0 { return :failed(:rollback) }
-    return if not was_still { :moving } else if is_gripped { :held } else { :failed(:stall) }
+    return if not was_still { :moving } else if forces.is_holding { :held } else { :failed(:stall) }
   }
 
   @speed = i32(speed)
@@ -99,25 +99,30 @@ spec fn Train.is_on_a_device(self, course: Course, body: Body) -> Bool {
   nose < body.length or (course.blocks.get(@section) is some(block) and nose >= block.device_start)
 }
 
-// The speed after a tick of gravity, air and rolling resistance.
-inline fn coasting_speed(course: Course, body: Body, cell: Int, speed: Fixed) -> Fixed {
+// The speed after a tick of gravity and air resistance.
+inline fn falling_speed(course: Course, body: Body, cell: Int, speed: Fixed) -> Fixed {
   mean_slope = multiply(course.slopes.rise(cell, body.length), body.share_per_mm)
   drag = multiply(multiply(speed, speed), course.drag) / 1000
-  toward(speed - multiply(mean_slope, units.gravity) - drag, 0, course.friction)
+  speed - multiply(mean_slope, units.gravity) - drag
 }
 
-// The speed after a device has acted for a tick on `share` of the train's length.
-inline fn driven_speed(block: Block, mode: Mode, share: Fixed, speed: Fixed) -> Fixed {
+// What the devices under a train do to it in a tick. `speed` is before rolling resistance.
+data Forces { speed: Fixed, least_speed: Fixed = Int.min_value(), is_holding: Bool = false }
+
+// Adds a device that's under `share` of the train's length.
+inline fn Forces.add(edit self, block: Block, mode: Mode, share: Fixed, friction: Fixed) {
   grip = multiply(block.grip, share)
+  target = block.speed + friction
+  if mode == :hold { @is_holding = true }
   match (block.kind, mode) {
-    // A chain only pushes, and its ratchet only stops a train from going back.
-    (:lift, :hold) => max(speed, 0)
-    (:lift, :receive | :release) => max(speed, block.speed)
-    (:brake | :station, :hold) => toward(speed, 0, grip)
-    (:brake, :receive) => min(speed, toward(speed, block.speed, grip))
-    (:brake, :release) => speed
+    // A chain only pushes, and its ratchet only stops a train from going back. Neither slips.
+    (:lift, :hold) => @least_speed = max(@least_speed, 0)
+    (:lift, :receive | :release) => @least_speed = max(@least_speed, block.speed)
+    (:brake | :station, :hold) => @speed = toward(@speed, 0, grip)
+    (:brake, :receive) => @speed = min(@speed, toward(@speed, target, grip))
+    (:brake, :release) => {}
     // A station is a brake with drive tires, so it can be level.
-    (:station, :receive | :release) => toward(speed, block.speed, grip)
+    (:station, :receive | :release) => @speed = toward(@speed, target, grip)
   }
 }
 

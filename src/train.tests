@@ -1,6 +1,7 @@
 // The expected numbers come from textbook mechanics, worked out in floats.
 import ./controller { all_hold }
 import ./layout { Layout, Ratio }
+import ./samples
 
 const all_receive = Commands { receive: 0b111, release: 0 }
 const all_release = Commands { receive: 0, release: 0b111 }
@@ -117,4 +118,20 @@ test "between devices, commands make no difference" (commands: Commands, speed: 
   course = test_course(friction: 0.02, drag: 0.01)
   expect trip(course, commands, from: 4400, speed, to: 11_990)
     == trip(course, all_hold, from: 4400, speed, to: 11_990)
+}
+
+test "tires that are weaker than friction can't inch a train along" {
+  expect trip(test_course(friction: 0.21), all_release, from: 500, speed: 0, to: 510)
+    == Trip { motion: :failed(:stall), distance: 500, speed: 0 }
+}
+
+test "a running chain keeps its speed, even against a closed brake" {
+  var layout = samples.garden()
+  layout.devices[1].to = 3300
+  layout.devices[2].from = 3300
+  chain_only = Commands { receive: 0, release: 0b10 }
+  course = Course.new(layout)
+  var train = Train { section: 2, nose: units.from_mm(100) }
+  expect train.step(course, course.bodies[0], chain_only) == :moving
+  expect train.speed == units.from_mm_per_second(350)
 }
