@@ -22,6 +22,9 @@ pub data Commands { receive: Sections, release: Sections }
 pub const all_hold = Commands { receive: 0, release: 0 }
 
 pub inline fn Commands.mode(self, section: Section) -> Mode {
+  claim (result == :release) == has(@release, section)
+  claim if @receive == 0 and @release == 0 { result == :hold }
+
   if has(@release, section) { :release } else if has(@receive, section) { :receive } else { :hold }
 }
 
@@ -56,7 +59,7 @@ pub fn Controller.emergency_stop(edit self) {
 }
 
 pub fn Controller.step(edit self, plan: Plan, readings: Readings) -> Commands {
-  claim if old @is_stopped { result == all_hold and @is_stopped }
+  claim if old @is_stopped { result.receive == 0 and result.release == 0 and @is_stopped }
   claim if not old @is_stopped { result.release == @released }
 
   // A train is newly released only if the next section was free and all its sensors say so.

@@ -1,3 +1,4 @@
+import bytes
 import random
 import ./layout { Layout }
 import ./samples { altered_garden, garden }
@@ -98,4 +99,8 @@ test "however sensors come and go, trains never share a section" {
       }
     }
   }
+}
+
+test "a ride is small enough to copy freely" {
+  expect bytes.memory_size(Ride.new(Course.new(garden()))) is some(size) and size < 200
 }
