@@ -4,6 +4,7 @@
 - **What is a typical circuit?** We take the third time that the first train goes around, from one dispatch to its next, so that the queue at start-up has cleared. `--circuit` picks another.
 - **What is a silent sensor?** We take it to be one that reports nothing, which the controller can tell from a report of "no train". A sensor that lies isn't modeled.
 - **Does an emergency stop close a brake on a train that's already released?** We say yes: every brake closes and every chain stops. That train may still slide on into the section that was reserved for it, which isn't an overrun.
+- **How large can a coaster be?** The spec gives no limits, but fixed point and a small state need some. README.md lists ours, such as 8 trains and 32 sections.
 
 ## Rules that must always hold
 1. A train is released only when the whole next section is known to be clear, so two trains never share a section.
@@ -12,3 +13,17 @@
 4. My ride is called safe only if a stop at every tick of the circuit leaves every train parked at a lift or a brake.
 5. Every failure that I'm shown comes with a run that reproduces it exactly.
 6. A train has no motor: away from the lifts and brakes, nothing that the controller does affects it.
+
+## Other rules
+- The first train starts on the station's arrival sensor, and the others on those of the devices behind it, in the layout's order.
+- A section whose arrival sensor is silent at start-up is never taken to be clear.
+- Outside the station, a train is released as soon as it's in a section and the next is known to be clear, so it may pass an open brake at full speed.
+- Loading is timed from when the train reaches the station's arrival sensor, since the controller can't see it stop.
+- A silent sensor doesn't press the emergency stop. The trains queue up behind it, and `run` counts that as safely parked.
+- A train that's held while it straddles two sections is safely parked. Whether the ride could restart after a stop isn't checked.
+- A run ends at its first failure, which may hide a later one. Of two on the same tick, the train that's first in the layout is reported.
+- A run with `--stop-at` or `--silence` ignores `--circuit`, and goes on until the ride has parked or failed.
+- A circuit's ticks include its start and not its end.
+- Neighboring stops are reported as one range if the same train fails in the same way in the same section.
+- If the ride fails in normal running by the end of the circuit, `check` reports only that, with no throughput.
+- A train that's slower than 1 mm/s and isn't gaining speed sticks.
