@@ -3,6 +3,7 @@
 ## Open questions about the spec
 - **What is a typical circuit?** We take the third time that the first train goes around, from one dispatch to its next, so that the queue at start-up has cleared. `--circuit` picks another.
 - **What is a silent sensor?** We take it to be one that reports nothing, which the controller can tell from a report of "no train". A sensor that lies isn't modeled.
+- **Should `check` also try silent sensors?** The spec branches only emergency stops, so we don't. `run --silence` tries one case at a time.
 - **Does an emergency stop close a brake on a train that's already released?** We say yes: every brake closes and every chain stops. That train may still slide on into the section that was reserved for it, which isn't an overrun.
 - **How large can a coaster be?** The spec gives no limits, but fixed point and a small state need some. README.md lists ours, such as 8 trains and 32 sections.
 

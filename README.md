@@ -33,6 +33,10 @@ The trains have no motors. They roll under gravity, and only a lift or a brake c
     coaster run layouts/daredevil.json --stop-at 87614
     coaster run layouts/garden.json --silence lift.exit=9000
 
+`check` tries the one circuit, with the given loading times and every sensor working. A brake that's too weak can pass if it never has to hold a train there. To make it try, silence a sensor in the section after it:
+
+    coaster run layouts/daredevil.json --silence final.exit=0
+
 A failure is an **overrun** (a train enters a section that it wasn't released into), a **rollback** (it starts to move backward) or a **stall** (it's at rest with nothing holding it). Both commands exit with 0 if there's no failure, 1 if there is, and 2 for bad input.
 
 ## Describing a layout

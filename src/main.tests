@@ -121,6 +121,13 @@ test "a failure in normal running comes with its run too" with scenarios {
   })
 }
 
+test "a brake that's too weak is overrun when a silent sensor keeps it closed" with scenarios {
+  with_tool(() => {
+    expect outcome("run daredevil --silence final.exit=0")
+      == (1, "FAILED: red overruns midway at tick 22304 (8600 mm, 1756 mm/s).")
+  })
+}
+
 fn refusal(message: Str) -> CommandResult {
   CommandResult { exit_code: 2, stderr: "coaster: {message}\n" }
 }
