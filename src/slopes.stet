@@ -1,43 +1,105 @@
 // The slope of each millimeter of track, kept as prefix sums. Gravity pulls on a whole train, and
-// this gives the total slope under it in two reads, however long it is.
+// this gives the total slope under it from two rows, however long it is. The cells of a straight
+// share a row, so the table takes a few kilobytes.
 import ./units { Distance, Fixed, Height }
 
 // A distance along the rail, and the height there. The slope is constant between two points.
 pub type Point = (Distance, Height)
 
-// The sums drop these low bits of a Fixed, so that each fits in 32 bits.
+// The sums drop these low bits of a Fixed. Each is the exact height, rounded toward the height at
+// the start of its straight, so rounding never adds up along the track.
 const dropped_bits = 8
+
+// A row has these extra bits, so that reading it needs no division. Over its cells the error stays
+// under 1 / run, even for a run of a kilometer, so it can't change a sum.
+const spare_bits = 33
+pub const max_row_cells = 4096
+
+// The sum of the slopes before some cell, and the slope of each cell from there on.
+data Row { sum: Int, slope: Int }
+
+inline fn Row.after(self, cells: Int) -> Row { Row { sum: @sum + @slope * cells, slope: @slope } }
 
 // Cell i is the track from i mm to i + 1 mm past the origin. The table begins `lead` cells before
 // the origin, so that a train which straddles it needs no wrapping.
-pub type SlopeTable { sums: List<i32>, lead: Distance }
+pub type SlopeTable {
+  rows: List<Row> = [],
+  starts: List<i32> = [],   // The first cell of each row, and then the end of the last.
+  buckets: List<u32> = [],  // The row of every 256th cell, where a search begins.
+  lead: Distance,
+}
+
+const bucket_cells = 256
 
 // The points go in order from distance 0 to the end of the lap, which has the same height.
 pub fn SlopeTable.new(points: [Point], origin: Distance, lead: Distance) -> SlopeTable {
-  slopes = cell_slopes(points)
-  var sums: List<i32> = [0], sum = 0
-  for cell in -lead..slopes.size {
-    sum += slopes[(origin + cell).floor_mod(slopes.size)]
-    sums.push(i32(sum))
+  lap = points[points.size - 1].0
+  var slopes = SlopeTable { lead }
+  for lap_start in -lead - (origin - lead).floor_mod(lap)..=lap by lap {
+    for i in 1..points.size {
+      (start, end) = (lap_start + points[i - 1].0, lap_start + points[i].0)
+      for cell in max(start, -lead)..min(end, lap + 1) by max_row_cells {
+        slopes.starts.push(i32(cell))
+        slopes.rows.push(row_of(points[i - 1], points[i], skipped: cell - start))
+      }
+    }
   }
 
-  SlopeTable { sums, lead }
+  slopes.starts.push(i32(lap + 1))
+  var row = 0
+  for cell in -lead..=lap by bucket_cells {
+    while slopes.starts[row + 1] <= cell { row += 1 }
+    slopes.buckets.push(u32(row))
+  }
+
+  slopes
 }
 
 // Returns how much higher the track is at `front` than it is `length` mm further back. The length
 // can't be more than the table's lead.
 pub inline fn SlopeTable.rise(self, front: Int, length: Int) -> Fixed {
-  (Int(@sums[@lead + front]) - @sums[@lead + front - length]) << dropped_bits
+  @ramp(front, length).rise(0)
 }
 
-// Each slope is the difference of two rounded heights, so rounding never adds up along the track.
-fn cell_slopes(points: [Point]) -> List<Int> {
-  var slopes = List<Int>()
-  for i in 1..points.size {
-    run = points[i].0 - points[i - 1].0
-    rise = units.from_mm(points[i].1 - points[i - 1].1) >> dropped_bits
-    for cell in 0..run { slopes.push(rise * (cell + 1) / run - rise * cell / run) }
-  }
+// The rows under the two ends of a train, which stay there for a number of cells. Over those, the
+// rise changes at a constant rate, apart from rounding.
+pub type Ramp { front: Row, back: Row, pub readonly cells: Int }
 
-  slopes
+pub inline fn SlopeTable.ramp(self, front: Int, length: Int) -> Ramp {
+  back = front - length
+  (i, j) = (@row_at(front), @row_at(back))
+  Ramp {
+    front: @rows[i].after(front - @starts[i]),
+    back: @rows[j].after(back - @starts[j]),
+    cells: min(@starts[i + 1] - front, @starts[j + 1] - back),
+  }
+}
+
+// The rise once the train has gone on by `cell` cells.
+pub inline fn Ramp.rise(self, cell: Int) -> Fixed {
+  ((@front.after(cell).sum >> spare_bits) - (@back.after(cell).sum >> spare_bits)) << dropped_bits
+}
+
+inline fn SlopeTable.row_at(self, cell: Int) -> Int {
+  var row = Int(@buckets[(cell + @lead) / bucket_cells])
+  while @starts[row + 1] <= cell { row += 1 }
+  row
+}
+
+// The row that begins `skipped` cells into a straight.
+fn row_of(from: Point, to: Point, skipped: Distance) -> Row {
+  run = to.0 - from.0
+  climb = units.from_mm((to.1 - from.1).abs()) >> dropped_bits
+  base = (units.from_mm(from.1) >> dropped_bits) << spare_bits
+  (climbed, slope) = (ratio(climb * skipped, run), ratio(climb, run))
+  if to.1 >= from.1 {
+    Row { sum: base + climbed, slope }
+  } else {
+    Row { sum: base + (1 << spare_bits) - 1 - climbed, slope: -slope }
+  }
+}
+
+// Has the spare bits, and rounds up.
+fn ratio(a: Int, b: Int) -> Int {
+  ((a / b) << spare_bits) + ((a % b) << spare_bits).ceil_div(b)
 }

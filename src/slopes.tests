@@ -40,3 +40,31 @@ test "it agrees with heights worked out in floats" (
     expect (actual - expected).abs() < 2.0 / 65_536.0
   }
 }
+
+// The plain version divides for each cell.
+fn plain_slopes(points: [Point]) -> List<Int> {
+  var slopes = List<Int>()
+  for i in 1..points.size {
+    run = points[i].0 - points[i - 1].0
+    rise = units.from_mm(points[i].1 - points[i - 1].1) >> dropped_bits
+    for cell in 0..run { slopes.push(rise * (cell + 1) / run - rise * cell / run) }
+  }
+
+  slopes
+}
+
+fn expect_plain_slopes(points: [Point], origin: Distance) {
+  (slopes, plain) = (SlopeTable.new(points, origin, lead: 1), plain_slopes(points))
+  for front in 0..=plain.size {
+    expect slopes.rise(front, 1)
+      == plain[(origin + front - 1).floor_mod(plain.size)] << dropped_bits
+  }
+}
+
+test "each cell's slope is exactly the plain one" (up: u16, down: u8, top: Height, origin: u16) {
+  expect_plain_slopes([(0, 0), (Int(up) + 1, top), (Int(up) + down + 2, 0)], origin)
+}
+
+test "the longest and the steepest straights are exact too" {
+  expect_plain_slopes([(0, 0), (each(1, 999_983), each(1, 9973, 10_000)), (1_000_000, 0)], 77)
+}
