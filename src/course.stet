@@ -3,7 +3,7 @@ import ./controller { Plan }
 import ./layout { Kind, Layout, Name, Ratio, Stock }
 import ./sections { Section }
 import ./slopes { SlopeTable }
-import ./units { Distance, Fixed, TrainLength }
+import ./units { Distance, Fixed, Share, TrainLength }
 
 // A section, and the lift or brake at its end.
 pub data Block {
@@ -20,7 +20,7 @@ pub data Block {
 pub data Body {
   name: Name,
   length: TrainLength,
-  share_per_mm: Fixed,  // 1 / length, so that a step needn't divide.
+  share_per_mm: Share,  // 1 / length, so that a step needn't divide.
 }
 
 pub type Course {

@@ -1,6 +1,10 @@
 // Layouts that several modules' tests share.
-import random
-import ./layout { Layout, Ratio, Seconds }
+import random { Rng }
+import ./controller { Commands }
+import ./course { Course }
+import ./layout { Device, Kind, Layout, Ratio, Seconds, Stock }
+import ./train { Train }
+import ./units
 
 pub const garden_json: Str = embed "../layouts/garden.json"
 pub const daredevil_json: Str = embed "../layouts/daredevil.json"
@@ -28,4 +32,80 @@ pub fn altered_garden(seed: u64) -> Layout {
   layout.friction = Ratio.units(rng.below(250))
   layout.validate()
   layout
+}
+
+// Usually a number from `low` up to `high`, and now and then one of the extremes.
+fn usually(edit rng: Rng, low: Int, high: Int, extremes: [Int]) -> Int {
+  if rng.below(8) == 0 { extremes[rng.below(extremes.size)] } else { low + rng.below(high - low) }
+}
+
+// Adds a straight that gets as near to `height` as it can.
+fn Layout.extend(edit self, run: Int, height: Int) {
+  (distance, from) = @heights[@heights.size - 1]
+  @heights.push((distance + run, height.clamp(max(from - run, 0), from + run)))
+}
+
+// A track that winds down from each lift, with devices that may touch, be tiny or be very strong.
+pub fn odd_layout(seed: u64, most_devices: Int = 6) -> Layout {
+  var rng = random.new(seed), layout = Layout { heights: [(0, 0)], devices: [], trains: [] }
+  (count, longest) = (2 + rng.below(most_devices - 1), 50 + rng.below(500))
+  var level = 0
+  for i in 0..count {
+    kind: Kind = if i == 0 { :station } else if level < 400 { :lift } else { :brake }
+    start = layout.lap()
+    for _ in 0..if level > 0 { rng.below(3) } else { 0 } {
+      layout.extend(usually(edit rng, 200, 900, [1, 7]), level - 100 - rng.below(400))
+      level = max(level - 20 - rng.below(120), 0)
+      layout.extend(usually(edit rng, 200, 900, [1, 7]), level)
+    }
+
+    from = layout.lap()
+    run = if kind == :lift { 1200 + rng.below(600) } else { usually(edit rng, 500, 1200, [40]) }
+    to = max(from + run, start + longest + 30)
+    level = match kind {
+      :station => 0
+      :lift => 700 + rng.below(400)
+      :brake => level - run / 8
+    }
+
+    if kind == :lift { layout.extend(run - usually(edit rng, 1, 30, [400]), level) }
+    layout.extend(to - layout.lap(), level)
+    layout.devices.push(Device {
+      name: "device {i}",
+      kind,
+      from,
+      sensor: max(to - usually(edit rng, 30, 300, [1, 2000]), max(from, start + longest)),
+      to,
+      speed: usually(edit rng, 300, 900, [100, 2000]),
+      grip: Ratio.units(if kind == :lift { 0 } else { usually(edit rng, 4000, 15_000, [100_000]) }),
+    })
+  }
+
+  layout.extend(layout.heights[layout.heights.size - 1].1 + 1 + rng.below(500), 0)
+  for i in 0..1 + rng.below(min(count - 1, 8)) {
+    loading = Seconds.units(usually(edit rng, 0, 3000, [0, 1]))
+    layout.trains.push(Stock { name: "train {i}", length: 50 + rng.below(longest - 49), loading })
+  }
+
+  layout.friction = Ratio.units(usually(edit rng, 0, 300, [0, 1]))
+  layout.drag = Ratio.units(usually(edit rng, 0, 300, [0, 2000, 10_000]))
+  layout.validate()
+  layout
+}
+
+// A train anywhere on the course, which is often still, creeping or at a device's own speed.
+pub fn any_train(edit rng: Rng, course: Course) -> Train {
+  section = rng.below(course.blocks.size)
+  (block, behind) = (course.blocks[section], course.blocks[course.previous(section)])
+  speeds = [0, block.speed, behind.speed, rng.below(1 << (12 + rng.below(17))), rng.below(1 << 26)]
+  Train {
+    section: u8(section),
+    nose: rng.below(units.from_mm(block.length)),
+    speed: i32(speeds[rng.below(speeds.size)]),
+    is_released: rng.below(2) == 0,
+  }
+}
+
+pub fn any_commands(edit rng: Rng) -> Commands {
+  Commands { receive: u32(rng.below(1 << 32)), release: u32(rng.below(1 << 32)) }
 }

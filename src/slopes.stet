@@ -9,11 +9,13 @@ pub type Point = (Distance, Height)
 // The sums drop these low bits of a Fixed. Each is the exact height, rounded toward the height at
 // the start of its straight, so rounding never adds up along the track.
 const dropped_bits = 8
+pub const rounding: Fixed = 1 << dropped_bits
 
 // A row has these extra bits, so that reading it needs no division. Over its cells the error stays
 // under 1 / run, even for a run of a kilometer, so it can't change a sum.
 const spare_bits = 33
 pub const max_row_cells = 4096
+pub type RampCell = Int where 0 <= it < max_row_cells
 
 // The sum of the slopes before some cell, and the slope of each cell from there on.
 data Row { sum: Int, slope: Int }
@@ -75,8 +77,11 @@ pub inline fn SlopeTable.ramp(self, front: Int, length: Int) -> Ramp {
   }
 }
 
+// Whether both ends are on the same slope, so that the rise only varies by its rounding.
+pub inline fn Ramp.is_straight(self) -> Bool { @front.slope == @back.slope }
+
 // The rise once the train has gone on by `cell` cells.
-pub inline fn Ramp.rise(self, cell: Int) -> Fixed {
+pub inline fn Ramp.rise(self, cell: RampCell) -> Fixed {
   ((@front.after(cell).sum >> spare_bits) - (@back.after(cell).sum >> spare_bits)) << dropped_bits
 }
 

@@ -5,7 +5,7 @@ import ./units { Fixed, multiply }
 
 // Static friction stops a train that's slower than this and isn't gaining speed. Without it, one
 // could creep for days down a slope that just matches its rolling resistance.
-const sticking_speed: Fixed = units.from_mm_per_second(1)
+pub const sticking_speed: Fixed = units.from_mm_per_second(1)
 
 pub data Train {
   nose: Fixed = 0,  // From the start of its section.
@@ -65,15 +65,26 @@ pub inline fn Train.step(edit self, course: Course, body: Body, commands: Comman
     return if not was_still { :moving } else if forces.is_holding { :held } else { :failed(:stall) }
   }
 
+  @move(course, speed, distance: speed)
+}
+
+// Moves the train on, as far as the next section at most, and leaves it with the given speed.
+pub inline fn Train.move(edit self, course: Course, speed: Fixed, distance: Fixed) -> Motion {
+  length = units.from_mm(course.blocks[@section].length)
   @speed = i32(speed)
-  @nose += speed
-  if @nose >= units.from_mm(block.length) {
-    @nose -= units.from_mm(block.length)
+  @nose += distance
+  if @nose >= length {
+    @nose -= length
     @section = u8(course.next(@section))
     if not replace(edit @is_released, false) { return :failed(:overrun) }
   }
 
   :moving
+}
+
+// The cell of the slope table that its nose is in.
+pub inline fn Train.cell(self, course: Course) -> Int {
+  course.blocks[@section].start + units.to_mm(@nose)
 }
 
 // A train has no motor: between devices, it moves in the same way whatever the commands are. This
@@ -101,9 +112,17 @@ spec fn Train.is_on_a_device(self, course: Course, body: Body) -> Bool {
 
 // The speed after a tick of gravity and air resistance.
 inline fn falling_speed(course: Course, body: Body, cell: Int, speed: Fixed) -> Fixed {
-  mean_slope = multiply(course.slopes.rise(cell, body.length), body.share_per_mm)
-  drag = multiply(multiply(speed, speed), course.drag) / 1000
-  speed - multiply(mean_slope, units.gravity) - drag
+  speed - pull(course.slopes.rise(cell, body.length), body.share_per_mm) - drag(course, speed)
+}
+
+// The speed that gravity takes from a train in a tick, if its nose is `rise` above its tail.
+pub inline fn pull(rise: Fixed, share_per_mm: Fixed) -> Fixed {
+  multiply(multiply(rise, share_per_mm), units.gravity)
+}
+
+// The speed that air resistance takes in a tick.
+pub inline fn drag(course: Course, speed: Fixed) -> Fixed {
+  multiply(multiply(speed, speed), course.drag) / 1000
 }
 
 // What the devices under a train do to it in a tick. `speed` is before rolling resistance.
@@ -127,6 +146,6 @@ inline fn Forces.add(edit self, block: Block, mode: Mode, share: Fixed, friction
 }
 
 // Friction pulls a speed toward another, and never past it.
-inline fn toward(speed: Fixed, target: Fixed, limit: Fixed) -> Fixed {
+pub inline fn toward(speed: Fixed, target: Fixed, limit: Fixed) -> Fixed {
   if speed > target { max(speed - limit, target) } else { min(speed + limit, target) }
 }

@@ -18,6 +18,7 @@ pub const gravity: Fixed = (980_665 << fraction_bits) / 100_000_000
 pub type Distance = Int where 0 <= it <= 1_000_000
 pub type Height = Int where 0 <= it <= 10_000
 pub type TrainLength = Int where 50 <= it <= 5000
+pub type Share = Fixed where 0 <= it <= (1 << fraction_bits) / 50  // 1 / a TrainLength.
 
 pub inline fn from_mm(mm: Int) -> Fixed { mm << fraction_bits }
 

@@ -1,0 +1,170 @@
+// Moves a train by many ticks at once, to exactly where single steps would take it.
+import ./contact { Contact, Grip }
+import ./controller { Commands }
+import ./course { Body, Course }
+import ./rolling { Limits, Roll }
+import ./train { Motion, Train, pull, sticking_speed }
+import ./units { Fixed }
+
+pub type Pace =
+  | resting   // It's held, and will be until the commands change.
+  | coasting  // It would move just the same after an emergency stop.
+  | steady    // A chain, a brake or tires keep it at one speed.
+  | driven    // Anything else.
+
+// Some ticks of one train's run under the same commands. Only the last of them can change its
+// section or a sensor. A tick on which it starts, stops or is released is a leg by itself.
+pub data Leg {
+  start: Train,
+  end: Train,
+  commands: Commands,
+  ticks: u32,
+  pace: Pace,
+  motion: Motion,  // That of the last tick.
+}
+
+// A leg may be cut short by a new command, and this bounds the work that's then wasted.
+const max_stepped_ticks = 4096
+
+// The longest leg that's easy to find, of up to `most` ticks.
+pub fn Leg.new(course: Course, body: Body, start: Train, commands: Commands, most: Int) -> Leg {
+  require most > 0
+
+  var end = copy start
+  motion = end.step(course, body, commands)
+  var leg = Leg { start, end, commands, ticks: 1, pace: :driven, motion }
+  if end.is_released != start.is_released or end.section != start.section { return leg }
+  if motion == :held {
+    return Leg { ..leg, ticks: u32(min(most, u32.max_value())), pace: :resting }
+  }
+
+  if end.speed == 0 or start.speed == 0 { return leg }
+
+  contact = Contact.new(course, body, start, commands)
+  is_governed = end.speed == contact.chain or end.speed == contact.grip.target
+  if contact.grip_count > 1 or end.speed < sticking_speed {
+    leg.step_on(course, body, contact, min(most, max_stepped_ticks))
+  } else if not is_governed {
+    leg.roll_on(course, body, contact, min(most, max_stepped_ticks))
+  } else if end.speed == start.speed {
+    cells = steady_cells(course, body, start.cell(course), start.speed, contact)
+    distance = units.from_mm(units.to_mm(start.nose) + cells) - start.nose
+    return leg.steady_for(course, min(most, distance.ceil_div(start.speed)))
+  }
+
+  if not is_governed and not contact.has_open_brake { leg.pace = :coasting }
+  leg
+}
+
+// The first `ticks` ticks of the leg, and the rest.
+pub fn Leg.split(self, course: Course, body: Body, ticks: Int) -> (Leg, Leg) {
+  require 0 < ticks < @ticks
+
+  middle = match @pace {
+    :resting => @start
+    :steady => @steady_for(course, ticks).end
+    :coasting | :driven => travel(course, body, @start, @commands, ticks).end
+  }
+
+  motion: Motion = if @pace == :resting { :held } else { :moving }
+  (
+    Leg { ..self, end: middle, ticks: u32(ticks), motion },
+    Leg { ..self, start: middle, ticks: u32(@ticks - ticks) },
+  )
+}
+
+pub data Trip { end: Train, ticks: Int, motion: Motion }
+
+// Runs a train for `most` ticks, or up to the first on which it's held or fails.
+pub fn travel(course: Course, body: Body, start: Train, commands: Commands, most: Int) -> Trip {
+  var trip = Trip { end: start, ticks: 0, motion: :moving }
+  while trip.motion == :moving and trip.ticks < most {
+    leg = Leg.new(course, body, trip.end, commands, most - trip.ticks)
+    ticks = if leg.pace == :resting { 1 } else { Int(leg.ticks) }
+    trip = Trip { end: leg.end, ticks: trip.ticks + ticks, motion: leg.motion }
+  }
+
+  trip
+}
+
+// Takes single steps, for the rare train that's creeping or is in two brakes.
+fn Leg.step_on(edit self, course: Course, body: Body, contact: Contact, most: Int) {
+  limit = units.from_mm(units.to_mm(@start.nose) + contact.cells)
+  while @ticks < most
+      and @end.section == @start.section
+      and @end.nose < limit
+      and (contact.grip_count > 1 or @end.speed < sticking_speed) {
+    var next = copy @end
+    motion = next.step(course, body, @commands)
+    if next.speed == 0 { return }
+    (@end, @motion, @ticks) = (next, motion, @ticks + 1)
+  }
+}
+
+// Rolls on for as long as the speed stays above the chain's, and on one side of the grip's target.
+inline fn Leg.roll_on(edit self, course: Course, body: Body, contact: Contact, most: Int) {
+  grip = contact.grip
+  var limits = Limits { slowest: max(sticking_speed, contact.chain), fastest: i32.max_value() }
+  var resistance = Grip {}
+  if @end.speed > grip.target {
+    limits.slowest = max(limits.slowest, grip.target)
+    resistance = grip
+  } else {
+    limits.fastest = grip.target
+    if grip.has_tires {
+      // The push is rounded down, so as a resistance it's rounded up.
+      resistance = Grip { strength: units.from_mm(1) - 1 - grip.strength, growth: -grip.growth }
+    }
+  }
+
+  resistance.strength += units.from_mm(course.friction)
+  place = @end.nose - units.from_mm(units.to_mm(@start.nose))
+  var roll = Roll { place, speed: @end.speed, ticks_left: most - 1 }
+  roll.over(course, body, @start.cell(course), contact.cells, resistance, limits)
+  @ticks = u32(most - roll.ticks_left)
+  @motion = @end.move(course, roll.speed, distance: roll.place - place)
+}
+
+fn Leg.steady_for(self, course: Course, ticks: Int) -> Leg {
+  var end = copy @start
+  motion = end.move(course, @start.speed, distance: ticks * @start.speed)
+  Leg { ..self, end, ticks: u32(ticks), pace: :steady, motion }
+}
+
+// Along a ramp, the pull and the grip are within this much of straight lines.
+const rounding_margin: Fixed = 3
+
+// For how many cells from `front` the devices keep a train at `speed`, as they do in that one.
+fn steady_cells(course: Course, body: Body, front: Int, speed: Fixed, contact: Contact) -> Int {
+  slowed = speed - train.drag(course, speed) - course.friction
+  var cells = 1
+  while cells < contact.cells {
+    ramp = course.slopes.ramp(front + cells, body.length)
+    found = steady_prefix(min(ramp.cells, contact.cells - cells), (cell, error) => {
+      free_speed = slowed - pull(ramp.rise(cell), body.share_per_mm) + error
+      contact.govern(cells + cell, free_speed) == speed
+    })
+
+    if found == 0 { break }
+    cells += found
+  }
+
+  cells
+}
+
+// Counts some of the steady cells at the start of a ramp, and at least one if there is one. If two
+// cells are steady with a margin to spare, so are all those between them.
+inline fn steady_prefix(cells: Int, is_steady: fn(Int, Fixed) -> Bool) -> Int {
+  var count = 0, too_many = cells + 1, tried = 1
+  while count + 1 < too_many {
+    if is_steady(tried - 1, -rounding_margin) and is_steady(tried - 1, rounding_margin) {
+      count = tried
+    } else {
+      too_many = tried
+    }
+
+    tried = if too_many > cells { cells } else { (count + too_many) / 2 }
+  }
+
+  if count > 0 { count } else { Int(is_steady(0, 0)) }
+}
