@@ -118,6 +118,18 @@ pub fn Controller.step(edit self, plan: Plan, readings: Readings) -> Commands {
   }
 }
 
+// Skips up to `most` steps that would only repeat the last one, which started from `before`. The
+// readings have to stay the same. Returns how many it skipped.
+pub inline fn Controller.wait(edit self, plan: Plan, before: Controller, most: Size) -> Size {
+  claim self == Controller { ..old self, ticks_loaded: @ticks_loaded }
+
+  if self == before { return most }
+  if self != Controller { ..before, ticks_loaded: @ticks_loaded } { return 0 }
+  skipped = min(most, Int(plan.loading_ticks[@next_to_load]) - @ticks_loaded)
+  @ticks_loaded += u32(skipped)
+  skipped
+}
+
 inline fn Controller.follow_trains(edit self, count: SectionCount, readings: Readings) {
   @entered |= @reserved
     & (sections.ahead_of(readings.exit.covered, count) | readings.arrival.covered)

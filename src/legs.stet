@@ -1,6 +1,6 @@
 // Moves a train by many ticks at once, to exactly where single steps would take it.
 import ./contact { Contact, Grip }
-import ./controller { Commands }
+import ./controller { Commands, all_hold }
 import ./course { Body, Course }
 import ./rolling { Limits, Roll }
 import ./train { Motion, Train, pull, sticking_speed }
@@ -15,24 +15,30 @@ pub type Pace =
 // Some ticks of one train's run under the same commands. Only the last of them can change its
 // section or a sensor. A tick on which it starts, stops or is released is a leg by itself.
 pub data Leg {
-  start: Train,
-  end: Train,
-  commands: Commands,
-  ticks: u32,
-  pace: Pace,
-  motion: Motion,  // That of the last tick.
+  start: Train = Train {},
+  end: Train = Train {},
+  commands: Commands = all_hold,
+  ticks: u32 = 1,
+  pace: Pace = :driven,
+  motion: Motion = :moving,  // That of the last tick.
 }
 
 // A leg may be cut short by a new command, and this bounds the work that's then wasted.
 const max_stepped_ticks = 4096
 
 // The longest leg that's easy to find, of up to `most` ticks.
-pub fn Leg.new(course: Course, body: Body, start: Train, commands: Commands, most: Int) -> Leg {
+pub fn Leg.new(
+  course: Course,
+  body: Body,
+  start: Train,
+  commands: Commands,
+  most: Int = units.last_tick,
+) -> Leg {
   require most > 0
 
   var end = copy start
   motion = end.step(course, body, commands)
-  var leg = Leg { start, end, commands, ticks: 1, pace: :driven, motion }
+  var leg = Leg { start, end, commands, motion }
   if end.is_released != start.is_released or end.section != start.section { return leg }
   if motion == :held {
     return Leg { ..leg, ticks: u32(min(most, u32.max_value())), pace: :resting }

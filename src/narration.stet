@@ -42,6 +42,7 @@ fn headline(course: Course, failure: Failure) -> Text {
   }
 }
 
+// The controller acts on the first tick of a leap, and the trains' events come on its last.
 fn tell_changes(course: Course, before: Ride, after: Ride, print: fn(Str)) {
   if after.controller.is_stopped and not before.controller.is_stopped {
     print(event(before.tick, "EMERGENCY STOP"))
@@ -52,7 +53,7 @@ fn tell_changes(course: Course, before: Ride, after: Ride, print: fn(Str)) {
     (was, now) = (before.trains[i], after.trains[i])
     device = course.blocks[was.section].name
     if sections.has(newly_released, was.section) {
-      print(event(after.tick, "{body.name} is released from {device}"))
+      print(event(before.tick + 1, "{body.name} is released from {device}"))
     }
 
     if now.section != was.section {

@@ -1,6 +1,7 @@
 // One run of a ride, from start-up. A layout and a script decide every tick of it.
 import ./course { Course }
-import ./ride { Ending, Ride, Sensors }
+import ./legs { Leg }
+import ./ride { Ending, Ride, Sensors, Simulation }
 import ./sections { only }
 import ./units { Tick }
 
@@ -19,16 +20,21 @@ pub fn find_sensor(course: Course, name: Str) -> Sensors? {
   }
 }
 
-// Shows `watch` the ride before and after each tick. A script with a stop or a silence runs until
+// Shows `watch` the ride before and after each leap. A script with a stop or a silence runs until
 // that has brought the ride to an end. Any other returns none if it completes its circuits.
 pub fn play(course: Course, script: Script, watch: fn(Ride, Ride)) -> Ending? {
   is_undisturbed = script.stop_at is none and script.silences.is_empty()
-  var ride = Ride.new(course)
-  while not (is_undisturbed and ride.circuit(course) > script.circuits) {
-    before = ride
-    if script.stop_at == ride.tick { ride.emergency_stop() }
-    ending = ride.step(course, script.silent_at(ride.tick))
-    watch(before, ride)
+  var simulation = Simulation.new(course)
+  while not (is_undisturbed and simulation.ride.circuit(course) > script.circuits) {
+    before = simulation.ride
+    if script.stop_at == before.tick { simulation.emergency_stop() }
+    ending = simulation.leap(
+      course,
+      script.silent_at(before.tick),
+      script.next_change(before.tick),
+      (i, train, commands) => Leg.new(course, course.bodies[i], train, commands),
+    )
+    watch(before, simulation.ride)
     if ending is not none { return ending }
   }
 
@@ -38,10 +44,18 @@ pub fn play(course: Course, script: Script, watch: fn(Ride, Ride)) -> Ending? {
 fn Script.silent_at(self, tick: Tick) -> Sensors {
   var silent = Sensors {}
   for silence in @silences {
-    if tick < silence.from { continue }
-    silent.arrival |= silence.sensors.arrival
-    silent.exit |= silence.sensors.exit
+    if silence.from <= tick { silent.add(silence.sensors) }
   }
 
   silent
+}
+
+// The first tick after `now` at which the script does something.
+fn Script.next_change(self, now: Tick) -> Tick {
+  var next = if @stop_at is some(tick) and tick > now { tick } else { units.last_tick }
+  for silence in @silences {
+    if silence.from > now { next = min(next, silence.from) }
+  }
+
+  next
 }

@@ -1,13 +1,21 @@
 // The whole ride: the trains trip the sensors, the controller reads them, and its commands work the
 // devices that move the trains.
-import ./controller { Controller, Readings, Reports }
-import ./course { Course }
+import ./controller { Commands, Controller, Readings, Reports }
+import ./course { Body, Course }
 import ./layout { max_trains }
+import ./legs { Leg }
 import ./sections { Sections, only }
 import ./train { Mishap, Train }
 import ./units { Tick }
 
+part simulation
+
 pub data Sensors { arrival: Sections = 0, exit: Sections = 0 }
+
+pub fn Sensors.add(edit self, more: Sensors) {
+  @arrival |= more.arrival
+  @exit |= more.exit
+}
 
 // `train` is an index, and `state` is that train just after the mishap.
 pub data Failure { mishap: Mishap, train: Int, state: Train }
@@ -31,7 +39,13 @@ pub fn Ride.new(course: Course) -> Ride {
     section = course.previous(section)
   }
 
-  Ride { trains, controller: Controller.new(course.plan, readings(course, trains, Sensors {})) }
+  Ride {
+    trains,
+    controller: Controller.new(
+      course.plan,
+      readings(course, covered_sensors(course, trains), Sensors {}),
+    ),
+  }
 }
 
 // Each circuit begins as the first train is dispatched. Until it first is, this is 0.
@@ -44,7 +58,8 @@ pub fn Ride.step(edit self, course: Course, silent: Sensors = Sensors {}) -> End
   claim never allocates
 
   before = @controller
-  commands = @controller.step(course.plan, readings(course, @trains, silent))
+  commands =
+    @controller.step(course.plan, readings(course, covered_sensors(course, @trains), silent))
   if commands.release & ~before.released & sections.station != 0 { @dispatches += 1 }
   @tick += 1
 
@@ -60,8 +75,7 @@ pub fn Ride.step(edit self, course: Course, silent: Sensors = Sensors {}) -> End
   if is_at_rest or failure is not none { Ending { tick: @tick, failure } } else { none }
 }
 
-fn readings(course: Course, trains: [Train; max_trains], silent: Sensors) -> Readings {
-  covered = covered_sensors(course, trains)
+fn readings(course: Course, covered: Sensors, silent: Sensors) -> Readings {
   all = sections.all(course.plan.section_count)
   Readings {
     arrival: reports(covered.arrival, heard: all & ~silent.arrival),
@@ -73,20 +87,23 @@ fn reports(covered: Sections, heard: Sections) -> Reports {
   Reports { covered: heard & covered, clear: heard & ~covered }
 }
 
-// A sensor is covered from when a train's nose reaches it until its tail does.
 fn covered_sensors(course: Course, trains: [Train; max_trains]) -> Sensors {
   var covered = Sensors {}
-  for i, body in course.bodies {
-    section = trains[i].section
-    nose = units.to_mm(trains[i].nose)
-    tail = nose - body.length
-    if tail < course.blocks[section].sensor <= nose { covered.arrival |= only(section) }
-    if tail < 0 {
-      previous = course.previous(section)
-      behind = course.blocks[previous]
-      covered.exit |= only(previous)
-      if behind.length + tail < behind.sensor { covered.arrival |= only(previous) }
-    }
+  for i, body in course.bodies { covered.add(sensors_under(course, body, trains[i])) }
+  covered
+}
+
+// A sensor is covered from when a train's nose reaches it until its tail does.
+fn sensors_under(course: Course, body: Body, train: Train) -> Sensors {
+  var covered = Sensors {}
+  nose = units.to_mm(train.nose)
+  tail = nose - body.length
+  if tail < course.blocks[train.section].sensor <= nose { covered.arrival |= only(train.section) }
+  if tail < 0 {
+    previous = course.previous(train.section)
+    behind = course.blocks[previous]
+    covered.exit |= only(previous)
+    if behind.length + tail < behind.sensor { covered.arrival |= only(previous) }
   }
 
   covered

@@ -1,7 +1,7 @@
 import bytes
 import random
 import ./layout { Layout }
-import ./samples { altered_garden, garden }
+import ./samples { altered_garden, garden, odd_layout }
 
 // Every section that has some part of a train in it, once for each train.
 fn occupied(course: Course, ride: Ride) -> List<Int> {
@@ -103,4 +103,55 @@ test "however sensors come and go, trains never share a section" {
 
 test "a ride is small enough to copy freely" {
   expect bytes.memory_size(Ride.new(Course.new(garden()))) is some(size) and size < 200
+}
+
+// All that the controller, the narration and the other trains can tell about a ride.
+fn Ride.outline(self, course: Course) -> Ride {
+  var outline = copy self
+  for i, body in course.bodies {
+    train = @trains[i]
+    covered = sensors_under(course, body, train)
+    nose = Int(covered.arrival) * 3 + covered.exit
+    outline.trains[i] = Train { ..train, nose, speed: i32(Int(train.speed != 0)) }
+  }
+
+  outline
+}
+
+fn expect_leaps_match_steps(layout: Layout, seed: u64) {
+  course = Course.new(layout)
+  var rng = random.new(seed), ride = Ride.new(course), simulation = Simulation.new(course)
+  for round in 0..10 {
+    silent = Sensors { arrival: only(rng.below(32)), exit: only(rng.below(32)) }
+    until = ride.tick + 1 + rng.below(6000)
+    if round == 9 {
+      ride.emergency_stop()
+      simulation.emergency_stop()
+    }
+
+    while ride.tick < until {
+      before = simulation.ride.outline(course)
+      ending = simulation.leap(course, silent, until, (i, train, commands) => {
+        expect train == ride.trains[i]
+        Leg.new(course, course.bodies[i], train, commands)
+      })
+
+      while ride.tick + 1 < simulation.ride.tick {
+        expect ride.step(course, silent) is none
+        expect ride.outline(course).trains == before.trains
+        expect ride.controller.released == simulation.ride.controller.released
+      }
+
+      expect ride.step(course, silent) == ending
+      expect ride.outline(course) == simulation.ride.outline(course)
+      if ending is not none { return }
+    }
+  }
+}
+
+test "a leap ends where single steps do, and skips no event" (seed: u64) {
+  expect_leaps_match_steps(
+    if seed % 4 == 0 { altered_garden(seed) } else { odd_layout(seed) },
+    seed,
+  )
 }

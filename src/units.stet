@@ -5,6 +5,7 @@
 pub const ticks_per_second = 1000
 
 pub type Tick = Size
+pub const last_tick: Tick = 1 << 56
 
 // A length, speed or acceleration in millimeters and ticks, with this many bits after the point.
 pub type Fixed = Int
