@@ -26,6 +26,8 @@ pub inline fn from_mm(mm: Int) -> Fixed { mm << fraction_bits }
 // Rounds down.
 pub inline fn to_mm(length: Fixed) -> Int { length >> fraction_bits }
 
+pub inline fn to_float(number: Fixed) -> F64 { F64(number) * (1.0 / F64(1 << fraction_bits)) }
+
 pub fn from_mm_per_second(speed: Int) -> Fixed { from_mm(speed) / ticks_per_second }
 
 // Rounds to the nearest.
