@@ -1,11 +1,16 @@
 // The tally of how a circuit's emergency stops ended.
-import ./ride { Ending, Failure }
+import ./ride { Failure }
 import ./units { Tick }
 
 // Stops at each tick from `first` to `last` fail in the same way. The details are the first one's.
 pub data Window { first: Tick, last: Tick, failed_at: Tick, failure: Failure } where first <= last
 
 pub data SafeStop { pressed_at: Tick, ticks_to_park: Int }
+
+// Of two that take equally long, the earlier counts as slower.
+pub fn SafeStop.is_slower_than(self, other: SafeStop) -> Bool {
+  (@ticks_to_park, other.pressed_at) > (other.ticks_to_park, @pressed_at)
+}
 
 pub type Findings {
   pub readonly parked: Size = 0,
@@ -20,39 +25,13 @@ pub fn Findings.new() -> Findings { Findings {} }
 
 pub fn Findings.is_safe(self) -> Bool { @failed == 0 }
 
-// Stops should be recorded in order of their ticks.
-pub fn Findings.record(edit self, pressed_at: Tick, ending: Ending) {
-  claim @is_safe() == ((old self).is_safe() and ending.failure is none)
-  claim if ending.failure is some(failure) {
-    @windows.last() is some(window)
-      and window.last == pressed_at
-      and is_alike(window.failure, failure)
-  }
+// Windows should be added in order of their ticks.
+pub fn Findings.add_failed(edit self, window: Window) {
+  claim not @is_safe() and @failed == old @failed + window.last - window.first + 1
+  claim @windows.last() is some(added)
+    and added.last == window.last
+    and is_alike(added.failure, window.failure)
 
-  match ending.failure {
-    some(failure) =>
-      @add_window(Window { first: pressed_at, last: pressed_at, failed_at: ending.tick, failure })
-    none => {
-      @parked += 1
-      @note_time(SafeStop { pressed_at, ticks_to_park: ending.tick - pressed_at })
-    }
-  }
-}
-
-// Adds the findings for the ticks that follow these.
-pub fn Findings.append(edit self, later: Findings) {
-  claim @failed == old @failed + later.failed
-
-  @parked += later.parked
-  if later.slowest is some(stop) { @note_time(stop) }
-  for i, window in later.windows {
-    invariant @failed == old @failed + later.windows[..i].sum(done => done.last - done.first + 1)
-
-    @add_window(window)
-  }
-}
-
-fn Findings.add_window(edit self, window: Window) {
   @failed += window.last - window.first + 1
   if @windows.last() is some(open)
       and open.last + 1 == window.first
@@ -63,8 +42,16 @@ fn Findings.add_window(edit self, window: Window) {
   }
 }
 
-fn Findings.note_time(edit self, stop: SafeStop) {
-  if @slowest is some(slowest) and slowest.ticks_to_park >= stop.ticks_to_park { return }
+pub fn Findings.add_parked(edit self, count: Size) {
+  claim @failed == old @failed
+
+  @parked += count
+}
+
+pub fn Findings.note_time(edit self, stop: SafeStop) {
+  claim @failed == old @failed
+
+  if @slowest is some(slowest) and not stop.is_slower_than(slowest) { return }
   @slowest = stop
 }
 

@@ -1,12 +1,29 @@
+import ./ride { Ending }
 import ./train { Train }
 
 const rollback = Failure { mishap: :rollback, train: 0, state: Train {} }
+
+// The plain way to keep a tally, a stop at a time.
+pub fn record_stop(edit findings: Findings, pressed_at: Tick, ending: Ending) {
+  match ending.failure {
+    some(failure) => findings.add_failed(Window {
+      first: pressed_at,
+      last: pressed_at,
+      failed_at: ending.tick,
+      failure,
+    })
+    none => {
+      findings.add_parked(1)
+      findings.note_time(SafeStop { pressed_at, ticks_to_park: ending.tick - pressed_at })
+    }
+  }
+}
 
 // Stop i is pressed at tick i, and ends 10 ticks later.
 fn tally(failures: [Failure?], from: Tick = 0) -> Findings {
   var findings = Findings.new()
   for i, failure in failures {
-    findings.record(from + i, Ending { tick: from + i + 10, failure })
+    record_stop(edit findings, from + i, Ending { tick: from + i + 10, failure })
   }
 
   findings
@@ -39,6 +56,9 @@ test "a tally in two parts is the same as in one" (first: List<Bool>, second: Li
   failures: List<Failure?> =
     (first + second).map(has_failed => if has_failed { some(rollback) } else { none })
   var joined = tally(failures[..first.size])
-  joined.append(tally(failures[first.size..], from: first.size))
+  later = tally(failures[first.size..], from: first.size)
+  for window in later.windows { joined.add_failed(window) }
+  joined.add_parked(later.parked)
+  if later.slowest is some(stop) { joined.note_time(stop) }
   expect joined == tally(failures)
 }

@@ -53,28 +53,6 @@ pub fn Ride.circuit(self, course: Course) -> Int { @dispatches.ceil_div(course.b
 
 pub fn Ride.emergency_stop(edit self) { @controller.emergency_stop() }
 
-// Takes one tick. If several trains fail on it, the first in the layout is the one reported.
-pub fn Ride.step(edit self, course: Course, silent: Sensors = Sensors {}) -> Ending? {
-  claim never allocates
-
-  before = @controller
-  commands =
-    @controller.step(course.plan, readings(course, covered_sensors(course, @trains), silent))
-  if commands.release & ~before.released & sections.station != 0 { @dispatches += 1 }
-  @tick += 1
-
-  var is_at_rest = @controller == before, failure: Failure? = none
-  for i, body in course.bodies {
-    match @trains[i].step(course, body, commands) {
-      :held => {}
-      :moving => is_at_rest = false
-      :failed(mishap) => failure = failure else Failure { mishap, train: i, state: @trains[i] }
-    }
-  }
-
-  if is_at_rest or failure is not none { Ending { tick: @tick, failure } } else { none }
-}
-
 fn readings(course: Course, covered: Sensors, silent: Sensors) -> Readings {
   all = sections.all(course.plan.section_count)
   Readings {

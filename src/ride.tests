@@ -3,6 +3,29 @@ import random
 import ./layout { Layout }
 import ./samples { altered_garden, garden, odd_layout }
 
+// The plain version of a leap, which takes one tick. If several trains fail on it, the first in the
+// layout is the one reported.
+fn Ride.step(edit self, course: Course, silent: Sensors = Sensors {}) -> Ending? {
+  before = @controller
+  commands =
+    @controller.step(course.plan, readings(course, covered_sensors(course, @trains), silent))
+  if commands.release & ~before.released & sections.station != 0 { @dispatches += 1 }
+  @tick += 1
+
+  var is_at_rest = @controller == before, failure: Failure? = none
+  for i, body in course.bodies {
+    match @trains[i].step(course, body, commands) {
+      :held => {}
+      :moving => is_at_rest = false
+      :failed(mishap) => failure = failure else Failure { mishap, train: i, state: @trains[i] }
+    }
+  }
+
+  if is_at_rest or failure is not none { Ending { tick: @tick, failure } } else { none }
+}
+
+pub fn plain_step(edit ride: Ride, course: Course) -> Ending? { ride.step(course) }
+
 // Every section that has some part of a train in it, once for each train.
 fn occupied(course: Course, ride: Ride) -> List<Int> {
   var found = List<Int>()

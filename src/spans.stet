@@ -16,16 +16,20 @@ pub type Origin =
   | along(Leg)    // Each leaves this leg at its own tick.
   | common(Trip)  // They all take the first one's path, which has been stepped this far.
 
-pub fn Branches.new(first: Tick, leg: Leg) -> Branches {
+// The branches of a leg that begins at `tick`. A coasting leg can also take in those of the ticks
+// that the train `coasted` just before it.
+pub fn Branches.new(tick: Tick, leg: Leg, coasted: Int = 0) -> Branches {
+  require coasted == 0 or leg.pace == :coasting
+
   origin: Origin = if leg.pace == :coasting {
-    :common(Trip { end: leg.end, ticks: leg.ticks, motion: leg.motion })
+    :common(Trip { end: leg.end, ticks: coasted + leg.ticks, motion: leg.motion })
   } else if leg.ticks == 1 {
     :common(Trip { end: leg.start, ticks: 0, motion: :moving })
   } else {
     :along(leg)
   }
 
-  Branches { first, end: first + leg.ticks, origin }
+  Branches { first: tick - coasted, end: tick + leg.ticks, origin }
 }
 
 // Branches that are known to have the same outcome.

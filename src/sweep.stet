@@ -1,9 +1,11 @@
 // Branches an emergency stop from every tick of one circuit.
 import parallel
-import ./branches { Brancher }
 import ./course { Course }
-import ./findings { Findings }
-import ./ride { Ending, Failure, Ride }
+import ./findings { Findings, SafeStop, Window }
+import ./forecast { Forecaster }
+import ./legs { Leg }
+import ./ride { Failure, Sensors, Simulation }
+import ./survey { FailingRange, Survey, TimedLeg }
 import ./units { Tick }
 
 // The ticks from `start` up to `end`, and how the stops at them ended.
@@ -12,54 +14,61 @@ pub data Sweep { start: Tick, end: Tick, findings: Findings }
 // The ride failed by the end of the circuit, with no emergency stop.
 pub data Breakdown { tick: Tick, failure: Failure }
 
-// A share of the circuit for one core. It's long enough that most branches can reuse the last one's
-// work, and short enough to divide the slow parts, such as the top of a lift.
-data Stretch { start: Ride, ticks: Int }
-const stretch_ticks = 256
-
-// Working in batches keeps memory small, even if a circuit takes hours.
-const batch_stretches = 4096
-
 pub fn sweep(course: Course, circuit: Int) -> Sweep {
-  var ride = Ride.new(course), findings = Findings.new()
-  while ride.circuit(course) < circuit { advance(edit ride, course) }
+  Recording { start, end, legs } = record(course, circuit)
+  surveys = parallel.filled_by(
+    legs.size,
+    i => Survey.new(Forecaster.new(course, course.bodies[i]), legs[i], start, end),
+  )
 
-  start = ride.tick
-  while ride.circuit(course) == circuit {
-    batch = next_batch(edit ride, course, circuit)
-    for found in parallel.map(batch, stretch => sweep_stretch(course, stretch)) {
-      findings.append(found)
+  failing = survey.failing_ranges(surveys)
+  var findings = Findings.new()
+  for window in parallel.map(failing, range => window_of(range, surveys[range.train].forecaster)) {
+    findings.add_failed(window)
+  }
+
+  // Even if every train is still, it takes a tick to find that out.
+  quickest = SafeStop { pressed_at: survey.first_safe_tick(failing, start), ticks_to_park: 1 }
+  if quickest.pressed_at < end {
+    findings.add_parked(end - start - findings.failed)
+    for stop in parallel.map(surveys, one => one.slowest(failing, quickest)) {
+      findings.note_time(stop)
     }
   }
 
-  Sweep { start, end: ride.tick, findings }
+  Sweep { start, end, findings }
 }
 
-// Runs the ride on, keeping a copy of it at the start of each stretch.
-fn next_batch(edit ride: Ride, course: Course, circuit: Int) -> List<Stretch> {
-  var batch = List<Stretch>()
-  for elapsed in 0..batch_stretches * stretch_ticks {
-    if ride.circuit(course) != circuit { break }
-    if elapsed % stretch_ticks == 0 { batch.push(Stretch { start: ride, ticks: 0 }) }
-    batch[batch.size - 1].ticks += 1
-    advance(edit ride, course)
+// A circuit's ticks, and the legs that each train takes in them.
+data Recording { start: Tick, end: Tick, legs: List<List<TimedLeg>> }
+
+fn record(course: Course, circuit: Int) -> Recording {
+  var simulation = Simulation.new(course), legs = course.bodies.map(_ => List<TimedLeg>())
+  var start: Tick = 0
+  while simulation.ride.circuit(course) <= circuit {
+    (tick, is_early) = (simulation.ride.tick, simulation.ride.circuit(course) < circuit)
+    ending = simulation.leap(course, Sensors {}, units.last_tick, (i, train, commands) => {
+      leg = Leg.new(course, course.bodies[i], train, commands)
+      if is_early { legs[i].clear() }
+      legs[i].push(TimedLeg { tick, leg })
+      leg
+    })
+
+    if ending is some(ended) {
+      failure =
+        ended.failure else panic("with a spare section and working sensors, a train can move")
+      fail Breakdown { tick: ended.tick, failure }
+    }
+
+    if is_early { start = simulation.ride.tick }
   }
 
-  batch
+  Recording { start, end: simulation.ride.tick, legs }
 }
 
-fn sweep_stretch(course: Course, stretch: Stretch) -> Findings {
-  var ride = copy stretch.start, brancher = Brancher.new(), findings = Findings.new()
-  for _ in 0..stretch.ticks {
-    findings.record(ride.tick, brancher.stop(course, ride))
-    advance(edit ride, course)
-  }
-
-  findings
-}
-
-fn advance(edit ride: Ride, course: Course) {
-  ending = ride.step(course) else return
-  failure = ending.failure else panic("with a spare section and working sensors, a train can move")
-  fail Breakdown { tick: ending.tick, failure }
+fn window_of(range: FailingRange, forecaster: Forecaster) -> Window {
+  :failed(mishap, _) = range.span.forecast.outcome else panic("only failures make a range")
+  (failed_at, state) = range.span.branches.fate(forecaster, range.first)
+  failure = Failure { mishap, train: range.train, state }
+  Window { first: range.first, last: range.end - 1, failed_at, failure }
 }

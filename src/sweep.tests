@@ -1,6 +1,8 @@
+import random
+import ./findings { record_stop }
 import ./replay { Script }
-import ./ride { Ending }
-import ./samples { altered_garden }
+import ./ride { Ending, Ride, plain_step }
+import ./samples { altered_garden, odd_layout }
 
 // The plain version of a branch: copy the whole ride, press the stop, and run it with its
 // controller.
@@ -8,7 +10,7 @@ fn plain_stop(course: Course, ride: Ride) -> Ending {
   var branch = copy ride
   branch.emergency_stop()
   loop {
-    if branch.step(course) is some(ending) { return ending }
+    if plain_step(edit branch, course) is some(ending) { return ending }
   }
 }
 
@@ -17,17 +19,15 @@ const seeds = 24
 test "every branch ends as a copy of the whole ride does" {
   set_time_limit(120s)
   course = Course.new(altered_garden(u64(each(0..seeds))))
-  var ride = Ride.new(course), brancher = Brancher.new(), findings = Findings.new(), start = 0
+  var ride = Ride.new(course), findings = Findings.new(), start = 0
   while ride.circuit(course) <= 1 {
     if ride.circuit(course) == 0 {
       start = ride.tick + 1
     } else {
-      expected = plain_stop(course, ride)
-      expect brancher.stop(course, ride) == expected
-      findings.record(ride.tick, expected)
+      record_stop(edit findings, ride.tick, plain_stop(course, ride))
     }
 
-    if ride.step(course) is some(Ending { tick, failure: some(failure) }) {
+    if plain_step(edit ride, course) is some(Ending { tick, failure: some(failure) }) {
       _ = sweep(course, 1) catch breakdown {
         expect breakdown == Breakdown { tick, failure }
         return
@@ -38,6 +38,41 @@ test "every branch ends as a copy of the whole ride does" {
   }
 
   expect sweep(course, 1) == Sweep { start, end: ride.tick, findings }
+}
+
+// Compares a sweep with plain stops, near each tick that it reports and at others by chance.
+fn expect_plain_at_samples(course: Course, seed: u64) {
+  swept = sweep(course, 1) catch _ { return }
+  slowest = swept.findings.slowest
+  var rng = random.new(seed), ride = Ride.new(course)
+  marks = swept.findings.windows.flat_map(window => [window.first, window.last])
+    + [slowest?.pressed_at else 0]
+  while ride.tick < swept.end {
+    tick = ride.tick
+    if tick >= swept.start and (rng.below(200) == 0 or marks.any(mark => (mark - tick).abs() < 3)) {
+      ending = plain_stop(course, ride)
+      match swept.findings.windows.first_where(window => window.first <= tick <= window.last) {
+        some(Window { first, failed_at, failure, .. }) => {
+          expect ending.failure is some(found)
+            and (found.mishap, found.train) == (failure.mishap, failure.train)
+            and found.state.section == failure.state.section
+          expect tick > first or ending == Ending { tick: failed_at, failure }
+        }
+        none => {
+          stop = SafeStop { pressed_at: tick, ticks_to_park: ending.tick - tick }
+          expect ending.failure is none
+          expect slowest is some(worst)
+            and if tick == worst.pressed_at { worst == stop } else { worst.is_slower_than(stop) }
+        }
+      }
+    }
+
+    expect plain_step(edit ride, course) is none
+  }
+}
+
+test "a sweep of an odd layout agrees with plain stops" (seed: u64) {
+  expect_plain_at_samples(Course.new(odd_layout(seed, most_devices: 8)), seed)
 }
 
 fn replayed(course: Course, stop_at: Tick?) -> Ending? {
