@@ -15,11 +15,13 @@ pub data Forecast { outcome: Outcome, soonest: Int, longest: Int }
 pub type Forecaster {
   pub readonly course: read Course,
   pub readonly body: read Body,
+  pub readonly price: Int,  // Stepping this many ticks costs about as much as a forecast.
   terrain: Terrain,
 }
 
 pub fn Forecaster.new(course: Course, body: Body) -> Forecaster {
-  Forecaster { course, body, terrain: Terrain.new(course, body) }
+  terrain = Terrain.new(course, body)
+  Forecaster { course, body, price: 100 * terrain.knots_per_meter(), terrain }
 }
 
 // For a stop with the train in this state.

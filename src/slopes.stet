@@ -27,11 +27,10 @@ inline fn Row.after(self, cells: Int) -> Row { Row { sum: @sum + @slope * cells,
 pub type SlopeTable {
   rows: List<Row> = [],
   starts: List<i32> = [],   // The first cell of each row, and then the end of the last.
-  buckets: List<u32> = [],  // The row of every 256th cell, where a search begins.
+  buckets: List<u32> = [],  // The rows of evenly spaced cells, which bound a search.
+  bucket_bits: Int = 0,
   lead: Distance,
 }
-
-const bucket_cells = 256
 
 // The points go in order from distance 0 to the end of the lap, which has the same height.
 pub fn SlopeTable.new(points: [Point], origin: Distance, lead: Distance) -> SlopeTable {
@@ -48,12 +47,16 @@ pub fn SlopeTable.new(points: [Point], origin: Distance, lead: Distance) -> Slop
   }
 
   slopes.starts.push(i32(lap + 1))
+
+  // There are a few buckets to a row, so most searches have nothing to do.
+  slopes.bucket_bits = ((lead + lap) / slopes.rows.size / 8).bit_width()
   var row = 0
-  for cell in -lead..=lap by bucket_cells {
+  for cell in -lead..=lap by 1 << slopes.bucket_bits {
     while slopes.starts[row + 1] <= cell { row += 1 }
     slopes.buckets.push(u32(row))
   }
 
+  slopes.buckets.push(u32(slopes.rows.size - 1))
   slopes
 }
 
@@ -86,8 +89,13 @@ pub inline fn Ramp.rise(self, cell: RampCell) -> Fixed {
 }
 
 inline fn SlopeTable.row_at(self, cell: Int) -> Int {
-  var row = Int(@buckets[(cell + @lead) / bucket_cells])
-  while @starts[row + 1] <= cell { row += 1 }
+  bucket = (cell + @lead) >> @bucket_bits
+  var row = Int(@buckets[bucket]), last = Int(@buckets[bucket + 1])
+  while row < last {
+    middle = (row + last + 1) / 2
+    if @starts[middle] <= cell { row = middle } else { last = middle - 1 }
+  }
+
   row
 }
 

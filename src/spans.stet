@@ -103,10 +103,15 @@ pub fn Branches.fate(self, forecaster: Forecaster, pressed_at: Tick) -> (Tick, T
   (@first + so_far.ticks + rest.ticks, rest.end)
 }
 
+// On a finely sampled track, a few branches of this length are quicker to step than to forecast.
+const typical_branch_ticks = 3000
+
 fn Branches.forecast(self, forecaster: Forecaster) -> Forecast? {
   match @origin {
+    :along(leg) if Int(leg.ticks) * typical_branch_ticks < forecaster.price => none
     :along(leg) => forecaster.along(leg)
     :common(Trip { end, ticks, motion }) => match motion {
+      :moving if ticks + typical_branch_ticks < forecaster.price => none
       :moving => forecaster.from(end).map(rest => Forecast {
         ..rest,
         soonest: ticks + rest.soonest,
@@ -122,9 +127,6 @@ fn Branches.forecast(self, forecaster: Forecaster) -> Forecast? {
   }
 }
 
-// Stepping this far costs about as much as a forecast does.
-const ticks_between_forecasts = 200
-
 fn Branches.refine(self, forecaster: Forecaster) -> (Branches, Branches?) {
   (course, body) = (forecaster.course, forecaster.body)
   match @origin {
@@ -133,7 +135,7 @@ fn Branches.refine(self, forecaster: Forecaster) -> (Branches, Branches?) {
       (Branches.new(@first, early), Branches.new(@first + early.ticks, late))
     }
     :common(trip) => {
-      more = legs.travel(course, body, trip.end, all_hold, ticks_between_forecasts + trip.ticks / 4)
+      more = legs.travel(course, body, trip.end, all_hold, forecaster.price + trip.ticks / 4)
       (Branches { ..self, origin: :common(Trip { ..more, ticks: trip.ticks + more.ticks }) }, none)
     }
   }

@@ -66,6 +66,10 @@ pub inline fn Stretch.length(self) -> F64 { @end - @start }
 
 pub inline fn Stretch.last_force(self) -> F64 { @force + @change * @length() }
 
+pub fn Terrain.knots_per_meter(self) -> Int {
+  (1000 * @knots.size).ceil_div(Int(@knots[@knots.size - 1].cell) - @knots[0].cell)
+}
+
 // The last knot that isn't after a cell.
 pub fn Terrain.knot_at(self, cell: Int) -> Int {
   @knots.partition_point(knot => knot.cell <= cell) - 1
