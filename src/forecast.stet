@@ -2,7 +2,6 @@
 // the least and the most energy that they can have. If it can't be sure, it returns none.
 import ./course { Body, Course }
 import ./energy { Piece, margin_at, speed_limit, time_error }
-import ./legs { Leg }
 import ./terrain { Outcome, Stretch, Terrain }
 import ./train { Train }
 import ./units
@@ -24,26 +23,24 @@ pub fn Forecaster.new(course: Course, body: Body) -> Forecaster {
   Forecaster { course, body, price: 100 * terrain.knots_per_meter(), terrain }
 }
 
-// For a stop with the train in this state.
-pub fn Forecaster.from(self, train: Train) -> Forecast? {
-  margin = margin_at(@terrain, units.to_float(train.speed) + @terrain.strongest)
-  @follow(train, Band { low: energy_of(train) - margin, high: energy_of(train) + margin })
+// The fastest that a train can be after some ticks, unless a chain catches it.
+pub inline fn Forecaster.top_speed(self, train: Train, ticks: Int) -> F64 {
+  units.to_float(train.speed) + F64(ticks) * @terrain.strongest
 }
 
-// For a stop at any tick of a leg on which the train keeps moving. No device slows a train more
-// than when it holds, so the first branch has the least energy at each place, and the last has the
-// most.
-pub fn Forecaster.along(self, leg: Leg) -> Forecast? {
-  gaining_ticks = if leg.pace == :steady { 1.0 } else { F64(leg.ticks) }
-  top_speed =
-    units.to_float(max(leg.start.speed, leg.end.speed)) + gaining_ticks * @terrain.strongest
+// For a stop with the train in this state.
+pub fn Forecaster.from(self, train: Train) -> Forecast? { @follow(train, @start(train)) }
+
+// For a stop at any tick while the train runs from one state to another, with no halt, into the
+// next section at most. No device slows a train more than when it holds, so the first of those
+// branches has the least energy at each place, and the last has the most.
+pub fn Forecaster.between(self, first: Train, last: Train, top_speed: F64) -> Forecast? {
   if top_speed > speed_limit { return none }
 
-  // Works back to the energy at the start that would leave a held train with the leg's at its end.
-  start = @place_of(leg.start)
-  wraps = leg.end.section < leg.start.section
-  end = @place_of(leg.end) + if wraps { F64(@course.lap) } else { 0.0 }
-  var place = start, knot = @first_knot(leg.start), kept = 1.0, gained = 0.0
+  // Works back to the energy at the start that would leave a held train with the last one's.
+  var start = @start(first), place = start.place, knot = start.knot, kept = 1.0, gained = 0.0
+  laps = @lap_between(first, last)
+  end = @place_of(last) + F64(laps)
   while place < end {
     stretch = @terrain.stretch(place, knot)
     piece = Piece.new(@terrain, Stretch { ..stretch, end: min(stretch.end, end) }, top_speed)
@@ -52,9 +49,27 @@ pub fn Forecaster.along(self, leg: Leg) -> Forecast? {
     if kept < 0.001 { return none }
   }
 
-  margin = margin_at(@terrain, top_speed)
-  high = (energy_of(leg.end) + 3.0 * margin - gained) / kept
-  @follow(leg.start, Band { low: energy_of(leg.start) - margin, high })
+  start.band.high = (energy_of(last) + 3.0 * margin_at(@terrain, top_speed) - gained) / kept
+  forecast = try @follow(first, start)
+  was_released = @overrun_cell(last) + laps > @overrun_cell(first)
+  if was_released and forecast.outcome is :failed(:overrun, _) { none } else { forecast }
+}
+
+// A quick guess at whether a train would get as far as `goal` after a stop.
+pub fn Forecaster.seems_to_reach(self, train: Train, goal: Train) -> Bool {
+  end = @place_of(goal) + F64(@lap_between(train, goal))
+  var at = @start(train), energy = energy_of(train)
+  while at.place < end and energy > 0.0 {
+    stretch = up_to_crest(@terrain.stretch(at.place, at.knot))
+    piece = Piece.new(@terrain, Stretch { ..stretch, end: min(stretch.end, end) }, top_speed: 0)
+    (at.place, at.knot, energy) = (piece.stretch.end, stretch.knot, piece.after(energy))
+  }
+
+  energy > 0.0
+}
+
+inline fn Forecaster.lap_between(self, earlier: Train, later: Train) -> Int {
+  if later.section < earlier.section { @course.lap } else { 0 }
 }
 
 data Band { low: F64, high: F64 }
@@ -66,18 +81,25 @@ inline fn Band.cross(edit self, piece: Piece) {
 // How far all the branches are sure to get, and the fewest and most ticks that takes.
 data Progress { place: F64, knot: Int, band: Band, soonest: F64 = 0, longest: F64 = 0 }
 
-fn Forecaster.follow(self, train: Train, band: Band) -> Forecast? {
-  forecast = try @follow_timed(train, band, wants_soonest: false)
+inline fn Forecaster.start(self, train: Train) -> Progress {
+  (place, energy) = (@place_of(train), energy_of(train))
+  margin = margin_at(@terrain, @top_speed(train, ticks: 1))
+  band = Band { low: energy - margin, high: energy + margin }
+  Progress { place, knot: @terrain.knot_at(to_int(place.floor())), band }
+}
+
+fn Forecaster.follow(self, train: Train, start: Progress) -> Forecast? {
+  forecast = try @follow_timed(train, start, wants_soonest: false)
   if forecast.outcome == :parked {
     forecast
   } else {
-    @follow_timed(train, band, wants_soonest: true)
+    @follow_timed(train, start, wants_soonest: true)
   }
 }
 
-fn Forecaster.follow_timed(self, train: Train, band: Band, wants_soonest: Bool) -> Forecast? {
+fn Forecaster.follow_timed(self, train: Train, start: Progress, wants_soonest: Bool) -> Forecast? {
   limit = @overrun_cell(train)
-  var at = Progress { place: @place_of(train), knot: @first_knot(train), band }
+  var at = copy start
   loop {
     var stretch = up_to_crest(@terrain.stretch(at.place, at.knot))
     at.knot = stretch.knot
@@ -172,10 +194,6 @@ inline fn Forecaster.place_of(self, train: Train) -> F64 {
   F64(@course.blocks[train.section].start)
     + units.to_float(train.nose)
     - (units.to_float(train.speed) + 1.0) / 2.0
-}
-
-fn Forecaster.first_knot(self, train: Train) -> Int {
-  @terrain.knot_at(to_int(@place_of(train).floor()))
 }
 
 inline fn energy_of(train: Train) -> F64 {

@@ -1,5 +1,6 @@
 import random
 import ./controller { all_hold }
+import ./legs { Leg }
 import ./samples { any_commands, any_train, odd_layout }
 import ./units
 
@@ -24,15 +25,11 @@ test "a forecast for a leg comes true at its ends and in between" (seed: u64) {
     start = any_train(edit rng, course)
     leg = Leg.new(course, course.bodies[0], start, any_commands(edit rng), 2 << rng.below(10))
     if leg.ticks == 1 or leg.pace == :resting { continue }
-    forecast = forecaster.along(leg) else continue
+    top_speed = forecaster.top_speed(start, if leg.pace == :steady { 1 } else { Int(leg.ticks) })
+    forecast = forecaster.between(start, leg.end, top_speed) else continue
     expect_to_come_true(forecaster, forecast, start, 0)
     for delay in [leg.ticks - 1, 1 + rng.below(leg.ticks - 1)] {
-      expect_to_come_true(
-        forecaster,
-        forecast,
-        leg.split(course, course.bodies[0], delay).1.start,
-        delay,
-      )
+      expect_to_come_true(forecaster, forecast, leg.after(course, course.bodies[0], delay), delay)
     }
   }
 }

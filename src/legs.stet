@@ -62,21 +62,13 @@ pub fn Leg.new(
   leg
 }
 
-// The first `ticks` ticks of the leg, and the rest.
-pub fn Leg.split(self, course: Course, body: Body, ticks: Int) -> (Leg, Leg) {
-  require 0 < ticks < @ticks
-
-  middle = match @pace {
+// The train after some of the leg's ticks.
+pub fn Leg.after(self, course: Course, body: Body, ticks: Int) -> Train {
+  match @pace {
     :resting => @start
     :steady => @steady_for(course, ticks).end
     :coasting | :driven => travel(course, body, @start, @commands, ticks).end
   }
-
-  motion: Motion = if @pace == :resting { :held } else { :moving }
-  (
-    Leg { ..self, end: middle, ticks: u32(ticks), motion },
-    Leg { ..self, start: middle, ticks: u32(@ticks - ticks) },
-  )
 }
 
 pub data Trip { end: Train, ticks: Int, motion: Motion }

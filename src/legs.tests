@@ -36,9 +36,11 @@ test "a leg and its two parts end where single steps do" (seed: u64) {
       leg = Leg.new(course, body, train, commands, most: 1 + rng.below(3000))
       expect_plain(course, body, leg)
       if leg.ticks > 1 {
-        (head, tail) = leg.split(course, body, 1 + rng.below(leg.ticks - 1))
-        expect_plain(course, body, head)
-        expect_plain(course, body, tail)
+        ticks = u32(1 + rng.below(leg.ticks - 1))
+        middle = leg.after(course, body, ticks)
+        motion: Motion = if leg.pace == :resting { :held } else { :moving }
+        expect_plain(course, body, Leg { ..leg, end: middle, ticks, motion })
+        expect_plain(course, body, Leg { ..leg, start: middle, ticks: leg.ticks - ticks })
       }
 
       if leg.motion != :moving { break }

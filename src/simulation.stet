@@ -73,7 +73,7 @@ fn Simulation.give(edit self, course: Course, commands: Commands) {
     occupied = only(@ride.trains[i].section) | journey.covered.exit
     if changed & occupied == 0 or journey.ends_at == @ride.tick { continue }
     ticks_taken = journey.leg.ticks - (journey.ends_at - @ride.tick)
-    @ride.trains[i] = journey.leg.split(course, body, ticks_taken).0.end
+    @ride.trains[i] = journey.leg.after(course, body, ticks_taken)
     journey.ends_at = @ride.tick
   }
 }

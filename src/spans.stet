@@ -4,8 +4,9 @@
 // already failed. So each train's fate depends on its own state alone. Neighboring branches are
 // forecast together. Where that can't tell, they're divided, and a single one is stepped on.
 import ./controller { all_hold }
-import ./forecast { Forecast, Forecaster }
-import ./legs { Leg, Trip }
+import ./forecast { Forecast }
+import ./legs { Trip }
+import ./route { Route, Waypoint }
 import ./train { Train }
 import ./units { Tick }
 
@@ -13,39 +14,41 @@ import ./units { Tick }
 pub data Branches { first: Tick, end: Tick, origin: Origin }
 
 pub type Origin =
-  | along(Leg)    // Each leaves this leg at its own tick.
-  | common(Trip)  // They all take the first one's path, which has been stepped this far.
+  | apart(first: Train, end: Train)  // Each leaves the route at its own tick.
+  | common(Trip)  // They all go the way of the first, which has been stepped this far.
 
-// The branches of a leg that begins at `tick`. A coasting leg can also take in those of the ticks
-// that the train `coasted` just before it.
-pub fn Branches.new(tick: Tick, leg: Leg, coasted: Int = 0) -> Branches {
-  require coasted == 0 or leg.pace == :coasting
-
-  origin: Origin = if leg.pace == :coasting {
-    :common(Trip { end: leg.end, ticks: coasted + leg.ticks, motion: leg.motion })
-  } else if leg.ticks == 1 {
-    :common(Trip { end: leg.start, ticks: 0, motion: :moving })
+// If there's more than one tick between the waypoints, the train has to be moving at all of them,
+// and enter one new section at most.
+pub fn Branches.apart(from: Waypoint, to: Waypoint) -> Branches {
+  origin: Origin = if to.tick == from.tick + 1 {
+    :common(Trip { end: from.train, ticks: 0, motion: :moving })
   } else {
-    :along(leg)
+    :apart(from.train, to.train)
   }
 
-  Branches { first: tick - coasted, end: tick + leg.ticks, origin }
+  Branches { first: from.tick, end: to.tick, origin }
+}
+
+// The train has to be coasting from `first` up to the waypoint.
+pub fn Branches.coasting(first: Tick, to: Waypoint) -> Branches {
+  trip = Trip { end: to.train, ticks: to.tick - first, motion: :moving }
+  Branches { first, end: to.tick, origin: :common(trip) }
 }
 
 // Branches that are known to have the same outcome.
 pub data Span { branches: Branches, forecast: Forecast }
 
 // Adds spans that cover the branches, in order.
-pub fn Branches.resolve(self, forecaster: Forecaster, edit spans: List<Span>) {
-  if @forecast(forecaster) is some(forecast) {
+pub fn Branches.resolve(self, route: Route, edit spans: List<Span>) {
+  if @forecast(route) is some(forecast) {
     spans.push(Span { branches: self, forecast })
     return
   }
 
   count = spans.size
-  (early, late) = @refine(forecaster)
-  early.resolve(forecaster, edit spans)
-  if late is some(rest) { rest.resolve(forecaster, edit spans) }
+  (early, late) = @refine(route)
+  early.resolve(route, edit spans)
+  if late is some(rest) { rest.resolve(route, edit spans) }
 
   // Halves that agree are joined again, so that memory stays small even if no forecast helps.
   if spans[count..] is [a, b] and a.forecast.outcome == b.forecast.outcome {
@@ -74,42 +77,54 @@ pub fn Span.latest(self) -> Tick { @branches.end - 1 + @longest_from(@branches.e
 // The most ticks that a branch takes, if it's stopped at `tick` or later.
 pub fn Span.longest_from(self, tick: Tick) -> Int {
   match @branches.origin {
-    :along(_) => @forecast.longest
+    :apart(_, _) => @forecast.longest
     :common(_) => @forecast.longest - (tick - @branches.first)
   }
 }
 
 // One or two spans for the same branches, which are nearer to being settled.
-pub fn Span.refine(self, forecaster: Forecaster) -> (Span, Span?) {
-  (early, late) = @branches.refine(forecaster)
-  (@part(forecaster, early), late.map(rest => @part(forecaster, rest)))
+pub fn Span.refine(self, route: Route) -> (Span, Span?) {
+  (early, late) = @branches.refine(route)
+  (@part(route, early), late.map(rest => @part(route, rest)))
 }
 
-fn Span.part(self, forecaster: Forecaster, branches: Branches) -> Span {
+fn Span.part(self, route: Route, branches: Branches) -> Span {
   inherited = Forecast { ..@forecast, soonest: max(@earliest() - branches.first, 0) }
-  Span { branches, forecast: branches.forecast(forecaster) else inherited }
+  Span { branches, forecast: branches.forecast(route) else inherited }
 }
 
 // Steps the branch for one stop to its end, and returns that tick and the train's state then.
-pub fn Branches.fate(self, forecaster: Forecaster, pressed_at: Tick) -> (Tick, Train) {
-  (course, body) = (forecaster.course, forecaster.body)
+pub fn Branches.fate(self, route: Route, pressed_at: Tick) -> Waypoint {
   so_far = match @origin {
-    :along(leg) => legs.travel(course, body, leg.start, leg.commands, pressed_at - @first)
+    :apart(_, _) => Trip {
+      end: route.waypoint(pressed_at).train,
+      ticks: pressed_at - @first,
+      motion: :moving,
+    }
     :common(trip) => trip
   }
 
-  if so_far.motion != :moving { return (@first + so_far.ticks, so_far.end) }
-  rest = legs.travel(course, body, so_far.end, all_hold, units.last_tick)
-  (@first + so_far.ticks + rest.ticks, rest.end)
+  whole = step_on(route, so_far, units.last_tick)
+  Waypoint { tick: @first + whole.ticks, train: whole.end }
+}
+
+fn step_on(route: Route, trip: Trip, most: Int) -> Trip {
+  if trip.motion != :moving { return trip }
+  more = legs.travel(route.forecaster.course, route.forecaster.body, trip.end, all_hold, most)
+  Trip { ..more, ticks: trip.ticks + more.ticks }
 }
 
 // On a finely sampled track, a few branches of this length are quicker to step than to forecast.
 const typical_branch_ticks = 3000
 
-fn Branches.forecast(self, forecaster: Forecaster) -> Forecast? {
+fn Branches.forecast(self, route: Route) -> Forecast? {
+  forecaster = route.forecaster
   match @origin {
-    :along(leg) if Int(leg.ticks) * typical_branch_ticks < forecaster.price => none
-    :along(leg) => forecaster.along(leg)
+    :apart(_, _) if (@end - @first) * typical_branch_ticks < forecaster.price => none
+    :apart(first, end) => {
+      (from, to) = (Waypoint { tick: @first, train: first }, Waypoint { tick: @end, train: end })
+      forecaster.between(first, end, route.top_speed(from, to))
+    }
     :common(Trip { end, ticks, motion }) => match motion {
       :moving if ticks + typical_branch_ticks < forecaster.price => none
       :moving => forecaster.from(end).map(rest => Forecast {
@@ -127,16 +142,16 @@ fn Branches.forecast(self, forecaster: Forecaster) -> Forecast? {
   }
 }
 
-fn Branches.refine(self, forecaster: Forecaster) -> (Branches, Branches?) {
-  (course, body) = (forecaster.course, forecaster.body)
+fn Branches.refine(self, route: Route) -> (Branches, Branches?) {
   match @origin {
-    :along(leg) => {
-      (early, late) = leg.split(course, body, leg.ticks / 2)
-      (Branches.new(@first, early), Branches.new(@first + early.ticks, late))
+    :apart(first, end) => {
+      (from, to) = (Waypoint { tick: @first, train: first }, Waypoint { tick: @end, train: end })
+      middle = route.waypoint((@first + @end) / 2, from)
+      (Branches.apart(from, middle), Branches.apart(middle, to))
     }
     :common(trip) => {
-      more = legs.travel(course, body, trip.end, all_hold, forecaster.price + trip.ticks / 4)
-      (Branches { ..self, origin: :common(Trip { ..more, ticks: trip.ticks + more.ticks }) }, none)
+      further = step_on(route, trip, route.forecaster.price + trip.ticks / 4)
+      (Branches { ..self, origin: :common(further) }, none)
     }
   }
 }

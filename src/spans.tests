@@ -1,20 +1,30 @@
 import random
 import ./course { Course }
+import ./forecast { Forecaster }
+import ./route { TimedLeg }
 import ./samples { any_commands, any_train, odd_layout }
 
 test "spans cover a leg, and hold for each of its branches however they're refined" (seed: u64) {
   var rng = random.new(seed)
   course = Course.new(odd_layout(seed))
   body = course.bodies[0]
-  forecaster = Forecaster.new(course, body)
   var train = any_train(edit rng, course), tick = 100, spans = List<Span>()
-  leg = Leg.new(course, body, train, any_commands(edit rng), most: 200)
+  leg = legs.Leg.new(course, body, train, any_commands(edit rng), most: 200)
   if leg.pace == :resting or leg.motion != :moving { return }
-  Branches.new(tick, leg).resolve(forecaster, edit spans)
+  timed = [TimedLeg { tick, leg }]
+  route = Route { forecaster: Forecaster.new(course, body), legs: timed }
+  end = route.waypoint(tick + leg.ticks)
+  branches = if leg.pace == :coasting {
+    Branches.coasting(tick, end)
+  } else {
+    Branches.apart(route.waypoint(tick), end)
+  }
+
+  branches.resolve(route, edit spans)
   spans.reverse()
   while spans.pop() is some(span) {
     if not span.is_settled() and rng.below(3) > 0 {
-      (early, late) = span.refine(forecaster)
+      (early, late) = span.refine(route)
       if late is some(rest) { spans.push(rest) }
       spans.push(early)
       continue
@@ -23,7 +33,8 @@ test "spans cover a leg, and hold for each of its branches however they're refin
     expect span.branches.first == tick
     while tick < span.branches.end {
       fate = legs.travel(course, body, train, all_hold, units.last_tick)
-      expect span.branches.fate(forecaster, tick) == (tick + fate.ticks, fate.end)
+      expect span.branches.fate(route, tick)
+        == Waypoint { tick: tick + fate.ticks, train: fate.end }
       expect span.forecast.outcome
         == if fate.motion is :failed(mishap) { :failed(mishap, fate.end.section) } else { :parked }
       expect span.earliest() <= tick + fate.ticks <= span.latest()

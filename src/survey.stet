@@ -1,36 +1,80 @@
 // How one train ends up after a stop at each tick of a circuit, and how the trains' outcomes
 // combine.
+import parallel
 import ./findings { SafeStop }
-import ./forecast { Forecaster }
 import ./legs { Leg }
+import ./route { Route, TimedLeg }
 import ./spans { Branches, Span }
 import ./units { Tick }
 
-// A leg and its first tick. It may have been cut short by the next one.
-pub data TimedLeg { tick: Tick, leg: Leg }
-
 // The spans are in order. They leave out the ticks when the train is held, since it then stays so.
-pub data Survey { forecaster: Forecaster, spans: List<Span> }
+pub data Survey { route: Route, spans: List<Span> }
 
 // Covers the stops from `start` up to `end`.
-pub fn Survey.new(take forecaster: Forecaster, legs: [TimedLeg], start: Tick, end: Tick) -> Survey {
-  (course, body) = (forecaster.course, forecaster.body)
-  var spans = List<Span>(), coasted = 0
-  for i, timed in legs {
-    (from, to) = (max(timed.tick, start), legs.get(i + 1)?.tick else end)
-    if timed.leg.pace == :resting or from >= to { continue }
-    if timed.leg.pace == :coasting and legs.get(i + 1)?.leg.pace == :coasting {
-      coasted += to - from
-      continue
+pub fn Survey.new(take route: Route, start: Tick, end: Tick) -> Survey {
+  spans = parallel.map(phases(route.legs, start, end), phase => phase.spans(route)).flatten()
+  Survey { route, spans }
+}
+
+// Some ticks on which a train is coasting, or passing over devices, or else one that starts or
+// stops it.
+data Phase { first: Tick, end: Tick, kind: PhaseKind }
+type PhaseKind = coasting | passing | starting_or_stopping
+
+fn phases(legs: [TimedLeg], start: Tick, end: Tick) -> List<Phase> {
+  var found = List<Phase>(), sections_entered = 0
+  for i, TimedLeg { tick, leg } in legs {
+    phase = Phase {
+      first: max(tick, start),
+      end: legs.get(i + 1)?.tick else end,
+      kind: kind_of(leg),
     }
 
-    var leg = copy timed.leg
-    if to < timed.tick + leg.ticks { leg = leg.split(course, body, to - timed.tick).0 }
-    if from > timed.tick { leg = leg.split(course, body, from - timed.tick).1 }
-    Branches.new(from, leg, replace(edit coasted, 0)).resolve(forecaster, edit spans)
+    if leg.pace == :resting or phase.first >= phase.end { continue }
+    enters = Int(leg.end.section != leg.start.section)
+    sections_entered += enters
+    may_join = phase.kind == :coasting or (phase.kind == :passing and sections_entered <= 1)
+    if may_join
+        and found.last() is some(open)
+        and (open.end, open.kind) == (phase.first, phase.kind) {
+      found[found.size - 1].end = phase.end
+    } else {
+      found.push(phase)
+      sections_entered = enters
+    }
   }
 
-  Survey { forecaster, spans }
+  found
+}
+
+fn kind_of(leg: Leg) -> PhaseKind {
+  if leg.start.speed == 0 or leg.end.speed == 0 { return :starting_or_stopping }
+  if leg.pace == :coasting { :coasting } else { :passing }
+}
+
+// Forecasts need narrow spans near the point of no return, so a pass is cut at these ticks from it.
+// Halving would get there too, but with four times as many forecasts.
+const cuts = [-256, -16, -1, 0, 1, 16]
+
+fn Phase.spans(self, route: Route) -> List<Span> {
+  var spans = List<Span>()
+  end = route.waypoint(@end)
+  if @kind == :coasting {
+    Branches.coasting(@first, end).resolve(route, edit spans)
+    return spans
+  }
+
+  var from = route.waypoint(@first)
+  edge = route.point_of_no_return(from, end)
+  for offset in cuts {
+    if not (@first < edge and from.tick < edge + offset < @end) { continue }
+    to = route.waypoint(edge + offset, from)
+    Branches.apart(from, to).resolve(route, edit spans)
+    from = to
+  }
+
+  Branches.apart(from, end).resolve(route, edit spans)
+  spans
 }
 
 // The stops from `first` up to `end` all fail in the way that `span` does, which has the first of
@@ -65,7 +109,7 @@ pub fn failing_ranges(surveys: [Survey]) -> List<FailingRange> {
       else => {
         (train, span) = rivals.max_by(((_, rival)) => rival.latest() - rival.earliest())
           else panic("there are rivals")
-        (early, late) = span.refine(surveys[train].forecaster)
+        (early, late) = span.refine(surveys[train].route)
         _ = stacks[train].pop()
         if late is some(rest) { stacks[train].push(rest) }
         stacks[train].push(early)
@@ -123,7 +167,7 @@ fn Survey.search(self, span: Span, failing: [FailingRange], edit slowest: SafeSt
     return
   }
 
-  (early, late) = span.refine(@forecaster)
+  (early, late) = span.refine(@route)
   rest = late else return @search(early, failing, edit slowest)
   parts = if rest.forecast.longest > early.forecast.longest { [rest, early] } else { [early, rest] }
   for part in parts { @search(part, failing, edit slowest) }

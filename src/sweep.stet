@@ -5,7 +5,8 @@ import ./findings { Findings, SafeStop, Window }
 import ./forecast { Forecaster }
 import ./legs { Leg }
 import ./ride { Failure, Sensors, Simulation }
-import ./survey { FailingRange, Survey, TimedLeg }
+import ./route { Route, TimedLeg }
+import ./survey { FailingRange, Survey }
 import ./units { Tick }
 
 // The ticks from `start` up to `end`, and how the stops at them ended.
@@ -18,12 +19,16 @@ pub fn sweep(course: Course, circuit: Int) -> Sweep {
   Recording { start, end, legs } = record(course, circuit)
   surveys = parallel.filled_by(
     legs.size,
-    i => Survey.new(Forecaster.new(course, course.bodies[i]), legs[i], start, end),
+    i => Survey.new(
+      Route { forecaster: Forecaster.new(course, course.bodies[i]), legs: legs[i] },
+      start,
+      end,
+    ),
   )
 
   failing = survey.failing_ranges(surveys)
   var findings = Findings.new()
-  for window in parallel.map(failing, range => window_of(range, surveys[range.train].forecaster)) {
+  for window in parallel.map(failing, range => window_of(range, surveys[range.train].route)) {
     findings.add_failed(window)
   }
 
@@ -66,9 +71,9 @@ fn record(course: Course, circuit: Int) -> Recording {
   Recording { start, end: simulation.ride.tick, legs }
 }
 
-fn window_of(range: FailingRange, forecaster: Forecaster) -> Window {
+fn window_of(range: FailingRange, route: Route) -> Window {
   :failed(mishap, _) = range.span.forecast.outcome else panic("only failures make a range")
-  (failed_at, state) = range.span.branches.fate(forecaster, range.first)
-  failure = Failure { mishap, train: range.train, state }
-  Window { first: range.first, last: range.end - 1, failed_at, failure }
+  fate = range.span.branches.fate(route, range.first)
+  failure = Failure { mishap, train: range.train, state: fate.train }
+  Window { first: range.first, last: range.end - 1, failed_at: fate.tick, failure }
 }
