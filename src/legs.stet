@@ -71,6 +71,20 @@ pub fn Leg.after(self, course: Course, body: Body, ticks: Int) -> Train {
   }
 }
 
+// Whether this is also a leg for that state and those commands.
+pub inline fn Leg.suits(
+  self,
+  course: Course,
+  body: Body,
+  train: Train,
+  commands: Commands,
+) -> Bool {
+  (here, behind) = (train.section, course.previous(train.section))
+  @start == train
+    and @commands.mode(here) == commands.mode(here)
+    and (units.to_mm(train.nose) >= body.length or @commands.mode(behind) == commands.mode(behind))
+}
+
 pub data Trip { end: Train, ticks: Int, motion: Motion }
 
 // Runs a train for `most` ticks, or up to the first on which it's held or fails.

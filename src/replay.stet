@@ -1,8 +1,8 @@
 // One run of a ride, from start-up. A layout and a script decide every tick of it.
 import ./course { Course }
-import ./legs { Leg }
 import ./ride { Ending, Ride, Sensors, Simulation }
 import ./sections { only }
+import ./timetable { Timetable }
 import ./units { Tick }
 
 pub data Silence { sensors: Sensors, from: Tick }
@@ -24,6 +24,8 @@ pub fn find_sensor(course: Course, name: Str) -> Sensors? {
 // that has brought the ride to an end. Any other returns none if it completes its circuits.
 pub fn play(course: Course, script: Script, watch: fn(Ride, Ride)) -> Ending? {
   is_undisturbed = script.stop_at is none and script.silences.is_empty()
+  circuits = if is_undisturbed { script.circuits } else { Int.max_value() }
+  var timetable = Timetable.new(course, script.first_change(from: 0), circuits)
   var simulation = Simulation.new(course)
   while not (is_undisturbed and simulation.ride.circuit(course) > script.circuits) {
     before = simulation.ride
@@ -31,8 +33,8 @@ pub fn play(course: Course, script: Script, watch: fn(Ride, Ride)) -> Ending? {
     ending = simulation.leap(
       course,
       script.silent_at(before.tick),
-      script.next_change(before.tick),
-      (i, train, commands) => Leg.new(course, course.bodies[i], train, commands),
+      script.first_change(from: before.tick + 1),
+      (i, train, commands) => timetable.next_leg(course, i, train, commands),
     )
     watch(before, simulation.ride)
     if ending is not none { return ending }
@@ -50,11 +52,11 @@ fn Script.silent_at(self, tick: Tick) -> Sensors {
   silent
 }
 
-// The first tick after `now` at which the script does something.
-fn Script.next_change(self, now: Tick) -> Tick {
-  var next = if @stop_at is some(tick) and tick > now { tick } else { units.last_tick }
+// The first tick from this one on at which the script does something.
+fn Script.first_change(self, from: Tick) -> Tick {
+  var next = if @stop_at is some(tick) and tick >= from { tick } else { units.last_tick }
   for silence in @silences {
-    if silence.from > now { next = min(next, silence.from) }
+    if silence.from >= from { next = min(next, silence.from) }
   }
 
   next

@@ -3,10 +3,10 @@ import parallel
 import ./course { Course }
 import ./findings { Findings, SafeStop, Window }
 import ./forecast { Forecaster }
-import ./legs { Leg }
 import ./ride { Failure, Sensors, Simulation }
 import ./route { Route, TimedLeg }
 import ./survey { FailingRange, Survey }
+import ./timetable { Timetable }
 import ./units { Tick }
 
 // The ticks from `start` up to `end`, and how the stops at them ended.
@@ -49,11 +49,11 @@ data Recording { start: Tick, end: Tick, legs: List<List<TimedLeg>> }
 
 fn record(course: Course, circuit: Int) -> Recording {
   var simulation = Simulation.new(course), legs = course.bodies.map(_ => List<TimedLeg>())
-  var start: Tick = 0
+  var timetable = Timetable.new(course, units.last_tick, circuit), start: Tick = 0
   while simulation.ride.circuit(course) <= circuit {
     (tick, is_early) = (simulation.ride.tick, simulation.ride.circuit(course) < circuit)
     ending = simulation.leap(course, Sensors {}, units.last_tick, (i, train, commands) => {
-      leg = Leg.new(course, course.bodies[i], train, commands)
+      leg = timetable.next_leg(course, i, train, commands)
       if is_early { legs[i].clear() }
       legs[i].push(TimedLeg { tick, leg })
       leg
