@@ -4,7 +4,7 @@ import ./course { Body, Course }
 import ./energy { Piece, margin_at, speed_limit, time_error }
 import ./terrain { Outcome, Stretch, Terrain }
 import ./train { Train }
-import ./units
+import ./units { to_int }
 
 // Every branch has this outcome. Each takes at most `longest` ticks from its own stop, and none
 // fails within `soonest` of the first stop.
@@ -216,5 +216,3 @@ fn reach(energy: F64, force: F64, change: F64) -> F64 {
   mean_force = (force + (force * force + 2.0 * change * energy).sqrt()) / 2.0
   if mean_force > 0.0 { energy / mean_force } else { F64.infinity() }
 }
-
-inline fn to_int(number: F64) -> Int { number.to_int() else panic("places and times are finite") }

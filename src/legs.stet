@@ -148,7 +148,7 @@ const rounding_margin: Fixed = 3
 
 // For how many cells from `front` the devices keep a train at `speed`, as they do in that one.
 fn steady_cells(course: Course, body: Body, front: Int, speed: Fixed, contact: Contact) -> Int {
-  slowed = speed - train.drag(course, speed) - course.friction
+  slowed = speed - train.drag(course.drag, speed) - course.friction
   var cells = 1
   while cells < contact.cells {
     ramp = course.slopes.ramp(front + cells, body.length)

@@ -1,18 +1,29 @@
 // The hot loop: a train rolls for many ticks, under forces that depend only on its cell and speed.
+//
+// A tick has to wait for the one before, so what counts is the longest chain of dependent
+// instructions. The pull and the drag are each estimated with extra bits, which takes half the
+// chain of their exact formulas. An estimate is high by less than its `doubt`, so it rounds down to
+// the exact value unless it's just above a whole number. About one tick in 60 is, and uses the
+// formulas.
 import hint
 import ./contact { Grip }
 import ./course { Body, Course }
 import ./slopes { Ramp, RampCell }
-import ./train { pull }
+import ./train
 import ./units { Fixed, Share }
 
 pub type Speed = Fixed where 0 <= it <= i32.max_value()
 
 // Where a train is, from the start of some cell, and how many more ticks it may take.
-pub data Roll { place: Fixed, speed: Speed, ticks_left: Size }
+pub data Roll { place: Size, speed: Speed, ticks_left: Size }
 
 // The train rolls until its speed would leave this range.
 pub data Limits { slowest: Speed, fastest: Speed }
+
+inline fn Limits.allow(self, speed: Fixed) -> Bool { @slowest <= speed <= @fastest }
+
+// The drag's doubt grows with the top speed, so a roll ends once it has gained this much.
+const max_gain: Fixed = units.from_mm_per_second(8000)
 
 // Rolls on for up to `cells` cells from `front`. All of `resistance` slows the train on each tick.
 pub fn Roll.over(
@@ -24,85 +35,120 @@ pub fn Roll.over(
   resistance: Grip,
   limits: Limits,
 ) {
-  air = Air.new(course.drag)
+  bounded = Limits { ..limits, fastest: min(limits.fastest, @speed + max_gain) }
+  air = Air.new(course.drag, bounded.fastest)
   while units.to_mm(@place) < cells {
     cell = units.to_mm(@place)
     ramp = course.slopes.ramp(front + cell, body.length)
     run = min(ramp.cells, cells - cell)
     grip = Grip { ..resistance, strength: resistance.strength + resistance.growth * cell }
     @place -= units.from_mm(cell)
-    @over_ramp(ramp, run, body.share_per_mm, grip, air, limits)
+    @over_ramp(Forces { ramp, share: body.share_per_mm, grip, air }, run, bounded)
     is_stopped_short = units.to_mm(@place) < run
     @place += units.from_mm(cell)
     if is_stopped_short { return }
   }
 }
 
+data Forces { ramp: Ramp, share: Share, grip: Grip, air: Air }
+
+// These ranges let the loop do without tests for overflow. No force is over 12 g.
 type RampCells = Int where 0 <= it <= slopes.max_row_cells
+type Scaled = Int where -(1 << 54) <= it <= 1 << 54
+type ScaledSlope = Int where -(1 << 46) <= it <= 1 << 46
 
 // Each case gets a loop of its own, without the terms that stay the same.
-fn Roll.over_ramp(
-  edit self,
-  ramp: Ramp,
-  cells: RampCells,
-  share: Share,
-  grip: Grip,
-  air: Air,
-  limits: Limits,
-) {
+fn Roll.over_ramp(edit self, forces: Forces, cells: RampCells, limits: Limits) {
   hint.no_inline()
-  (rise, resistance) = (ramp.rise(0), grip.at(0))
-  is_even = ramp.is_straight()
-    and pull(rise - slopes.rounding, share) == pull(rise + slopes.rounding, share)
-  even_pull = pull(rise, share)
-  match (is_even, grip.growth == 0) {
-    (true, true) => @under(cells, air, limits, _ => even_pull + resistance)
-    (true, false) => @under(cells, air, limits, cell => even_pull + grip.at(cell))
-    (false, true) => @under(cells, air, limits, cell => pull(ramp.rise(cell), share) + resistance)
-    (false, false) =>
-      @under(cells, air, limits, cell => pull(ramp.rise(cell), share) + grip.at(cell))
+  var line = Line.of_pull(forces.ramp, forces.share)
+  (strength, growth) = (Scaled(forces.grip.strength), ScaledSlope(forces.grip.growth))
+  if growth != 0 {
+    return @under(
+      forces,
+      cells,
+      limits,
+      cell => (try line.at(cell)) + units.to_mm(strength + growth * cell),
+    )
+  }
+
+  line.start += units.to_mm(strength) << 32
+  if line.slope == 0 and line.at(0) is some(force) {
+    @under(forces, cells, limits, _ => force)
+  } else {
+    @under(forces, cells, limits, cell => line.at(cell))
   }
 }
 
-// A tick has to wait for the one before, so what counts is the longest chain of dependent
-// instructions. The inner loop takes the next cell from the old speed, which lets its force be
-// worked out a tick early. The outer loop mends that guess, on the few ticks when it's wrong.
 inline fn Roll.under(
   edit self,
+  forces: Forces,
   cells: RampCells,
-  air: Air,
   limits: Limits,
-  force: fn(RampCell) -> Fixed,
+  estimate: fn(RampCell) -> Fixed?,
 ) {
-  var place: Size = @place, speed: Speed = @speed, ticks_left: Size = @ticks_left, is_done = false
-  while not is_done {
-    var cell: Size = units.to_mm(place)
-    loop {
-      is_done = true
-      if cell >= cells or ticks_left == 0 { break }
-      next = speed - force(cell) - air.drag(speed)
-      if next < limits.slowest or next > limits.fastest { break }
-      is_done = false
-      cell = units.to_mm(place + speed)
+  loop {
+    var place: Size = @place, speed: Speed = @speed, ticks_left: Size = @ticks_left
+    while ticks_left > 0 and units.to_mm(place) < cells {
+      drag = forces.air.drag(speed) else break
+      force = estimate(units.to_mm(place)) else break
+      next = speed - force - drag
+      if not limits.allow(next) { break }
       (place, speed, ticks_left) = (place + next, next, ticks_left - 1)
-      if cell != units.to_mm(place) { break }
     }
-  }
 
-  self = Roll { place, speed, ticks_left }
+    self = Roll { place, speed, ticks_left }
+    if not @step(forces, cells, limits) { return }
+  }
 }
 
-// Air resistance as one multiplier, with the division by 1,000 folded in. It's rounded up by less
-// than a part in 2^72, which is too little to change the drag at any Speed.
-data Air { multiplier: u64 }
+// Takes one tick by the exact formulas, unless the roll is over.
+fn Roll.step(edit self, forces: Forces, cells: RampCells, limits: Limits) -> Bool {
+  hint.no_inline()
+  cell = units.to_mm(@place)
+  if @ticks_left == 0 or cell >= cells { return false }
+  pull = train.pull(forces.ramp.rise(cell), forces.share)
+  next = @speed - pull - forces.grip.at(cell) - train.drag(forces.air.per_meter, @speed)
+  if not limits.allow(next) { return false }
+  self = Roll { place: @place + next, speed: next, ticks_left: @ticks_left - 1 }
+  true
+}
 
-fn Air.new(drag: Fixed) -> Air {
-  scaled = units.from_mm(drag)
+// A force along a ramp, with 32 extra bits.
+data Line { start: Scaled, slope: ScaledSlope, doubt: u32 }
+
+inline fn Line.of_pull(ramp: Ramp, share: Share) -> Line {
+  per_mm = F64((share * units.gravity) << 8)
+
+  // The rise is rounded either way, and so is this line's slope. The mean slope is rounded down.
+  rise_error = ((share * units.gravity) >> 8) + 2 * slopes.max_row_cells
+  mean_slope_error = units.gravity << 8
+  Line {
+    start: units.to_int(ramp.unrounded_rise() * per_mm) + rise_error,
+    slope: units.to_int(ramp.rise_per_cell() * per_mm),
+    doubt: u32(2 * rise_error + mean_slope_error),
+  }
+}
+
+inline fn Line.at(self, cell: RampCell) -> Fixed? {
+  estimate = @start + @slope * cell
+  if u32.wrap(estimate) < @doubt { none } else { estimate >> 32 }
+}
+
+// Air resistance as a multiplier for the speed's square, with 64 extra bits.
+data Air { per_meter: Fixed, multiplier: u32, doubt: u64 }
+
+// The multiplier is rounded up, and the exact formula rounds the square down.
+inline fn Air.new(per_meter: Fixed, fastest: Speed) -> Air {
+  multiplier = u32((per_meter << 16).ceil_div(1000))
   Air {
-    multiplier: u64(units.from_mm(scaled / 1000) + units.from_mm(scaled % 1000).ceil_div(1000)),
+    per_meter,
+    multiplier,
+    doubt: u64(fastest * fastest * per_meter.sign() + units.from_mm(multiplier)),
   }
 }
 
-inline fn Air.drag(self, speed: Speed) -> Fixed {
-  Int(u64(units.multiply(speed, speed)).mul_high(@multiplier) >> 8)
+inline fn Air.drag(self, speed: Speed) -> Fixed? {
+  (square, multiplier) = (u64(speed * speed), u64(@multiplier))
+  (whole, fraction) = (square.mul_high(multiplier), square *% multiplier)
+  if fraction < @doubt { none } else { Int(whole) }
 }

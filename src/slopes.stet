@@ -9,11 +9,11 @@ pub type Point = (Distance, Height)
 // The sums drop these low bits of a Fixed. Each is the exact height, rounded toward the height at
 // the start of its straight, so rounding never adds up along the track.
 const dropped_bits = 8
-pub const rounding: Fixed = 1 << dropped_bits
 
 // A row has these extra bits, so that reading it needs no division. Over its cells the error stays
 // under 1 / run, even for a run of a kilometer, so it can't change a sum.
 const spare_bits = 33
+const mm_per_unit: F64 = units.to_float(1 << dropped_bits) / F64(1 << spare_bits)
 pub const max_row_cells = 4096
 pub type RampCell = Int where 0 <= it < max_row_cells
 
@@ -80,8 +80,10 @@ pub inline fn SlopeTable.ramp(self, front: Int, length: Int) -> Ramp {
   }
 }
 
-// Whether both ends are on the same slope, so that the rise only varies by its rounding.
-pub inline fn Ramp.is_straight(self) -> Bool { @front.slope == @back.slope }
+// The straight line that the rise follows, in millimeters. Rounding moves it by under 1/65,536.
+pub inline fn Ramp.unrounded_rise(self) -> F64 { F64(@front.sum - @back.sum) * mm_per_unit }
+
+pub inline fn Ramp.rise_per_cell(self) -> F64 { F64(@front.slope - @back.slope) * mm_per_unit }
 
 // The rise once the train has gone on by `cell` cells.
 pub inline fn Ramp.rise(self, cell: RampCell) -> Fixed {

@@ -112,7 +112,7 @@ spec fn Train.is_on_a_device(self, course: Course, body: Body) -> Bool {
 
 // The speed after a tick of gravity and air resistance.
 inline fn falling_speed(course: Course, body: Body, cell: Int, speed: Fixed) -> Fixed {
-  speed - pull(course.slopes.rise(cell, body.length), body.share_per_mm) - drag(course, speed)
+  speed - pull(course.slopes.rise(cell, body.length), body.share_per_mm) - drag(course.drag, speed)
 }
 
 // The speed that gravity takes from a train in a tick, if its nose is `rise` above its tail.
@@ -121,8 +121,8 @@ pub inline fn pull(rise: Fixed, share_per_mm: Fixed) -> Fixed {
 }
 
 // The speed that air resistance takes in a tick.
-pub inline fn drag(course: Course, speed: Fixed) -> Fixed {
-  multiply(multiply(speed, speed), course.drag) / 1000
+pub inline fn drag(per_meter: Fixed, speed: Fixed) -> Fixed {
+  multiply(multiply(speed, speed), per_meter) / 1000
 }
 
 // What the devices under a train do to it in a tick. `speed` is before rolling resistance.

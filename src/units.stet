@@ -28,6 +28,9 @@ pub inline fn to_mm(length: Fixed) -> Int { length >> fraction_bits }
 
 pub inline fn to_float(number: Fixed) -> F64 { F64(number) * (1.0 / F64(1 << fraction_bits)) }
 
+// Rounds toward 0.
+pub inline fn to_int(number: F64) -> Int { number.to_int() else panic("the number is finite") }
+
 pub fn from_mm_per_second(speed: Int) -> Fixed { from_mm(speed) / ticks_per_second }
 
 // Rounds to the nearest.
