@@ -1,5 +1,6 @@
 // The whole ride: the trains trip the sensors, the controller reads them, and its commands work the
 // devices that move the trains.
+import masks
 import ./controller { Commands, Controller, Readings, Reports }
 import ./course { Body, Course }
 import ./layout { max_trains }

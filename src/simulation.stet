@@ -6,22 +6,38 @@ pub type Simulation {
   // A train here is as it was at the start of its leg, so it's in the right section and on the
   // right sensors. Its place and speed are only brought up to date when the leg ends.
   pub readonly ride: Ride,
-  journeys: [Journey; max_trains],
-  covered: Sensors,
+  legs: [Leg; max_trains] = [Leg {}; max_trains],
+  ends: [Tick; max_trains] = [units.last_tick; max_trains],  // When each leg ends.
+  under: [Sensors; max_trains] = [Sensors {}; max_trains],   // The sensors that each train covers.
+  between_legs: Trains,
   commands: Commands = controller.all_hold,
 }
 
-// The leg that a train is on, and the sensors that it covers until that ends.
-data Journey { leg: Leg, ends_at: Tick = 0, covered: Sensors = Sensors {} }
+// Train i is bit i. Most events concern one train, and this finds it without a branch for each.
+type Trains = u64
+
+inline fn trains_where(test: fn(Int) -> Bool) -> Trains {
+  var found: Trains = 0
+  for i in 0..max_trains { found |= u64(test(i)) << i }
+  found
+}
+
+inline fn for_each(trains: Trains, visit: fn(Int)) {
+  var left = trains
+  while left != 0 {
+    visit(masks.first_set_bit(left))
+    left = masks.clear_first_set_bit(left)
+  }
+}
 
 pub fn Simulation.new(course: Course) -> Simulation {
   ride = Ride.new(course)
-  var journeys = [Journey { leg: Leg {} }; max_trains]
+  var simulation = Simulation { ride, between_legs: trains_where(i => i < course.bodies.size) }
   for i, body in course.bodies {
-    journeys[i].covered = sensors_under(course, body, ride.trains[i])
+    simulation.under[i] = sensors_under(course, body, ride.trains[i])
   }
 
-  Simulation { ride, journeys, covered: covered_sensors(course, ride.trains) }
+  simulation
 }
 
 pub fn Simulation.emergency_stop(edit self) { @ride.emergency_stop() }
@@ -39,61 +55,55 @@ pub inline fn Simulation.leap(
   require until > @ride.tick
 
   (now, before) = (@ride.tick, @ride.controller)
-  commands = @ride.controller.step(course.plan, readings(course, @covered, silent))
+  var covered = Sensors {}
+  for sensors in @under { covered.add(sensors) }
+  commands = @ride.controller.step(course.plan, readings(course, covered, silent))
   if commands.release & ~before.released & sections.station != 0 { @ride.dispatches += 1 }
-  if commands != @commands { @give(course, commands) }
-
-  var next_event = until, is_at_rest = @ride.controller == before
-  for i in 0..course.bodies.size {
-    edit journey = @journeys[i]
-    if journey.ends_at == now {
-      journey.leg = next_leg(i, @ride.trains[i], commands)
-      journey.ends_at = now + journey.leg.ticks
-    }
-
-    next_event = min(next_event, journey.ends_at)
-    is_at_rest &= journey.leg.motion is :held
-  }
+  @give(course, commands)
+  for_each(@between_legs, i => {
+    @legs[i] = next_leg(i, @ride.trains[i], commands)
+    @ends[i] = now + @legs[i].ticks
+  })
 
   @ride.tick += 1
+  is_at_rest = trains_where(i => @legs[i].motion is :held).count_ones() == course.bodies.size
+    and @ride.controller == before
   if not is_at_rest {
+    var next_event = until
+    for end in @ends { next_event = min(next_event, end) }
     @ride.tick += @ride.controller.wait(course.plan, before, next_event - now - 1)
   }
 
-  failure = if @ride.tick == next_event { @finish_legs(course) } else { none }
+  failure = @finish_legs(course)
   if is_at_rest or failure is not none { Ending { tick: @ride.tick, failure } } else { none }
 }
 
 // Cuts short the leg of any train that's in a section whose command changes.
-fn Simulation.give(edit self, course: Course, commands: Commands) {
+inline fn Simulation.give(edit self, course: Course, commands: Commands) {
   changed = (commands.receive ^ @commands.receive) | (commands.release ^ @commands.release)
+  if changed == 0 { return }
   @commands = commands
-  for i, body in course.bodies {
-    edit journey = @journeys[i]
-    occupied = only(@ride.trains[i].section) | journey.covered.exit
-    if changed & occupied == 0 or journey.ends_at == @ride.tick { continue }
-    ticks_taken = journey.leg.ticks - (journey.ends_at - @ride.tick)
-    @ride.trains[i] = journey.leg.after(course, body, ticks_taken)
-    journey.ends_at = @ride.tick
-  }
+  affected = trains_where(i => changed & (only(@ride.trains[i].section) | @under[i].exit) != 0)
+  cut = affected & ~@between_legs & trains_where(i => i < course.bodies.size)
+  for_each(cut, i => {
+    ticks_taken = @legs[i].ticks - (@ends[i] - @ride.tick)
+    @ride.trains[i] = @legs[i].after(course, course.bodies[i], ticks_taken)
+  })
+
+  @between_legs |= cut
 }
 
 inline fn Simulation.finish_legs(edit self, course: Course) -> Failure? {
-  var failure: Failure? = none, covered = Sensors {}
-  for i, body in course.bodies {
-    edit journey = @journeys[i]
-    if journey.ends_at == @ride.tick {
-      state = journey.leg.end
-      @ride.trains[i] = state
-      journey.covered = sensors_under(course, body, state)
-      if journey.leg.motion is :failed(mishap) {
-        failure = failure else Failure { mishap, train: i, state }
-      }
+  var failure: Failure? = none
+  @between_legs = trains_where(i => @ends[i] == @ride.tick)
+  for_each(@between_legs, i => {
+    state = @legs[i].end
+    @ride.trains[i] = state
+    @under[i] = sensors_under(course, course.bodies[i], state)
+    if @legs[i].motion is :failed(mishap) {
+      failure = failure else Failure { mishap, train: i, state }
     }
+  })
 
-    covered.add(journey.covered)
-  }
-
-  @covered = covered
   failure
 }
