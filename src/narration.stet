@@ -1,24 +1,40 @@
 // Tells the story of a run.
 import ./course { Course }
-import ./replay { Script }
+import ./replay { Replay, Script }
 import ./ride { Ending, Failure, Ride }
+import ./supply { Supply }
+import ./timetable { Timetable }
 import ./train { Train }
 import ./units { Tick }
 import ./sections
 
-// Plays the script, and passes `print` a line for each event.
+// The lines are printed whenever there are this many bytes of them.
+const buffer_size = 1 << 17
+
+type Narrator { replay: Replay, lines: Text }
+
+// Plays the script, and passes `print` a line for each event, many at a time.
 pub fn narrate(course: Course, script: Script, print: fn(Str)) -> Ending? {
-  var last = Ride.new(course)
-  print("   tick  event")
+  var narrator = Narrator { replay: Replay.new(course), lines: "   tick  event" }
+  narrator.lines.reserve(buffer_size)
   for i, body in course.bodies {
-    print(event(0, "{body.name} starts {place(course, last.trains[i])}"))
+    tell(
+      edit narrator.lines,
+      0,
+      "{body.name} starts {place(course, narrator.replay.simulation.ride.trains[i])}",
+    )
   }
 
-  ending = replay.play(course, script, (before, after) => {
-    tell_changes(course, before, after, print)
-    last = after
-  })
+  var timetable =
+    Timetable.new(course, script.first_change(from: 0), script.last_circuit(), narrator)
+  while not timetable.state().replay.is_over(course, script) {
+    timetable.drive(course, (state, supply) => state.leap(course, script, edit supply))
+    edit lines = timetable.state().lines
+    if not lines.is_empty() { print(lines) }
+    lines.clear()
+  }
 
+  (last, ending) = (timetable.state().replay.simulation.ride, timetable.state().replay.ending)
   print(match ending {
     none => "No failure by the end of circuit {script.circuits}, at tick {last.tick}."
     some(Ending { tick, failure: none }) => "Every train is safely parked at tick {tick}."
@@ -42,10 +58,18 @@ fn headline(course: Course, failure: Failure) -> Text {
   }
 }
 
+// Returns whether there's more to tell, and room for it.
+fn Narrator.leap(edit self, course: Course, script: Script, edit supply: Supply) -> Bool {
+  before = @replay.simulation.ride
+  @replay.leap(course, script, edit supply)
+  tell_changes(course, before, @replay.simulation.ride, edit @lines)
+  @lines.size < buffer_size and not @replay.is_over(course, script)
+}
+
 // The controller acts on the first tick of a leap, and the trains' events come on its last.
-fn tell_changes(course: Course, before: Ride, after: Ride, print: fn(Str)) {
+fn tell_changes(course: Course, before: Ride, after: Ride, edit lines: Text) {
   if after.controller.is_stopped and not before.controller.is_stopped {
-    print(event(before.tick, "EMERGENCY STOP"))
+    tell(edit lines, before.tick, "EMERGENCY STOP")
   }
 
   newly_released = after.controller.released & ~before.controller.released
@@ -53,20 +77,23 @@ fn tell_changes(course: Course, before: Ride, after: Ride, print: fn(Str)) {
     (was, now) = (before.trains[i], after.trains[i])
     device = course.blocks[was.section].name
     if sections.has(newly_released, was.section) {
-      print(event(before.tick + 1, "{body.name} is released from {device}"))
+      tell(edit lines, before.tick + 1, "{body.name} is released from {device}")
     }
 
     if now.section != was.section {
-      print(event(after.tick, "{body.name} passes the end of {device} ({motion(course, now)})"))
+      tell(edit lines, after.tick, "{body.name} passes the end of {device} ({motion(course, now)})")
     }
 
     if now.speed == 0 and was.speed != 0 {
-      print(event(after.tick, "{body.name} stops {place(course, now)}"))
+      tell(edit lines, after.tick, "{body.name} stops {place(course, now)}")
     }
   }
 }
 
-fn event(tick: Tick, what: Str) -> Text { "{"{tick}".pad_start(7)}  {what}" }
+fn tell(edit lines: Text, tick: Tick, what: Str) {
+  if not lines.is_empty() { lines.push('\n') }
+  lines.add("{"{tick}".pad_start(7)}  {what}")
+}
 
 fn place(course: Course, train: Train) -> Text {
   "in the {course.blocks[train.section].name} section ({course.distance(train.section, train.nose)} mm)"

@@ -1,8 +1,8 @@
 // One run of a ride, from start-up. A layout and a script decide every tick of it.
 import ./course { Course }
-import ./ride { Ending, Ride, Sensors, Simulation }
+import ./ride { Ending, Sensors, Simulation }
 import ./sections { only }
-import ./timetable { Timetable }
+import ./supply { Supply }
 import ./units { Tick }
 
 pub data Silence { sensors: Sensors, from: Tick }
@@ -20,27 +20,29 @@ pub fn find_sensor(course: Course, name: Str) -> Sensors? {
   }
 }
 
-// Shows `watch` the ride before and after each leap. A script with a stop or a silence runs until
-// that has brought the ride to an end. Any other returns none if it completes its circuits.
-pub fn play(course: Course, script: Script, watch: fn(Ride, Ride)) -> Ending? {
-  is_undisturbed = script.stop_at is none and script.silences.is_empty()
-  circuits = if is_undisturbed { script.circuits } else { Int.max_value() }
-  var timetable = Timetable.new(course, script.first_change(from: 0), circuits)
-  var simulation = Simulation.new(course)
-  while not (is_undisturbed and simulation.ride.circuit(course) > script.circuits) {
-    before = simulation.ride
-    if script.stop_at == before.tick { simulation.emergency_stop() }
-    ending = simulation.leap(
-      course,
-      script.silent_at(before.tick),
-      script.first_change(from: before.tick + 1),
-      (i, train, commands) => timetable.next_leg(course, i, train, commands),
-    )
-    watch(before, simulation.ride)
-    if ending is not none { return ending }
-  }
+pub type Replay { pub readonly simulation: Simulation, pub readonly ending: Ending? = none }
 
-  none
+pub fn Replay.new(course: Course) -> Replay { Replay { simulation: Simulation.new(course) } }
+
+pub fn Replay.leap(edit self, course: Course, script: Script, edit supply: Supply) {
+  now = @simulation.ride.tick
+  if script.stop_at == now { @simulation.emergency_stop() }
+  @ending = @simulation.leap(
+    course,
+    script.silent_at(now),
+    script.first_change(from: now + 1),
+    (i, train, commands) => supply.next_leg(course, i, train, commands),
+  )
+}
+
+// If it completes its circuits, it's over with no ending.
+pub inline fn Replay.is_over(self, course: Course, script: Script) -> Bool {
+  @ending is not none or @simulation.ride.circuit(course) > script.last_circuit()
+}
+
+// A script with a stop or a silence runs until that has brought the ride to an end.
+pub inline fn Script.last_circuit(self) -> Int {
+  if @stop_at is none and @silences.is_empty() { @circuits } else { Int.max_value() }
 }
 
 fn Script.silent_at(self, tick: Tick) -> Sensors {
@@ -53,7 +55,7 @@ fn Script.silent_at(self, tick: Tick) -> Sensors {
 }
 
 // The first tick from this one on at which the script does something.
-fn Script.first_change(self, from: Tick) -> Tick {
+pub fn Script.first_change(self, from: Tick) -> Tick {
   var next = if @stop_at is some(tick) and tick >= from { tick } else { units.last_tick }
   for silence in @silences {
     if silence.from >= from { next = min(next, silence.from) }

@@ -1,4 +1,17 @@
+import ./ride { Ride }
 import ./samples { garden }
+
+// Shows `watch` the ride before and after each leap.
+pub fn play(course: Course, script: Script, watch: fn(Ride, Ride)) -> Ending? {
+  var replay = Replay.new(course), supply = Supply.new(course)
+  while not replay.is_over(course, script) {
+    before = replay.simulation.ride
+    replay.leap(course, script, edit supply)
+    watch(before, replay.simulation.ride)
+  }
+
+  replay.ending
+}
 
 test "a sensor is named for its device" {
   course = Course.new(garden())

@@ -3,8 +3,9 @@ import parallel
 import ./course { Course }
 import ./findings { Findings, SafeStop, Window }
 import ./forecast { Forecaster }
-import ./ride { Failure, Sensors, Simulation }
+import ./ride { Ending, Failure, Sensors, Simulation }
 import ./route { Route, TimedLeg }
+import ./supply { Supply }
 import ./survey { FailingRange, Survey }
 import ./timetable { Timetable }
 import ./units { Tick }
@@ -16,7 +17,25 @@ pub data Sweep { start: Tick, end: Tick, findings: Findings }
 pub data Breakdown { tick: Tick, failure: Failure }
 
 pub fn sweep(course: Course, circuit: Int) -> Sweep {
-  Recording { start, end, legs } = record(course, circuit)
+  recorder = Recorder {
+    simulation: Simulation.new(course),
+    legs: course.bodies.map(_ => List<TimedLeg>()),
+  }
+
+  var timetable = Timetable.new(course, units.last_tick, circuit, recorder)
+  timetable.drive(course, (state, supply) => state.leap(course, circuit, edit supply))
+
+  Recorder { simulation, legs, start, ending } = timetable.state()
+  if ending is some(ended) {
+    failure = ended.failure else panic("with a spare section and working sensors, a train can move")
+    fail Breakdown { tick: ended.tick, failure }
+  }
+
+  end = simulation.ride.tick
+  Sweep { start, end, findings: try_stops(course, legs, start, end) }
+}
+
+fn try_stops(course: Course, legs: [List<TimedLeg>], start: Tick, end: Tick) -> Findings {
   surveys = parallel.filled_by(
     legs.size,
     i => Survey.new(
@@ -41,34 +60,29 @@ pub fn sweep(course: Course, circuit: Int) -> Sweep {
     }
   }
 
-  Sweep { start, end, findings }
+  findings
 }
 
-// A circuit's ticks, and the legs that each train takes in them.
-data Recording { start: Tick, end: Tick, legs: List<List<TimedLeg>> }
+// Runs the ride to the end of a circuit, and keeps the legs that each train takes in it.
+type Recorder {
+  simulation: Simulation,
+  legs: List<List<TimedLeg>>,
+  start: Tick = 0,
+  ending: Ending? = none,
+}
 
-fn record(course: Course, circuit: Int) -> Recording {
-  var simulation = Simulation.new(course), legs = course.bodies.map(_ => List<TimedLeg>())
-  var timetable = Timetable.new(course, units.last_tick, circuit), start: Tick = 0
-  while simulation.ride.circuit(course) <= circuit {
-    (tick, is_early) = (simulation.ride.tick, simulation.ride.circuit(course) < circuit)
-    ending = simulation.leap(course, Sensors {}, units.last_tick, (i, train, commands) => {
-      leg = timetable.next_leg(course, i, train, commands)
-      if is_early { legs[i].clear() }
-      legs[i].push(TimedLeg { tick, leg })
-      leg
-    })
+// Returns whether there's more to do.
+fn Recorder.leap(edit self, course: Course, circuit: Int, edit supply: Supply) -> Bool {
+  (tick, is_early) = (@simulation.ride.tick, @simulation.ride.circuit(course) < circuit)
+  @ending = @simulation.leap(course, Sensors {}, units.last_tick, (i, train, commands) => {
+    leg = supply.next_leg(course, i, train, commands)
+    if is_early { @legs[i].clear() }
+    @legs[i].push(TimedLeg { tick, leg })
+    leg
+  })
 
-    if ending is some(ended) {
-      failure =
-        ended.failure else panic("with a spare section and working sensors, a train can move")
-      fail Breakdown { tick: ended.tick, failure }
-    }
-
-    if is_early { start = simulation.ride.tick }
-  }
-
-  Recording { start, end: simulation.ride.tick, legs }
+  if is_early { @start = @simulation.ride.tick }
+  @ending is none and @simulation.ride.circuit(course) <= circuit
 }
 
 fn window_of(range: FailingRange, route: Route) -> Window {

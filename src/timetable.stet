@@ -1,84 +1,152 @@
-// Works out the trains' legs ahead of the simulation, on all cores.
+// Works out the trains' legs on all cores, while the simulation follows behind on one of them.
 //
 // With working sensors, a train's run through a section depends only on when the next section will
 // be clear. So each train can keep its own clock here, and wait only for that news from the one
 // ahead.
-// This decides nothing: a leg is used only if the real controller gives the commands that it
-// assumed.
 import parallel
 import ./controller { Commands }
 import ./course { Course }
-import ./layout { max_sections }
 import ./legs { Leg }
 import ./ride { Ride }
 import ./sections { only }
+import ./supply { Supply }
 import ./train { Train }
 import ./units { Tick }
 
-pub type Timetable {
-  runners: List<Runner> = [],
-  clear_from: [Tick?; max_sections] = [none; max_sections],  // Taken by the next train to need it.
-  horizon: Tick = 0,  // Nothing is needed from this tick on, or after the last circuit.
-  circuits: Int = 0,
-  jobs_left: Int = 0,
-  is_finished: Bool = true,
+// The follower is the caller's state, with its simulation. It's away while it's a job.
+pub type Timetable<F> {
+  runners: List<Runner>,
+  clear_from: List<Tick?>,  // For each section. The next train to need it takes it.
+  horizon: Tick,            // Nothing is needed from this tick on, or after the last circuit.
+  circuits: Int,
+  planned: List<Passage> = [],  // Those that the follower hasn't been given yet.
+  follower: Box<Follower<F>>?,
 }
 
-// How far a train has been planned, and the legs that haven't been used yet.
-type Runner {
-  train: Train,
-  tick: Tick = 0,
-  sections_passed: Int = 0,
-  is_busy: Bool = false,
-  legs: Deque<Leg> = Deque(),
-}
+// How far a train has been planned.
+data Runner { train: Train, tick: Tick = 0, sections_passed: Int = 0, is_busy: Bool = false }
 
-// Planning in batches keeps memory small, however many circuits there are.
-const batch_jobs = 1024
+type Follower<F> { state: F, supply: Supply, is_paused: Bool = false }
 
-pub fn Timetable.new(course: Course, horizon: Tick, circuits: Int) -> Timetable {
-  // On a crowded track, nearly every train would be waiting for another.
+type Job<F> = plan(Passage) | follow(Box<Follower<F>>, List<Passage>)
+
+// The follower moves between cores, so it waits until it has this much to do.
+const passages_per_turn = 16
+
+pub fn Timetable.new<F>(
+  course: Course,
+  horizon: Tick,
+  circuits: Int,
+  take state: F,
+) -> Timetable<F> {
   count = course.bodies.size
-  if count == 1 or 2 * count >= course.blocks.size or horizon == 0 { return Timetable {} }
+  var clear_from = List<Tick?>.filled(course.blocks.size, none), supply = Supply.new(course)
+  for section in 1..=course.blocks.size - count { clear_from[section] = 0 }
 
+  // On a crowded track, nearly every train would be waiting for another.
+  if count == 1 or 2 * count >= course.blocks.size or horizon == 0 { supply.close() }
   runners = Ride.new(course).trains[..count].map(train => Runner { train })
-  var timetable = Timetable { runners, horizon, circuits, is_finished: false }
-  for section in 1..=course.blocks.size - count { timetable.clear_from[section] = 0 }
-  timetable
+  Timetable { runners, clear_from, horizon, circuits, follower: Box.of(Follower { state, supply }) }
 }
 
-// A leg for train `i` from this state. Once a guess has been wrong, each leg is worked out on
-// demand.
-pub fn Timetable.next_leg(
+pub fn Timetable.state(self) -> edit F { @home().state }
+
+// Calls `leap` until it returns false. Each call may take one leg for each train.
+pub fn Timetable.drive<F: Owned>(
   edit self,
   course: Course,
-  i: Int,
-  train: Train,
-  commands: Commands,
-) -> Leg {
-  while not @is_finished and @runners[i].legs.is_empty() { @plan(course) }
-  if i < @runners.size and @runners[i].legs.pop_front() is some(leg) {
-    if leg.suits(course, course.bodies[i], train, commands) { return leg }
-    self = Timetable {}
-  }
-
-  Leg.new(course, course.bodies[i], train, commands)
+  leap: pure fn(edit F, edit Supply) -> Bool,
+) {
+  @home().is_paused = false
+  if @home().supply.is_closed { return @home().follow([], leap) }
+  vacant = Timetable<F> { runners: [], clear_from: [], horizon: 0, circuits: 0, follower: none }
+  self = parallel.work_through(
+    replace(edit self, vacant),
+    at_once: course.bodies.size + 1,
+    next: timetable => timetable.next_job(course),
+    run: job => {
+      match take job {
+        :plan(passage) => Job<F>.plan(passage.run(course))
+        :follow(follower, passages) => {
+          var busy = take follower
+          busy.value.follow(passages, leap)
+          Job<F>.follow(busy, [])
+        }
+      }
+    },
+    finish: (timetable, job) => match take job {
+      :plan(passage) => timetable.finish(course, passage)
+      :follow(follower, _) => timetable.follower = follower
+    },
+  )
 }
 
-fn Timetable.plan(edit self, course: Course) {
-  @jobs_left = batch_jobs
-  self = parallel.work_through(
-    replace(edit self, Timetable {}),
-    at_once: course.bodies.size,
-    next: timetable => timetable.next_job(course),
-    run: job => job.run(course),
-    finish: (timetable, job) => timetable.finish(course, job),
-  )
-  @is_finished = @jobs_left > 0
+fn Timetable.home(self) -> edit Follower<F> {
+  edit follower = @follower else panic("the follower is only away during a drive")
+  follower.value
+}
+
+fn Follower.follow(edit self, take passages: List<Passage>, leap: fn(edit F, edit Supply) -> Bool) {
+  for passage in take passages { @supply.add(passage.index, take passage.legs) }
+  while not @is_paused and @supply.is_ready() { @is_paused = not leap(edit @state, edit @supply) }
+}
+
+fn Timetable.next_job(edit self, course: Course) -> Job<F>? {
+  ready = @next_runner(course)
+  if edit @follower is some(follower) {
+    if follower.value.is_paused { return none }
+    is_all_planned = ready is none and not @runners.any(runner => runner.is_busy)
+    if is_all_planned { follower.value.supply.close() }
+    if follower.value.supply.is_ready() or @planned.size >= passages_per_turn {
+      return :follow(try @follower.take(), replace(edit @planned, []))
+    }
+  }
+
+  // A follower that's been away this long has found a wrong guess, or can't keep up.
+  if @planned.size >= 8 * passages_per_turn { return none }
+  index = try ready
+  edit runner = @runners[index]
+  clear_from = try @clear_from[course.next(runner.train.section)].take()
+  runner.is_busy = true
+  :plan(Passage { index, train: runner.train, tick: runner.tick, clear_from, horizon: @horizon })
+}
+
+// Picks the train that has passed the fewest sections, which keeps them evenly spread.
+fn Timetable.next_runner(self, course: Course) -> Int? {
+  var chosen: Int? = none, fewest = Int.max_value()
+  for i, runner in @runners {
+    if runner.is_busy or runner.tick >= @horizon or runner.sections_passed >= fewest { continue }
+    if @clear_from[course.next(runner.train.section)] is none { continue }
+    (chosen, fewest) = (i, runner.sections_passed)
+  }
+
+  chosen
+}
+
+fn Timetable.finish(edit self, course: Course, take passage: Passage) {
+  edit runner = @runners[passage.index]
+
+  // The controller doesn't reuse a section on the tick that it's vacated.
+  if passage.vacated_at is some(tick) {
+    @clear_from[course.previous(runner.train.section)] = tick + 1
+  }
+
+  @horizon = min(@horizon, passage.horizon)
+  if passage.index == 0 and runner.sections_passed / course.blocks.size >= @circuits {
+    @horizon = min(@horizon, passage.tick)
+  }
+
+  runner = Runner {
+    train: passage.train,
+    tick: passage.tick,
+    sections_passed: runner.sections_passed + 1,
+  }
+
+  @planned.push(passage)
 }
 
 // One train's run through one section.
-type Job {
+type Passage {
   index: Int,
   train: Train,
   tick: Tick,
@@ -88,29 +156,11 @@ type Job {
   vacated_at: Tick? = none,  // When its tail left the section before.
 }
 
-// Picks the train that has passed the fewest sections, which keeps them evenly spread.
-fn Timetable.next_job(edit self, course: Course) -> Job? {
-  if @jobs_left == 0 { return none }
-  var job: Job? = none, fewest = Int.max_value()
-  for index, Runner { train, tick, sections_passed, is_busy, .. } in @runners {
-    if is_busy or tick >= @horizon or sections_passed >= fewest { continue }
-    clear_from = @clear_from[course.next(train.section)] else continue
-    job = Job { index, train, tick, clear_from, horizon: @horizon }
-    fewest = sections_passed
-  }
-
-  chosen = try job
-  @runners[chosen.index].is_busy = true
-  @clear_from[course.next(chosen.train.section)] = none
-  @jobs_left -= 1
-  job
-}
-
-fn Job.run(take self, course: Course) -> Job {
+fn Passage.run(take self, course: Course) -> Passage {
   (section, body) = (@train.section, course.bodies[@index])
   var is_overhanging = units.to_mm(@train.nose) < body.length, has_arrived = false
   var release_at = if section == 0 { units.last_tick } else { @clear_from }
-  @legs.reserve(16)
+  @legs.reserve(10)
   while @train.section == section and @tick < @horizon {
     nose = units.to_mm(@train.nose)
     if is_overhanging and nose >= body.length { (is_overhanging, @vacated_at) = (false, @tick) }
@@ -135,22 +185,4 @@ fn Job.run(take self, course: Course) -> Job {
   }
 
   self
-}
-
-fn Timetable.finish(edit self, course: Course, job: Job) {
-  edit runner = @runners[job.index]
-
-  // The controller doesn't reuse a section on the tick that it's vacated.
-  if job.vacated_at is some(tick) {
-    @clear_from[course.previous(runner.train.section)] = tick + 1
-  }
-
-  @horizon = min(@horizon, job.horizon)
-  if job.index == 0 and runner.sections_passed / course.blocks.size >= @circuits {
-    @horizon = min(@horizon, job.tick)
-  }
-
-  for leg in job.legs { runner.legs.push_back(leg) }
-  (runner.train, runner.tick, runner.is_busy) = (job.train, job.tick, false)
-  runner.sections_passed += 1
 }

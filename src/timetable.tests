@@ -1,40 +1,68 @@
-import ./ride { Sensors, Simulation }
+import ./ride { Ending, Sensors, Simulation }
 import ./samples { odd_layout }
 
-// Runs with and without a timetable, and returns whether that was still in use at the end.
-fn is_kept_to(course: Course, silent_from: Tick) -> Bool {
-  var timetable = Timetable.new(course, units.last_tick, circuits: 2)
-  var planned = Simulation.new(course), plain = Simulation.new(course)
-  while planned.ride.circuit(course) <= 2 {
-    is_silent = planned.ride.tick >= silent_from
-    silent = Sensors { arrival: if is_silent { u32.max_value() } else { 0 } }
-    ending = planned.leap(
-      course,
-      silent,
-      if is_silent { units.last_tick } else { silent_from },
-      (i, train, commands) => timetable.next_leg(course, i, train, commands),
-    )
-
-    while plain.ride.tick < planned.ride.tick {
-      plain_ending = plain.leap(
-        course,
-        silent,
-        planned.ride.tick,
-        (i, train, commands) => Leg.new(course, course.bodies[i], train, commands),
-      )
-      expect plain_ending == if plain.ride.tick == planned.ride.tick { ending } else { none }
-    }
-
-    expect plain.ride.controller == planned.ride.controller
-    if ending is not none { break }
-  }
-
-  not timetable.runners.is_empty()
+// The same ride, with and without planning.
+type Pair {
+  planned: Simulation,
+  plain: Simulation,
+  ending: Ending? = none,
+  is_same: Bool = true,
+  closed_at: Tick? = none,
 }
 
-test "a timetable changes nothing, and is only wrong if a sensor is silent" (seed: u64, tick: u16) {
+// It pauses now and then, as a narrator does.
+fn Pair.leap(edit self, course: Course, silent_from: Tick, edit supply: Supply) -> Bool {
+  is_silent = @planned.ride.tick >= silent_from
+  silent = Sensors { arrival: if is_silent { u32.max_value() } else { 0 } }
+  @ending = @planned.leap(
+    course,
+    silent,
+    if is_silent { units.last_tick } else { silent_from },
+    (i, train, commands) => supply.next_leg(course, i, train, commands),
+  )
+
+  tick = @planned.ride.tick
+  while @plain.ride.tick < tick {
+    ending = @plain.leap(
+      course,
+      silent,
+      tick,
+      (i, train, commands) => Leg.new(course, course.bodies[i], train, commands),
+    )
+    @is_same &= ending == if @plain.ride.tick == tick { @ending } else { none }
+  }
+
+  @is_same &= @plain.ride.controller == @planned.ride.controller
+  if supply.is_closed { @closed_at = @closed_at else tick }
+  tick % 50 != 0 and not @is_over(course)
+}
+
+fn Pair.is_over(self, course: Course) -> Bool {
+  @ending is not none or @planned.ride.circuit(course) > 2
+}
+
+fn run_pair(course: Course, silent_from: Tick, circuits_planned: Int) -> Timetable<Pair> {
+  pair = Pair { planned: Simulation.new(course), plain: Simulation.new(course) }
+  var timetable = Timetable.new(course, units.last_tick, circuits_planned, pair)
+  while not timetable.state().is_over(course) {
+    timetable.drive(course, (state, supply) => state.leap(course, silent_from, edit supply))
+  }
+
+  timetable
+}
+
+test "planning changes nothing, even if it's wrong or ends early" (seed: u64, tick: u16) {
   course = Course.new(odd_layout(seed, most_devices: 16))
+  expect run_pair(course, each(tick, units.last_tick), circuits_planned: each(1, 2)).state().is_same
+}
+
+test "with working sensors and room to move, no guess is wrong" (seed: u64) {
+  course = Course.new(odd_layout(seed, most_devices: 16))
+  timetable = run_pair(course, units.last_tick, circuits_planned: 99)
   is_roomy = 1 < course.bodies.size and 2 * course.bodies.size < course.blocks.size
-  expect is_kept_to(course, silent_from: units.last_tick) == is_roomy
-  _ = is_kept_to(course, silent_from: tick)
+
+  // The planning also ends if it comes to a failure, which brings the horizon in.
+  if is_roomy and timetable.horizon == units.last_tick {
+    expect timetable.state().closed_at is none
+  }
 }
