@@ -88,7 +88,7 @@ inline fn Roll.under(
 ) {
   loop {
     var place: Size = @place, speed: Speed = @speed, ticks_left: Size = @ticks_left
-    while ticks_left > 0 and units.to_mm(place) < cells {
+    while ticks_left > 0 and place < units.from_mm(cells) {
       drag = forces.air.drag(speed) else break
       force = estimate(units.to_mm(place)) else break
       next = speed - force - drag
