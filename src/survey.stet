@@ -144,16 +144,39 @@ pub fn first_safe_tick(failing: [FailingRange], tick: Tick) -> Tick {
   safe
 }
 
-// The safe stop after which this train takes longest to park, or `to_beat` if that's slower.
-pub fn Survey.slowest(self, failing: [FailingRange], to_beat: SafeStop) -> SafeStop {
+// The safe stop that takes longest to park, given the first tick at which one is safe.
+//
+// Thousands of stops on a lift can take nearly the same time, and telling them apart is slow. So
+// this looks only above a bar, which starts high and is lowered until some stop clears it.
+pub fn slowest_stop(surveys: [Survey], failing: [FailingRange], first_safe: Tick) -> SafeStop {
+  var bar = surveys.filter_map(survey => survey.likeliest()?.forecast.longest).max() else 0
+  loop {
+    // Even if every train is still, it takes a tick to find that out.
+    bar = max(bar * 2 / 3, 1)
+    to_beat = SafeStop { pressed_at: first_safe, ticks_to_park: bar }
+    var slowest = copy to_beat
+    for stop in parallel.map(surveys, survey => survey.slowest(failing, to_beat)) {
+      if stop.is_slower_than(slowest) { slowest = stop }
+    }
+
+    if slowest != to_beat or bar == 1 { return slowest }
+  }
+}
+
+fn Survey.likeliest(self) -> Span? {
+  @spans.max_by(span => if span.forecast.outcome == :parked { span.forecast.longest } else { 0 })
+}
+
+fn Survey.slowest(self, failing: [FailingRange], to_beat: SafeStop) -> SafeStop {
   var slowest = copy to_beat
 
   // The likeliest span goes first, so that its time rules out most of the others.
-  if @spans.max_by(span => span.forecast.longest) is some(span) {
-    @search(span, failing, edit slowest)
+  likeliest = @likeliest() else return slowest
+  @search(likeliest, failing, edit slowest)
+  for span in @spans {
+    if span.branches.first != likeliest.branches.first { @search(span, failing, edit slowest) }
   }
 
-  for span in @spans { @search(span, failing, edit slowest) }
   slowest
 }
 

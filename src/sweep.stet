@@ -51,13 +51,10 @@ fn try_stops(course: Course, legs: [List<TimedLeg>], start: Tick, end: Tick) -> 
     findings.add_failed(window)
   }
 
-  // Even if every train is still, it takes a tick to find that out.
-  quickest = SafeStop { pressed_at: survey.first_safe_tick(failing, start), ticks_to_park: 1 }
-  if quickest.pressed_at < end {
+  first_safe = survey.first_safe_tick(failing, start)
+  if first_safe < end {
     findings.add_parked(end - start - findings.failed)
-    for stop in parallel.map(surveys, one => one.slowest(failing, quickest)) {
-      findings.note_time(stop)
-    }
+    findings.note_time(survey.slowest_stop(surveys, failing, first_safe))
   }
 
   findings
