@@ -38,6 +38,21 @@ while read -r command && read -r failure; do
   expect_text out "FAILED: $failure."
 done < failures
 
+# Only the built program has threads. These checksums are of what it printed before it was tuned,
+# when it stepped every tick and every branch.
+expect_sum() {
+  [ "$(cksum < out)" = "$1" ] || { echo "the output has changed: $(head -n 20 out)"; exit 1; }
+}
+
+for cores in 1 2 4; do
+  expect_exit 1 env STET_CORES=$cores "$PROGRAM" check club.json
+  expect_sum '279030375 3854'
+  expect_exit 0 env STET_CORES=$cores "$PROGRAM" run club.json --circuit 12
+  expect_sum '3450138919 366236'
+  expect_exit 1 env STET_CORES=$cores "$PROGRAM" run club.json --silence 'lift 13.exit=700000'
+  expect_sum '1084308156 30975'
+done
+
 expect_exit 2 "$PROGRAM" run missing
 expect_text err 'no such file or folder'
 

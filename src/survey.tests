@@ -1,0 +1,62 @@
+import random
+import ./controller { all_hold }
+import ./course { Course }
+import ./forecast { Forecaster }
+import ./samples { any_commands, any_train, odd_layout }
+import ./terrain { Outcome }
+import ./train { Train }
+
+// The ticks that a train takes to come to its end after a stop, a step at a time.
+fn plain_fate(course: Course, start: Train) -> (Int, Outcome) {
+  var train = copy start, ticks = 1
+  loop {
+    match train.step(course, course.bodies[0], all_hold) {
+      :moving => ticks += 1
+      :held => return (ticks, :parked)
+      :failed(mishap) => return (ticks, :failed(mishap, train.section))
+    }
+  }
+}
+
+// Three trains take one leg, at the same tick or nearly, so that their failures race and tie.
+test "the first failure wins, and the slowest stop is one at which no train fails" (seed: u64) {
+  var rng = random.new(seed)
+  course = Course.new(odd_layout(seed))
+  (body, commands) = (course.bodies[0], any_commands(edit rng))
+  leader = Leg.new(course, body, any_train(edit rng, course), commands, most: 60)
+  if leader.ticks < 5 { return }
+  end = leader.ticks - 4
+  legs = List.filled_by(3, _ => {
+    start = leader.after(course, body, rng.below(3))
+    nudge = if leader.pace == :resting { 0 } else { rng.below(2) * rng.below(100_000) }
+    nudged = Train { ..start, speed: i32(start.speed + nudge) }
+    [TimedLeg { tick: 0, leg: Leg.new(course, body, nudged, commands, most: end) }]
+  })
+
+  if legs.any(one => one[0].leg.ticks < end or one[0].leg.motion is :failed(_)) { return }
+  forecaster = Forecaster.new(course, body)
+  surveys = List.filled_by(3, i => Survey.new(Route { forecaster, legs: legs[i] }, 0, end))
+  failing = failing_ranges(surveys)
+
+  var slowest: SafeStop? = none
+  for tick in 0..Int(end) {
+    fates = legs.map(one => plain_fate(course, one[0].leg.after(course, body, tick)))
+    culprits = [0, 1, 2].filter(i => fates[i].1 != :parked)
+    range = failing.first_where(found => found.first <= tick < found.end)
+    if culprits.min_by(i => (fates[i].0, i)) is some(first) {
+      expect range is some(found)
+        and (found.train, found.span.forecast.outcome) == (first, fates[first].1)
+      continue
+    }
+
+    expect range is none
+    ticks_to_park = max(fates[0].0, max(fates[1].0, fates[2].0))
+    if ticks_to_park > (slowest?.ticks_to_park else 0) {
+      slowest = SafeStop { pressed_at: tick, ticks_to_park }
+    }
+  }
+
+  if slowest is some(stop) {
+    expect slowest_stop(surveys, failing, first_safe_tick(failing, 0)) == stop
+  }
+}
