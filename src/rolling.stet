@@ -25,6 +25,8 @@ inline fn Limits.allow(self, speed: Fixed) -> Bool { @slowest <= speed <= @faste
 // The drag's doubt grows with the top speed, so a roll ends once it has gained this much.
 const max_gain: Fixed = units.from_mm_per_second(8000)
 
+const ticks_worth_estimating = 3
+
 // Rolls on for up to `cells` cells from `front`. All of `resistance` slows the train on each tick.
 pub fn Roll.over(
   edit self,
@@ -43,7 +45,13 @@ pub fn Roll.over(
     run = min(ramp.cells, cells - cell)
     grip = Grip { ..resistance, strength: resistance.strength + resistance.growth * cell }
     @place -= units.from_mm(cell)
-    @over_ramp(Forces { ramp, share: body.share_per_mm, grip, air }, run, bounded)
+    forces = Forces { ramp, share: body.share_per_mm, grip, air }
+    if units.from_mm(run) > ticks_worth_estimating * @speed {
+      @over_ramp(forces, run, bounded)
+    } else {
+      while units.to_mm(@place) < run and @step(forces, run, bounded) {}
+    }
+
     is_stopped_short = units.to_mm(@place) < run
     @place += units.from_mm(cell)
     if is_stopped_short { return }
@@ -117,6 +125,11 @@ fn Roll.step(edit self, forces: Forces, cells: RampCells, limits: Limits) -> Boo
 data Line { start: Scaled, slope: ScaledSlope, doubt: u32 }
 
 inline fn Line.of_pull(ramp: Ramp, share: Share) -> Line {
+  // On the level the pull is a whole number, so an estimate would always be in doubt.
+  if ramp.is_constant() {
+    return Line { start: train.pull(ramp.rise(0), share) << 32, slope: 0, doubt: 0 }
+  }
+
   per_mm = F64((share * units.gravity) << 8)
 
   // The rise is rounded either way, and so is this line's slope. The mean slope is rounded down.
@@ -140,15 +153,11 @@ data Air { per_meter: Fixed, multiplier: u32, doubt: u64 }
 // The multiplier is rounded up, and the exact formula rounds the square down.
 inline fn Air.new(per_meter: Fixed, fastest: Speed) -> Air {
   multiplier = u32((per_meter << 16).ceil_div(1000))
-  Air {
-    per_meter,
-    multiplier,
-    doubt: u64(fastest * fastest * per_meter.sign() + units.from_mm(multiplier)),
-  }
+  Air { per_meter, multiplier, doubt: u64(fastest * fastest + units.from_mm(multiplier)) }
 }
 
 inline fn Air.drag(self, speed: Speed) -> Fixed? {
   (square, multiplier) = (u64(speed * speed), u64(@multiplier))
   (whole, fraction) = (square.mul_high(multiplier), square *% multiplier)
-  if fraction < @doubt { none } else { Int(whole) }
+  if fraction < @doubt and whole > 0 { none } else { Int(whole) }
 }

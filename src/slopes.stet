@@ -85,6 +85,11 @@ pub inline fn Ramp.unrounded_rise(self) -> F64 { F64(@front.sum - @back.sum) * m
 
 pub inline fn Ramp.rise_per_cell(self) -> F64 { F64(@front.slope - @back.slope) * mm_per_unit }
 
+// Whether the rise is the same in every cell, with no rounding, as it is on the level.
+pub inline fn Ramp.is_constant(self) -> Bool {
+  @front.slope == @back.slope and @front.slope % (1 << spare_bits) == 0
+}
+
 // The rise once the train has gone on by `cell` cells.
 pub inline fn Ramp.rise(self, cell: RampCell) -> Fixed {
   ((@front.after(cell).sum >> spare_bits) - (@back.after(cell).sum >> spare_bits)) << dropped_bits

@@ -150,38 +150,39 @@ pub fn first_safe_tick(failing: [FailingRange], tick: Tick) -> Tick {
 // this looks only above a bar, which starts high and is lowered until some stop clears it.
 pub fn slowest_stop(surveys: [Survey], failing: [FailingRange], first_safe: Tick) -> SafeStop {
   var bar = surveys.filter_map(survey => survey.likeliest()?.forecast.longest).max() else 0
-  loop {
-    // Even if every train is still, it takes a tick to find that out.
-    bar = max(bar * 2 / 3, 1)
-    to_beat = SafeStop { pressed_at: first_safe, ticks_to_park: bar }
-    var slowest = copy to_beat
-    for stop in parallel.map(surveys, survey => survey.slowest(failing, to_beat)) {
+
+  // Even if every train is still, it takes a tick to find that out.
+  var slowest = SafeStop { pressed_at: first_safe, ticks_to_park: 1 }
+  while slowest.ticks_to_park < bar {
+    bar = if slowest.ticks_to_park > 1 { slowest.ticks_to_park } else { bar * 2 / 3 }
+    for stop in parallel.map(surveys, survey => survey.slowest(failing, bar, to_beat: slowest)) {
       if stop.is_slower_than(slowest) { slowest = stop }
     }
-
-    if slowest != to_beat or bar == 1 { return slowest }
   }
+
+  slowest
 }
 
 fn Survey.likeliest(self) -> Span? {
   @spans.max_by(span => if span.forecast.outcome == :parked { span.forecast.longest } else { 0 })
 }
 
-fn Survey.slowest(self, failing: [FailingRange], to_beat: SafeStop) -> SafeStop {
-  var slowest = copy to_beat
-
+fn Survey.slowest(self, failing: [FailingRange], bar: Int, to_beat: SafeStop) -> SafeStop {
   // The likeliest span goes first, so that its time rules out most of the others.
-  likeliest = @likeliest() else return slowest
-  @search(likeliest, failing, edit slowest)
+  likeliest = @likeliest() else return to_beat
+  var slowest = copy to_beat
+  if likeliest.forecast.longest >= bar { @search(likeliest, failing, bar, edit slowest) }
   for span in @spans {
-    if span.branches.first != likeliest.branches.first { @search(span, failing, edit slowest) }
+    if span.forecast.longest >= bar and span.branches.first != likeliest.branches.first {
+      @search(span, failing, bar, edit slowest)
+    }
   }
 
   slowest
 }
 
-fn Survey.search(self, span: Span, failing: [FailingRange], edit slowest: SafeStop) {
-  if span.forecast.longest < slowest.ticks_to_park { return }
+// A stop that has been stepped to its end counts even if it turns out to be below the bar.
+fn Survey.search(self, span: Span, failing: [FailingRange], bar: Int, edit slowest: SafeStop) {
   pressed_at = first_safe_tick(failing, span.branches.first)
   at_worst = SafeStop { pressed_at, ticks_to_park: span.longest_from(pressed_at) }
   if pressed_at >= span.branches.end or not at_worst.is_slower_than(slowest) { return }
@@ -190,8 +191,9 @@ fn Survey.search(self, span: Span, failing: [FailingRange], edit slowest: SafeSt
     return
   }
 
+  if at_worst.ticks_to_park < bar { return }
   (early, late) = span.refine(@route)
-  rest = late else return @search(early, failing, edit slowest)
+  rest = late else return @search(early, failing, bar, edit slowest)
   parts = if rest.forecast.longest > early.forecast.longest { [rest, early] } else { [early, rest] }
-  for part in parts { @search(part, failing, edit slowest) }
+  for part in parts { @search(part, failing, bar, edit slowest) }
 }
