@@ -4,12 +4,15 @@
 // Picture a particle that goes from the middle of one step to the middle of the next, slowing
 // evenly by just what the train loses in that tick. It keeps the train's time exactly, and its
 // energy, speed² / 2, falls in each millimeter by that tick's force. Its place is taken half a
-// millimeter back, so that the middle of a cell is a whole number. Its energy E then follows E'
-// = -force - drag * E, except that the train rounds its forces, and reads them once in a tick and
-// once in a cell. A Piece solves that equation, and bounds what the three exceptions can add up to.
+// millimeter back, so that the middle of a cell is a whole number. Its energy E then follows
+//
+//     E' = -force - drag * E
+//
+// except that the train rounds its forces, and reads them once in a tick and once in a cell. A
+// Piece solves that equation, and bounds what the three exceptions can add up to.
 import ./terrain { Stretch, Terrain, noise }
-import ./units
 import ./train
+import ./units
 
 // The bounds don't hold above this speed, which is twice what a train can reach.
 pub const speed_limit = 32.0
@@ -40,7 +43,8 @@ pub inline fn Piece.new(terrain: Terrain, whole: Stretch, top_speed: F64) -> Pie
     1.0 / 2.0 - z * (1.0 / 6.0) + z * z * (1.0 / 24.0 - z * (1.0 / 120.0) + z * z * (1.0 / 720.0))
   first = 1.0 - z * second
 
-  // Each change in the force is felt up to half a cell early or late. It's also within half a step.
+  // Each change in the force is felt up to half a cell early or late, and for a slow train only up
+  // to half a step. The terms without `length` are for the cells and ticks that straddle the ends.
   by_cells = (length + top_speed + 1.0) / 2.0 + top_speed * top_speed
   by_steps = (length * top_speed + 1.0) / 2.0
   sampling = stretch.change.abs() * min(by_cells, by_steps)
@@ -82,6 +86,7 @@ pub inline fn Piece.after(self, energy: F64) -> F64 { energy * @kept - @work }
 
 // The most ticks that a train with at least `energy` takes to cross, or none if it might stop.
 pub inline fn Piece.slowest_crossing(self, terrain: Terrain, energy: F64) -> F64? {
+  // A train can only stop from a speed that one tick takes below the sticking speed.
   last_speed = sticking_speed + max(@strongest_force(terrain.steepest), 0.0)
   spare = @slack + @margin + last_speed * last_speed / 2.0
   curve = @curve(terrain, energy)

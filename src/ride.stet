@@ -24,7 +24,7 @@ pub data Failure { mishap: Mishap, train: Int, state: Train }
 // A ride ends at its first failure, or when every train is held and will stay that way.
 pub data Ending { tick: Tick, failure: Failure? }
 
-// Everything that changes. It holds no pointers, so a branch of a run starts with a plain copy.
+// Everything that changes. It holds no pointers, so it's cheap to copy.
 pub type Ride {
   pub readonly tick: Tick = 0,  // How many steps it has taken.
   dispatches: Size = 0,

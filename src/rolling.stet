@@ -5,7 +5,6 @@
 // chain of their exact formulas. An estimate is high by less than its `doubt`, so it rounds down to
 // the exact value unless it's just above a whole number. About one tick in 60 is, and uses the
 // formulas.
-import hint
 import ./contact { Grip }
 import ./course { Body, Course }
 import ./slopes { Ramp, RampCell }
@@ -25,6 +24,7 @@ inline fn Limits.allow(self, speed: Fixed) -> Bool { @slowest <= speed <= @faste
 // The drag's doubt grows with the top speed, so a roll ends once it has gained this much.
 const max_gain: Fixed = units.from_mm_per_second(8000)
 
+// A ramp has to last longer than this to repay setting up its estimates.
 const ticks_worth_estimating = 3
 
 // Rolls on for up to `cells` cells from `front`. All of `resistance` slows the train on each tick.
@@ -67,7 +67,6 @@ type ScaledSlope = Int where -(1 << 46) <= it <= 1 << 46
 
 // Each case gets a loop of its own, without the terms that stay the same.
 fn Roll.over_ramp(edit self, forces: Forces, cells: RampCells, limits: Limits) {
-  hint.no_inline()
   var line = Line.of_pull(forces.ramp, forces.share)
   (strength, growth) = (Scaled(forces.grip.strength), ScaledSlope(forces.grip.growth))
   if growth != 0 {
@@ -111,7 +110,6 @@ inline fn Roll.under(
 
 // Takes one tick by the exact formulas, unless the roll is over.
 fn Roll.step(edit self, forces: Forces, cells: RampCells, limits: Limits) -> Bool {
-  hint.no_inline()
   cell = units.to_mm(@place)
   if @ticks_left == 0 or cell >= cells { return false }
   pull = train.pull(forces.ramp.rise(cell), forces.share)

@@ -1,7 +1,7 @@
 // Branches an emergency stop from every tick of one circuit.
 import parallel
 import ./course { Course }
-import ./findings { Findings, SafeStop, Window }
+import ./findings { Findings, Window }
 import ./forecast { Forecaster }
 import ./ride { Ending, Failure, Sensors, Simulation }
 import ./route { Route, TimedLeg }

@@ -1,5 +1,5 @@
 import random
-import ./findings { record_stop }
+import ./findings { SafeStop, record_stop }
 import ./replay { Script }
 import ./ride { Ending, Ride, plain_step }
 import ./samples { altered_garden, odd_layout }
