@@ -5,6 +5,8 @@
 - **What is a silent sensor?** We take it to be one that reports nothing, which the controller can tell from a report of "no train". A sensor that lies isn't modeled.
 - **Should `check` also try silent sensors?** The spec branches only emergency stops, so we don't. `run --silence` tries one case at a time.
 - **Does an emergency stop close a brake on a train that's already released?** We say yes: every brake closes and every chain stops. That train may still slide on into the section that was reserved for it, which isn't an overrun.
+- **Must every branch be stepped to its end?** We say no, as long as the answer for every tick is exactly what stepping would give. `check` settles neighboring branches together where bounds leave only one outcome, and steps the rest.
+- **Must the slope table have a row for each millimeter?** We say no. The millimeters of a straight share a row, which holds their slope and the prefix sum before them, and gives the same sums.
 - **How large can a coaster be?** The spec gives no limits, but fixed point and a small state need some. README.md lists ours, such as 8 trains and 32 sections.
 
 ## Rules that must always hold
@@ -14,6 +16,7 @@
 4. My ride is called safe only if a stop at every tick of the circuit leaves every train parked at a lift or a brake.
 5. Every failure that I'm shown comes with a run that reproduces it exactly.
 6. A train has no motor: away from the lifts and brakes, nothing that the controller does affects it.
+7. No shortcut changes an answer: I get what stepping every tick of every branch would give, on any number of cores.
 
 ## Other rules
 - The first train starts on the station's arrival sensor, and the others on those of the devices behind it, in the layout's order.

@@ -64,14 +64,32 @@ A device has a `name` and a `kind`, and runs `from` one distance `to` another. I
 | File in src/ | What it has |
 |-|-|
 | layout, course | The builder's file, and its form in fixed point (units) |
-| slopes | The prefix-summed slope table, which gives the pull on a whole train in two reads |
-| train | One tick of one train |
+| slopes | The prefix-summed slope table, which gives the pull on a whole train from two rows. The millimeters of a straight share a row |
+| train | One tick of one train. This defines the physics |
+| contact, rolling, legs | Many ticks of one train at once, with exactly the same result |
 | controller, sections, separation | The block controller, which keeps sections as bits, and its proof |
-| ride | Trains, sensors and controller together. Its state is under 200 bytes, with no pointers |
-| sweep, branches, findings, report | `check` |
+| ride, simulation | Trains, sensors and controller together, from one event to the next. A ride's state is under 200 bytes, with no pointers |
+| timetable, supply | Legs that other cores work out ahead. One is used only if the controller then gives the commands that it assumed |
+| terrain, energy, forecast | Bounds on how and when a train ends up after a stop, for many ticks at once |
+| sweep, route, spans, survey, findings, report | `check` |
 | replay, narration | `run` |
 
-`check` uses all cores, and only runs a train again if stopping a tick later could change its fate. On four cores, the garden's 30,764 stops take 0.03 s, where running a copy of the whole ride for each takes 1.1 s on one. The 29 million stops in test/largest.py take 12 s and 14 MB. A nearly frictionless track, on which trains coast for minutes, can take over a minute.
+`check` finds the outcome of a stop at every tick, but doesn't step every branch to its end. Neighboring branches are settled together when bounds on their energy, which allow for all the rounding, leave only one outcome. The others are copied and stepped in fixed point, as is every stop whose time or place is printed.
+
+## Speed
+
+These times are for four cores, and include about 1.5 ms to start the program.
+
+| Command | Time | Memory |
+|-|-|-|
+| `check layouts/garden.json`, 30,764 stops | 3 ms | 2.2 MB |
+| `check layouts/club.json`, 614,192 stops on 250 m with 8 trains | 10 ms | 3.5 MB |
+| The first `run` that it prints | 6 ms | 2.8 MB |
+| `check` on the layout in test/largest.py, 29 million stops | 14 ms | 3.5 MB |
+
+`bench/trials.py FOLDER PROGRAM` times twenty variants of the club layout, which take 0.25 s in all.
+
+The bounds help little in two cases, where a check can take a second or more. One is a track with a height for every millimeter. The other is when thousands of stops nearly tie for the slowest, as on a very slow lift with a level top and almost no friction.
 
 ## What's proved
 
@@ -79,13 +97,15 @@ A device has a `name` and a `kind`, and runs `from` one distance `to` another. I
 - A silent sensor frees nothing. A section becomes free only when its exit sensor reports a train and later reports none. No device is told to bring a train to a sensor that's silent.
 - Two trains never share a section, whichever sensors are silent, as long as none overruns or rolls back and no sensor lies. This is proved of the real controller, on a model of which sections the trains are in. That the simulated trains and sensors keep to that model is only tested.
 - After an emergency stop, the controller tells every device to hold, on every later tick.
-- A train's step reports an overrun whenever it leaves a section unreleased, and reports it held only if it's standing still on a device. Between devices, no command changes how it moves.
+- A train's single step reports an overrun whenever it leaves a section unreleased, and reports it held only if it's standing still on a device. Between devices, no command changes how it moves.
 - The tally is safe only if no stop that was recorded in it failed, and its ranges of ticks add up to the number that did.
 
 ## What's only tested
 
 - The physics, against textbook formulas, and the slope table, against floating point. Neither has been compared with a real model, so measure your own friction and grip.
-- That `check` tries every tick, and that each branch ends just as a copy of the whole ride does, on two dozen generated layouts.
+- That taking many ticks at once, as both commands do, gives just what single steps of the trains and the controller would.
+- That the bounds on a train's energy and time hold. src/energy.stet gives the reasoning, and tests compare them with single steps, on generated layouts and on both sides of the speeds at which the outcome changes.
+- That `check` covers every tick, counts a stop as failed if any train fails, and reports just what running a copy of the whole ride for each stop does. That's compared in full on two dozen generated layouts, and at chosen ticks on more.
 - That each printed run reproduces its failure exactly.
 - Loading times, throughput, reading layouts and the printed text.
 
