@@ -2,7 +2,7 @@
 import ./layout { max_trains }
 import ./sections { Section, SectionCount, Sections, has, station }
 
-part separation
+part loading, separation
 
 // What one kind of sensor reports in each section. A sensor that's in neither set is silent.
 pub data Reports { covered: Sections, clear: Sections } where covered & clear == 0
@@ -48,6 +48,8 @@ pub type Controller {
 
 // Starts up, with each train standing on an arrival sensor.
 pub fn Controller.new(plan: Plan, readings: Readings) -> Controller {
+  claim result.is_between_loads() and result.next_to_load == 0
+
   Controller { reserved: sections.all(plan.section_count) & ~readings.arrival.clear }
 }
 
@@ -91,6 +93,22 @@ pub fn Controller.step(edit self, plan: Plan, readings: Readings) -> Commands {
     }
   } by bits
 
+  // The station releases a train exactly when it has had its loading time and the way is clear.
+  spec loading_time = plan.loading_time(old @next_to_load)
+  claim is_dispatch(old self, self)
+    == (not @is_stopped
+      and has(@entered & @arrived & ~old @released, 0)
+      and old @ticks_loaded >= loading_time
+      and is_known_clear(old @reserved, readings, 0, 1))
+
+  // A tick counts toward loading only if a train is waiting, and the next train starts from none.
+  claim if is_dispatch(old self, self) {
+    @ticks_loaded == 0 and @next_to_load == (old @next_to_load + 1) % plan.loading_ticks.size
+  } else {
+    is_loading = not @is_stopped and @has_train_to_load() and old @ticks_loaded < loading_time
+    @ticks_loaded == old @ticks_loaded + Int(is_loading) and @next_to_load == old @next_to_load
+  }
+
   // No train is driven toward an arrival sensor that's silent.
   claim result.receive & ~readings.arrival.clear == 0 by bits
 
@@ -122,6 +140,15 @@ pub fn Controller.step(edit self, plan: Plan, readings: Readings) -> Commands {
 // readings have to stay the same. Returns how many it skipped.
 pub inline fn Controller.wait(edit self, plan: Plan, before: Controller, most: Size) -> Size {
   claim self == Controller { ..old self, ticks_loaded: @ticks_loaded }
+  claim result <= most
+
+  // Loading gains just the ticks that are skipped, and never runs past its time.
+  claim if old self == before {
+    @ticks_loaded == old @ticks_loaded and result == most
+  } else {
+    @ticks_loaded == old @ticks_loaded + result
+      and (result == 0 or @ticks_loaded <= plan.loading_time(@next_to_load))
+  }
 
   if self == before { return most }
   if self != Controller { ..before, ticks_loaded: @ticks_loaded } { return 0 }

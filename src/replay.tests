@@ -1,5 +1,5 @@
 import ./ride { Ride }
-import ./samples { garden }
+import ./samples { garden, odd_layout }
 
 // Shows `watch` the ride before and after each leap.
 pub fn play(course: Course, script: Script, watch: fn(Ride, Ride)) -> Ending? {
@@ -31,4 +31,22 @@ test "a silent sensor halts the ride, and no train is released into its section"
   })
 
   expect ending is some(Ending { failure: none, .. })
+}
+
+// The controller only counts dispatches, so this checks that it's counting for the right train.
+test "the station keeps each train for its own loading time" (seed: u64) {
+  layout = odd_layout(seed, most_devices: 12)
+  course = Course.new(layout)
+  sensor = units.from_mm(course.blocks[0].sensor)
+  var arrived_at: Tick? = none, clear_from = 0
+  _ = play(course, Script { circuits: 3 }, (before, after) => {
+    if sections.has(before.controller.reserved, 1) { clear_from = before.tick + 1 }
+    waiting = before.trains.find_where(train => train.section == 0 and train.nose >= sensor)
+    arrived_at = waiting.map(_ => arrived_at else before.tick)
+    if sections.has(after.controller.released & ~before.controller.released, 0) {
+      (some(i), some(arrival)) = (waiting, arrived_at) else panic("no train had arrived")
+      loading = (layout.trains[i].loading * 1000).to_int(:down)
+      expect before.tick == max(arrival + loading, clear_from)
+    }
+  })
 }
