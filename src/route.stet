@@ -14,6 +14,8 @@ pub data Route { forecaster: Forecaster, legs: [TimedLeg] }
 
 // Starts from the leg that has the tick, or from `earlier` if that's nearer.
 pub fn Route.waypoint(self, tick: Tick, earlier: Waypoint? = none) -> Waypoint {
+  claim result.tick == tick
+
   var timed = copy @legs[@leg_at(tick)]
   if earlier is some(known) and known.tick > timed.tick {
     (timed.tick, timed.leg.start) = (known.tick, known.train)

@@ -11,11 +11,14 @@ import ./train { Train }
 import ./units { Tick }
 
 // One train's branches, for the stops from tick `first` up to `end`.
-pub data Branches { first: Tick, end: Tick, origin: Origin }
+pub data Branches { first: Tick, end: Tick, origin: Origin } where first < end
 
 pub type Origin =
   | apart(first: Train, end: Train)  // Each leaves the route at its own tick.
   | common(Trip)  // They all go the way of the first, which has been stepped this far.
+  | held(Train)  // It's already held, and each takes a tick to find that it stays so.
+
+pub spec fn Branches.has(self, tick: Int) -> Bool { @first <= tick < @end }
 
 // If there's more than one tick between the waypoints, the train has to be moving at all of them,
 // and enter one new section at most.
@@ -38,8 +41,24 @@ pub fn Branches.coasting(first: Tick, to: Waypoint) -> Branches {
 // Branches that are known to have the same outcome.
 pub data Span { branches: Branches, forecast: Forecast }
 
+// The spans go from `first` up to `end`, with no gap and no overlap.
+pub spec fn is_tiling(spans: [Span], first: Int, end: Int) -> Bool {
+  if spans.is_empty() { return first == end }
+  spans[0].branches.first == first
+    and spans[spans.size - 1].branches.end == end
+    and every i in 1..spans.size { spans[i - 1].branches.end == spans[i].branches.first }
+}
+
+pub proof fn tilings_join(early: [Span], late: [Span], first: Int, middle: Int, end: Int) {
+  require is_tiling(early, first, middle), is_tiling(late, middle, end)
+
+  claim is_tiling(early + late, first, end)
+}
+
 // Adds spans that cover the branches, in order.
 pub fn Branches.resolve(self, route: Route, edit spans: List<Span>) {
+  claim (old spans).is_prefix_of(spans) and is_tiling(spans[old spans.size..], @first, @end)
+
   if @forecast(route) is some(forecast) {
     spans.push(Span { branches: self, forecast })
     return
@@ -65,7 +84,11 @@ pub fn Branches.resolve(self, route: Route, edit spans: List<Span>) {
 
 // Whether the branches have been stepped to their end, so that the forecast is exact.
 pub fn Span.is_settled(self) -> Bool {
-  @branches.origin is :common(trip) and trip.motion != :moving
+  match @branches.origin {
+    :apart(_, _) => false
+    :common(trip) => trip.motion != :moving
+    :held(_) => true
+  }
 }
 
 // No branch fails before this tick.
@@ -77,7 +100,7 @@ pub fn Span.latest(self) -> Tick { @branches.end - 1 + @longest_from(@branches.e
 // The most ticks that a branch takes, if it's stopped at `tick` or later.
 pub fn Span.longest_from(self, tick: Tick) -> Int {
   match @branches.origin {
-    :apart(_, _) => @forecast.longest
+    :apart(_, _) | :held(_) => @forecast.longest
     :common(_) => @forecast.longest - (tick - @branches.first)
   }
 }
@@ -102,6 +125,7 @@ pub fn Branches.fate(self, route: Route, pressed_at: Tick) -> Waypoint {
       motion: :moving,
     }
     :common(trip) => trip
+    :held(train) => Trip { end: train, ticks: pressed_at - @first, motion: :moving }
   }
 
   whole = step_on(route, so_far, units.last_tick)
@@ -139,10 +163,13 @@ fn Branches.forecast(self, route: Route) -> Forecast? {
         longest: ticks,
       }
     }
+    :held(_) => Forecast { outcome: :parked, soonest: 1, longest: 1 }
   }
 }
 
 fn Branches.refine(self, route: Route) -> (Branches, Branches?) {
+  claim @is_divided_into(result.0, result.1)
+
   match @origin {
     :apart(first, end) => {
       (from, to) = (Waypoint { tick: @first, train: first }, Waypoint { tick: @end, train: end })
@@ -153,5 +180,15 @@ fn Branches.refine(self, route: Route) -> (Branches, Branches?) {
       further = step_on(route, trip, route.forecaster.price + trip.ticks / 4)
       (Branches { ..self, origin: :common(further) }, none)
     }
+    :held(_) => panic("a held train's branches are settled")
   }
+}
+
+pub spec fn Branches.is_divided_into(self, early: Branches, late: Branches?) -> Bool {
+  early.first == @first
+    and if late is some(rest) {
+      early.end == rest.first and rest.end == @end
+    } else {
+      early.end == @end
+    }
 }

@@ -4,39 +4,55 @@ import parallel
 import ./findings { SafeStop }
 import ./legs { Leg }
 import ./route { Route, TimedLeg }
-import ./spans { Branches, Span }
+import ./spans { Branches, Span, is_tiling, tilings_join }
 import ./units { Tick }
 
-// The spans are in order. They leave out the ticks when the train is held, since it then stays so.
-pub data Survey { route: Route, spans: List<Span> }
+pub type Survey {
+  pub readonly route: Route,
+  pub readonly start: Tick,
+  pub readonly end: Tick,
+  pub readonly spans: List<Span>,
+}
+  // Every tick is in exactly one span.
+  claim is_tiling(@spans, @start, @end)
 
 // Covers the stops from `start` up to `end`.
 pub fn Survey.new(take route: Route, start: Tick, end: Tick) -> Survey {
-  spans = parallel.map(phases(route.legs, start, end), phase => phase.spans(route)).flatten()
-  Survey { route, spans }
+  claim result.start == start and result.end == end
+
+  found = phases(route.legs, start, end)
+  parts = parallel.map(found, phase => phase.spans(route))
+  var spans = List<Span>()
+  for i, part in parts {
+    invariant is_tiling(spans, start, if i == 0 { start } else { found[i - 1].end })
+
+    proof tilings_join(spans, part, start, found[i].first, found[i].end)
+    spans.extend(part)
+  }
+
+  Survey { route, start, end, spans }
 }
 
-// Some ticks on which a train is coasting, or passing over devices, or else one that starts or
-// stops it.
+// Some ticks on which a train is resting, coasting or passing over devices, or else one that starts
+// or stops it.
 data Phase { first: Tick, end: Tick, kind: PhaseKind }
-type PhaseKind = coasting | passing | starting_or_stopping
+type PhaseKind = resting | coasting | passing | starting_or_stopping
 
 fn phases(legs: [TimedLeg], start: Tick, end: Tick) -> List<Phase> {
-  var found = List<Phase>(), sections_entered = 0
-  for i, TimedLeg { tick, leg } in legs {
-    phase = Phase {
-      first: max(tick, start),
-      end: legs.get(i + 1)?.tick else end,
-      kind: kind_of(leg),
-    }
+  claim are_consecutive(result, start, end)
 
-    if leg.pace == :resting or phase.first >= phase.end { continue }
+  var found = List<Phase>(), reached = start, sections_entered = 0
+  for i, TimedLeg { tick, leg } in legs {
+    invariant are_consecutive(found, start, reached)
+
+    phase = Phase { first: reached, end: legs.get(i + 1)?.tick else end, kind: kind_of(leg) }
+    if phase.first >= phase.end { continue }
+    if phase.first < tick or phase.end > tick + leg.ticks { break }
+    reached = phase.end
     enters = Int(leg.end.section != leg.start.section)
     sections_entered += enters
     may_join = phase.kind == :coasting or (phase.kind == :passing and sections_entered <= 1)
-    if may_join
-        and found.last() is some(open)
-        and (open.end, open.kind) == (phase.first, phase.kind) {
+    if may_join and found.last()?.kind == phase.kind {
       found[found.size - 1].end = phase.end
     } else {
       found.push(phase)
@@ -44,10 +60,19 @@ fn phases(legs: [TimedLeg], start: Tick, end: Tick) -> List<Phase> {
     }
   }
 
+  if reached != end { panic("a route has a leg for each tick") }
   found
 }
 
+spec fn are_consecutive(phases: [Phase], first: Int, end: Int) -> Bool {
+  if phases.is_empty() { return first == end }
+  phases[0].first == first
+    and phases[phases.size - 1].end == end
+    and every i in 1..phases.size { phases[i - 1].end == phases[i].first }
+}
+
 fn kind_of(leg: Leg) -> PhaseKind {
+  if leg.pace == :resting { return :resting }
   if leg.start.speed == 0 or leg.end.speed == 0 { return :starting_or_stopping }
   if leg.pace == :coasting { :coasting } else { :passing }
 }
@@ -57,7 +82,15 @@ fn kind_of(leg: Leg) -> PhaseKind {
 const cuts = [-256, -16, -1, 0, 1, 16]
 
 fn Phase.spans(self, route: Route) -> List<Span> {
+  claim is_tiling(result, @first, @end)
+
   var spans = List<Span>()
+  if @kind == :resting {
+    held = route.waypoint(@first).train
+    Branches { first: @first, end: @end, origin: :held(held) }.resolve(route, edit spans)
+    return spans
+  }
+
   end = route.waypoint(@end)
   if @kind == :coasting {
     Branches.coasting(@first, end).resolve(route, edit spans)
@@ -67,6 +100,8 @@ fn Phase.spans(self, route: Route) -> List<Span> {
   var from = route.waypoint(@first)
   edge = route.point_of_no_return(from, end)
   for offset in cuts {
+    invariant is_tiling(spans, @first, from.tick)
+
     if not (@first < edge and from.tick < edge + offset < @end) { continue }
     to = route.waypoint(edge + offset, from)
     Branches.apart(from, to).resolve(route, edit spans)
