@@ -18,7 +18,7 @@ pub type Origin =
   | common(Trip)  // They all go the way of the first, which has been stepped this far.
   | held(Train)  // It's already held, and each takes a tick to find that it stays so.
 
-pub spec fn Branches.has(self, tick: Int) -> Bool { @first <= tick < @end }
+pub fn Branches.has(self, tick: Int) -> Bool { @first <= tick < @end }
 
 // If there's more than one tick between the waypoints, the train has to be moving at all of them,
 // and enter one new section at most.
@@ -53,6 +53,14 @@ pub proof fn tilings_join(early: [Span], late: [Span], first: Int, middle: Int, 
   require is_tiling(early, first, middle), is_tiling(late, middle, end)
 
   claim is_tiling(early + late, first, end)
+}
+
+pub proof fn tilings_are_in_order(spans: [Span], first: Int, end: Int) {
+  require is_tiling(spans, first, end)
+
+  claim every j in 0..spans.size {
+    every i in 0..j { spans[i].branches.end <= spans[j].branches.first }
+  }
 }
 
 // Adds spans that cover the branches, in order.
@@ -107,13 +115,19 @@ pub fn Span.longest_from(self, tick: Tick) -> Int {
 
 // One or two spans for the same branches, which are nearer to being settled.
 pub fn Span.refine(self, route: Route) -> (Span, Span?) {
+  claim @branches.is_divided_into(result.0.branches, result.1?.branches)
+  claim result.0.forecast.outcome == @forecast.outcome
+  claim if result.1 is some(late) { late.forecast.outcome == @forecast.outcome }
+
   (early, late) = @branches.refine(route)
   (@part(route, early), late.map(rest => @part(route, rest)))
 }
 
 fn Span.part(self, route: Route, branches: Branches) -> Span {
   inherited = Forecast { ..@forecast, soonest: max(@earliest() - branches.first, 0) }
-  Span { branches, forecast: branches.forecast(route) else inherited }
+  forecast = branches.forecast(route) else inherited
+  if forecast.outcome != @forecast.outcome { panic("a closer look can't change a forecast") }
+  Span { branches, forecast }
 }
 
 // Steps the branch for one stop to its end, and returns that tick and the train's state then.

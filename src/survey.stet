@@ -4,8 +4,11 @@ import parallel
 import ./findings { SafeStop }
 import ./legs { Leg }
 import ./route { Route, TimedLeg }
-import ./spans { Branches, Span, is_tiling, tilings_join }
+import ./spans { Branches, Span, is_tiling, tilings_are_in_order, tilings_join }
+import ./terrain { Outcome }
 import ./units { Tick }
+
+part verdicts
 
 pub type Survey {
   pub readonly route: Route,
@@ -15,6 +18,13 @@ pub type Survey {
 }
   // Every tick is in exactly one span.
   claim is_tiling(@spans, @start, @end)
+
+// How the train ends up after a stop at this tick, according to its span.
+pub spec fn Survey.outcome_at(self, tick: Int) -> Outcome? {
+  opaque
+
+  @spans.first_where(span => span.branches.has(tick))?.forecast.outcome
+}
 
 // Covers the stops from `start` up to `end`.
 pub fn Survey.new(take route: Route, start: Tick, end: Tick) -> Survey {
@@ -110,62 +120,6 @@ fn Phase.spans(self, route: Route) -> List<Span> {
 
   Branches.apart(from, end).resolve(route, edit spans)
   spans
-}
-
-// The stops from `first` up to `end` all fail in the way that `span` does, which has the first of
-// them.
-pub data FailingRange { first: Tick, end: Tick, train: Int, span: Span }
-
-// A ride ends at its earliest failure, or at the first train's if there's a tie. Where two trains
-// fail after the same stop, their spans are refined until it's clear which that is.
-pub fn failing_ranges(surveys: [Survey]) -> List<FailingRange> {
-  var stacks =
-    surveys.map(survey => survey.spans.filter(span => span.forecast.outcome != :parked).reversed())
-  var ranges = List<FailingRange>(), tick: Tick = 0, rivals = List<(Int, Span)>()
-  while tick < units.last_tick {
-    var end = units.last_tick
-    rivals.clear()
-    for train, edit stack in stacks {
-      while stack.last() is some(span) and span.branches.end <= tick { _ = stack.pop() }
-      span = stack.last() else continue
-      has_begun = span.branches.first <= tick
-      if has_begun { rivals.push((train, span)) }
-      end = min(end, if has_begun { span.branches.end } else { span.branches.first })
-    }
-
-    if rivals.min_by(((train, span)) => (span.latest(), train)) is some((leader, leading)) {
-      deadline = (leading.latest(), leader)
-      rivals.retain(((train, span)) => (span.earliest(), train) <= deadline)
-    }
-
-    match rivals {
-      [] => {}
-      [(train, span)] => add_range(edit ranges, FailingRange { first: tick, end, train, span })
-      else => {
-        (train, span) = rivals.max_by(((_, rival)) => rival.latest() - rival.earliest())
-          else panic("there are rivals")
-        (early, late) = span.refine(surveys[train].route)
-        _ = stacks[train].pop()
-        if late is some(rest) { stacks[train].push(rest) }
-        stacks[train].push(early)
-        continue
-      }
-    }
-
-    tick = end
-  }
-
-  ranges
-}
-
-fn add_range(edit ranges: List<FailingRange>, range: FailingRange) {
-  if ranges.last() is some(open)
-      and (open.end, open.train) == (range.first, range.train)
-      and open.span.forecast.outcome == range.span.forecast.outcome {
-    ranges[ranges.size - 1].end = range.end
-  } else {
-    ranges.push(range)
-  }
 }
 
 // The first tick from `tick` on at which a stop doesn't fail.

@@ -1,7 +1,7 @@
 import random
 import ./controller { all_hold }
 import ./course { Course }
-import ./forecast { Forecaster }
+import ./forecast { Forecast, Forecaster }
 import ./samples { any_commands, any_train, odd_layout }
 import ./terrain { Outcome }
 import ./train { Train }
@@ -36,7 +36,7 @@ test "the first failure wins, and the slowest stop is one at which no train fail
   if legs.any(one => one[0].leg.ticks < end or one[0].leg.motion is :failed(_)) { return }
   forecaster = Forecaster.new(course, body)
   surveys = List.filled_by(3, i => Survey.new(Route { forecaster, legs: legs[i] }, 0, end))
-  failing = failing_ranges(surveys)
+  failing = Verdicts.new(surveys, 0, end).failing
 
   var slowest: SafeStop? = none
   for tick in 0..Int(end) {
@@ -59,4 +59,23 @@ test "the first failure wins, and the slowest stop is one at which no train fail
   if slowest is some(stop) {
     expect slowest_stop(surveys, failing, first_safe_tick(failing, 0)) == stop
   }
+}
+
+fn span_with(outcome: Outcome, soonest: Int, longest: Int) -> Span {
+  Span {
+    branches: Branches { first: 0, end: 1, origin: :held(Train {}) },
+    forecast: Forecast { outcome, soonest, longest },
+  }
+}
+
+test "failures that may tie are looked into, and the first train wins a true tie" {
+  (parked, stalled) = (span_with(:parked, 1, 1), span_with(:failed(:stall, 0), 50, 50))
+  expect first_to_fail([parked, parked]) == :nobody
+  expect first_to_fail([parked, stalled, stalled]) == :train(1)
+  expect first_to_fail([stalled, span_with(:failed(:stall, 1), 50, 60)]) == :train(0)
+  expect first_to_fail([span_with(:failed(:stall, 1), 50, 60), stalled]) == :unclear(0)
+}
+
+test "a failure counts even if its times make no sense" {
+  expect first_to_fail([span_with(:failed(:stall, 0), soonest: 9, longest: 3)]) == :train(0)
 }

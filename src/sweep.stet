@@ -6,7 +6,7 @@ import ./forecast { Forecaster }
 import ./ride { Ending, Failure, Sensors, Simulation }
 import ./route { Route, TimedLeg }
 import ./supply { Supply }
-import ./survey { FailingRange, Survey }
+import ./survey { FailingRange, Survey, Verdicts }
 import ./timetable { Timetable }
 import ./units { Tick }
 
@@ -45,15 +45,15 @@ fn try_stops(course: Course, legs: [List<TimedLeg>], start: Tick, end: Tick) -> 
     ),
   )
 
-  failing = survey.failing_ranges(surveys)
+  Verdicts { parked, failing } = Verdicts.new(surveys, start, end)
   var findings = Findings.new()
   for window in parallel.map(failing, range => window_of(range, surveys[range.train].route)) {
     findings.add_failed(window)
   }
 
+  findings.add_parked(parked)
   first_safe = survey.first_safe_tick(failing, start)
   if first_safe < end {
-    findings.add_parked(end - start - findings.failed)
     findings.note_time(survey.slowest_stop(surveys, failing, first_safe))
   }
 

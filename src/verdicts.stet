@@ -1,0 +1,198 @@
+// Combines the trains' outcomes into the whole ride's.
+part of survey
+
+// A tick that some train has no span for doesn't count.
+pub spec fn all_park(surveys: [Survey], tick: Int) -> Bool {
+  every survey in surveys { survey.outcome_at(tick) == some(:parked) }
+}
+
+// The stops from `first` up to `end` all fail in the way that `span` does, which has the first of
+// them.
+pub data FailingRange { first: Tick, end: Tick, train: Size, span: Span } where first < end
+
+pub spec fn FailingRange.is_borne_out(self, surveys: [Survey]) -> Bool {
+  @train < surveys.size
+    and @span.forecast.outcome != :parked
+    and @span.branches.has(@first)
+    and every tick in @first..@end {
+      surveys[@train].outcome_at(tick) == some(@span.forecast.outcome)
+    }
+}
+
+pub data Verdicts { parked: Size, failing: List<FailingRange> }
+
+pub fn Verdicts.new(surveys: [Survey], start: Tick, end: Tick) -> Verdicts {
+  require start <= end
+
+  // A stop fails exactly when some train does, and it's blamed on a train that fails in that way.
+  claim every tick in start..end { all_park(surveys, tick) or is_failing(result.failing, tick) }
+  claim every range in result.failing {
+    start <= range.first and range.end <= end and range.is_borne_out(surveys)
+  }
+
+  // Each stop is counted once, and as parked only if every train is.
+  claim result.parked == parked_count(surveys, start, end)
+  claim result.parked + result.failing.sum(range => range.end - range.first) == end - start
+
+  var cursors = List.filled(surveys.size, Cursor {}), spans = List<Span>()
+  var parked: Size = 0, failing = List<FailingRange>(), now: Tick = start
+  while now < end {
+    invariant start <= now <= end and are_true_to(cursors, surveys)
+    invariant every tick in start..now { all_park(surveys, tick) or is_failing(failing, tick) }
+    invariant every range in failing {
+      start <= range.first and range.end <= now and range.is_borne_out(surveys)
+    }
+
+    invariant parked == parked_count(surveys, start, now)
+    invariant parked + failing.sum(range => range.end - range.first) == now - start
+
+    next = min(find_spans(surveys, now, edit cursors, edit spans), end)
+    match first_to_fail(spans) {
+      :nobody => {
+        prove every tick in now..next { all_park(surveys, tick) }
+        parked += next - now
+      }
+      :train(train) => {
+        prove every tick in now..next { not all_park(surveys, tick) }
+        add_range(edit failing, FailingRange { first: now, end: next, train, span: spans[train] })
+      }
+      :unclear(train) => {
+        cursors[train].refine(surveys[train], spans[train])
+        continue
+      }
+    }
+
+    now = next
+  }
+
+  Verdicts { parked, failing }
+}
+
+pub spec fn parked_count(surveys: [Survey], start: Int, end: Int) -> Int {
+  range_list(start, end).count(tick => all_park(surveys, tick))
+}
+
+pub spec fn is_failing(ranges: [FailingRange], tick: Int) -> Bool {
+  any range in ranges { range.first <= tick < range.end }
+}
+
+fn add_range(edit ranges: List<FailingRange>, range: FailingRange) {
+  claim every tick: Int {
+    is_failing(ranges, tick) == (is_failing(old ranges, tick) or range.first <= tick < range.end)
+  }
+
+  if ranges.last() is some(open)
+      and (open.end, open.train) == (range.first, range.train)
+      and open.span.forecast.outcome == range.span.forecast.outcome {
+    ranges[ranges.size - 1].end = range.end
+  } else {
+    ranges.push(range)
+  }
+}
+
+type Culprit = nobody | train(Size) | unclear(vaguest: Size)
+
+// A ride ends at its earliest failure, or at the first train's if there's a tie. Each train has a
+// span here, for the same stop.
+fn first_to_fail(spans: [Span]) -> Culprit {
+  claim never allocates
+  claim (result == :nobody) == every span in spans { span.forecast.outcome == :parked }
+  claim if result is :train(culprit) {
+    culprit < spans.size and spans[culprit].forecast.outcome != :parked and every i, span in spans {
+      i == culprit
+        or span.forecast.outcome == :parked
+        or spans[culprit].latest() + Int(i < culprit) <= span.earliest()
+    }
+  }
+
+  var leader = spans.find_where(span => span.forecast.outcome != :parked) else return :nobody
+  for i, span in spans {
+    if span.forecast.outcome != :parked and span.latest() < spans[leader].latest() { leader = i }
+  }
+
+  var vaguest = leader, has_rival = false
+  for i, span in spans {
+    if i == leader or span.forecast.outcome == :parked { continue }
+    if (span.earliest(), i) > (spans[leader].latest(), leader) { continue }
+    has_rival = true
+    if doubt(span) > doubt(spans[vaguest]) { vaguest = i }
+  }
+
+  if has_rival { :unclear(vaguest) } else { :train(leader) }
+}
+
+fn doubt(span: Span) -> Int { span.latest() - span.earliest() }
+
+// Sets `spans` to each train's span for a stop at `now`, and returns where the shortest ends.
+fn find_spans(
+  surveys: [Survey],
+  now: Tick,
+  edit cursors: [Cursor],
+  edit spans: List<Span>,
+) -> Tick {
+  proved require are_true_to(cursors, surveys) and now < units.last_tick
+
+  claim are_true_to(cursors, surveys) and spans.size == surveys.size and now < result
+  claim every i, span in spans {
+    surveys[i].bears_out(span) and span.branches.first <= now and result <= span.branches.end
+  }
+
+  var next = units.last_tick
+  spans.clear()
+  for train, survey in surveys {
+    invariant are_true_to(cursors, surveys) and spans.size == train and now < next
+    invariant every i, span in spans {
+      surveys[i].bears_out(span) and span.branches.first <= now and next <= span.branches.end
+    }
+
+    found = cursors[train].advance(survey, now)
+    next = min(next, found.branches.end)
+    spans.push(found)
+  }
+
+  next
+}
+
+// A place in one train's survey. The parts of a refined span stand in for it, the earliest last.
+data Cursor { index: Size = 0, parts: List<Span> = [] }
+
+spec fn are_true_to(cursors: [Cursor], surveys: [Survey]) -> Bool {
+  cursors.size == surveys.size and every i, cursor in cursors { cursor.is_true_to(surveys[i]) }
+}
+
+spec fn Cursor.is_true_to(self, survey: Survey) -> Bool {
+  every part in @parts { survey.bears_out(part) }
+}
+
+spec fn Survey.bears_out(self, span: Span) -> Bool {
+  every tick in span.branches.first..span.branches.end {
+    @outcome_at(tick) == some(span.forecast.outcome)
+  }
+}
+
+inline fn Cursor.advance(edit self, survey: Survey, tick: Tick) -> Span {
+  proved require @is_true_to(survey)
+
+  claim @is_true_to(survey) and survey.bears_out(result) and result.branches.has(tick)
+
+  proof tilings_are_in_order(survey.spans, survey.start, survey.end)
+  while @parts.last() is some(part) {
+    if part.branches.has(tick) { return part }
+    _ = @parts.pop()
+  }
+
+  while not survey.spans[@index].branches.has(tick) { @index += 1 }
+  survey.spans[@index]
+}
+
+// `span` is the one that `advance` last gave.
+fn Cursor.refine(edit self, survey: Survey, span: Span) {
+  proved require @is_true_to(survey) and survey.bears_out(span)
+
+  claim @is_true_to(survey)
+
+  (early, late) = span.refine(survey.route)
+  _ = @parts.pop()
+  if late is some(rest) { @parts.push(rest) }
+  @parts.push(early)
+}
