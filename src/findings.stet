@@ -25,12 +25,19 @@ pub fn Findings.new() -> Findings { Findings {} }
 
 pub fn Findings.is_safe(self) -> Bool { @failed == 0 }
 
+pub spec fn Findings.has_window_at(self, tick: Int) -> Bool {
+  any window in @windows { window.first <= tick <= window.last }
+}
+
 // Windows should be added in order of their ticks.
 pub fn Findings.add_failed(edit self, window: Window) {
   claim not @is_safe() and @failed == old @failed + window.last - window.first + 1
   claim @windows.last() is some(added)
     and added.last == window.last
     and is_alike(added.failure, window.failure)
+  claim every tick: Int {
+    @has_window_at(tick) == ((old self).has_window_at(tick) or window.first <= tick <= window.last)
+  }
 
   @failed += window.last - window.first + 1
   if @windows.last() is some(open)

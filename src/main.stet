@@ -51,6 +51,11 @@ fn load(file: cli.File) -> Course {
 }
 
 fn check_stops(file: cli.File, circuit: Circuit) -> u8 {
+  claim if succeeds {
+    (result == 0)
+      == any sweep.sweep(_, asked) returned swept { asked == circuit and swept.findings.is_safe() }
+  }
+
   course = load(file)
   swept = sweep.sweep(course, circuit) catch breakdown {
     for line in report.breakdown_lines(course, file.text(), circuit, breakdown) {

@@ -12,6 +12,8 @@ type PerHour = Decimal(1)
 const ticks_per_hour = 3600 * units.ticks_per_second
 
 pub fn sweep_lines(course: Course, file: Str, circuit: Int, sweep: Sweep) -> List<Text> {
+  claim result.last() is some(line) and line.starts_with("SAFE") == sweep.findings.is_safe()
+
   ticks = sweep.end - sweep.start
   findings = sweep.findings
   throughput = PerHour.from_ratio(course.bodies.size * ticks_per_hour, ticks, :half_even)

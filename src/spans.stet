@@ -130,8 +130,8 @@ fn Span.part(self, route: Route, branches: Branches) -> Span {
   Span { branches, forecast }
 }
 
-// Steps the branch for one stop to its end, and returns that tick and the train's state then.
-pub fn Branches.fate(self, route: Route, pressed_at: Tick) -> Waypoint {
+// Steps the branch for one stop to its end.
+pub fn Branches.fate(self, route: Route, pressed_at: Tick) -> Trip {
   so_far = match @origin {
     :apart(_, _) => Trip {
       end: route.waypoint(pressed_at).train,
@@ -143,7 +143,7 @@ pub fn Branches.fate(self, route: Route, pressed_at: Tick) -> Waypoint {
   }
 
   whole = step_on(route, so_far, units.last_tick)
-  Waypoint { tick: @first + whole.ticks, train: whole.end }
+  Trip { ..whole, ticks: whole.ticks - (pressed_at - @first) }
 }
 
 fn step_on(route: Route, trip: Trip, most: Int) -> Trip {

@@ -33,8 +33,7 @@ test "spans cover a leg, and hold for each of its branches however they're refin
     expect span.branches.first == tick
     while tick < span.branches.end {
       fate = legs.travel(course, body, train, all_hold, units.last_tick)
-      expect span.branches.fate(route, tick)
-        == Waypoint { tick: tick + fate.ticks, train: fate.end }
+      expect span.branches.fate(route, tick) == fate
       expect span.forecast.outcome
         == if fate.motion is :failed(mishap) { :failed(mishap, fate.end.section) } else { :parked }
       expect span.earliest() <= tick + fate.ticks <= span.latest()

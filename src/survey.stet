@@ -28,7 +28,7 @@ pub spec fn Survey.outcome_at(self, tick: Int) -> Outcome? {
 
 // Covers the stops from `start` up to `end`.
 pub fn Survey.new(take route: Route, start: Tick, end: Tick) -> Survey {
-  claim result.start == start and result.end == end
+  claim result.start == start and result.end == end and identical(result.route, old route)
 
   found = phases(route.legs, start, end)
   parts = parallel.map(found, phase => phase.spans(route))

@@ -6,7 +6,7 @@ import ./forecast { Forecaster }
 import ./ride { Ending, Failure, Sensors, Simulation }
 import ./route { Route, TimedLeg }
 import ./supply { Supply }
-import ./survey { FailingRange, Survey, Verdicts }
+import ./survey { FailingRange, Survey, Verdicts, all_park, is_failing, parked_count }
 import ./timetable { Timetable }
 import ./units { Tick }
 
@@ -17,6 +17,17 @@ pub data Sweep { start: Tick, end: Tick, findings: Findings }
 pub data Breakdown { tick: Tick, failure: Failure }
 
 pub fn sweep(course: Course, circuit: Int) -> Sweep {
+  // The findings are the tally of all the trains' surveys, over the whole circuit.
+  claim before tally(surveys, _, _) {
+    last survey_trains returned found and identical(found, surveys)
+  }
+
+  claim if succeeds {
+    any tally(_, from, to) returned findings {
+      (from, to) == (result.start, result.end) and identical(findings, result.findings)
+    }
+  }
+
   recorder = Recorder {
     simulation: Simulation.new(course),
     legs: course.bodies.map(_ => List<TimedLeg>()),
@@ -32,22 +43,46 @@ pub fn sweep(course: Course, circuit: Int) -> Sweep {
   }
 
   end = simulation.ride.tick
-  Sweep { start, end, findings: try_stops(course, legs, start, end) }
+  Sweep { start, end, findings: tally(survey_trains(course, legs, start, end), start, end) }
 }
 
-fn try_stops(course: Course, legs: [List<TimedLeg>], start: Tick, end: Tick) -> Findings {
-  surveys = parallel.filled_by(
-    legs.size,
+fn survey_trains(course: Course, legs: [List<TimedLeg>], start: Tick, end: Tick) -> List<Survey> {
+  // No train is left out, or taken for another.
+  claim result.size == course.bodies.size and every i, found in result {
+    found.route.legs == legs[i] and found.route.forecaster.body == course.bodies[i]
+  }
+
+  parallel.filled_by(
+    course.bodies.size,
     i => Survey.new(
       Route { forecaster: Forecaster.new(course, course.bodies[i]), legs: legs[i] },
       start,
       end,
     ),
   )
+}
+
+fn tally(surveys: [Survey], start: Tick, end: Tick) -> Findings {
+  claim result.is_safe() == every tick in start..end { all_park(surveys, tick) }
+  claim result.parked == parked_count(surveys, start, end)
+  claim result.parked + result.failed == end - start
+
+  // Each stop that fails is in a window, and each stop in a window fails as it says.
+  claim every tick in start..end { all_park(surveys, tick) or result.has_window_at(tick) }
+  claim every window in result.windows { is_borne_out(window, surveys) }
 
   Verdicts { parked, failing } = Verdicts.new(surveys, start, end)
+  windows = parallel.map(failing, range => window_of(range, surveys[range.train].route))
   var findings = Findings.new()
-  for window in parallel.map(failing, range => window_of(range, surveys[range.train].route)) {
+  for i, window in windows {
+    invariant findings.parked == 0
+    invariant findings.failed == failing[..i].sum(range => range.end - range.first)
+    invariant every tick in start..end {
+      if is_failing(failing[..i], tick) { findings.has_window_at(tick) }
+    }
+
+    invariant every added in findings.windows { is_borne_out(added, surveys) }
+
     findings.add_failed(window)
   }
 
@@ -58,6 +93,13 @@ fn try_stops(course: Course, legs: [List<TimedLeg>], start: Tick, end: Tick) -> 
   }
 
   findings
+}
+
+spec fn is_borne_out(window: Window, surveys: [Survey]) -> Bool {
+  Failure { mishap, train, state } = window.failure
+  0 <= train < surveys.size and every tick in window.first..=window.last {
+    surveys[train].outcome_at(tick) == some(:failed(mishap, state.section))
+  }
 }
 
 // Runs the ride to the end of a circuit, and keeps the legs that each train takes in it.
@@ -82,9 +124,18 @@ fn Recorder.leap(edit self, course: Course, circuit: Int, edit supply: Supply) -
   @ending is none and @simulation.ride.circuit(course) <= circuit
 }
 
+// The details come from stepping the range's first stop, which also tests its forecast.
 fn window_of(range: FailingRange, route: Route) -> Window {
-  :failed(mishap, _) = range.span.forecast.outcome else panic("only failures make a range")
+  claim (result.first, result.last + 1, result.failure.train)
+    == (range.first, range.end, range.train)
+  claim range.span.forecast.outcome == :failed(result.failure.mishap, result.failure.state.section)
+
   fate = range.span.branches.fate(route, range.first)
-  failure = Failure { mishap, train: range.train, state: fate.train }
-  Window { first: range.first, last: range.end - 1, failed_at: fate.tick, failure }
+  :failed(mishap) = fate.motion else panic("a stop that's forecast to fail does")
+  if range.span.forecast.outcome != :failed(mishap, fate.end.section) {
+    panic("a stop fails in the way that was forecast")
+  }
+
+  failure = Failure { mishap, train: range.train, state: fate.end }
+  Window { first: range.first, last: range.end - 1, failed_at: range.first + fate.ticks, failure }
 }
