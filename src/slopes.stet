@@ -25,44 +25,99 @@ inline fn Row.after(self, cells: Int) -> Row { Row { sum: @sum + @slope * cells,
 // Cell i is the track from i mm to i + 1 mm past the origin. The table begins `lead` cells before
 // the origin, so that a train which straddles it needs no wrapping.
 pub type SlopeTable {
-  rows: List<Row> = [],
-  starts: List<i32> = [],   // The first cell of each row, and then the end of the last.
-  buckets: List<u32> = [],  // The rows of evenly spaced cells, which bound a search.
-  bucket_bits: Int = 0,
+  rows: List<Row>,
+  starts: List<i32>,   // The first cell of each row, and then the end of the last.
+  buckets: List<u32>,  // The rows of evenly spaced cells, which bound a search.
+  bucket_bits: BucketBits,
   lead: Distance,
+}
+  claim @starts.size == @rows.size + 1 and @starts.is_sorted()
+  claim @buckets.last() is some(last) and last == @rows.size - 1
+  claim every i in 0..@buckets.size - 1 {
+    is_row_of(@starts, @buckets[i], (i << @bucket_bits) - @lead)
+  }
+
+type BucketBits = Int where 0 <= it <= 20
+
+// The last row goes on for ever.
+spec fn is_row_of(starts: [i32], row: Int, cell: Int) -> Bool {
+  0 <= row < starts.size - 1
+    and starts[row] <= cell
+    and (row == starts.size - 2 or cell < starts[row + 1])
 }
 
 // The points go in order from distance 0 to the end of the lap, which has the same height.
 pub fn SlopeTable.new(points: [Point], origin: Distance, lead: Distance) -> SlopeTable {
   lap = points[points.size - 1].0
-  var slopes = SlopeTable { lead }
+  var rows = List<Row>(), starts = List<i32>()
   for lap_start in -lead - (origin - lead).floor_mod(lap)..=lap by lap {
     for i in 1..points.size {
       (start, end) = (lap_start + points[i - 1].0, lap_start + points[i].0)
       for cell in max(start, -lead)..min(end, lap + 1) by max_row_cells {
-        slopes.starts.push(i32(cell))
-        slopes.rows.push(row_of(points[i - 1], points[i], skipped: cell - start))
+        starts.push(i32(cell))
+        rows.push(row_of(points[i - 1], points[i], skipped: cell - start))
       }
     }
   }
 
-  slopes.starts.push(i32(lap + 1))
+  starts.push(i32(lap + 1))
+  SlopeTable.with_buckets(rows, starts, lead, lap)
+}
+
+fn SlopeTable.with_buckets(
+  take rows: List<Row>,
+  take starts: List<i32>,
+  lead: Distance,
+  lap: Distance,
+) -> SlopeTable {
+  require starts.size == rows.size + 1 and starts.is_sorted()
+  require starts[0] == -lead and starts[rows.size] == lap + 1
 
   // There are a few buckets to a row, so most searches have nothing to do.
-  slopes.bucket_bits = ((lead + lap) / slopes.rows.size / 8).bit_width()
-  var row = 0
-  for cell in -lead..=lap by 1 << slopes.bucket_bits {
-    while slopes.starts[row + 1] <= cell { row += 1 }
-    slopes.buckets.push(u32(row))
+  bucket_bits = BucketBits(((lead + lap) / rows.size / 8).bit_width())
+  var buckets = List<u32>(), row = 0
+  for bucket in 0..((lead + lap) >> bucket_bits) + 1 {
+    invariant buckets.size == bucket and 0 <= row < rows.size
+    invariant starts[row] <= (bucket << bucket_bits) - lead
+    invariant every i in 0..bucket { is_row_of(starts, buckets[i], (i << bucket_bits) - lead) }
+
+    while starts[row + 1] <= (bucket << bucket_bits) - lead { row += 1 }
+    buckets.push(u32(row))
   }
 
-  slopes.buckets.push(u32(slopes.rows.size - 1))
-  slopes
+  buckets.push(u32(rows.size - 1))
+  SlopeTable { rows, starts, buckets, bucket_bits, lead }
+}
+
+// The height at a cell, from a plain search for its row.
+spec fn SlopeTable.height(self, cell: Int) -> Int {
+  opaque
+
+  i = @starts[..@rows.size].find_last_where(start => start <= cell) else return 0
+  @rows[i].height(cell - @starts[i])
+}
+
+spec fn Row.height(self, cell: Int) -> Int {
+  ((@sum + @slope * cell) >> spare_bits) << dropped_bits
+}
+
+pub spec fn SlopeTable.plain_rise(self, front: Int, length: Int) -> Int {
+  @height(front) - @height(front - length)
+}
+
+pub spec fn Ramp.plain_rise(self, cell: Int) -> Int { @front.height(cell) - @back.height(cell) }
+
+proof fn height_is_in_row(slopes: SlopeTable, row: Int, cell: Int) {
+  require is_row_of(slopes.starts, row, cell)
+
+  claim slopes.height(cell) == slopes.rows[row].height(cell - slopes.starts[row])
 }
 
 // Returns how much higher the track is at `front` than it is `length` mm further back. The length
 // can't be more than the table's lead.
 pub inline fn SlopeTable.rise(self, front: Int, length: Int) -> Fixed {
+  claim result == @plain_rise(front, length)
+
   @ramp(front, length).rise(0)
 }
 
@@ -71,13 +126,26 @@ pub inline fn SlopeTable.rise(self, front: Int, length: Int) -> Fixed {
 pub type Ramp { front: Row, back: Row, pub readonly cells: Int }
 
 pub inline fn SlopeTable.ramp(self, front: Int, length: Int) -> Ramp {
+  claim every cell in 0..max(result.cells, 1) {
+    result.plain_rise(cell) == @plain_rise(front + cell, length)
+  }
+
   back = front - length
   (i, j) = (@row_at(front), @row_at(back))
-  Ramp {
+  found = Ramp {
     front: @rows[i].after(front - @starts[i]),
     back: @rows[j].after(back - @starts[j]),
     cells: min(@starts[i + 1] - front, @starts[j + 1] - back),
   }
+
+  prove every cell in 0..max(found.cells, 1) {
+    found.plain_rise(cell) == @plain_rise(front + cell, length)
+  } by {
+    height_is_in_row(self, i, front + cell)
+    height_is_in_row(self, j, back + cell)
+  }
+
+  found
 }
 
 // The straight line that the rise follows, in millimeters. Rounding moves it by under 1/65,536.
@@ -92,10 +160,14 @@ pub inline fn Ramp.is_constant(self) -> Bool {
 
 // The rise once the train has gone on by `cell` cells.
 pub inline fn Ramp.rise(self, cell: RampCell) -> Fixed {
+  claim result == @plain_rise(cell)
+
   ((@front.after(cell).sum >> spare_bits) - (@back.after(cell).sum >> spare_bits)) << dropped_bits
 }
 
 inline fn SlopeTable.row_at(self, cell: Int) -> Int {
+  claim is_row_of(@starts, result, cell)
+
   bucket = (cell + @lead) >> @bucket_bits
   var row = Int(@buckets[bucket]), last = Int(@buckets[bucket + 1])
   while row < last {
