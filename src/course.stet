@@ -3,6 +3,7 @@ import ./controller { Plan }
 import ./layout { Kind, Layout, Name, Ratio, Stock }
 import ./sections { Section }
 import ./slopes { SlopeTable }
+import ./train { sticking_speed }
 import ./units { Distance, Fixed, Share, TrainLength }
 
 // A section, and the lift or brake at its end.
@@ -15,7 +16,7 @@ pub data Block {
   sensor: Distance,
   speed: Fixed,
   grip: Fixed,
-}
+} where device_start <= sensor < length and speed > sticking_speed and grip >= 0
 
 pub data Body {
   name: Name,
@@ -33,6 +34,8 @@ pub type Course {
   pub readonly lap: Distance,
   origin: Distance,  // Where the station's section starts, in the builder's distances.
 }
+  where blocks.size == plan.section_count and bodies.size == plan.loading_ticks.size,
+    friction >= 0 and drag >= 0
 
 // The layout must be valid.
 pub fn Course.new(layout: Layout) -> Course {

@@ -1,6 +1,7 @@
 // How one train moves in a tick.
 import ./controller { Commands, Mode }
 import ./course { Block, Body, Course }
+import ./laws { Effect, Laws, State }
 import ./units { Fixed, multiply }
 
 // Static friction stops a train that's slower than this and isn't gaining speed. Without it, one
@@ -22,6 +23,9 @@ pub type Mishap =
 pub type Motion = moving | held | failed(Mishap)
 
 pub inline fn Train.step(edit self, course: Course, body: Body, commands: Commands) -> Motion {
+  claim never allocates
+  claim State.of(self, result) == Laws { course, body, commands }.step(State.of(old self, :moving))
+
   // No overrun goes unnoticed, and only the controller can release a train.
   claim if @section != old @section
       and not old @is_released
@@ -44,6 +48,8 @@ pub inline fn Train.step(edit self, course: Course, body: Body, commands: Comman
 
   nose = units.to_mm(@nose)
   var forces = Forces { speed: falling_speed(course, body, block.start + nose, @speed) }
+  spec rules = Laws { course, body, commands }
+  prove forces.speed == rules.falling_speed(@section, nose, @speed)
   if nose < body.length {
     previous = course.previous(@section)
     behind = course.blocks[previous]
@@ -58,6 +64,8 @@ pub inline fn Train.step(edit self, course: Course, body: Body, commands: Comman
 
   // Friction comes after the tires, or the weakest of them could move a train from rest.
   speed = max(toward(forces.speed, 0, course.friction), forces.least_speed)
+  prove forces.is_like(rules.effect(@section, nose, @speed))
+  prove speed == rules.next_speed(@section, nose, @speed)
   if speed < sticking_speed and speed <= @speed {
     was_still = @speed == 0
     @speed = 0
@@ -117,16 +125,26 @@ inline fn falling_speed(course: Course, body: Body, cell: Int, speed: Fixed) -> 
 
 // The speed that gravity takes from a train in a tick, if its nose is `rise` above its tail.
 pub inline fn pull(rise: Fixed, share_per_mm: Fixed) -> Fixed {
+  claim result == laws.pull(rise, share_per_mm)
+
   multiply(multiply(rise, share_per_mm), units.gravity)
 }
 
 // The speed that air resistance takes in a tick.
 pub inline fn drag(per_meter: Fixed, speed: Fixed) -> Fixed {
+  claim result == laws.drag(per_meter, speed)
+
   multiply(multiply(speed, speed), per_meter) / 1000
 }
 
 // What the devices under a train do to it in a tick. `speed` is before rolling resistance.
 data Forces { speed: Fixed, least_speed: Fixed = Int.min_value(), is_holding: Bool = false }
+
+spec fn Forces.is_like(self, effect: Effect) -> Bool {
+  @speed == effect.speed
+    and @is_holding == effect.is_holding
+    and @least_speed == if effect.has_ratchet { effect.chain } else { Int.min_value() }
+}
 
 // Adds a device that's under `share` of the train's length.
 inline fn Forces.add(edit self, block: Block, mode: Mode, share: Fixed, friction: Fixed) {

@@ -10,6 +10,7 @@ pub const last_tick: Tick = 1 << 56
 // A length, speed or acceleration in millimeters and ticks, with this many bits after the point.
 pub type Fixed = Int
 const fraction_bits = 24
+pub const one_mm: Fixed = 1 << fraction_bits
 
 // 9.80665 m/s², in millimeters per tick per tick.
 pub const gravity: Fixed = (980_665 << fraction_bits) / 100_000_000
@@ -38,6 +39,11 @@ pub fn to_mm_per_second(speed: Fixed) -> Int { to_mm(speed * ticks_per_second + 
 
 // Rounds down.
 pub inline fn multiply(a: Fixed, b: Fixed) -> Fixed { (a * b) >> fraction_bits }
+
+// These are `to_mm` and `multiply` for claims, whose numbers have no limit.
+pub spec fn whole_mm(length: Int) -> Int { length >> fraction_bits }
+
+pub spec fn product(a: Int, b: Int) -> Int { whole_mm(a * b) }
 
 expect multiply(from_mm(3) / 2, from_mm(4)) == from_mm(6)
 expect to_mm_per_second(gravity * ticks_per_second) == 9807

@@ -1,0 +1,141 @@
+// The physics of train.stet in exact numbers, so that a claim can speak of any number of steps.
+// None of this is built. Train.step is proved to follow it, so change the two together.
+import ./controller { Commands, Mode, all_hold }
+import ./course { Block, Body, Course }
+import ./train { Motion, Train, sticking_speed }
+import ./units { product, whole_mm, one_mm }
+
+// A train, and how it moved on its last tick.
+pub spec data State { section: Int, nose: Int, speed: Int, is_released: Bool, motion: Motion }
+
+pub spec fn State.of(train: Train, motion: Motion) -> State {
+  Train { section, nose, speed, is_released } = train
+  State { section, nose, speed, is_released, motion }
+}
+
+// One train's laws of motion, while the commands stay the same.
+pub spec data Laws { course: Course, body: Body, commands: Commands }
+
+pub spec fn Laws.stopped(self) -> Laws { Laws { ..self, commands: all_hold } }
+
+pub spec fn Laws.after(self, start: State, ticks: Int) -> State {
+  if ticks <= 0 { start } else { @step(@after(start, ticks - 1)) }
+}
+
+pub spec fn Laws.step(self, from: State) -> State {
+  opaque
+
+  cell = whole_mm(from.nose)
+  speed = @next_speed(from.section, cell, from.speed)
+  state = State { ..from, is_released: from.is_released or @mode(from.section) == :release }
+  if speed >= sticking_speed or speed > from.speed { return @move(state, speed, distance: speed) }
+  motion: Motion = if speed < 0 {
+    :failed(:rollback)
+  } else if from.speed != 0 {
+    :moving
+  } else if @effect(from.section, cell, from.speed).is_holding {
+    :held
+  } else {
+    :failed(:stall)
+  }
+
+  State { ..state, speed: 0, motion }
+}
+
+pub spec fn Laws.move(self, from: State, speed: Int, distance: Int) -> State {
+  beyond = from.nose + distance - @block(from.section).length * one_mm
+  if beyond < 0 {
+    return State { ..from, nose: from.nose + distance, speed, motion: :moving }
+  }
+
+  State {
+    section: if from.section + 1 < @course.blocks.size { from.section + 1 } else { 0 },
+    nose: beyond,
+    speed,
+    is_released: false,
+    motion: if from.is_released { :moving } else { :failed(:overrun) },
+  }
+}
+
+// Here and below, `cell` is the nose's, from the start of its section.
+pub spec fn Laws.next_speed(self, section: Int, cell: Int, speed: Int) -> Int {
+  opaque
+
+  effect = @effect(section, cell, speed)
+  rolling = toward(effect.speed, 0, @course.friction)
+  if effect.has_ratchet { max(rolling, effect.chain) } else { rolling }
+}
+
+// The speed after a tick of gravity and air resistance.
+pub spec fn Laws.falling_speed(self, section: Int, cell: Int, speed: Int) -> Int {
+  opaque
+
+  rise = @course.slopes.plain_rise(@block(section).start + cell, @body.length)
+  speed - pull(rise, @body.share_per_mm) - drag(@course.drag, speed)
+}
+
+pub spec fn pull(rise: Int, share_per_mm: Int) -> Int {
+  product(product(rise, share_per_mm), units.gravity)
+}
+
+pub spec fn drag(per_meter: Int, speed: Int) -> Int {
+  product(product(speed, speed), per_meter) / 1000
+}
+
+pub spec data Effect {
+  speed: Int,
+  chain: Int = 0,
+  has_ratchet: Bool = false,
+  is_holding: Bool = false,
+}
+
+pub spec fn Laws.effect(self, section: Int, cell: Int, speed: Int) -> Effect {
+  (block, behind) = (@block(section), @block(@before(section)))
+  var effect = Effect { speed: @falling_speed(section, cell, speed) }
+  if cell < @body.length {
+    overlap = min(@body.length - cell, behind.length - behind.device_start)
+    effect = @through(@before(section), @grip(behind, overlap), effect)
+  }
+
+  if cell >= block.device_start {
+    overlap = min(cell - block.device_start, @body.length)
+    effect = @through(section, @grip(block, overlap), effect)
+  }
+
+  effect
+}
+
+pub spec fn Laws.grip(self, block: Block, overlap: Int) -> Int {
+  claim if overlap >= 0 { result >= 0 }
+
+  product(block.grip, overlap * @body.share_per_mm)
+}
+
+spec fn Laws.through(self, section: Int, grip: Int, effect: Effect) -> Effect {
+  block = @block(section)
+  driven = toward(effect.speed, block.speed + @course.friction, grip)
+  match (block.kind, @mode(section)) {
+    (:lift, :hold) => Effect { ..effect, has_ratchet: true, is_holding: true }
+    (:lift, _) => Effect { ..effect, has_ratchet: true, chain: max(effect.chain, block.speed) }
+    (_, :hold) => Effect { ..effect, speed: toward(effect.speed, 0, grip), is_holding: true }
+    (:brake, :receive) => Effect { ..effect, speed: min(effect.speed, driven) }
+    (:brake, :release) => effect
+    (:station, _) => Effect { ..effect, speed: driven }
+  }
+}
+
+pub spec fn toward(speed: Int, target: Int, limit: Int) -> Int {
+  if speed > target { max(speed - limit, target) } else { min(speed + limit, target) }
+}
+
+pub spec fn Laws.block(self, section: Int) -> Block {
+  @course.blocks.get(section) else @course.blocks[0]
+}
+
+pub spec fn Laws.before(self, section: Int) -> Int {
+  if section > 0 { section - 1 } else { @course.blocks.size - 1 }
+}
+
+pub spec fn Laws.mode(self, section: Int) -> Mode {
+  if 0 <= section < @course.blocks.size { @commands.mode(section) } else { :hold }
+}
