@@ -18,6 +18,18 @@ pub spec data Laws { course: Course, body: Body, commands: Commands }
 
 pub spec fn Laws.stopped(self) -> Laws { Laws { ..self, commands: all_hold } }
 
+pub spec fn Laws.is_on_track(self, state: State) -> Bool {
+  0 <= state.section < @course.blocks.size
+    and 0 <= whole_mm(state.nose) < @block(state.section).length
+    and state.speed >= 0
+}
+
+// Whether the train is over its section's arrival sensor, and the last one's exit and arrival.
+pub spec fn Laws.sensors(self, section: Int, cell: Int) -> (Bool, Bool, Bool) {
+  (tail, behind) = (cell - @body.length, @block(@before(section)))
+  (tail < @block(section).sensor <= cell, tail < 0, tail < behind.sensor - behind.length)
+}
+
 pub spec fn Laws.after(self, start: State, ticks: Int) -> State {
   if ticks <= 0 { start } else { @step(@after(start, ticks - 1)) }
 }
@@ -90,19 +102,25 @@ pub spec data Effect {
 }
 
 pub spec fn Laws.effect(self, section: Int, cell: Int, speed: Int) -> Effect {
-  (block, behind) = (@block(section), @block(@before(section)))
   var effect = Effect { speed: @falling_speed(section, cell, speed) }
   if cell < @body.length {
-    overlap = min(@body.length - cell, behind.length - behind.device_start)
-    effect = @through(@before(section), @grip(behind, overlap), effect)
+    effect = @through(@before(section), @rear_grip(section, cell), effect)
   }
 
-  if cell >= block.device_start {
-    overlap = min(cell - block.device_start, @body.length)
-    effect = @through(section, @grip(block, overlap), effect)
+  if cell >= @block(section).device_start {
+    effect = @through(section, @front_grip(section, cell), effect)
   }
 
   effect
+}
+
+pub spec fn Laws.rear_grip(self, section: Int, cell: Int) -> Int {
+  behind = @block(@before(section))
+  @grip(behind, overlap: min(@body.length - cell, behind.length - behind.device_start))
+}
+
+pub spec fn Laws.front_grip(self, section: Int, cell: Int) -> Int {
+  @grip(@block(section), overlap: min(cell - @block(section).device_start, @body.length))
 }
 
 pub spec fn Laws.grip(self, block: Block, overlap: Int) -> Int {

@@ -34,7 +34,7 @@ pub fn Leg.new(
   commands: Commands,
   most: Int = units.last_tick,
 ) -> Leg {
-  require most > 0
+  require most > 0 and start.is_on_track(course)
 
   var end = copy start
   motion = end.step(course, body, commands)

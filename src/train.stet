@@ -90,6 +90,12 @@ pub inline fn Train.move(edit self, course: Course, speed: Fixed, distance: Fixe
   :moving
 }
 
+pub inline fn Train.is_on_track(self, course: Course) -> Bool {
+  course.blocks.get(@section) is some(block)
+    and 0 <= units.to_mm(@nose) < block.length
+    and @speed >= 0
+}
+
 // The cell of the slope table that its nose is in.
 pub inline fn Train.cell(self, course: Course) -> Int {
   course.blocks[@section].start + units.to_mm(@nose)
