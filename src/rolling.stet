@@ -7,6 +7,7 @@
 // formulas.
 import ./contact { Grip }
 import ./course { Body, Course }
+import ./laws
 import ./slopes { Ramp, RampCell }
 import ./train
 import ./units { Fixed, Share }
@@ -123,21 +124,33 @@ fn Roll.step(edit self, forces: Forces, cells: RampCells, limits: Limits) -> Boo
 data Line { start: Scaled, slope: ScaledSlope, doubt: u32 }
 
 inline fn Line.of_pull(ramp: Ramp, share: Share) -> Line {
+  claim every cell: RampCell {
+    result.estimates(cell, laws.pull(ramp.plain_rise(cell), share))
+  }
+
   // On the level the pull is a whole number, so an estimate would always be in doubt.
   if ramp.is_constant() {
     return Line { start: train.pull(ramp.rise(0), share) << 32, slope: 0, doubt: 0 }
   }
 
-  per_mm = F64((share * units.gravity) << 8)
+  (start, slope) = ramp.pull_line(share)
 
   // The rise is rounded either way, and so is this line's slope. The mean slope is rounded down.
   rise_error = ((share * units.gravity) >> 8) + 2 * slopes.max_row_cells
   mean_slope_error = units.gravity << 8
-  Line {
-    start: units.to_int(ramp.unrounded_rise() * per_mm) + rise_error,
-    slope: units.to_int(ramp.rise_per_cell() * per_mm),
-    doubt: u32(2 * rise_error + mean_slope_error),
+  line = Line { start: start + rise_error, slope, doubt: u32(2 * rise_error + mean_slope_error) }
+  prove every cell: RampCell {
+    line.estimates(cell, laws.pull(ramp.plain_rise(cell), share))
+  } by {
+    slopes.pull_is_near_a_line(ramp, share, cell)
   }
+
+  line
+}
+
+// The line is high by less than its doubt.
+spec fn Line.estimates(self, cell: Int, force: Int) -> Bool {
+  force << 32 <= @start + @slope * cell < ((force + 1) << 32) + @doubt
 }
 
 inline fn Line.at(self, cell: RampCell) -> Fixed? {
@@ -150,12 +163,38 @@ data Air { per_meter: Fixed, multiplier: u32, doubt: u64 }
 
 // The multiplier is rounded up, and the exact formula rounds the square down.
 inline fn Air.new(per_meter: Fixed, fastest: Speed) -> Air {
+  proved require per_meter >= 0
+
+  claim result.per_meter == per_meter and result.serves(fastest)
+
   multiplier = u32((per_meter << 16).ceil_div(1000))
   Air { per_meter, multiplier, doubt: u64(fastest * fastest + units.from_mm(multiplier)) }
 }
 
+spec fn Air.serves(self, fastest: Int) -> Bool {
+  @per_meter >= 0
+    and 0 <= 1000 * @multiplier - (@per_meter << 16) < 1000
+    and fastest * fastest + @multiplier * units.one_mm <= @doubt
+}
+
 inline fn Air.drag(self, speed: Speed) -> Fixed? {
+  claim if @serves(speed) and result is some(drag) { drag == laws.drag(@per_meter, speed) }
+
   (square, multiplier) = (u64(speed * speed), u64(@multiplier))
   (whole, fraction) = (square.mul_high(multiplier), square *% multiplier)
+  proof if @serves(speed) { drag_is_nearly_exact(self, speed) }
   if fraction < @doubt and whole > 0 { none } else { Int(whole) }
+}
+
+proof fn drag_is_nearly_exact(air: Air, speed: Speed) {
+  require air.serves(speed)
+
+  spec drag = laws.drag(air.per_meter, speed)
+  claim 0 <= drag << 64 <= speed * speed * air.multiplier < ((drag + 1) << 64) + air.doubt
+
+  rounded = units.product(speed, speed)
+  mul_monotonic(rounded * units.one_mm, speed * speed, air.multiplier)
+  mul_monotonic(speed * speed, (rounded + 1) * units.one_mm, air.multiplier)
+  mul_monotonic(air.per_meter << 16, 1000 * air.multiplier, rounded)
+  mul_monotonic(1000 * air.multiplier, (air.per_meter << 16) + 1000, rounded)
 }

@@ -1,7 +1,9 @@
 // The slope of each millimeter of track, kept as prefix sums. Gravity pulls on a whole train, and
 // this gives the total slope under it from two rows, however long it is. The cells of a straight
 // share a row, so the table takes a few kilobytes.
-import ./units { Distance, Fixed, Height }
+import ./units { Distance, Fixed, Height, Share }
+
+part proofs/slopes
 
 // A distance along the rail, and the height there. The slope is constant between two points.
 pub type Point = (Distance, Height)
@@ -13,7 +15,6 @@ const dropped_bits = 8
 // A row has these extra bits, so that reading it needs no division. Over its cells the error stays
 // under 1 / run, even for a run of a kilometer, so it can't change a sum.
 const spare_bits = 33
-const mm_per_unit: F64 = units.to_float(1 << dropped_bits) / F64(1 << spare_bits)
 pub const max_row_cells = 4096
 pub type RampCell = Int where 0 <= it < max_row_cells
 
@@ -148,13 +149,25 @@ pub inline fn SlopeTable.ramp(self, front: Int, length: Int) -> Ramp {
   found
 }
 
-// The straight line that the rise follows, in millimeters. Rounding moves it by under 1/65,536.
-pub inline fn Ramp.unrounded_rise(self) -> F64 { F64(@front.sum - @back.sum) * mm_per_unit }
+// The straight line that the pull on a train follows: where it starts, and what it gains in each
+// cell. Both have 32 extra bits, and are rounded down.
+pub inline fn Ramp.pull_line(self, share: Share) -> (Int, Int) {
+  claim every cell: RampCell {
+    0 <= @exact_pull(share, cell) - ((result.0 + result.1 * cell) << 41) <= max_row_cells << 41
+  }
 
-pub inline fn Ramp.rise_per_cell(self) -> F64 { F64(@front.slope - @back.slope) * mm_per_unit }
+  weight = i128(share * units.gravity)
+  (start, slope) =
+    (i128(@front.sum - @back.sum) * weight, i128(@front.slope - @back.slope) * weight)
+  (Int(start >> 41), Int(slope >> 41))
+}
 
 // Whether the rise is the same in every cell, with no rounding, as it is on the level.
 pub inline fn Ramp.is_constant(self) -> Bool {
+  claim if result {
+    every cell: RampCell { @plain_rise(cell) == @plain_rise(0) }
+  }
+
   @front.slope == @back.slope and @front.slope % (1 << spare_bits) == 0
 }
 
