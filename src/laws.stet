@@ -30,6 +30,12 @@ pub spec fn Laws.sensors(self, section: Int, cell: Int) -> (Bool, Bool, Bool) {
   (tail < @block(section).sensor <= cell, tail < 0, tail < behind.sensor - behind.length)
 }
 
+// Neither the controller nor the narration can tell the two apart.
+pub spec fn Laws.look_alike(self, a: State, b: State) -> Bool {
+  (a.section, a.is_released, a.speed == 0) == (b.section, b.is_released, b.speed == 0)
+    and @sensors(a.section, whole_mm(a.nose)) == @sensors(b.section, whole_mm(b.nose))
+}
+
 pub spec fn Laws.after(self, start: State, ticks: Int) -> State {
   if ticks <= 0 { start } else { @step(@after(start, ticks - 1)) }
 }

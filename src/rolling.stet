@@ -9,8 +9,11 @@ import ./contact { Grip }
 import ./course { Body, Course }
 import ./laws
 import ./slopes { Ramp, RampCell }
+import ./stride { Stride, one_more_tick }
 import ./train
 import ./units { Fixed, Share }
+
+part proofs/rolling
 
 pub type Speed = Fixed where 0 <= it <= i32.max_value()
 
@@ -37,20 +40,47 @@ pub fn Roll.over(
   cells: Int,
   resistance: Grip,
   limits: Limits,
+  frame: ProofOnly<Frame>,
 ) {
+  proved require @is_true_to(frame, limits) and every cell in 0..cells {
+    frame.feels(cell, force_at(course, body, front, resistance, cell), course.drag, limits)
+  }
+
+  claim frame.has(self) and @ticks_left <= old @ticks_left
+
   bounded = Limits { ..limits, fastest: min(limits.fastest, @speed + max_gain) }
   air = Air.new(course.drag, bounded.fastest)
   while units.to_mm(@place) < cells {
+    invariant @is_true_to(frame, bounded) and @ticks_left <= old @ticks_left
+
     cell = units.to_mm(@place)
     ramp = course.slopes.ramp(front + cell, body.length)
     run = min(ramp.cells, cells - cell)
     grip = Grip { ..resistance, strength: resistance.strength + resistance.growth * cell }
     @place -= units.from_mm(cell)
-    forces = Forces { ramp, share: body.share_per_mm, grip, air }
+    forces = Forces {
+      ramp,
+      share: body.share_per_mm,
+      grip,
+      air,
+      frame: proof_only(Frame { ..frame, first: frame.first + cell }),
+    }
+
+    prove @is_true_to(forces.frame, bounded)
+    prove every i in 0..run {
+      forces.at(i) == force_at(course, body, front, resistance, cell + i)
+    }
+
+    prove every i in 0..run { forces.frame.feels(i, forces.at(i), course.drag, bounded) } by {
+      prove frame.feels(cell + i, forces.at(i), course.drag, limits)
+    }
+
     if units.from_mm(run) > ticks_worth_estimating * @speed {
       @over_ramp(forces, run, bounded)
     } else {
-      while units.to_mm(@place) < run and @step(forces, run, bounded) {}
+      while units.to_mm(@place) < run and @step(forces, run, bounded) {
+        invariant @is_true_to(forces.frame, bounded) and @ticks_left <= old @ticks_left
+      }
     }
 
     is_stopped_short = units.to_mm(@place) < run
@@ -59,7 +89,7 @@ pub fn Roll.over(
   }
 }
 
-data Forces { ramp: Ramp, share: Share, grip: Grip, air: Air }
+data Forces { ramp: Ramp, share: Share, grip: Grip, air: Air, frame: ProofOnly<Frame> }
 
 // These ranges let the loop do without tests for overflow. No force is over 12 g.
 type RampCells = Int where 0 <= it <= slopes.max_row_cells
@@ -68,6 +98,10 @@ type ScaledSlope = Int where -(1 << 46) <= it <= 1 << 46
 
 // Each case gets a loop of its own, without the terms that stay the same.
 fn Roll.over_ramp(edit self, forces: Forces, cells: RampCells, limits: Limits) {
+  proved require forces.are_right(cells, limits) and @is_true_to(forces.frame, limits)
+
+  claim @is_true_to(forces.frame, limits) and @ticks_left <= old @ticks_left
+
   var line = Line.of_pull(forces.ramp, forces.share)
   (strength, growth) = (Scaled(forces.grip.strength), ScaledSlope(forces.grip.growth))
   if growth != 0 {
@@ -94,14 +128,31 @@ inline fn Roll.under(
   limits: Limits,
   estimate: fn(RampCell) -> Fixed?,
 ) {
+  proved require forces.are_right(cells, limits) and @is_true_to(forces.frame, limits)
+  proved require every cell: RampCell {
+    if estimate(cell) returns some(force) { force == forces.at(cell) }
+  }
+
+  claim @is_true_to(forces.frame, limits) and @ticks_left <= old @ticks_left
+
   loop {
+    invariant @is_true_to(forces.frame, limits) and @ticks_left <= old @ticks_left
+
     var place: Size = @place, speed: Speed = @speed, ticks_left: Size = @ticks_left
     while ticks_left > 0 and place < units.from_mm(cells) {
+      spec roll = Roll { place, speed, ticks_left }
+
+      invariant roll.is_true_to(forces.frame, limits) and ticks_left <= old @ticks_left
+
+      spec before = Roll { place, speed, ticks_left }
+      proof serves_slower_trains(forces.air, limits.fastest, speed)
       drag = forces.air.drag(speed) else break
       force = estimate(units.to_mm(place)) else break
       next = speed - force - drag
       if not limits.allow(next) { break }
       (place, speed, ticks_left) = (place + next, next, ticks_left - 1)
+      prove force == forces.at(units.whole_mm(before.place))
+      proof rolls_on(forces, cells, limits, before, Roll { place, speed, ticks_left })
     }
 
     self = Roll { place, speed, ticks_left }
@@ -111,6 +162,10 @@ inline fn Roll.under(
 
 // Takes one tick by the exact formulas, unless the roll is over.
 fn Roll.step(edit self, forces: Forces, cells: RampCells, limits: Limits) -> Bool {
+  proved require forces.are_right(cells, limits) and @is_true_to(forces.frame, limits)
+
+  claim @is_true_to(forces.frame, limits) and @ticks_left <= old @ticks_left
+
   cell = units.to_mm(@place)
   if @ticks_left == 0 or cell >= cells { return false }
   pull = train.pull(forces.ramp.rise(cell), forces.share)
@@ -184,17 +239,4 @@ inline fn Air.drag(self, speed: Speed) -> Fixed? {
   (whole, fraction) = (square.mul_high(multiplier), square *% multiplier)
   proof if @serves(speed) { drag_is_nearly_exact(self, speed) }
   if fraction < @doubt and whole > 0 { none } else { Int(whole) }
-}
-
-proof fn drag_is_nearly_exact(air: Air, speed: Speed) {
-  require air.serves(speed)
-
-  spec drag = laws.drag(air.per_meter, speed)
-  claim 0 <= drag << 64 <= speed * speed * air.multiplier < ((drag + 1) << 64) + air.doubt
-
-  rounded = units.product(speed, speed)
-  mul_monotonic(rounded * units.one_mm, speed * speed, air.multiplier)
-  mul_monotonic(speed * speed, (rounded + 1) * units.one_mm, air.multiplier)
-  mul_monotonic(air.per_meter << 16, 1000 * air.multiplier, rounded)
-  mul_monotonic(1000 * air.multiplier, (air.per_meter << 16) + 1000, rounded)
 }
