@@ -13,6 +13,8 @@ pub spec fn State.of(train: Train, motion: Motion) -> State {
   State { section, nose, speed, is_released, motion }
 }
 
+pub spec fn State.is_of(self, train: Train) -> Bool { self == State.of(train, @motion) }
+
 // One train's laws of motion, while the commands stay the same.
 pub spec data Laws { course: Course, body: Body, commands: Commands }
 
@@ -38,6 +40,22 @@ pub spec fn Laws.look_alike(self, a: State, b: State) -> Bool {
 
 pub spec fn Laws.after(self, start: State, ticks: Int) -> State {
   if ticks <= 0 { start } else { @step(@after(start, ticks - 1)) }
+}
+
+// It isn't held, and doesn't fail, before the last of the ticks.
+pub spec fn Laws.keeps_moving(self, start: State, ticks: Int) -> Bool {
+  ticks <= 0 or (@keeps_moving(start, ticks - 1) and @after(start, ticks - 1).motion == :moving)
+}
+
+pub proof fn runs_join(rules: Laws, start: State, first: Int, more: Int) {
+  require first >= 0, more >= 0
+
+  spec middle = rules.after(start, first)
+  claim rules.after(start, first + more) == rules.after(middle, more)
+  claim rules.keeps_moving(start, first + more)
+    == (rules.keeps_moving(start, first) and rules.keeps_moving(middle, more))
+
+  if more > 0 { runs_join(rules, start, first, more - 1) }
 }
 
 pub spec fn Laws.step(self, from: State) -> State {

@@ -95,6 +95,18 @@ pub fn Leg.new(
 
 // The train after some of the leg's ticks.
 pub fn Leg.after(self, course: Course, body: Body, ticks: Int) -> Train {
+  spec stride = @stride(course, body)
+  claim if ticks >= 0 and stride.lasts(ticks) and stride.rules.is_on_track(stride.start) {
+    stride.rules.after(stride.start, ticks).is_of(result)
+  }
+
+  proof if @pace == :steady
+      and ticks >= 0
+      and stride.lasts(ticks)
+      and stride.rules.is_on_track(stride.start) {
+    steady_ticks_add_up(stride, ticks)
+  }
+
   match @pace {
     :resting => @start
     :steady => @steady_for(course, ticks).end
@@ -110,7 +122,12 @@ pub inline fn Leg.suits(
   train: Train,
   commands: Commands,
 ) -> Bool {
+  claim if result and @is_exact(course, body) {
+    Leg { ..self, start: train, commands }.is_exact(course, body)
+  }
+
   (here, behind) = (train.section, course.previous(train.section))
+  proof other_commands_do_as_well(@stride(course, body), commands, @ticks)
   @start == train
     and @commands.mode(here) == commands.mode(here)
     and (units.to_mm(train.nose) >= body.length or @commands.mode(behind) == commands.mode(behind))
@@ -118,12 +135,28 @@ pub inline fn Leg.suits(
 
 pub data Trip { end: Train, ticks: Int, motion: Motion }
 
+// Single steps keep the train moving until the trip's last tick, and end as it does.
+pub spec fn Trip.is_exact(self, rules: Laws, start: State) -> Bool {
+  @ticks >= 0
+    and rules.keeps_moving(start, @ticks)
+    and rules.after(start, @ticks) == State.of(@end, @motion)
+}
+
 // Runs a train for `most` ticks, or up to the first on which it's held or fails.
 pub fn travel(course: Course, body: Body, start: Train, commands: Commands, most: Int) -> Trip {
+  spec rules = Laws { course, body, commands }
+  claim result.is_exact(rules, State.of(start, :moving))
+  claim result.ticks <= max(most, 0) and (result.ticks >= most or result.motion != :moving)
+  claim never allocates
+
   var trip = Trip { end: start, ticks: 0, motion: :moving }
   while trip.motion == :moving and trip.ticks < most {
+    invariant trip.is_exact(rules, State.of(start, :moving)) and trip.ticks <= max(most, 0)
+
     leg = Leg.new(course, body, trip.end, commands, most - trip.ticks)
     ticks = if leg.pace == :resting { 1 } else { Int(leg.ticks) }
+    proof leg_is_a_trip(leg, course, body, ticks)
+    proof laws.runs_join(rules, State.of(start, :moving), trip.ticks, ticks)
     trip = Trip { end: leg.end, ticks: trip.ticks + ticks, motion: leg.motion }
   }
 

@@ -44,6 +44,80 @@ proof fn stays_held(stride: Stride, ticks: Int) {
   if ticks > 1 { stays_held(stride, ticks - 1) }
 }
 
+proof fn leg_is_a_trip(leg: Leg, course: Course, body: Body, ticks: Int) {
+  spec stride = leg.stride(course, body)
+
+  require leg.is_exact(course, body), ticks == if leg.pace == :resting { 1 } else { Int(leg.ticks) }
+
+  claim stride.rules.keeps_moving(stride.start, ticks)
+  claim stride.rules.after(stride.start, ticks) == State.of(leg.end, leg.motion)
+
+  prove stride.goes_on_from(stride.rules.after(stride.start, 0))
+  prove stride.goes_on_from(stride.rules.after(stride.start, leg.ticks - 1))
+  if leg.pace != :resting { strides_keep_moving(stride, ticks) }
+}
+
+proof fn strides_keep_moving(stride: Stride, ticks: Int) {
+  require stride.pace != :resting, stride.lasts(ticks)
+
+  claim stride.rules.keeps_moving(stride.start, ticks)
+
+  if ticks > 0 { strides_keep_moving(stride, ticks - 1) }
+}
+
+proof fn steady_ticks_add_up(stride: Stride, ticks: Int) {
+  spec start = stride.start
+
+  require stride.pace == :steady, ticks >= 0, stride.lasts(ticks)
+  require stride.rules.is_on_track(start), start.motion == :moving
+
+  claim stride.rules.after(start, ticks)
+    == stride.rules.move(start, start.speed, ticks * start.speed)
+
+  if ticks > 0 {
+    steady_ticks_add_up(stride, ticks - 1)
+    prove stride.goes_on_from(stride.rules.after(start, ticks - 1))
+  }
+}
+
+// Only the commands to the devices under a train matter to it.
+proof fn other_commands_do_as_well(stride: Stride, commands: Commands, ticks: Int) {
+  spec rules = stride.rules
+  spec other = Laws { ..rules, commands }
+  spec here = stride.start.section
+  claim if stride.lasts(ticks)
+      and other.mode(here) == rules.mode(here)
+      and (whole_mm(stride.start.nose) >= rules.body.length
+        or other.mode(rules.before(here)) == rules.mode(rules.before(here))) {
+    Stride { ..stride, rules: other }.lasts(ticks)
+      and other.after(stride.start, ticks) == rules.after(stride.start, ticks)
+  }
+
+  if ticks > 0 and stride.lasts(ticks) {
+    prove stride.lasts(ticks - 1)
+    other_commands_do_as_well(stride, commands, ticks - 1)
+    last = rules.after(stride.start, ticks - 1)
+    prove stride.goes_on_from(last)
+    steps_alike(rules, commands, last)
+  }
+}
+
+proof fn steps_alike(rules: Laws, commands: Commands, state: State) {
+  spec other = Laws { ..rules, commands }
+  spec here = state.section
+  claim if other.mode(here) == rules.mode(here)
+      and (whole_mm(state.nose) >= rules.body.length
+        or other.mode(rules.before(here)) == rules.mode(rules.before(here))) {
+    other.step(state) == rules.step(state)
+  } by {
+    cell = whole_mm(state.nose)
+    prove other.falling_speed(here, cell, state.speed)
+      == rules.falling_speed(here, cell, state.speed)
+    prove other.effect(here, cell, state.speed) == rules.effect(here, cell, state.speed)
+    prove other.next_speed(here, cell, state.speed) == rules.next_speed(here, cell, state.speed)
+  }
+}
+
 proof fn contact_allows(stride: Stride, contact: Contact, cell: Int, speed: Speed, next: Int) {
   spec here = whole_mm(stride.start.nose) + cell
 
