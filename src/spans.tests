@@ -12,7 +12,7 @@ test "spans cover a leg, and hold for each of its branches however they're refin
   leg = legs.Leg.new(course, body, train, any_commands(edit rng), most: 200)
   if leg.pace == :resting or leg.motion != :moving { return }
   timed = [TimedLeg { tick, leg }]
-  route = Route { forecaster: Forecaster.new(course, body), legs: timed }
+  route = Route { forecaster: Forecaster.new(course, body), legs: timed, end: tick + leg.ticks }
   end = route.waypoint(tick + leg.ticks)
   branches = if leg.pace == :coasting {
     Branches.coasting(tick, end)

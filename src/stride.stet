@@ -20,7 +20,8 @@ pub spec fn Stride.goes_on_from(self, state: State) -> Bool {
   next = @rules.step(state)
   @rules.is_on_track(state) and @rules.look_alike(state, @start) and match @pace {
     :resting => next == State { ..@start, motion: :held } and @rules.stopped().step(state) == next
-    :coasting => state.motion == :moving and @rules.stopped().step(state) == next
+    :coasting =>
+      state.motion == :moving and next.motion != :held and @rules.stopped().step(state) == next
     :steady => state.motion == :moving and next == @rules.move(state, @start.speed, @start.speed)
     :driven => state.motion == :moving
   }
@@ -77,4 +78,24 @@ pub proof fn one_more_tick(stride: Stride, ticks: Int, nose: Int, speed: Int, ne
   prove stride.rules.after(stride.start, ticks) == state
   prove stride.rules.step(state) == stride.rules.move(state, next, next)
   prove stride.goes_on_from(state)
+}
+
+// A stride can be taken up again partway through.
+pub proof fn resumes(stride: Stride, done: Int, more: Int) {
+  require done >= 0, more > 0, stride.lasts(done + more), stride.start.motion == :moving
+
+  spec rest = Stride {
+    ..stride,
+    start: State { ..stride.rules.after(stride.start, done), motion: :moving },
+  }
+
+  claim rest.lasts(more) and rest.rules.is_on_track(rest.start)
+  claim rest.rules.after(rest.start, more) == stride.rules.after(stride.start, done + more)
+
+  Stride { rules, start, .. } = stride
+  prove stride.goes_on_from(rules.after(start, 0)) and stride.goes_on_from(rules.after(start, done))
+  prove stride.goes_on_from(rules.after(start, done + more - 1))
+  if done > 0 { prove stride.goes_on_from(rules.after(start, done - 1)) }
+  if more > 1 { resumes(stride, done, more - 1) }
+  prove rest.goes_on_from(rules.after(rest.start, more - 1))
 }

@@ -13,11 +13,10 @@ part verdicts
 pub type Survey {
   pub readonly route: Route,
   pub readonly start: Tick,
-  pub readonly end: Tick,
   pub readonly spans: List<Span>,
 }
   // Every tick is in exactly one span.
-  claim is_tiling(@spans, @start, @end)
+  claim is_tiling(@spans, @start, @route.end)
 
 // How the train ends up after a stop at this tick, according to its span.
 pub spec fn Survey.outcome_at(self, tick: Int) -> Outcome? {
@@ -26,11 +25,11 @@ pub spec fn Survey.outcome_at(self, tick: Int) -> Outcome? {
   @spans.first_where(span => span.branches.has(tick))?.forecast.outcome
 }
 
-// Covers the stops from `start` up to `end`.
-pub fn Survey.new(take route: Route, start: Tick, end: Tick) -> Survey {
-  claim result.start == start and result.end == end and identical(result.route, old route)
+// Covers the stops from `start` up to the route's end.
+pub fn Survey.new(take route: Route, start: Tick) -> Survey {
+  claim result.start == start and identical(result.route, old route)
 
-  found = phases(route.legs, start, end)
+  found = phases(route.legs, start, route.end)
   parts = parallel.map(found, phase => phase.spans(route))
   var spans = List<Span>()
   for i, part in parts {
@@ -40,7 +39,7 @@ pub fn Survey.new(take route: Route, start: Tick, end: Tick) -> Survey {
     spans.extend(part)
   }
 
-  Survey { route, start, end, spans }
+  Survey { route, start, spans }
 }
 
 // Some ticks on which a train is resting, coasting or passing over devices, or else one that starts

@@ -55,9 +55,8 @@ fn survey_trains(course: Course, legs: [List<TimedLeg>], start: Tick, end: Tick)
   parallel.filled_by(
     course.bodies.size,
     i => Survey.new(
-      Route { forecaster: Forecaster.new(course, course.bodies[i]), legs: legs[i] },
+      Route { forecaster: Forecaster.new(course, course.bodies[i]), legs: legs[i], end },
       start,
-      end,
     ),
   )
 }

@@ -175,7 +175,7 @@ inline fn Cursor.advance(edit self, survey: Survey, tick: Tick) -> Span {
 
   claim @is_true_to(survey) and survey.bears_out(result) and result.branches.has(tick)
 
-  proof tilings_are_in_order(survey.spans, survey.start, survey.end)
+  proof tilings_are_in_order(survey.spans, survey.start, survey.route.end)
   while @parts.last() is some(part) {
     if part.branches.has(tick) { return part }
     _ = @parts.pop()
