@@ -2,6 +2,7 @@
 // None of this is built. Train.step is proved to follow it, so change the two together.
 import ./controller { Commands, Mode, all_hold }
 import ./course { Block, Body, Course }
+import ./terrain { Outcome }
 import ./train { Motion, Train, sticking_speed }
 import ./units { product, whole_mm, one_mm }
 
@@ -45,6 +46,58 @@ pub spec fn Laws.after(self, start: State, ticks: Int) -> State {
 // It isn't held, and doesn't fail, before the last of the ticks.
 pub spec fn Laws.keeps_moving(self, start: State, ticks: Int) -> Bool {
   ticks <= 0 or (@keeps_moving(start, ticks - 1) and @after(start, ticks - 1).motion == :moving)
+}
+
+// The train moves until one of these ticks, and is then held or fails, as `outcome` says.
+pub spec fn Laws.ends_within(
+  self,
+  start: State,
+  soonest: Int,
+  longest: Int,
+  outcome: Outcome,
+) -> Bool {
+  opaque
+
+  any ticks in max(soonest, 0)..=longest { @ends_at(start, ticks, outcome) }
+}
+
+pub spec fn Laws.ends_at(self, start: State, ticks: Int, outcome: Outcome) -> Bool {
+  end = @after(start, ticks)
+  ticks >= 0 and @keeps_moving(start, ticks) and match outcome {
+    :parked => end.motion == :held
+    :failed(mishap, section) => end.motion == :failed(mishap) and end.section == section
+  }
+}
+
+pub proof fn ends_alike_from_later(
+  rules: Laws,
+  start: State,
+  delay: Int,
+  soonest: Int,
+  longest: Int,
+  outcome: Outcome,
+) {
+  require delay >= 0, rules.keeps_moving(start, delay + 1)
+
+  spec later = rules.after(start, delay)
+  claim rules.ends_within(start, soonest, longest, outcome)
+    == rules.ends_within(later, soonest - delay, longest - delay, outcome)
+
+  prove every ticks in 0..=longest {
+    rules.ends_at(start, ticks, outcome) == rules.ends_at(later, ticks - delay, outcome)
+  } by {
+    if ticks >= delay {
+      runs_join(rules, start, delay, ticks - delay)
+    } else {
+      runs_join(rules, start, ticks + 1, delay - ticks)
+    }
+  }
+
+  prove every ticks in 0..=longest - delay {
+    rules.ends_at(later, ticks, outcome) == rules.ends_at(start, ticks + delay, outcome)
+  } by {
+    runs_join(rules, start, delay, ticks)
+  }
 }
 
 pub proof fn runs_join(rules: Laws, start: State, first: Int, more: Int) {

@@ -1,6 +1,6 @@
 // One train's run through a circuit, which the branches leave from.
 import ./controller { all_hold }
-import ./forecast { Forecaster }
+import ./forecast { Forecast, Forecaster }
 import ./laws { Laws, State }
 import ./legs { Leg, Pace }
 import ./stride { resumes }
@@ -98,8 +98,13 @@ pub fn Route.waypoint(self, tick: Tick, earlier: Waypoint? = none) -> Waypoint {
   Waypoint { tick, train: timed.leg.after(@forecaster.course, @forecaster.body, tick - timed.tick) }
 }
 
+// For a stop at any tick from one waypoint up to the other.
+pub fn Route.forecast(self, from: Waypoint, to: Waypoint) -> Forecast? {
+  @forecaster.between(from.train, to.train, @top_speed(from, to))
+}
+
 // A speed that the train doesn't exceed between two waypoints.
-pub fn Route.top_speed(self, from: Waypoint, to: Waypoint) -> F64 {
+fn Route.top_speed(self, from: Waypoint, to: Waypoint) -> F64 {
   var top = units.to_float(to.train.speed), end = to.tick
   for timed in reverse @legs[..@leg_at(to.tick - 1) + 1] {
     start = if timed.tick > from.tick {

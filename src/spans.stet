@@ -5,10 +5,13 @@
 // forecast together. Where that can't tell, they're divided, and a single one is stepped on.
 import ./controller { all_hold }
 import ./forecast { Forecast }
+import ./laws { Laws, State }
 import ./legs { Trip }
 import ./route { Route, Waypoint }
 import ./train { Train }
 import ./units { Tick }
+
+part proofs/spans
 
 // One train's branches, for the stops from tick `first` up to `end`.
 pub data Branches { first: Tick, end: Tick, origin: Origin } where first < end
@@ -66,6 +69,10 @@ pub proof fn tilings_are_in_order(spans: [Span], first: Int, end: Int) {
 // Adds spans that cover the branches, in order.
 pub fn Branches.resolve(self, route: Route, edit spans: List<Span>) {
   claim (old spans).is_prefix_of(spans) and is_tiling(spans[old spans.size..], @first, @end)
+  claim if @origin is :common(_) { spans.size == old spans.size + 1 }
+  claim if @are_on(route) {
+    every i in old spans.size..spans.size { spans[i].is_true(route) }
+  }
 
   if @forecast(route) is some(forecast) {
     spans.push(Span { branches: self, forecast })
@@ -85,8 +92,15 @@ pub fn Branches.resolve(self, route: Route, edit spans: List<Span>) {
       longest: max(a.forecast.longest, b.forecast.longest),
     }
 
+    joined = Span { branches: self, forecast }
+    proof if @are_on(route) {
+      prove every tick in @first..@end { joined.is_true_at(route, tick) } by {
+        says_less(joined, if a.branches.has(tick) { a } else { b }, route, tick)
+      }
+    }
+
     spans.truncate(count)
-    spans.push(Span { branches: self, forecast })
+    spans.push(joined)
   }
 }
 
@@ -118,16 +132,33 @@ pub fn Span.refine(self, route: Route) -> (Span, Span?) {
   claim @branches.is_divided_into(result.0.branches, result.1?.branches)
   claim result.0.forecast.outcome == @forecast.outcome
   claim if result.1 is some(late) { late.forecast.outcome == @forecast.outcome }
+  claim if @is_true(route) {
+    result.0.is_true(route) and if result.1 is some(late) { late.is_true(route) }
+  }
 
   (early, late) = @branches.refine(route)
   (@part(route, early), late.map(rest => @part(route, rest)))
 }
 
 fn Span.part(self, route: Route, branches: Branches) -> Span {
+  proved require @branches.first <= branches.first and branches.end <= @branches.end
+  proved require branches.origin is not :common(_)
+    or branches.end == branches.first + 1
+    or (@branches.origin is :common(_) and @branches.first == branches.first)
+
+  claim if @is_true(route) and branches.are_on(route) { result.is_true(route) }
+
   inherited = Forecast { ..@forecast, soonest: max(@earliest() - branches.first, 0) }
   forecast = branches.forecast(route) else inherited
   if forecast.outcome != @forecast.outcome { panic("a closer look can't change a forecast") }
-  Span { branches, forecast }
+  part = Span { branches, forecast }
+  proof if @is_true(route) and forecast == inherited {
+    prove every tick in branches.first..branches.end { part.is_true_at(route, tick) } by {
+      says_less(part, self, route, tick)
+    }
+  }
+
+  part
 }
 
 // Steps the branch for one stop to its end.
@@ -147,6 +178,8 @@ pub fn Branches.fate(self, route: Route, pressed_at: Tick) -> Trip {
 }
 
 fn step_on(route: Route, trip: Trip, most: Int) -> Trip {
+  claim goes_on_from(route.after_stop(), trip, result)
+
   if trip.motion != :moving { return trip }
   more = legs.travel(route.forecaster.course, route.forecaster.body, trip.end, all_hold, most)
   Trip { ..more, ticks: trip.ticks + more.ticks }
@@ -156,13 +189,15 @@ fn step_on(route: Route, trip: Trip, most: Int) -> Trip {
 const typical_branch_ticks = 3000
 
 fn Branches.forecast(self, route: Route) -> Forecast? {
+  claim if @are_on(route) and result is some(forecast) {
+    Span { branches: self, forecast }.is_true(route)
+  }
+
   forecaster = route.forecaster
-  match @origin {
+  found: Forecast? = match @origin {
     :apart(_, _) if (@end - @first) * typical_branch_ticks < forecaster.price => none
-    :apart(first, end) => {
-      (from, to) = (Waypoint { tick: @first, train: first }, Waypoint { tick: @end, train: end })
-      forecaster.between(first, end, route.top_speed(from, to))
-    }
+    :apart(first, end) =>
+      route.forecast(Waypoint { tick: @first, train: first }, Waypoint { tick: @end, train: end })
     :common(Trip { end, ticks, motion }) => match motion {
       :moving if ticks + typical_branch_ticks < forecaster.price => none
       :moving => forecaster.from(end).map(rest => Forecast {
@@ -179,10 +214,44 @@ fn Branches.forecast(self, route: Route) -> Forecast? {
     }
     :held(_) => Forecast { outcome: :parked, soonest: 1, longest: 1 }
   }
+
+  proof if @are_on(route) and found is some(forecast) {
+    unfold @are_on(route)
+    (rules, start) = (route.after_stop(), route.state_at(@first))
+    if @origin is :apart(first, end) {
+      prove joint_forecast_holds(
+        route,
+        Waypoint { tick: @first, train: first },
+        Waypoint { tick: @end, train: end },
+      )
+    }
+
+    if @origin is :held(_) {
+      prove every tick in @first..@end { rules.ends_at(route.state_at(tick), 1, :parked) }
+    }
+
+    if @origin is :common(trip) {
+      if trip.motion == :moving {
+        unfold single_forecasts_hold(route, @first)
+        laws.ends_alike_from_later(
+          rules, start, trip.ticks, forecast.soonest, forecast.longest, forecast.outcome,
+        )
+      } else {
+        prove rules.ends_at(start, trip.ticks, forecast.outcome)
+      }
+
+      common_branches_end_together(Span { branches: self, forecast }, route)
+    }
+  }
+
+  found
 }
 
 fn Branches.refine(self, route: Route) -> (Branches, Branches?) {
-  claim @is_divided_into(result.0, result.1)
+  claim @is_divided_into(result.0, result.1) and (result.1 is none) == (@origin is :common(_))
+  claim if @are_on(route) {
+    result.0.are_on(route) and if result.1 is some(late) { late.are_on(route) }
+  }
 
   match @origin {
     :apart(first, end) => {
@@ -192,6 +261,7 @@ fn Branches.refine(self, route: Route) -> (Branches, Branches?) {
     }
     :common(trip) => {
       further = step_on(route, trip, route.forecaster.price + trip.ticks / 4)
+      proof trips_join(route.after_stop(), route.state_at(@first), trip, further)
       (Branches { ..self, origin: :common(further) }, none)
     }
     :held(_) => panic("a held train's branches are settled")

@@ -48,3 +48,26 @@ pub proof fn keeps_its_pace(route: Route, tick: Int) {
   if tick + 1 < route.end_of_leg(i) { prove stride.goes_on_from(route.state_in_leg(i, tick + 1)) }
   prove stride.goes_on_from(stride.rules.after(stride.start, 0))
 }
+
+// A stop at `first` would leave the train just where the route has it at `tick`.
+pub spec fn Route.coasts(self, first: Int, tick: Int) -> Bool {
+  @after_stop().keeps_moving(@state_at(first), tick - first)
+    and @after_stop().after(@state_at(first), tick - first) == @state_at(tick)
+}
+
+pub spec fn Route.holds(self, train: Train, tick: Int) -> Bool {
+  @state_at(tick).is_of(train) and @after_stop().step(@state_at(tick)).motion == :held
+}
+
+pub proof fn keeps_its_pace_until(route: Route, first: Int, last: Int, pace: Pace) {
+  require route.is_exact(), route.legs[0].tick <= first <= last <= route.end
+  require every tick in first..last { route.pace_at(tick) == pace }
+
+  claim if pace == :coasting { route.coasts(first, last) }
+  claim if pace == :resting { route.state_at(last) == route.state_at(first) }
+
+  if last > first {
+    keeps_its_pace_until(route, first, last - 1, pace)
+    keeps_its_pace(route, last - 1)
+  }
+}
