@@ -3,12 +3,17 @@
 import parallel
 import ./findings { SafeStop }
 import ./legs { Leg }
-import ./route { Route, TimedLeg }
-import ./spans { Branches, Span, is_tiling, tilings_are_in_order, tilings_join }
+import ./route {
+  Route, TimedLeg, keeps_its_pace, keeps_its_pace_until, tick_is_in_leg, ticks_are_in_order,
+}
+import ./spans {
+  Branches, Span, is_tiling, joint_forecasts_hold, single_forecasts_hold, tilings_are_in_order,
+  tilings_join,
+}
 import ./terrain { Outcome }
 import ./units { Tick }
 
-part verdicts
+part verdicts, proofs/survey
 
 pub type Survey {
   pub readonly route: Route,
@@ -28,12 +33,16 @@ pub spec fn Survey.outcome_at(self, tick: Int) -> Outcome? {
 // Covers the stops from `start` up to the route's end.
 pub fn Survey.new(take route: Route, start: Tick) -> Survey {
   claim result.start == start and identical(result.route, old route)
+  claim if (old route).is_exact() and forecasts_hold(old route, start) { result.is_true() }
 
-  found = phases(route.legs, start, route.end)
+  found = phases(route, start)
   parts = parallel.map(found, phase => phase.spans(route))
   var spans = List<Span>()
   for i, part in parts {
     invariant is_tiling(spans, start, if i == 0 { start } else { found[i - 1].end })
+    invariant if route.is_exact() and forecasts_hold(route, start) {
+      every span in spans { span.is_true(route) }
+    }
 
     proof tilings_join(spans, part, start, found[i].first, found[i].end)
     spans.extend(part)
@@ -47,16 +56,30 @@ pub fn Survey.new(take route: Route, start: Tick) -> Survey {
 data Phase { first: Tick, end: Tick, kind: PhaseKind }
 type PhaseKind = resting | coasting | passing | starting_or_stopping
 
-fn phases(legs: [TimedLeg], start: Tick, end: Tick) -> List<Phase> {
-  claim are_consecutive(result, start, end)
+fn phases(route: Route, start: Tick) -> List<Phase> {
+  claim are_consecutive(result, start, route.end)
+  claim if route.is_exact() {
+    every phase in result { phase.is_part_of(route) }
+  }
 
+  Route { legs, end, .. } = route
   var found = List<Phase>(), reached = start, sections_entered = 0
   for i, TimedLeg { tick, leg } in legs {
     invariant are_consecutive(found, start, reached)
+    invariant if route.is_exact() {
+      every done in found { done.is_part_of(route) }
+    }
 
     phase = Phase { first: reached, end: legs.get(i + 1)?.tick else end, kind: kind_of(leg) }
     if phase.first >= phase.end { continue }
     if phase.first < tick or phase.end > tick + leg.ticks { break }
+    proof if route.is_exact() {
+      ticks_are_in_order(route)
+      prove every at in phase.first..phase.end { route.pace_at(at) == leg.pace } by {
+        tick_is_in_leg(route, i, at)
+      }
+    }
+
     reached = phase.end
     enters = Int(leg.end.section != leg.start.section)
     sections_entered += enters
@@ -73,13 +96,6 @@ fn phases(legs: [TimedLeg], start: Tick, end: Tick) -> List<Phase> {
   found
 }
 
-spec fn are_consecutive(phases: [Phase], first: Int, end: Int) -> Bool {
-  if phases.is_empty() { return first == end }
-  phases[0].first == first
-    and phases[phases.size - 1].end == end
-    and every i in 1..phases.size { phases[i - 1].end == phases[i].first }
-}
-
 fn kind_of(leg: Leg) -> PhaseKind {
   if leg.pace == :resting { return :resting }
   if leg.start.speed == 0 or leg.end.speed == 0 { return :starting_or_stopping }
@@ -91,8 +107,13 @@ fn kind_of(leg: Leg) -> PhaseKind {
 const cuts = [-256, -16, -1, 0, 1, 16]
 
 fn Phase.spans(self, route: Route) -> List<Span> {
+  spec is_sound = route.is_exact() and @is_part_of(route) and @forecasts_hold(route)
   claim is_tiling(result, @first, @end)
+  claim if is_sound {
+    every span in result { span.is_true(route) }
+  }
 
+  proof if is_sound { a_stop_changes_nothing(self, route) }
   var spans = List<Span>()
   if @kind == :resting {
     held = route.waypoint(@first).train
@@ -110,6 +131,9 @@ fn Phase.spans(self, route: Route) -> List<Span> {
   edge = route.point_of_no_return(from, end)
   for offset in cuts {
     invariant is_tiling(spans, @first, from.tick)
+    invariant if is_sound {
+      route.passes(from) and @first <= from.tick and every span in spans { span.is_true(route) }
+    }
 
     if not (@first < edge and from.tick < edge + offset < @end) { continue }
     to = route.waypoint(edge + offset, from)

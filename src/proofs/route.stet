@@ -5,9 +5,10 @@ pub proof fn ticks_are_in_order(route: Route) {
   require route.is_exact()
 
   claim every j in 0..route.legs.size {
-    every i in 0..j { route.legs[i].tick < route.legs[j].tick }
+    route.legs[j].tick < route.end and every i in 0..j { route.legs[i].tick < route.legs[j].tick }
   }
 
+  unfold route.has_exact_leg(route.legs.size - 1)
   prove every i in 1..route.legs.size { route.legs[i - 1].tick < route.legs[i].tick } by {
     unfold route.has_exact_leg(i - 1)
   }
