@@ -163,6 +163,10 @@ fn Span.part(self, route: Route, branches: Branches) -> Span {
 
 // Steps the branch for one stop to its end.
 pub fn Branches.fate(self, route: Route, pressed_at: Tick) -> Trip {
+  claim if @are_on(route) and @has(pressed_at) {
+    result.is_exact(route.after_stop(), route.state_at(pressed_at))
+  }
+
   so_far = match @origin {
     :apart(_, _) => Trip {
       end: route.waypoint(pressed_at).train,
@@ -174,6 +178,13 @@ pub fn Branches.fate(self, route: Route, pressed_at: Tick) -> Trip {
   }
 
   whole = step_on(route, so_far, units.last_tick)
+  proof if @are_on(route) and @has(pressed_at) and @origin is :common(_) {
+    trips_join(route.after_stop(), route.state_at(@first), so_far, whole)
+    prove route.coasts(@first, pressed_at)
+    delay = pressed_at - @first
+    laws.runs_join(route.after_stop(), route.state_at(@first), delay, whole.ticks - delay)
+  }
+
   Trip { ..whole, ticks: whole.ticks - (pressed_at - @first) }
 }
 

@@ -7,8 +7,8 @@ import ./route {
   Route, TimedLeg, keeps_its_pace, keeps_its_pace_until, tick_is_in_leg, ticks_are_in_order,
 }
 import ./spans {
-  Branches, Span, is_tiling, joint_forecasts_hold, single_forecasts_hold, tilings_are_in_order,
-  tilings_join,
+  Branches, Span, is_tiling, joint_forecasts_hold, outlasts, times_tell_the_order,
+  single_forecasts_hold, tilings_are_in_order, tilings_join,
 }
 import ./terrain { Outcome }
 import ./units { Tick }

@@ -3,10 +3,13 @@ import parallel
 import ./course { Course }
 import ./findings { Findings, Window }
 import ./forecast { Forecaster }
+import ./laws { State }
 import ./ride { Ending, Failure, Sensors, Simulation }
 import ./route { Route, TimedLeg }
 import ./supply { Supply }
-import ./survey { FailingRange, Survey, Verdicts, all_park, is_failing, parked_count }
+import ./survey {
+  FailingRange, Survey, Verdicts, all_park, are_true, fails_first, is_failing, parked_count,
+}
 import ./timetable { Timetable }
 import ./units { Tick }
 
@@ -96,8 +99,15 @@ fn tally(surveys: [Survey], start: Tick, end: Tick) -> Findings {
 
 spec fn is_borne_out(window: Window, surveys: [Survey]) -> Bool {
   Failure { mishap, train, state } = window.failure
-  0 <= train < surveys.size and every tick in window.first..=window.last {
-    surveys[train].outcome_at(tick) == some(:failed(mishap, state.section))
+  culprit = surveys.get(train) else return false
+  printed = State.of(state, :failed(mishap))
+  (rules, start) = (culprit.route.after_stop(), culprit.route.state_at(window.first))
+  ticks = window.failed_at - window.first
+  is_exact = rules.keeps_moving(start, ticks) and rules.after(start, ticks) == printed
+
+  (is_exact or not are_true(surveys)) and every tick in window.first..=window.last {
+    culprit.outcome_at(tick) == some(:failed(mishap, state.section))
+      and (fails_first(surveys, train, tick) or not are_true(surveys))
   }
 }
 

@@ -14,9 +14,28 @@ pub spec fn FailingRange.is_borne_out(self, surveys: [Survey]) -> Bool {
   @train < surveys.size
     and @span.forecast.outcome != :parked
     and @span.branches.has(@first)
+    and surveys[@train].bears_out(@span)
     and every tick in @first..@end {
       surveys[@train].outcome_at(tick) == some(@span.forecast.outcome)
+        and if are_true(surveys) { fails_first(surveys, @train, tick) }
     }
+}
+
+pub spec fn are_true(surveys: [Survey]) -> Bool {
+  every survey in surveys { survey.is_true() }
+}
+
+// In single steps, this train comes to its end while every other that fails is still moving. One
+// that's later in the layout may fail on the same tick.
+pub spec fn fails_first(surveys: [Survey], train: Int, tick: Int) -> Bool {
+  opaque
+
+  culprit = surveys.get(train) else return false
+  every i, other in surveys {
+    i == train
+      or other.outcome_at(tick) == some(:parked)
+      or outlasts(other.route, culprit.route, tick, lead: Int(i < train))
+  }
 }
 
 pub data Verdicts { parked: Size, failing: List<FailingRange> }
@@ -24,7 +43,7 @@ pub data Verdicts { parked: Size, failing: List<FailingRange> }
 pub fn Verdicts.new(surveys: [Survey], start: Tick, end: Tick) -> Verdicts {
   require start <= end
 
-  // A stop fails exactly when some train does, and it's blamed on a train that fails in that way.
+  // A stop fails exactly when some train does, and it's blamed on the first to fail.
   claim every tick in start..end { all_park(surveys, tick) or is_failing(result.failing, tick) }
   claim every range in result.failing {
     start <= range.first and range.end <= end and range.is_borne_out(surveys)
@@ -54,6 +73,12 @@ pub fn Verdicts.new(surveys: [Survey], start: Tick, end: Tick) -> Verdicts {
       }
       :train(train) => {
         prove every tick in now..next { not all_park(surveys, tick) }
+        prove every tick in now..next {
+          if are_true(surveys) { fails_first(surveys, train, tick) }
+        } by {
+          leader_fails_first(surveys, spans, train, tick)
+        }
+
         add_range(edit failing, FailingRange { first: now, end: next, train, span: spans[train] })
       }
       :unclear(train) => {
@@ -97,13 +122,7 @@ type Culprit = nobody | train(Size) | unclear(vaguest: Size)
 fn first_to_fail(spans: [Span]) -> Culprit {
   claim never allocates
   claim (result == :nobody) == every span in spans { span.forecast.outcome == :parked }
-  claim if result is :train(culprit) {
-    culprit < spans.size and spans[culprit].forecast.outcome != :parked and every i, span in spans {
-      i == culprit
-        or span.forecast.outcome == :parked
-        or spans[culprit].latest() + Int(i < culprit) <= span.earliest()
-    }
-  }
+  claim if result is :train(culprit) { leads(spans, culprit) }
 
   var leader = spans.find_where(span => span.forecast.outcome != :parked) else return :nobody
   for i, span in spans {
@@ -119,6 +138,16 @@ fn first_to_fail(spans: [Span]) -> Culprit {
   }
 
   if has_rival { :unclear(vaguest) } else { :train(leader) }
+}
+
+spec fn leads(spans: [Span], train: Int) -> Bool {
+  spans.get(train) is some(leader)
+    and leader.forecast.outcome != :parked
+    and every i, span in spans {
+      i == train
+        or span.forecast.outcome == :parked
+        or leader.ends_before(span, lead: Int(i < train))
+    }
 }
 
 fn doubt(span: Span) -> Int { span.latest() - span.earliest() }
@@ -165,9 +194,10 @@ spec fn Cursor.is_true_to(self, survey: Survey) -> Bool {
 }
 
 spec fn Survey.bears_out(self, span: Span) -> Bool {
-  every tick in span.branches.first..span.branches.end {
-    @outcome_at(tick) == some(span.forecast.outcome)
-  }
+  (span.is_true(@route) or not @is_true())
+    and every tick in span.branches.first..span.branches.end {
+      @outcome_at(tick) == some(span.forecast.outcome)
+    }
 }
 
 inline fn Cursor.advance(edit self, survey: Survey, tick: Tick) -> Span {

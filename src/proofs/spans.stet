@@ -50,6 +50,7 @@ pub spec fn Branches.are_on(self, route: Route) -> Bool {
       and joint_forecasts_hold(route, @first, @end)
       and every tick in @first..@end { single_forecasts_hold(route, tick) }
     :common(trip) => trip.is_exact(route.after_stop(), route.state_at(@first))
+      and @end - 1 <= @first + trip.ticks
       and single_forecasts_hold(route, @first)
       and every tick in @first..@end { route.coasts(@first, tick) }
     :held(train) => every tick in @first..@end { route.holds(train, tick) }
@@ -123,5 +124,49 @@ proof fn trips_join(rules: Laws, start: State, trip: Trip, longer: Trip) {
 
   if trip.ticks >= 0 {
     laws.runs_join(rules, start, trip.ticks, longer.ticks - trip.ticks)
+  }
+}
+
+// After a stop at this tick, the first train moves for at least `lead` ticks more than the second.
+pub spec fn outlasts(later: Route, sooner: Route, tick: Int, lead: Int) -> Bool {
+  opaque
+
+  any ticks: Int {
+    sooner.after_stop().after(sooner.state_at(tick), ticks).motion != :moving
+      and later.after_stop().keeps_moving(later.state_at(tick), ticks + lead)
+  }
+}
+
+pub spec fn Span.ends_before(self, other: Span, lead: Int) -> Bool {
+  last_start = if @branches.origin is :common(_) { @branches.first } else { @branches.end - 1 }
+  last_start + @forecast.longest + lead <= other.branches.first + other.forecast.soonest
+}
+
+pub proof fn times_tell_the_order(
+  a: Span,
+  sooner: Route,
+  b: Span,
+  later: Route,
+  tick: Int,
+  lead: Int,
+) {
+  require a.is_true(sooner), b.is_true(later), a.branches.has(tick), b.branches.has(tick)
+  require lead >= 0, a.ends_before(b, lead)
+
+  claim outlasts(later, sooner, tick, lead)
+
+  prove a.is_true_at(sooner, tick) and b.is_true_at(later, tick)
+
+  (rules, start) = (later.after_stop(), later.state_at(tick))
+  prove every ticks in 0..=b.forecast.longest {
+    every fewer in 0..=ticks {
+      if rules.keeps_moving(start, ticks) { rules.keeps_moving(start, fewer) }
+    }
+  } by {
+    laws.runs_join(rules, start, fewer, ticks - fewer)
+  }
+
+  prove every ticks in 0..=b.branches.first + b.forecast.soonest - tick {
+    rules.keeps_moving(start, ticks)
   }
 }

@@ -68,3 +68,19 @@ spec fn are_consecutive(phases: [Phase], first: Int, end: Int) -> Bool {
     and phases[phases.size - 1].end == end
     and every i in 1..phases.size { phases[i - 1].end == phases[i].first }
 }
+
+proof fn leader_fails_first(surveys: [Survey], spans: [Span], train: Int, tick: Int) {
+  require are_true(surveys), spans.size == surveys.size, leads(spans, train)
+  require every i, span in spans { surveys[i].bears_out(span) and span.branches.has(tick) }
+
+  claim fails_first(surveys, train, tick)
+
+  route = surveys[train].route
+  prove every i, other in surveys {
+    if i != train and spans[i].forecast.outcome != :parked {
+      outlasts(other.route, route, tick, Int(i < train))
+    }
+  } by {
+    times_tell_the_order(spans[train], route, spans[i], other.route, tick, Int(i < train))
+  }
+}
