@@ -1,15 +1,16 @@
 // The whole ride: the trains trip the sensors, the controller reads them, and its commands work the
 // devices that move the trains.
 import masks
-import ./controller { Commands, Controller, Readings, Reports }
+import ./controller { Commands, Controller, Readings, Reports, Traffic, is_truthful }
 import ./course { Body, Course }
 import ./layout { max_trains }
+import ./laws { Laws, State }
 import ./legs { Leg }
-import ./sections { Sections, only }
+import ./sections { Section, Sections, has, only }
 import ./train { Mishap, Train }
-import ./units { Tick }
+import ./units { Tick, whole_mm }
 
-part simulation
+part sensing, simulation
 
 pub data Sensors { arrival: Sections = 0, exit: Sections = 0 }
 
@@ -53,37 +54,3 @@ pub fn Ride.new(course: Course) -> Ride {
 pub fn Ride.circuit(self, course: Course) -> Int { @dispatches.ceil_div(course.bodies.size) }
 
 pub fn Ride.emergency_stop(edit self) { @controller.emergency_stop() }
-
-fn readings(course: Course, covered: Sensors, silent: Sensors) -> Readings {
-  all = sections.all(course.plan.section_count)
-  Readings {
-    arrival: reports(covered.arrival, heard: all & ~silent.arrival),
-    exit: reports(covered.exit, heard: all & ~silent.exit),
-  }
-}
-
-fn reports(covered: Sections, heard: Sections) -> Reports {
-  Reports { covered: heard & covered, clear: heard & ~covered }
-}
-
-fn covered_sensors(course: Course, trains: [Train; max_trains]) -> Sensors {
-  var covered = Sensors {}
-  for i, body in course.bodies { covered.add(sensors_under(course, body, trains[i])) }
-  covered
-}
-
-// A sensor is covered from when a train's nose reaches it until its tail does.
-fn sensors_under(course: Course, body: Body, train: Train) -> Sensors {
-  var covered = Sensors {}
-  nose = units.to_mm(train.nose)
-  tail = nose - body.length
-  if tail < course.blocks[train.section].sensor <= nose { covered.arrival |= only(train.section) }
-  if tail < 0 {
-    previous = course.previous(train.section)
-    behind = course.blocks[previous]
-    covered.exit |= only(previous)
-    if behind.length + tail < behind.sensor { covered.arrival |= only(previous) }
-  }
-
-  covered
-}

@@ -95,10 +95,30 @@ spec fn Controller.accounts_for(self, traffic: Traffic, count: SectionCount) -> 
 }
 
 // A sensor may be silent, but it doesn't lie.
-spec fn is_truthful(readings: Readings, traffic: Traffic) -> Bool {
+pub spec fn is_truthful(readings: Readings, traffic: Traffic) -> Bool {
   is_within(readings.exit.covered, traffic.tails)
     and is_within(readings.exit.clear, ~traffic.tails)
     and is_within(readings.arrival.covered, traffic.noses | traffic.tails)
+}
+
+pub proof fn truthful_section_by_section(
+  readings: Readings,
+  traffic: Traffic,
+  count: SectionCount,
+) {
+  spec exit = readings.exit
+
+  require is_within(readings.arrival.covered | exit.covered | exit.clear, sections.all(count))
+  require every i in 0..32 {
+    i >= count
+      or if has(traffic.tails, i) {
+        not has(exit.clear, i)
+      } else {
+        not has(exit.covered, i) and (has(traffic.noses, i) or not has(readings.arrival.covered, i))
+      }
+  }
+
+  claim is_truthful(readings, traffic) by bits
 }
 
 spec fn Traffic.after(self, moves: Traffic, count: SectionCount) -> Traffic {

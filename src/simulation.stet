@@ -22,15 +22,16 @@ inline fn trains_where(test: fn(Int) -> Bool) -> Trains {
   found
 }
 
-inline fn for_each(trains: Trains, visit: fn(Int)) {
-  var left = trains
-  while left != 0 {
-    visit(masks.first_set_bit(left))
-    left = masks.clear_first_set_bit(left)
-  }
+inline fn pop_first(edit trains: Trains) -> Int? {
+  if trains == 0 { return none }
+  first = masks.first_set_bit(trains)
+  trains = masks.clear_first_set_bit(trains)
+  first
 }
 
 pub fn Simulation.new(course: Course) -> Simulation {
+  claim result.has_current_sensors(course)
+
   ride = Ride.new(course)
   var simulation = Simulation { ride, between_legs: trains_where(i => i < course.bodies.size) }
   for i, body in course.bodies {
@@ -40,7 +41,12 @@ pub fn Simulation.new(course: Course) -> Simulation {
   simulation
 }
 
-pub fn Simulation.emergency_stop(edit self) { @ride.emergency_stop() }
+pub fn Simulation.emergency_stop(edit self) {
+  claim @ride.controller.is_stopped
+  claim self == Simulation { ..old self, ride: Ride { ..old @ride, controller: @ride.controller } }
+
+  @ride.emergency_stop()
+}
 
 // Takes at least one tick, and goes on to the next event or to `until`. `next_leg` has to return a
 // leg for that train from that state. If several trains fail at once, the first in the layout is
@@ -54,16 +60,23 @@ pub inline fn Simulation.leap(
 ) -> Ending? {
   require until > @ride.tick
 
+  // The sensors that are kept between legs never go stale, and never lie to the controller.
+  claim if (old self).has_current_sensors(course) { @has_current_sensors(course) }
+  claim before Controller.step(_, _, heard) {
+    if (old self).has_current_sensors(course) {
+      tell_the_truth(heard, course, old @ride.trains, silent)
+    }
+  }
+
   (now, before) = (@ride.tick, @ride.controller)
-  var covered = Sensors {}
-  for sensors in @under { covered.add(sensors) }
-  commands = @ride.controller.step(course.plan, readings(course, covered, silent))
+  commands = @ride.controller.step(course.plan, @listen(course, silent))
   if commands.release & ~before.released & sections.station != 0 { @ride.dispatches += 1 }
   @give(course, commands)
-  for_each(@between_legs, i => {
+  var waiting = @between_legs
+  while pop_first(edit waiting) is some(i) {
     @legs[i] = next_leg(i, @ride.trains[i], commands)
     @ends[i] = now + @legs[i].ticks
-  })
+  }
 
   @ride.tick += 1
   is_at_rest = trains_where(i => @legs[i].motion is :held).count_ones() == course.bodies.size
@@ -78,32 +91,69 @@ pub inline fn Simulation.leap(
   if is_at_rest or failure is not none { Ending { tick: @ride.tick, failure } } else { none }
 }
 
+spec fn Simulation.has_current_sensors(self, course: Course) -> Bool {
+  every i in 0..max_trains {
+    if course.bodies.get(i) is some(body) {
+      @under[i].are_under(course, body, @ride.trains[i])
+    } else {
+      @under[i] == Sensors {}
+    }
+  }
+}
+
+inline fn Simulation.listen(self, course: Course, silent: Sensors) -> Readings {
+  claim if @has_current_sensors(course) { tell_the_truth(result, course, @ride.trains, silent) }
+
+  var covered = Sensors {}
+  for done, sensors in @under {
+    invariant every section in 0..32 {
+      has(covered.arrival, section) == any i in 0..done { has(@under[i].arrival, section) }
+    }
+
+    invariant every section in 0..32 {
+      has(covered.exit, section) == any i in 0..done { has(@under[i].exit, section) }
+    }
+
+    covered.add(sensors)
+  }
+
+  readings(course, covered, silent)
+}
+
 // Cuts short the leg of any train that's in a section whose command changes.
 inline fn Simulation.give(edit self, course: Course, commands: Commands) {
+  claim if (old self).has_current_sensors(course) { @has_current_sensors(course) }
+
   changed = (commands.receive ^ @commands.receive) | (commands.release ^ @commands.release)
   if changed == 0 { return }
   @commands = commands
   affected = trains_where(i => changed & (only(@ride.trains[i].section) | @under[i].exit) != 0)
-  cut = affected & ~@between_legs & trains_where(i => i < course.bodies.size)
-  for_each(cut, i => {
-    ticks_taken = @legs[i].ticks - (@ends[i] - @ride.tick)
-    @ride.trains[i] = @legs[i].after(course, course.bodies[i], ticks_taken)
-  })
-
+  var cut = affected & ~@between_legs & trains_where(i => i < course.bodies.size)
   @between_legs |= cut
+  while pop_first(edit cut) is some(i) {
+    ticks_taken = @legs[i].ticks - (@ends[i] - @ride.tick)
+    @place(course, i, @legs[i].after(course, course.bodies[i], ticks_taken))
+  }
+}
+
+inline fn Simulation.place(edit self, course: Course, i: Int, train: Train) {
+  @ride.trains[i] = train
+  @under[i] = sensors_under(course, course.bodies[i], train)
 }
 
 inline fn Simulation.finish_legs(edit self, course: Course) -> Failure? {
+  claim if (old self).has_current_sensors(course) { @has_current_sensors(course) }
+
   var failure: Failure? = none
   @between_legs = trains_where(i => @ends[i] == @ride.tick)
-  for_each(@between_legs, i => {
+  var finished = @between_legs
+  while pop_first(edit finished) is some(i) {
     state = @legs[i].end
-    @ride.trains[i] = state
-    @under[i] = sensors_under(course, course.bodies[i], state)
+    @place(course, i, state)
     if @legs[i].motion is :failed(mishap) {
       failure = failure else Failure { mishap, train: i, state }
     }
-  })
+  }
 
   failure
 }
