@@ -39,6 +39,12 @@ pub spec fn Laws.look_alike(self, a: State, b: State) -> Bool {
     and @sensors(a.section, whole_mm(a.nose)) == @sensors(b.section, whole_mm(b.nose))
 }
 
+pub spec fn Laws.feel_alike(self, other: Laws, state: State) -> Bool {
+  behind = @before(state.section)
+  @mode(state.section) == other.mode(state.section)
+    and (whole_mm(state.nose) >= @body.length or @mode(behind) == other.mode(behind))
+}
+
 pub spec fn Laws.after(self, start: State, ticks: Int) -> State {
   if ticks <= 0 { start } else { @step(@after(start, ticks - 1)) }
 }

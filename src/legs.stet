@@ -122,15 +122,22 @@ pub inline fn Leg.suits(
   train: Train,
   commands: Commands,
 ) -> Bool {
-  claim if result and @is_exact(course, body) {
-    Leg { ..self, start: train, commands }.is_exact(course, body)
-  }
+  claim if result and @is_exact(course, body) { @serves(Laws { course, body, commands }, train) }
 
   (here, behind) = (train.section, course.previous(train.section))
-  proof other_commands_do_as_well(@stride(course, body), commands, @ticks)
   @start == train
     and @commands.mode(here) == commands.mode(here)
     and (units.to_mm(train.nose) >= body.length or @commands.mode(behind) == commands.mode(behind))
+}
+
+// It's exact, and the devices under the train have the commands that it was made for.
+pub spec fn Leg.serves(self, rules: Laws, train: Train) -> Bool {
+  opaque
+
+  stride = @stride(rules.course, rules.body)
+  @start == train
+    and @is_exact(rules.course, rules.body)
+    and stride.rules.feel_alike(rules, stride.start)
 }
 
 pub data Trip { end: Train, ticks: Int, motion: Motion }

@@ -7,10 +7,11 @@ import ./layout { max_trains }
 import ./laws { Laws, State }
 import ./legs { Leg }
 import ./sections { Section, Sections, has, only }
+import ./stride { Stride }
 import ./train { Mishap, Train }
 import ./units { Tick, whole_mm }
 
-part sensing, simulation
+part sensing, simulation, proofs/simulation
 
 pub data Sensors { arrival: Sections = 0, exit: Sections = 0 }
 

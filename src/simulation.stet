@@ -11,18 +11,31 @@ pub type Simulation {
   under: [Sensors; max_trains] = [Sensors {}; max_trains],   // The sensors that each train covers.
   between_legs: Trains,
   commands: Commands = controller.all_hold,
+  // Whether every leg that it has been given served the train and commands that it was asked for.
+  was_well_served: ProofOnly<Bool> = proof_only(true),
 }
 
 // Train i is bit i. Most events concern one train, and this finds it without a branch for each.
 type Trains = u64
 
 inline fn trains_where(test: fn(Int) -> Bool) -> Trains {
+  claim every i in 0..max_trains { includes(result, i) == test(i) }
+
   var found: Trains = 0
   for i in 0..max_trains { found |= u64(test(i)) << i }
   found
 }
 
 inline fn pop_first(edit trains: Trains) -> Int? {
+  claim every i in 0..64 {
+    if result is some(first) {
+      includes(old trains, i) == (i == first or includes(trains, i))
+        and (i > first or not includes(trains, i))
+    } else {
+      not includes(old trains, i) and not includes(trains, i)
+    }
+  }
+
   if trains == 0 { return none }
   first = masks.first_set_bit(trains)
   trains = masks.clear_first_set_bit(trains)
@@ -30,7 +43,7 @@ inline fn pop_first(edit trains: Trains) -> Int? {
 }
 
 pub fn Simulation.new(course: Course) -> Simulation {
-  claim result.has_current_sensors(course)
+  claim result.is_sound(course)
 
   ride = Ride.new(course)
   var simulation = Simulation { ride, between_legs: trains_where(i => i < course.bodies.size) }
@@ -68,26 +81,35 @@ pub inline fn Simulation.leap(
     }
   }
 
+  // Every train moves just as single steps under the controller's commands would move it.
+  claim if (old self).is_sound(course) and @was_well_served {
+    @is_sound(course) and every i in 0..course.bodies.size {
+      @progress(course, i)
+        .follows((old self).progress(course, i).state(), @ride.tick - old @ride.tick)
+    }
+  }
+
+  claim @has_first_failure(course, result?.failure)
+  claim old @ride.tick < @ride.tick <= until
+
   (now, before) = (@ride.tick, @ride.controller)
   commands = @ride.controller.step(course.plan, @listen(course, silent))
   if commands.release & ~before.released & sections.station != 0 { @ride.dispatches += 1 }
   @give(course, commands)
-  var waiting = @between_legs
-  while pop_first(edit waiting) is some(i) {
-    @legs[i] = next_leg(i, @ride.trains[i], commands)
-    @ends[i] = now + @legs[i].ticks
-  }
-
+  @start_legs(course, next_leg)
+  spec started = self
   @ride.tick += 1
   is_at_rest = trains_where(i => @legs[i].motion is :held).count_ones() == course.bodies.size
     and @ride.controller == before
   if not is_at_rest {
-    var next_event = until
-    for end in @ends { next_event = min(next_event, end) }
-    @ride.tick += @ride.controller.wait(course.plan, before, next_event - now - 1)
+    @ride.tick += @ride.controller.wait(course.plan, before, @next_event(until) - now - 1)
   }
 
   failure = @finish_legs(course)
+  proof if (old self).is_sound(course) and @was_well_served {
+    all_go_along_their_legs(old self, started, self, course)
+  }
+
   if is_at_rest or failure is not none { Ending { tick: @ride.tick, failure } } else { none }
 }
 
@@ -123,6 +145,13 @@ inline fn Simulation.listen(self, course: Course, silent: Sensors) -> Readings {
 // Cuts short the leg of any train that's in a section whose command changes.
 inline fn Simulation.give(edit self, course: Course, commands: Commands) {
   claim if (old self).has_current_sensors(course) { @has_current_sensors(course) }
+  claim @commands == commands and @ride.tick == old @ride.tick
+  claim if (old self).is_sound(course) {
+    every i in 0..course.bodies.size {
+      @progress(course, i).is_sound()
+        and @progress(course, i).state() == (old self).progress(course, i).state()
+    }
+  }
 
   changed = (commands.receive ^ @commands.receive) | (commands.release ^ @commands.release)
   if changed == 0 { return }
@@ -130,10 +159,82 @@ inline fn Simulation.give(edit self, course: Course, commands: Commands) {
   affected = trains_where(i => changed & (only(@ride.trains[i].section) | @under[i].exit) != 0)
   var cut = affected & ~@between_legs & trains_where(i => i < course.bodies.size)
   @between_legs |= cut
+  proof if (old self).is_sound(course) {
+    prove every i in 0..course.bodies.size {
+      includes(cut, i)
+        or (@progress(course, i).is_sound()
+          and @progress(course, i).state() == (old self).progress(course, i).state())
+    } by {
+      is_not_affected((old self).progress(course, i), @under[i], commands)
+    }
+  }
+
   while pop_first(edit cut) is some(i) {
+    invariant if (old self).has_current_sensors(course) { @has_current_sensors(course) }
+    invariant if (old self).is_sound(course) {
+      every j in 0..course.bodies.size {
+        (was, now) = ((old self).progress(course, j), @progress(course, j))
+        if includes(cut, j) {
+          now.is_between_legs and not was.is_between_legs
+        } else {
+          now.is_sound() and now.state() == was.state()
+        }
+      }
+    }
+
     ticks_taken = @legs[i].ticks - (@ends[i] - @ride.tick)
+    proof if (old self).is_sound(course) and i < course.bodies.size {
+      was = (old self).progress(course, i)
+      legs.serves_throughout(was.leg, was.rules, was.train, ticks_taken)
+    }
+
     @place(course, i, @legs[i].after(course, course.bodies[i], ticks_taken))
   }
+}
+
+inline fn Simulation.start_legs(
+  edit self,
+  course: Course,
+  next_leg: fn(Int, Train, Commands) -> Leg,
+) {
+  claim (@ride, @under, @commands, @between_legs) == (old @ride, old @under, old @commands, 0)
+  claim if (old self).is_sound(course) and @was_well_served {
+    every i in 0..course.bodies.size {
+      @is_on_a_leg(course, i, (old self).progress(course, i).state())
+    }
+  }
+
+  var waiting = @between_legs
+  while pop_first(edit waiting) is some(i) {
+    invariant @ride == old @ride and @under == old @under and @commands == old @commands
+    invariant if (old self).is_sound(course) and @was_well_served {
+      every j in 0..course.bodies.size {
+        if includes(waiting, j) {
+          includes(@between_legs, j)
+        } else {
+          @is_on_a_leg(course, j, (old self).progress(course, j).state())
+        }
+      }
+    }
+
+    @legs[i] = next_leg(i, @ride.trains[i], @commands)
+    @ends[i] = @ride.tick + @legs[i].ticks
+    @was_well_served = proof_only(
+      @was_well_served
+        and course.bodies.get(i) is some(body)
+        and @legs[i].serves(Laws { course, body, commands: @commands }, @ride.trains[i])
+    )
+  }
+
+  @between_legs = 0
+}
+
+inline fn Simulation.next_event(self, until: Tick) -> Tick {
+  claim result <= until and every end in @ends { result <= end }
+
+  var next = until
+  for end in @ends { next = min(next, end) }
+  next
 }
 
 inline fn Simulation.place(edit self, course: Course, i: Int, train: Train) {
@@ -143,11 +244,25 @@ inline fn Simulation.place(edit self, course: Course, i: Int, train: Train) {
 
 inline fn Simulation.finish_legs(edit self, course: Course) -> Failure? {
   claim if (old self).has_current_sensors(course) { @has_current_sensors(course) }
+  claim @has_first_failure(course, result)
+  claim every i in 0..course.bodies.size {
+    @progress(course, i) == (old self).progress(course, i).after(0)
+  }
 
   var failure: Failure? = none
   @between_legs = trains_where(i => @ends[i] == @ride.tick)
   var finished = @between_legs
   while pop_first(edit finished) is some(i) {
+    invariant if (old self).has_current_sensors(course) { @has_current_sensors(course) }
+    invariant every j in 0..max_trains {
+      is_done = includes(@between_legs, j) and not includes(finished, j)
+      @ride.trains[j] == (if is_done { @legs[j].end } else { (old @ride).trains[j] })
+        and (includes(@between_legs, j) or not includes(finished, j))
+        and (failure is not none or not is_done or @legs[j].motion is not :failed(_))
+    }
+
+    invariant failure is none or @has_first_failure(course, failure)
+
     state = @legs[i].end
     @place(course, i, state)
     if @legs[i].motion is :failed(mishap) {

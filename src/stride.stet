@@ -99,3 +99,14 @@ pub proof fn resumes(stride: Stride, done: Int, more: Int) {
   if more > 1 { resumes(stride, done, more - 1) }
   prove rest.goes_on_from(rules.after(rest.start, more - 1))
 }
+
+pub proof fn has_not_failed(stride: Stride, tick: Int, ticks: Int) {
+  require stride.lasts(ticks), 0 <= tick < ticks, stride.start.motion == :moving
+
+  spec state = stride.rules.after(stride.start, tick)
+  claim stride.goes_on_from(state) and state.motion is not :failed(_)
+
+  if tick > 0 {
+    prove stride.goes_on_from(stride.rules.after(stride.start, tick - 1))
+  }
+}

@@ -80,15 +80,27 @@ proof fn steady_ticks_add_up(stride: Stride, ticks: Int) {
   }
 }
 
+pub proof fn serves_throughout(leg: Leg, rules: Laws, train: Train, ticks: Int) {
+  require leg.serves(rules, train), 0 <= ticks <= leg.ticks
+
+  spec own = leg.stride(rules.course, rules.body)
+  claim leg.start == train and own.lasts(ticks) and rules.is_on_track(own.start)
+  claim Stride { ..own, rules }.lasts(ticks)
+  claim rules.after(own.start, ticks) == own.rules.after(own.start, ticks)
+  claim if ticks == leg.ticks {
+    rules.after(own.start, ticks) == State.of(leg.end, leg.motion)
+  }
+
+  unfold leg.serves(rules, train)
+  prove own.lasts(ticks) and own.goes_on_from(own.rules.after(own.start, 0))
+  other_commands_do_as_well(own, rules.commands, ticks)
+}
+
 // Only the commands to the devices under a train matter to it.
 proof fn other_commands_do_as_well(stride: Stride, commands: Commands, ticks: Int) {
   spec rules = stride.rules
   spec other = Laws { ..rules, commands }
-  spec here = stride.start.section
-  claim if stride.lasts(ticks)
-      and other.mode(here) == rules.mode(here)
-      and (whole_mm(stride.start.nose) >= rules.body.length
-        or other.mode(rules.before(here)) == rules.mode(rules.before(here))) {
+  claim if stride.lasts(ticks) and rules.feel_alike(other, stride.start) {
     Stride { ..stride, rules: other }.lasts(ticks)
       and other.after(stride.start, ticks) == rules.after(stride.start, ticks)
   }
@@ -104,13 +116,8 @@ proof fn other_commands_do_as_well(stride: Stride, commands: Commands, ticks: In
 
 proof fn steps_alike(rules: Laws, commands: Commands, state: State) {
   spec other = Laws { ..rules, commands }
-  spec here = state.section
-  claim if other.mode(here) == rules.mode(here)
-      and (whole_mm(state.nose) >= rules.body.length
-        or other.mode(rules.before(here)) == rules.mode(rules.before(here))) {
-    other.step(state) == rules.step(state)
-  } by {
-    cell = whole_mm(state.nose)
+  claim if rules.feel_alike(other, state) { other.step(state) == rules.step(state) } by {
+    (here, cell) = (state.section, whole_mm(state.nose))
     prove other.falling_speed(here, cell, state.speed)
       == rules.falling_speed(here, cell, state.speed)
     prove other.effect(here, cell, state.speed) == rules.effect(here, cell, state.speed)
