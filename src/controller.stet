@@ -61,6 +61,7 @@ pub fn Controller.emergency_stop(edit self) {
 }
 
 pub fn Controller.step(edit self, plan: Plan, readings: Readings) -> Commands {
+  claim never allocates
   claim if old @is_stopped { result.receive == 0 and result.release == 0 and @is_stopped }
   claim if not old @is_stopped { result.release == @released }
 

@@ -163,6 +163,7 @@ fn Span.part(self, route: Route, branches: Branches) -> Span {
 
 // Steps the branch for one stop to its end.
 pub fn Branches.fate(self, route: Route, pressed_at: Tick) -> Trip {
+  claim never allocates
   claim if @are_on(route) and @has(pressed_at) {
     result.is_exact(route.after_stop(), route.state_at(pressed_at))
   }
@@ -200,6 +201,7 @@ fn step_on(route: Route, trip: Trip, most: Int) -> Trip {
 const typical_branch_ticks = 3000
 
 fn Branches.forecast(self, route: Route) -> Forecast? {
+  claim never allocates
   claim if @are_on(route) and result is some(forecast) {
     Span { branches: self, forecast }.is_true(route)
   }

@@ -2,6 +2,7 @@
 // if the real controller gives the commands that it assumed.
 import ./controller { Commands }
 import ./course { Course }
+import ./laws { Laws }
 import ./legs { Leg }
 import ./train { Train }
 
@@ -14,7 +15,19 @@ pub type Supply {
 
 type Queue { batches: Deque<List<Leg>> = Deque(), used: Size = 0 }
 
+pub spec fn Supply.is_exact(self, course: Course) -> Bool {
+  @queues.size == course.bodies.size and every i, queue in @queues {
+    every batch in queue.batches { are_exact(batch, course, i) }
+  }
+}
+
+pub spec fn are_exact(legs: [Leg], course: Course, train: Int) -> Bool {
+  course.bodies.get(train) is some(body) and every leg in legs { leg.is_exact(course, body) }
+}
+
 pub fn Supply.new(course: Course) -> Supply {
+  claim result.is_exact(course)
+
   Supply { queues: course.bodies.map(_ => Queue {}), empty_count: course.bodies.size }
 }
 
@@ -32,6 +45,11 @@ pub inline fn Supply.is_ready(self) -> Bool { @is_closed or @empty_count == 0 }
 
 // A leg for train `i` from this state.
 pub fn Supply.next_leg(edit self, course: Course, i: Int, train: Train, commands: Commands) -> Leg {
+  // It makes no difference which legs were planned, or in what order they came.
+  claim if (old self).is_exact(course) {
+    @is_exact(course) and result.serves(Laws { course, body: course.bodies[i], commands }, train)
+  }
+
   if @pop(i) is some(leg) {
     if leg.suits(course, course.bodies[i], train, commands) { return leg }
     self = Supply { ..Supply.new(course), is_closed: true }

@@ -157,6 +157,8 @@ type Passage {
 }
 
 fn Passage.run(take self, course: Course) -> Passage {
+  claim if (old @legs).is_empty() { supply.are_exact(result.legs, course, result.index) }
+
   (section, body) = (@train.section, course.bodies[@index])
   var is_overhanging = units.to_mm(@train.nose) < body.length, has_arrived = false
   var release_at = if section == 0 { units.last_tick } else { @clear_from }

@@ -165,3 +165,20 @@ pub proof fn a_train_stays_on_its_sensors(
     unfold simulation.under[i].are_under(course, course.bodies[i], train)
   }
 }
+
+// A leap needs no memory, unless its caller keeps the legs or plans them. Nothing calls this.
+pub fn leap_on_demand(
+  edit simulation: Simulation,
+  course: Course,
+  silent: Sensors,
+  until: Tick,
+) -> Ending? {
+  claim never allocates
+
+  simulation.leap(
+    course,
+    silent,
+    until,
+    (i, train, commands) => Leg.new(course, course.bodies[i], train, commands),
+  )
+}
