@@ -3,11 +3,13 @@ import random { Rng }
 import ./controller { Commands }
 import ./course { Course }
 import ./layout { Device, Kind, Layout, Ratio, Seconds, Stock }
+import ./replay { Script }
 import ./train { Train }
 import ./units
 
 pub const garden_json: Str = embed "../layouts/garden.json"
 pub const daredevil_json: Str = embed "../layouts/daredevil.json"
+pub const club_json: Str = embed "../layouts/club.json"
 
 pub fn garden() -> Layout { Layout.parse(garden_json) }
 
@@ -108,4 +110,18 @@ pub fn any_train(edit rng: Rng, course: Course) -> Train {
 
 pub fn any_commands(edit rng: Rng) -> Commands {
   Commands { receive: u32(rng.below(1 << 32)), release: u32(rng.below(1 << 32)) }
+}
+
+// An odd layout with room for its trains to be planned ahead, which gets through three circuits.
+pub fn roomy_layout(seed: u64) -> Layout {
+  var rng = random.new(seed)
+  for _ in 0..1000 {
+    layout = odd_layout(u64(rng.below(1 << 32)), most_devices: 12)
+    if layout.trains.size == 1 or 2 * layout.trains.size >= layout.devices.size { continue }
+    if replay.play(Course.new(layout), Script { circuits: 3 }, (_, _) => {}) is none {
+      return layout
+    }
+  }
+
+  panic("no ride gets through three circuits")
 }

@@ -1,8 +1,9 @@
 import random
 import ./findings { SafeStop, record_stop }
+import ./layout { Layout }
 import ./replay { Script }
 import ./ride { Ending, Ride, plain_step }
-import ./samples { altered_garden, odd_layout }
+import ./samples { altered_garden, odd_layout, roomy_layout }
 
 // The plain version of a branch: copy the whole ride, press the stop, and run it with its
 // controller.
@@ -14,41 +15,77 @@ fn plain_stop(course: Course, ride: Ride) -> Ending {
   }
 }
 
-const seeds = 24
-
-test "every branch ends as a copy of the whole ride does" {
-  set_time_limit(120s)
-  course = Course.new(altered_garden(u64(each(0..seeds))))
+// The plain version of a sweep, which takes a plain stop at every tick.
+fn plain_sweep(course: Course, circuit: Int) -> Sweep {
   var ride = Ride.new(course), findings = Findings.new(), start = 0
-  while ride.circuit(course) <= 1 {
-    if ride.circuit(course) == 0 {
+  while ride.circuit(course) <= circuit {
+    if ride.circuit(course) < circuit {
       start = ride.tick + 1
     } else {
       record_stop(edit findings, ride.tick, plain_stop(course, ride))
     }
 
     if plain_step(edit ride, course) is some(Ending { tick, failure: some(failure) }) {
-      _ = sweep(course, 1) catch breakdown {
-        expect breakdown == Breakdown { tick, failure }
-        return
-      }
-
-      panic("the sweep missed a breakdown")
+      fail Breakdown { tick, failure }
     }
   }
 
-  expect sweep(course, 1) == Sweep { start, end: ride.tick, findings }
+  Sweep { start, end: ride.tick, findings }
+}
+
+fn expect_plain_throughout(layout: Layout, circuit: Int) {
+  course = Course.new(layout)
+  plain = plain_sweep(course, circuit) catch expected {
+    _ = sweep(course, circuit) catch breakdown {
+      expect breakdown == expected
+      return
+    }
+
+    panic("the sweep missed a breakdown")
+  }
+
+  expect sweep(course, circuit) == plain
+}
+
+test "every branch ends as a copy of the whole ride does" {
+  set_time_limit(120s)
+  expect_plain_throughout(altered_garden(u64(each(0..24))), circuit: each(1, 3))
+}
+
+const roomy_seeds = 16
+
+test "every branch ends as a copy does when the trains are planned ahead" {
+  set_time_limit(120s)
+  expect_plain_throughout(roomy_layout(u64(each(0..roomy_seeds))), circuit: 3)
+}
+
+test "some of those rides are safe, and in others several trains fail" {
+  found =
+    List.filled_by(roomy_seeds, seed => sweep(Course.new(roomy_layout(u64(seed))), 3).findings)
+  expect found.count(findings => findings.is_safe()) >= 2
+  expect found.count(
+    findings => Set.of(findings.windows.map(window => window.failure.train)).size > 1
+  ) >= 2
 }
 
 // Compares a sweep with plain stops, near each tick that it reports and at others by chance.
-fn expect_plain_at_samples(course: Course, seed: u64) {
-  swept = sweep(course, 1) catch _ { return }
+fn expect_plain_at_samples(course: Course, circuit: Int, seed: u64) {
+  swept = sweep(course, circuit) catch breakdown {
+    var doomed = Ride.new(course)
+    while doomed.tick + 1 < breakdown.tick { expect plain_step(edit doomed, course) is none }
+    expect doomed.circuit(course) <= circuit
+    expect plain_step(edit doomed, course)
+      == Ending { tick: breakdown.tick, failure: breakdown.failure }
+    return
+  }
+
   slowest = swept.findings.slowest
   var rng = random.new(seed), ride = Ride.new(course)
   marks = swept.findings.windows.flat_map(window => [window.first, window.last])
     + [slowest?.pressed_at else 0]
   while ride.tick < swept.end {
     tick = ride.tick
+    expect (tick >= swept.start) == (ride.circuit(course) == circuit)
     if tick >= swept.start and (rng.below(200) == 0 or marks.any(mark => (mark - tick).abs() < 3)) {
       ending = plain_stop(course, ride)
       match swept.findings.windows.first_where(window => window.first <= tick <= window.last) {
@@ -69,10 +106,21 @@ fn expect_plain_at_samples(course: Course, seed: u64) {
 
     expect plain_step(edit ride, course) is none
   }
+
+  expect ride.circuit(course) == circuit + 1
 }
 
 test "a sweep of an odd layout agrees with plain stops" (seed: u64) {
-  expect_plain_at_samples(Course.new(odd_layout(seed, most_devices: 8)), seed)
+  expect_plain_at_samples(Course.new(odd_layout(seed, most_devices: 8)), each(1, 3), seed)
+}
+
+test "a sweep of any circuit that's planned ahead agrees with plain stops" (seed: u64) {
+  expect_plain_at_samples(Course.new(roomy_layout(seed)), circuit: 1 + Int(seed % 4), seed)
+}
+
+test "a sweep of the club layout agrees with plain stops" {
+  set_time_limit(120s)
+  expect_plain_at_samples(Course.new(Layout.parse(samples.club_json)), circuit: 3, seed: 0)
 }
 
 fn replayed(course: Course, stop_at: Tick?) -> Ending? {

@@ -1,5 +1,5 @@
 import ./ride { Ending, Sensors, Simulation }
-import ./samples { odd_layout }
+import ./samples { odd_layout, roomy_layout }
 
 // The same ride, with and without planning.
 type Pair {
@@ -65,4 +65,10 @@ test "with working sensors and room to move, no guess is wrong" (seed: u64) {
   if is_roomy and timetable.horizon == units.last_tick {
     expect timetable.state().closed_at is none
   }
+}
+
+test "the roomy layouts that the sweep's tests use really are planned ahead" {
+  timetable =
+    run_pair(Course.new(roomy_layout(u64(each(0..16)))), units.last_tick, circuits_planned: 99)
+  expect timetable.state().closed_at is none
 }
