@@ -1,7 +1,7 @@
 import random
 import ./controller { all_hold }
 import ./course { Course }
-import ./samples { any_train, odd_layout }
+import ./samples { any_train, odd_or_wild_layout }
 import ./train { Train }
 
 // The particle's place and energy at the start of a tick.
@@ -13,7 +13,7 @@ fn particle(course: Course, train: Train) -> (F64, F64) {
 
 test "at every tick, a train's energy is within the slack of the equation's" (seed: u64) {
   var rng = random.new(seed)
-  course = Course.new(odd_layout(seed))
+  course = Course.new(odd_or_wild_layout(seed))
   terrain = Terrain.new(course, course.bodies[0])
   var train = any_train(edit rng, course)
   section = train.section

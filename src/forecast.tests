@@ -1,7 +1,7 @@
 import random
 import ./controller { all_hold }
 import ./legs { Leg }
-import ./samples { any_commands, any_train, odd_layout }
+import ./samples { any_commands, any_train, odd_or_wild_layout }
 import ./units
 
 // Steps the train to its end, `delay` ticks after the forecast's first stop.
@@ -19,7 +19,7 @@ fn expect_to_come_true(forecaster: Forecaster, forecast: Forecast, start: Train,
 
 test "a forecast for a leg comes true at its ends and in between" (seed: u64) {
   var rng = random.new(seed)
-  course = Course.new(odd_layout(seed))
+  course = Course.new(odd_or_wild_layout(seed))
   forecaster = Forecaster.new(course, course.bodies[0])
   for _ in 0..10 {
     start = any_train(edit rng, course)
@@ -37,7 +37,7 @@ test "a forecast for a leg comes true at its ends and in between" (seed: u64) {
 // The bounds matter most where a little more speed takes a train over a crest or off a device.
 test "forecasts come true on both sides of a knife edge" (seed: u64) {
   var rng = random.new(seed)
-  course = Course.new(odd_layout(seed))
+  course = Course.new(odd_or_wild_layout(seed))
   forecaster = Forecaster.new(course, course.bodies[0])
   start = any_train(edit rng, course)
   var slow = rng.below(1 << 24), fast = rng.below(1 << 27)

@@ -125,3 +125,54 @@ pub fn roomy_layout(seed: u64) -> Layout {
 
   panic("no ride gets through three circuits")
 }
+
+// From `low` to `high`, as often small as large, and now and then one of those two.
+fn any_size(edit rng: Rng, low: Int, high: Int) -> Int {
+  if rng.below(6) == 0 { return [low, high][rng.below(2)] }
+  min(low + rng.below(2 << rng.below((high - low).bit_width() + 1)), high)
+}
+
+// Anything that a builder is allowed to describe, though few would get a train around: cliffs,
+// jagged track, long level runs, and the extremes of length, grip, speed, friction and drag.
+pub fn wild_layout(seed: u64) -> Layout {
+  var rng = random.new(seed)
+  (base, length) = (rng.below(10_001), any_size(edit rng, 50, 5000))
+  var layout = Layout {
+    heights: [(0, base)],
+    devices: [],
+    trains: [Stock { name: "train", length, loading: 0 }],
+    friction: Ratio.units(any_size(edit rng, 0, 10_000)),
+    drag: Ratio.units(any_size(edit rng, 0, 10_000)),
+  }
+
+  for i in 0..2 + rng.below(3) {
+    start = layout.lap()
+    to = start + length + any_size(edit rng, 1, 30_000)
+    (longest_run, steepest) = (any_size(edit rng, 1, 30_000), any_size(edit rng, 0, 1000))
+    while layout.lap() < to {
+      run = min(1 + rng.below(longest_run), to - layout.lap())
+      climb = (run * (rng.below(2 * steepest + 1) - steepest) + rng.below(1000)).floor_div(1000)
+      layout.extend(run, min(layout.heights[layout.heights.size - 1].1 + climb, 10_000))
+    }
+
+    kind: Kind = if i == 0 { :station } else if rng.below(2) == 0 { :lift } else { :brake }
+    from = to - any_size(edit rng, 1, to - start)
+    layout.devices.push(Device {
+      name: "device {i}",
+      kind,
+      from,
+      sensor: to - any_size(edit rng, 1, to - max(from, start + length)),
+      to,
+      speed: any_size(edit rng, 10, 5000),
+      grip: Ratio.units(if kind == :lift { 0 } else { any_size(edit rng, 1, 100_000) }),
+    })
+  }
+
+  layout.extend((layout.heights[layout.heights.size - 1].1 - base).abs() + 1, base)
+  layout.validate()
+  layout
+}
+
+pub fn odd_or_wild_layout(seed: u64) -> Layout {
+  if each(false, true) { wild_layout(seed) } else { odd_layout(seed) }
+}

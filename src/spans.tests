@@ -2,11 +2,11 @@ import random
 import ./course { Course }
 import ./forecast { Forecaster }
 import ./route { TimedLeg }
-import ./samples { any_commands, any_train, odd_layout }
+import ./samples { any_commands, any_train, odd_or_wild_layout }
 
 test "spans cover a leg, and hold for each of its branches however they're refined" (seed: u64) {
   var rng = random.new(seed)
-  course = Course.new(odd_layout(seed))
+  course = Course.new(odd_or_wild_layout(seed))
   body = course.bodies[0]
   var train = any_train(edit rng, course), tick = 100, spans = List<Span>()
   leg = legs.Leg.new(course, body, train, any_commands(edit rng), most: 200)

@@ -2,7 +2,7 @@ import random
 import ./controller { all_hold }
 import ./course { Course }
 import ./forecast { Forecast, Forecaster }
-import ./samples { any_commands, any_train, odd_layout }
+import ./samples { any_commands, any_train, odd_or_wild_layout }
 import ./terrain { Outcome }
 import ./train { Train }
 
@@ -21,7 +21,7 @@ fn plain_fate(course: Course, start: Train) -> (Int, Outcome) {
 // Three trains take one leg, at the same tick or nearly, so that their failures race and tie.
 test "the first failure wins, and the slowest stop is one at which no train fails" (seed: u64) {
   var rng = random.new(seed)
-  course = Course.new(odd_layout(seed))
+  course = Course.new(odd_or_wild_layout(seed))
   (body, commands) = (course.bodies[0], any_commands(edit rng))
   leader = Leg.new(course, body, any_train(edit rng, course), commands, most: 60)
   if leader.ticks < 5 { return }
@@ -78,4 +78,46 @@ test "failures that may tie are looked into, and the first train wins a true tie
 
 test "a failure counts even if its times make no sense" {
   expect first_to_fail([span_with(:failed(:stall, 0), soonest: 9, longest: 3)]) == :train(0)
+}
+
+// A run of many legs, some of them cut short by new commands. It ends before any failure.
+fn any_run(edit rng: random.Rng, course: Course) -> (List<TimedLeg>, Tick) {
+  var train = any_train(edit rng, course), commands = any_commands(edit rng)
+  var run = List<TimedLeg>(), tick = 0
+  for _ in 0..30 {
+    leg = Leg.new(course, course.bodies[0], train, commands, most: 2 << rng.below(12))
+    is_cut = leg.motion != :moving or rng.below(6) == 0
+    ticks = if is_cut { rng.below(leg.ticks) } else { Int(leg.ticks) }
+    if ticks > 0 { run.push(TimedLeg { tick, leg }) }
+    (train, tick) = (leg.after(course, course.bodies[0], ticks), tick + ticks)
+    if is_cut { commands = any_commands(edit rng) }
+  }
+
+  (run, tick)
+}
+
+fn expect_true_at(span: Span, route: Route, tick: Tick) {
+  (course, body) = (route.forecaster.course, route.forecaster.body)
+  fate = legs.travel(course, body, route.waypoint(tick).train, all_hold, span.longest_from(tick))
+  expect fate.motion != :moving and span.earliest() <= tick + fate.ticks
+  expect span.forecast.outcome
+    == if fate.motion is :failed(mishap) { :failed(mishap, fate.end.section) } else { :parked }
+}
+
+// This tries `forecasts_hold`, on which the proofs rest.
+test "the forecasts for a whole run come true, however they're refined" (seed: u64) {
+  var rng = random.new(seed)
+  course = Course.new(odd_or_wild_layout(seed))
+  (run, end) = any_run(edit rng, course)
+  route = Route { forecaster: Forecaster.new(course, course.bodies[0]), legs: run, end }
+  for whole in Survey.new(route, 0).spans {
+    var span = copy whole
+    loop {
+      (first, count) = (span.branches.first, span.branches.end - span.branches.first)
+      for delay in [0, rng.below(count), count - 1] { expect_true_at(span, route, first + delay) }
+      if span.is_settled() or rng.below(4) == 0 { break }
+      (early, late) = span.refine(route)
+      span = if rng.below(2) == 0 { early } else { late else early }
+    }
+  }
 }

@@ -1,11 +1,11 @@
 import random
 import ./controller { all_hold }
-import ./samples { any_train, odd_layout }
+import ./samples { any_train, odd_or_wild_layout }
 import ./train { Train }
 
 test "a step loses the terrain's force and drag, to within the noise" (seed: u64) {
   var rng = random.new(seed)
-  course = Course.new(odd_layout(seed))
+  course = Course.new(odd_or_wild_layout(seed))
   body = course.bodies[0]
   terrain = Terrain.new(course, body)
   for _ in 0..300 {
@@ -23,7 +23,7 @@ test "a step loses the terrain's force and drag, to within the noise" (seed: u64
 
 test "a train at rest does what its cell says" (seed: u64) {
   var rng = random.new(seed)
-  course = Course.new(odd_layout(seed))
+  course = Course.new(odd_or_wild_layout(seed))
   for _ in 0..300 {
     var train = Train { ..any_train(edit rng, course), speed: 0 }
     outcome = outcome_at(course, course.bodies[0], train.cell(course)) else continue
