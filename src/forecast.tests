@@ -57,6 +57,36 @@ test "forecasts come true on both sides of a knife edge" (seed: u64) {
   }
 }
 
+test "a forecast for a leg comes true when its last branch is on a knife edge" (seed: u64) {
+  var rng = random.new(seed)
+  course = Course.new(odd_or_wild_layout(seed))
+  (body, forecaster) = (course.bodies[0], Forecaster.new(course, course.bodies[0]))
+  for _ in 0..20 {
+    leg = Leg.new(course, body, any_train(edit rng, course), any_commands(edit rng), most: 4000)
+    if leg.pace is :resting | :coasting { continue }
+    first_end = end_of(course, leg.start, leg.start.speed)
+    edge = 1 + List.filled_by(leg.ticks - 1, i => i + 1).partition_point(delay => {
+      train = leg.after(course, body, delay)
+      end_of(course, train, train.speed) == first_end
+    })
+
+    for ticks in max(edge - 1, 2)..=min(edge + 2, leg.ticks - 1) {
+      top_speed = forecaster.top_speed(leg.start, if leg.pace == :steady { 1 } else { ticks })
+      for first in [0, max(ticks - 20, 0), ticks - 2] {
+        (from, to) = (leg.after(course, body, first), leg.after(course, body, ticks))
+        forecast = forecaster.between(from, to, top_speed) else continue
+        expect_to_come_true(forecaster, forecast, from, 0)
+        expect_to_come_true(
+          forecaster,
+          forecast,
+          leg.after(course, body, ticks - 1),
+          ticks - 1 - first,
+        )
+      }
+    }
+  }
+}
+
 fn end_of(course: Course, start: Train, speed: Int) -> (train.Motion, u8) {
   trip = legs.travel(
     course,

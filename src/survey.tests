@@ -2,6 +2,7 @@ import random
 import ./controller { all_hold }
 import ./course { Course }
 import ./forecast { Forecast, Forecaster }
+import ./route { any_run }
 import ./samples { any_commands, any_train, odd_or_wild_layout }
 import ./terrain { Outcome }
 import ./train { Train }
@@ -80,22 +81,6 @@ test "a failure counts even if its times make no sense" {
   expect first_to_fail([span_with(:failed(:stall, 0), soonest: 9, longest: 3)]) == :train(0)
 }
 
-// A run of many legs, some of them cut short by new commands. It ends before any failure.
-fn any_run(edit rng: random.Rng, course: Course) -> (List<TimedLeg>, Tick) {
-  var train = any_train(edit rng, course), commands = any_commands(edit rng)
-  var run = List<TimedLeg>(), tick = 0
-  for _ in 0..30 {
-    leg = Leg.new(course, course.bodies[0], train, commands, most: 2 << rng.below(12))
-    is_cut = leg.motion != :moving or rng.below(6) == 0
-    ticks = if is_cut { rng.below(leg.ticks) } else { Int(leg.ticks) }
-    if ticks > 0 { run.push(TimedLeg { tick, leg }) }
-    (train, tick) = (leg.after(course, course.bodies[0], ticks), tick + ticks)
-    if is_cut { commands = any_commands(edit rng) }
-  }
-
-  (run, tick)
-}
-
 fn expect_true_at(span: Span, route: Route, tick: Tick) {
   (course, body) = (route.forecaster.course, route.forecaster.body)
   fate = legs.travel(course, body, route.waypoint(tick).train, all_hold, span.longest_from(tick))
@@ -119,5 +104,21 @@ test "the forecasts for a whole run come true, however they're refined" (seed: u
       (early, late) = span.refine(route)
       span = if rng.below(2) == 0 { early } else { late else early }
     }
+  }
+}
+
+test "a pass that's forecast together has no halt, and enters one section at most" (seed: u64) {
+  var rng = random.new(seed)
+  course = Course.new(odd_or_wild_layout(seed))
+  (run, end) = any_run(edit rng, course)
+  route = Route { forecaster: Forecaster.new(course, course.bodies[0]), legs: run, end }
+  for phase in phases(route, 0) {
+    if phase.kind is :resting | :coasting or phase.end == phase.first + 1 { continue }
+    joints = run.map(timed => timed.tick).filter(tick => phase.first <= tick < phase.end)
+    trains = (joints + [phase.end]).map(tick => route.waypoint(tick).train)
+    expect trains.all(train => train.speed > 0)
+    var sections = trains.map(train => train.section)
+    sections.dedup()
+    expect sections.size <= 2
   }
 }
