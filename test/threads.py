@@ -1,0 +1,110 @@
+#!/usr/bin/env python3
+"""Checks that real threads change no answer, on layouts with room for trains to be planned ahead.
+
+The tests in src/ have one thread, and compare that with single steps. Here every other number of
+cores has to print just what one does, and runs have to bear out what each check says.
+"""
+import json
+import os
+import random
+import re
+import subprocess
+from collections import Counter
+
+LAYOUTS = 100
+CORES = [2, 3, 4, 8]
+
+
+def any_layout(rng):
+    """Lifts and brakes with hills between them. Some rides fail, at a stop or with none."""
+    heights, devices = [[0, 100]], []
+    grip, hills = rng.uniform(0.55, 1.1), rng.uniform(0.4, 0.9)
+
+    def extend(run, height):
+        heights.append([heights[-1][0] + run, height])
+
+    def device(kind, length, height):
+        start = heights[-1][0]
+        extend(length, height)
+        devices.append({"name": f"{kind}{len(devices)}", "kind": kind, "from": start,
+                        "sensor": start + length - rng.randint(150, 400), "to": start + length,
+                        "speed": rng.randint(200, 600)})
+        if kind != "lift":
+            devices[-1]["grip"] = round(grip * rng.uniform(0.9, 1.1), 2)
+
+    device("station", 2000, 100)
+    count = rng.randint(5, 30)
+    while len(devices) < count or heights[-1][1] >= 1000:
+        level = heights[-1][1]
+        if level < 1000:
+            device("lift", rng.randint(3000, 5000), rng.randint(1500, 2500))
+        else:
+            extend(rng.randint(2500, 3000), rng.randint(0, 150))
+            extend(rng.randint(2300, 2500), int(level * hills) - rng.randint(0, 200))
+            extend(rng.randint(1500, 1700), level // 2)
+            device("brake", rng.randint(1800, 2500), level // 2 - 150)
+    extend(heights[-1][1], 100)
+
+    trains = [{"name": f"train{number}", "length": rng.randint(50, 1200),
+               "loading": rng.choice([0, rng.randint(0, 20_000) / 1000])}
+              for number in range(rng.randint(2, min(8, (count - 1) // 2)))]
+    return {"heights": heights, "devices": devices, "trains": trains}
+
+
+def coaster(*arguments):
+    """Returns what the command prints, which has to be the same on any number of cores."""
+    def call(cores):
+        result = subprocess.run([os.environ["PROGRAM"], *map(str, arguments)], capture_output=True,
+                                text=True, timeout=60, env={**os.environ, "STET_CORES": str(cores)})
+        return result.returncode, result.stdout, result.stderr
+
+    code, printed, errors = expected = call(1)
+    assert (code, errors) == (int("UNSAFE" in printed or "FAILED" in printed), ""), (arguments, errors)
+    for cores in CORES:
+        assert call(cores) == expected, f"{arguments} differs on {cores} cores"
+    return printed
+
+
+def try_layout(file, layout, rng):
+    """Returns the check's verdict."""
+    def ending(*options):
+        return coaster("run", file, *options).splitlines()[-1]
+
+    check = coaster("check", file)
+    coaster("check", file, "--circuit", rng.choice([1, 2, 7]))
+    sensor = f"{rng.choice(layout['devices'])['name']}.{rng.choice(['arrival', 'exit'])}"
+    ending("--silence", f"{sensor}={rng.randrange(300_000)}")
+
+    failures = re.findall(r"^  coaster run \S+ (.*)\n  (.*)$", check, re.MULTILINE)
+    assert bool(failures) == ("UNSAFE" in check), file
+    for options, failure in rng.sample(failures, min(len(failures), 3)):
+        assert ending(*options.split()) == f"FAILED: {failure}.", (file, options)
+
+    if "No stops were tried" not in check:
+        start, end = map(int, re.search(r"from tick (\d+) to (\d+)", check).groups())
+        assert ending() == f"No failure by the end of circuit 3, at tick {end}.", file
+        seconds, tick = re.search(r"([\d.]+) s to park, from tick (\d+)", check).groups()
+        parked_at = int(tick) + round(float(seconds) * 1000)
+        assert ending("--stop-at", tick) == f"Every train is safely parked at tick {parked_at}.", file
+
+        windows = [range(int(first), int(last) + 1)
+                   for first, last in re.findall(r"any tick from (\d+) to (\d+)", check)]
+        edges = rng.choice(windows or [range(start, end)])
+        for tick in [edges.start - 1, edges.stop - 1, edges.stop, rng.randrange(start, end)]:
+            if start <= tick < end:
+                has_failed = ending("--stop-at", tick).startswith("FAILED")
+                assert has_failed == any(tick in window for window in windows), (file, tick)
+
+    return check.splitlines()[-1]
+
+
+verdicts = Counter()
+for seed in range(LAYOUTS):
+    rng, name = random.Random(seed), f"layout{seed}.json"
+    layout = any_layout(rng)
+    with open(name, "w") as file:
+        json.dump(layout, file)
+    verdicts[try_layout(name, layout, rng)] += 1
+
+print(verdicts)
+assert len(verdicts) == 3 and min(verdicts.values()) >= 5, "the layouts should get every verdict"
