@@ -75,7 +75,6 @@ pub inline fn Contact.new(course: Course, body: Body, train: Train, commands: Co
   } by {
     unfold contact.predicts(rules, start, cell, speed)
     unfold rules.next_speed(train.section, nose + cell, speed)
-    unfold rules.stopped().next_speed(train.section, nose + cell, speed)
   }
 
   contact

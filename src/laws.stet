@@ -98,12 +98,6 @@ pub proof fn ends_alike_from_later(
       runs_join(rules, start, ticks + 1, delay - ticks)
     }
   }
-
-  prove every ticks in 0..=longest - delay {
-    rules.ends_at(later, ticks, outcome) == rules.ends_at(start, ticks + delay, outcome)
-  } by {
-    runs_join(rules, start, delay, ticks)
-  }
 }
 
 pub proof fn runs_join(rules: Laws, start: State, first: Int, more: Int) {

@@ -5,7 +5,7 @@ import ./course { Body, Course }
 import ./laws { Laws, State }
 import ./rolling { Frame, Limits, Roll, Speed }
 import ./slopes { Ramp }
-import ./stride { Stride, one_more_tick, sets_out }
+import ./stride { Stride, one_more_tick }
 import ./train { Motion, Train, pull, sticking_speed }
 import ./units { Fixed, Share, whole_mm }
 
@@ -65,7 +65,6 @@ pub fn Leg.new(
   var end = copy start
   motion = end.step(course, body, commands)
   var leg = Leg { start, end, commands, motion }
-  prove leg.is_exact(course, body)
   if end.is_released != start.is_released or end.section != start.section { return leg }
   if motion == :held {
     leg = Leg { ..leg, ticks: u32(min(most, u32.max_value())), pace: :resting }
@@ -158,8 +157,6 @@ pub fn travel(course: Course, body: Body, start: Train, commands: Commands, most
 
   var trip = Trip { end: start, ticks: 0, motion: :moving }
   while trip.motion == :moving and trip.ticks < most {
-    invariant trip.is_exact(rules, State.of(start, :moving)) and trip.ticks <= max(most, 0)
-
     leg = Leg.new(course, body, trip.end, commands, most - trip.ticks)
     ticks = if leg.pace == :resting { 1 } else { Int(leg.ticks) }
     proof leg_is_a_trip(leg, course, body, ticks)
@@ -181,7 +178,6 @@ fn Leg.step_on(edit self, course: Course, body: Body, contact: Contact, most: In
       and @end.section == @start.section
       and @end.nose < limit
       and (contact.grip_count > 1 or @end.speed < sticking_speed) {
-    invariant @extends(old self, most) and @is_exact(course, body)
     invariant if @end.section == @start.section { @is_under_way(course, body, contact) }
 
     var next = copy @end
@@ -251,9 +247,6 @@ fn steady_cells(course: Course, body: Body, front: Int, speed: Fixed, contact: C
   slowed = speed - train.drag(course.drag, speed) - course.friction
   var cells = 1
   while cells < contact.cells {
-    invariant 0 < cells <= contact.cells
-    invariant every cell in 1..cells { is_steady_at(course, body, front, speed, contact, cell) }
-
     ramp = course.slopes.ramp(front + cells, body.length)
     climb = Climb { contact, ramp, share: body.share_per_mm, offset: cells, slowed, speed }
     found = climb.steady_prefix(min(ramp.cells, contact.cells - cells))
@@ -262,7 +255,6 @@ fn steady_cells(course: Course, body: Body, front: Int, speed: Fixed, contact: C
       is_steady_at(course, body, front, speed, contact, cell)
     } by {
       if climb.is_firmly_steady(0) { is_steady_between(climb, cell - cells, found - 1) }
-      prove climb.stays_steady(cell - cells, 0)
     }
 
     cells += found

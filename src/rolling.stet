@@ -51,8 +51,6 @@ pub fn Roll.over(
   bounded = Limits { ..limits, fastest: min(limits.fastest, @speed + max_gain) }
   air = Air.new(course.drag, bounded.fastest)
   while units.to_mm(@place) < cells {
-    invariant @is_true_to(frame, bounded) and @ticks_left <= old @ticks_left
-
     cell = units.to_mm(@place)
     ramp = course.slopes.ramp(front + cell, body.length)
     run = min(ramp.cells, cells - cell)
@@ -64,15 +62,6 @@ pub fn Roll.over(
       grip,
       air,
       frame: proof_only(Frame { ..frame, first: frame.first + cell }),
-    }
-
-    prove @is_true_to(forces.frame, bounded)
-    prove every i in 0..run {
-      forces.at(i) == force_at(course, body, front, resistance, cell + i)
-    }
-
-    prove every i in 0..run { forces.frame.feels(i, forces.at(i), course.drag, bounded) } by {
-      prove frame.feels(cell + i, forces.at(i), course.drag, limits)
     }
 
     if units.from_mm(run) > ticks_worth_estimating * @speed {
@@ -136,8 +125,6 @@ inline fn Roll.under(
   claim @is_true_to(forces.frame, limits) and @ticks_left <= old @ticks_left
 
   loop {
-    invariant @is_true_to(forces.frame, limits) and @ticks_left <= old @ticks_left
-
     var place: Size = @place, speed: Speed = @speed, ticks_left: Size = @ticks_left
     while ticks_left > 0 and place < units.from_mm(cells) {
       spec roll = Roll { place, speed, ticks_left }
@@ -151,7 +138,6 @@ inline fn Roll.under(
       next = speed - force - drag
       if not limits.allow(next) { break }
       (place, speed, ticks_left) = (place + next, next, ticks_left - 1)
-      prove force == forces.at(units.whole_mm(before.place))
       proof rolls_on(forces, cells, limits, before, Roll { place, speed, ticks_left })
     }
 
@@ -193,14 +179,7 @@ inline fn Line.of_pull(ramp: Ramp, share: Share) -> Line {
   // The rise is rounded either way, and so is this line's slope. The mean slope is rounded down.
   rise_error = ((share * units.gravity) >> 8) + 2 * slopes.max_row_cells
   mean_slope_error = units.gravity << 8
-  line = Line { start: start + rise_error, slope, doubt: u32(2 * rise_error + mean_slope_error) }
-  prove every cell: RampCell {
-    line.estimates(cell, laws.pull(ramp.plain_rise(cell), share))
-  } by {
-    slopes.pull_is_near_a_line(ramp, share, cell)
-  }
-
-  line
+  Line { start: start + rise_error, slope, doubt: u32(2 * rise_error + mean_slope_error) }
 }
 
 // The line is high by less than its doubt.

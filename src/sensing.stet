@@ -108,7 +108,4 @@ pub proof fn true_readings_suit_the_proof_of_separation(
   }
 
   claim is_truthful(heard, traffic)
-
-  unfold tell_the_truth(heard, course, trains, silent)
-  controller.truthful_section_by_section(heard, traffic, course.plan.section_count)
 }

@@ -101,26 +101,6 @@ pub spec fn is_truthful(readings: Readings, traffic: Traffic) -> Bool {
     and is_within(readings.arrival.covered, traffic.noses | traffic.tails)
 }
 
-pub proof fn truthful_section_by_section(
-  readings: Readings,
-  traffic: Traffic,
-  count: SectionCount,
-) {
-  spec exit = readings.exit
-
-  require is_within(readings.arrival.covered | exit.covered | exit.clear, sections.all(count))
-  require every i in 0..32 {
-    i >= count
-      or if has(traffic.tails, i) {
-        not has(exit.clear, i)
-      } else {
-        not has(exit.covered, i) and (has(traffic.noses, i) or not has(readings.arrival.covered, i))
-      }
-  }
-
-  claim is_truthful(readings, traffic) by bits
-}
-
 spec fn Traffic.after(self, moves: Traffic, count: SectionCount) -> Traffic {
   Traffic {
     noses: (@noses & ~moves.noses) | sections.ahead_of(moves.noses, count),

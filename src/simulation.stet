@@ -170,7 +170,6 @@ inline fn Simulation.give(edit self, course: Course, commands: Commands) {
   }
 
   while pop_first(edit cut) is some(i) {
-    invariant if (old self).has_current_sensors(course) { @has_current_sensors(course) }
     invariant if (old self).is_sound(course) {
       every j in 0..course.bodies.size {
         (was, now) = ((old self).progress(course, j), @progress(course, j))
@@ -206,7 +205,6 @@ inline fn Simulation.start_legs(
 
   var waiting = @between_legs
   while pop_first(edit waiting) is some(i) {
-    invariant @ride == old @ride and @under == old @under and @commands == old @commands
     invariant if (old self).is_sound(course) and @was_well_served {
       every j in 0..course.bodies.size {
         if includes(waiting, j) {

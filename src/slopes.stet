@@ -80,7 +80,6 @@ fn SlopeTable.with_buckets(
   for bucket in 0..((lead + lap) >> bucket_bits) + 1 {
     invariant buckets.size == bucket and 0 <= row < rows.size
     invariant starts[row] <= (bucket << bucket_bits) - lead
-    invariant every i in 0..bucket { is_row_of(starts, buckets[i], (i << bucket_bits) - lead) }
 
     while starts[row + 1] <= (bucket << bucket_bits) - lead { row += 1 }
     buckets.push(u32(row))

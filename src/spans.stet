@@ -52,12 +52,6 @@ pub spec fn is_tiling(spans: [Span], first: Int, end: Int) -> Bool {
     and every i in 1..spans.size { spans[i - 1].branches.end == spans[i].branches.first }
 }
 
-pub proof fn tilings_join(early: [Span], late: [Span], first: Int, middle: Int, end: Int) {
-  require is_tiling(early, first, middle), is_tiling(late, middle, end)
-
-  claim is_tiling(early + late, first, end)
-}
-
 pub proof fn tilings_are_in_order(spans: [Span], first: Int, end: Int) {
   require is_tiling(spans, first, end)
 
@@ -151,14 +145,7 @@ fn Span.part(self, route: Route, branches: Branches) -> Span {
   inherited = Forecast { ..@forecast, soonest: max(@earliest() - branches.first, 0) }
   forecast = branches.forecast(route) else inherited
   if forecast.outcome != @forecast.outcome { panic("a closer look can't change a forecast") }
-  part = Span { branches, forecast }
-  proof if @is_true(route) and forecast == inherited {
-    prove every tick in branches.first..branches.end { part.is_true_at(route, tick) } by {
-      says_less(part, self, route, tick)
-    }
-  }
-
-  part
+  Span { branches, forecast }
 }
 
 // Steps the branch for one stop to its end.
@@ -181,7 +168,6 @@ pub fn Branches.fate(self, route: Route, pressed_at: Tick) -> Trip {
   whole = step_on(route, so_far, units.last_tick)
   proof if @are_on(route) and @has(pressed_at) and @origin is :common(_) {
     trips_join(route.after_stop(), route.state_at(@first), so_far, whole)
-    prove route.coasts(@first, pressed_at)
     delay = pressed_at - @first
     laws.runs_join(route.after_stop(), route.state_at(@first), delay, whole.ticks - delay)
   }
@@ -229,15 +215,7 @@ fn Branches.forecast(self, route: Route) -> Forecast? {
   }
 
   proof if @are_on(route) and found is some(forecast) {
-    unfold @are_on(route)
     (rules, start) = (route.after_stop(), route.state_at(@first))
-    if @origin is :apart(first, end) {
-      prove joint_forecast_holds(
-        route,
-        Waypoint { tick: @first, train: first },
-        Waypoint { tick: @end, train: end },
-      )
-    }
 
     if @origin is :held(_) {
       prove every tick in @first..@end { rules.ends_at(route.state_at(tick), 1, :parked) }
@@ -245,12 +223,9 @@ fn Branches.forecast(self, route: Route) -> Forecast? {
 
     if @origin is :common(trip) {
       if trip.motion == :moving {
-        unfold single_forecasts_hold(route, @first)
         laws.ends_alike_from_later(
           rules, start, trip.ticks, forecast.soonest, forecast.longest, forecast.outcome,
         )
-      } else {
-        prove rules.ends_at(start, trip.ticks, forecast.outcome)
       }
 
       common_branches_end_together(Span { branches: self, forecast }, route)

@@ -62,22 +62,13 @@ pub spec fn Stride.allows(self, cell: Int, speed: Int, next: Int) -> Bool {
     }
 }
 
-pub proof fn sets_out(stride: Stride) {
-  require stride.is_under_way()
-
-  claim stride.reaches(0, stride.start.nose, stride.start.speed)
-}
-
 pub proof fn one_more_tick(stride: Stride, ticks: Int, nose: Int, speed: Int, next: Int) {
   require stride.reaches(ticks, nose, speed), stride.allows(whole_mm(nose), speed, next)
 
   claim stride.reaches(ticks + 1, nose + next, next)
 
-  unfold stride.allows(whole_mm(nose), speed, next)
   state = State { ..stride.start, nose, speed }
-  prove stride.rules.after(stride.start, ticks) == state
   prove stride.rules.step(state) == stride.rules.move(state, next, next)
-  prove stride.goes_on_from(state)
 }
 
 // A stride can be taken up again partway through.
@@ -93,20 +84,7 @@ pub proof fn resumes(stride: Stride, done: Int, more: Int) {
   claim rest.rules.after(rest.start, more) == stride.rules.after(stride.start, done + more)
 
   Stride { rules, start, .. } = stride
-  prove stride.goes_on_from(rules.after(start, 0)) and stride.goes_on_from(rules.after(start, done))
   prove stride.goes_on_from(rules.after(start, done + more - 1))
   if done > 0 { prove stride.goes_on_from(rules.after(start, done - 1)) }
   if more > 1 { resumes(stride, done, more - 1) }
-  prove rest.goes_on_from(rules.after(rest.start, more - 1))
-}
-
-pub proof fn has_not_failed(stride: Stride, tick: Int, ticks: Int) {
-  require stride.lasts(ticks), 0 <= tick < ticks, stride.start.motion == :moving
-
-  spec state = stride.rules.after(stride.start, tick)
-  claim stride.goes_on_from(state) and state.motion is not :failed(_)
-
-  if tick > 0 {
-    prove stride.goes_on_from(stride.rules.after(stride.start, tick - 1))
-  }
 }

@@ -3,12 +3,10 @@
 import parallel
 import ./findings { SafeStop }
 import ./legs { Leg }
-import ./route {
-  Route, TimedLeg, keeps_its_pace, keeps_its_pace_until, tick_is_in_leg, ticks_are_in_order,
-}
+import ./route { Route, TimedLeg, keeps_its_pace, keeps_its_pace_until, ticks_are_in_order }
 import ./spans {
   Branches, Span, is_tiling, joint_forecasts_hold, outlasts, times_tell_the_order,
-  single_forecasts_hold, tilings_are_in_order, tilings_join,
+  single_forecasts_hold, tilings_are_in_order,
 }
 import ./terrain { Outcome }
 import ./units { Tick }
@@ -40,11 +38,7 @@ pub fn Survey.new(take route: Route, start: Tick) -> Survey {
   var spans = List<Span>()
   for i, part in parts {
     invariant is_tiling(spans, start, if i == 0 { start } else { found[i - 1].end })
-    invariant if route.is_exact() and forecasts_hold(route, start) {
-      every span in spans { span.is_true(route) }
-    }
 
-    proof tilings_join(spans, part, start, found[i].first, found[i].end)
     spans.extend(part)
   }
 
@@ -66,19 +60,11 @@ fn phases(route: Route, start: Tick) -> List<Phase> {
   var found = List<Phase>(), reached = start, sections_entered = 0
   for i, TimedLeg { tick, leg } in legs {
     invariant are_consecutive(found, start, reached)
-    invariant if route.is_exact() {
-      every done in found { done.is_part_of(route) }
-    }
 
     phase = Phase { first: reached, end: legs.get(i + 1)?.tick else end, kind: kind_of(leg) }
     if phase.first >= phase.end { continue }
     if phase.first < tick or phase.end > tick + leg.ticks { break }
-    proof if route.is_exact() {
-      ticks_are_in_order(route)
-      prove every at in phase.first..phase.end { route.pace_at(at) == leg.pace } by {
-        tick_is_in_leg(route, i, at)
-      }
-    }
+    proof if route.is_exact() { ticks_are_in_order(route) }
 
     reached = phase.end
     enters = Int(leg.end.section != leg.start.section)

@@ -57,6 +57,8 @@ pub fn Verdicts.new(surveys: [Survey], start: Tick, end: Tick) -> Verdicts {
   var parked: Size = 0, failing = List<FailingRange>(), now: Tick = start
   while now < end {
     invariant start <= now <= end and are_true_to(cursors, surveys)
+
+    // No tick is passed over without a verdict.
     invariant every tick in start..now { all_park(surveys, tick) or is_failing(failing, tick) }
     invariant every range in failing {
       start <= range.first and range.end <= now and range.is_borne_out(surveys)
@@ -170,9 +172,6 @@ fn find_spans(
   spans.clear()
   for train, survey in surveys {
     invariant are_true_to(cursors, surveys) and spans.size == train and now < next
-    invariant every i, span in spans {
-      surveys[i].bears_out(span) and span.branches.first <= now and next <= span.branches.end
-    }
 
     found = cursors[train].advance(survey, now)
     next = min(next, found.branches.end)

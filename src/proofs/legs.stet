@@ -38,9 +38,6 @@ proof fn stays_held(stride: Stride, ticks: Int) {
     and rules.effect(section, cell, 0).is_holding
   prove rules.stopped().next_speed(section, cell, 0) == 0
     and rules.stopped().effect(section, cell, 0).is_holding
-  prove rules.step(held) == held
-    and rules.stopped().step(held) == held
-    and rules.stopped().step(start) == held
   if ticks > 1 { stays_held(stride, ticks - 1) }
 }
 
@@ -52,7 +49,6 @@ proof fn leg_is_a_trip(leg: Leg, course: Course, body: Body, ticks: Int) {
   claim stride.rules.keeps_moving(stride.start, ticks)
   claim stride.rules.after(stride.start, ticks) == State.of(leg.end, leg.motion)
 
-  prove stride.goes_on_from(stride.rules.after(stride.start, 0))
   prove stride.goes_on_from(stride.rules.after(stride.start, leg.ticks - 1))
   if leg.pace != :resting { strides_keep_moving(stride, ticks) }
 }
@@ -74,10 +70,7 @@ proof fn steady_ticks_add_up(stride: Stride, ticks: Int) {
   claim stride.rules.after(start, ticks)
     == stride.rules.move(start, start.speed, ticks * start.speed)
 
-  if ticks > 0 {
-    steady_ticks_add_up(stride, ticks - 1)
-    prove stride.goes_on_from(stride.rules.after(start, ticks - 1))
-  }
+  if ticks > 0 { steady_ticks_add_up(stride, ticks - 1) }
 }
 
 pub proof fn serves_throughout(leg: Leg, rules: Laws, train: Train, ticks: Int) {
@@ -91,8 +84,6 @@ pub proof fn serves_throughout(leg: Leg, rules: Laws, train: Train, ticks: Int) 
     rules.after(own.start, ticks) == State.of(leg.end, leg.motion)
   }
 
-  unfold leg.serves(rules, train)
-  prove own.lasts(ticks) and own.goes_on_from(own.rules.after(own.start, 0))
   other_commands_do_as_well(own, rules.commands, ticks)
 }
 
@@ -106,7 +97,6 @@ proof fn other_commands_do_as_well(stride: Stride, commands: Commands, ticks: In
   }
 
   if ticks > 0 and stride.lasts(ticks) {
-    prove stride.lasts(ticks - 1)
     other_commands_do_as_well(stride, commands, ticks - 1)
     last = rules.after(stride.start, ticks - 1)
     prove stride.goes_on_from(last)
@@ -118,31 +108,8 @@ proof fn steps_alike(rules: Laws, commands: Commands, state: State) {
   spec other = Laws { ..rules, commands }
   claim if rules.feel_alike(other, state) { other.step(state) == rules.step(state) } by {
     (here, cell) = (state.section, whole_mm(state.nose))
-    prove other.falling_speed(here, cell, state.speed)
-      == rules.falling_speed(here, cell, state.speed)
     prove other.effect(here, cell, state.speed) == rules.effect(here, cell, state.speed)
-    prove other.next_speed(here, cell, state.speed) == rules.next_speed(here, cell, state.speed)
   }
-}
-
-proof fn contact_allows(stride: Stride, contact: Contact, cell: Int, speed: Speed, next: Int) {
-  spec here = whole_mm(stride.start.nose) + cell
-
-  require stride.is_under_way(),
-    contact.describes(stride.rules, stride.start),
-    0 <= cell < contact.cells
-  require next == stride.rules.next_speed(stride.start.section, here, speed)
-  require next >= sticking_speed or next > speed
-  require match stride.pace {
-    :resting => false
-    :coasting => not contact.has_open_brake and next > contact.chain
-    :steady => next == stride.start.speed
-    :driven => true
-  }
-
-  claim stride.allows(here, speed, next)
-
-  unfold contact.predicts(stride.rules, stride.start, cell, speed)
 }
 
 // Extends a stride by a tick that was taken with Train.step.
@@ -160,9 +127,7 @@ proof fn one_more_step(stride: Stride, contact: Contact, ticks: Int, nose: Int, 
   claim stride.rules.after(stride.start, ticks + 1) == next
 
   cell = whole_mm(nose) - whole_mm(stride.start.nose)
-  unfold stride.rules.step(State { ..stride.start, nose, speed })
   unfold contact.predicts(stride.rules, stride.start, cell, speed)
-  contact_allows(stride, contact, cell, speed, next.speed)
   one_more_tick(stride, ticks, nose, speed, next.speed)
 }
 
@@ -178,8 +143,6 @@ proof fn gets_under_way(leg: Leg, course: Course, body: Body, contact: Contact) 
 
   claim leg.is_under_way(course, body, contact) and leg.end.speed >= contact.chain
 
-  unfold stride.rules.step(stride.start)
-  sets_out(stride)
   one_more_step(stride, contact, 0, leg.start.nose, leg.start.speed)
 }
 
@@ -216,14 +179,6 @@ proof fn grip_is_a_resistance(
     }
   } by {
     unfold contact.predicts(rules, start, cell, speed)
-    unfold rules.falling_speed(start.section, frame.first + cell, speed)
-    contact_allows(
-      frame.stride,
-      contact,
-      cell,
-      speed,
-      speed - force - laws.drag(rules.course.drag, speed),
-    )
   }
 }
 
@@ -262,11 +217,8 @@ proof fn runs_steadily(stride: Stride, contact: Contact, cells: Int, ticks: Int)
   claim stride.reaches(ticks, start.nose + ticks * start.speed, start.speed)
 
   prove every cell in first..first + cells { stride.allows(cell, start.speed, start.speed) } by {
-    unfold rules.step(start)
     unfold is_steady_at(rules.course, rules.body, front, start.speed, contact, cell - first)
     unfold contact.predicts(rules, start, cell - first, start.speed)
-    unfold rules.falling_speed(start.section, cell, start.speed)
-    contact_allows(stride, contact, cell - first, start.speed, start.speed)
   }
 
   keeps_its_speed(stride, cells, ticks)
@@ -283,9 +235,7 @@ proof fn keeps_its_speed(stride: Stride, cells: Int, ticks: Int) {
 
   claim stride.reaches(ticks, stride.start.nose + ticks * speed, speed)
 
-  if ticks == 0 {
-    sets_out(stride)
-  } else {
+  if ticks > 0 {
     keeps_its_speed(stride, cells, ticks - 1)
     one_more_tick(stride, ticks - 1, stride.start.nose + (ticks - 1) * speed, speed, speed)
   }

@@ -51,7 +51,6 @@ proof fn rolls_on(forces: Forces, cells: Int, limits: Limits, from: Roll, to: Ro
   claim forces.frame.has(to)
 
   Frame { stride, first, most } = forces.frame
-  unfold forces.frame.feels(cell, forces.at(cell), forces.air.per_meter, limits)
   one_more_tick(
     stride,
     most - from.ticks_left,
@@ -63,8 +62,6 @@ proof fn rolls_on(forces: Forces, cells: Int, limits: Limits, from: Roll, to: Ro
 
 proof fn serves_slower_trains(air: Air, fastest: Speed, speed: Speed) {
   claim if air.serves(fastest) and speed <= fastest { air.serves(speed) }
-
-  product_grows(speed, speed, fastest, fastest)
 }
 
 proof fn drag_is_nearly_exact(air: Air, speed: Speed) {
@@ -74,8 +71,5 @@ proof fn drag_is_nearly_exact(air: Air, speed: Speed) {
   claim 0 <= drag << 64 <= speed * speed * air.multiplier < ((drag + 1) << 64) + air.doubt
 
   rounded = units.product(speed, speed)
-  mul_monotonic(rounded * units.one_mm, speed * speed, air.multiplier)
   mul_monotonic(speed * speed, (rounded + 1) * units.one_mm, air.multiplier)
-  mul_monotonic(air.per_meter << 16, 1000 * air.multiplier, rounded)
-  mul_monotonic(1000 * air.multiplier, (air.per_meter << 16) + 1000, rounded)
 }

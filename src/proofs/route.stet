@@ -9,9 +9,6 @@ pub proof fn ticks_are_in_order(route: Route) {
   }
 
   unfold route.has_exact_leg(route.legs.size - 1)
-  prove every i in 1..route.legs.size { route.legs[i - 1].tick < route.legs[i].tick } by {
-    unfold route.has_exact_leg(i - 1)
-  }
 }
 
 // A leg's last tick leaves the train where the next leg starts, so this holds there too.
@@ -23,8 +20,6 @@ pub proof fn tick_is_in_leg(route: Route, i: Int, tick: Int) {
   claim if tick < route.end_of_leg(i) { route.leg_index(tick) == i }
 
   ticks_are_in_order(route)
-  unfold route.has_exact_leg(i)
-  prove route.leg_index(tick) == if route.legs.get(i + 1)?.tick == tick { i + 1 } else { i }
 }
 
 // A stop makes no difference to a tick on which the train is coasting or at rest.

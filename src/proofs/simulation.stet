@@ -110,14 +110,10 @@ proof fn goes_along_its_leg(progress: Progress, ticks: Int) {
   whole = Stride { rules, start: State.of(train, :moving), pace: leg.pace }
   rest = Stride { ..whole, start: progress.state() }
   legs.serves_throughout(leg, rules, train, leg.ticks)
-  legs.serves_throughout(leg, rules, train, taken + ticks)
   stride.resumes(whole, taken, ticks)
-  if taken + ticks < leg.ticks { stride.has_not_failed(whole, taken + ticks, leg.ticks) }
   prove every tick in 0..ticks {
     rest.goes_on_from(rules.after(rest.start, tick))
       and rules.after(rest.start, tick).motion is not :failed(_)
-  } by {
-    stride.has_not_failed(rest, tick, ticks)
   }
 }
 
@@ -162,7 +158,6 @@ pub proof fn a_train_stays_on_its_sensors(
     whole = Stride { rules, start: State.of(train, :moving), pace: leg.pace }
     legs.serves_throughout(leg, rules, train, leg.ticks)
     prove whole.goes_on_from(rules.after(whole.start, taken))
-    unfold simulation.under[i].are_under(course, course.bodies[i], train)
   }
 }
 

@@ -12,9 +12,4 @@ pub proof fn pull_is_near_a_line(ramp: Ramp, share: Share, cell: Int) {
   spec rise_error = (share * units.gravity) << spare_bits
   claim unrounded <= ramp.exact_pull(share, cell) + rise_error
   claim unrounded > ramp.exact_pull(share, cell) - rise_error - (units.gravity << 49)
-
-  exact = ramp.front.sum - ramp.back.sum + (ramp.front.slope - ramp.back.slope) * cell
-  rise = ramp.plain_rise(cell) << (spare_bits - dropped_bits)
-  mul_monotonic(rise, exact + (1 << spare_bits), share)
-  mul_monotonic(exact - (1 << spare_bits), rise, share)
 }

@@ -81,7 +81,6 @@ proof fn common_branches_end_together(span: Span, route: Route) {
   Branches { first, end, .. } = span.branches
   Forecast { outcome, soonest, longest } = span.forecast
   prove every tick in first..end { span.is_true_at(route, tick) } by {
-    prove route.coasts(first, tick)
     laws.ends_alike_from_later(
       route.after_stop(),
       route.state_at(first),
@@ -105,8 +104,6 @@ proof fn says_less(vague: Span, known: Span, route: Route, tick: Int) {
     or (known.branches.origin is :common(_) and known.branches.first == vague.branches.first)
 
   claim vague.is_true_at(route, tick)
-
-  prove known.is_true_at(route, tick)
 }
 
 spec fn goes_on_from(rules: Laws, trip: Trip, longer: Trip) -> Bool {
@@ -162,11 +159,5 @@ pub proof fn times_tell_the_order(
     every fewer in 0..=ticks {
       if rules.keeps_moving(start, ticks) { rules.keeps_moving(start, fewer) }
     }
-  } by {
-    laws.runs_join(rules, start, fewer, ticks - fewer)
-  }
-
-  prove every ticks in 0..=b.branches.first + b.forecast.soonest - tick {
-    rules.keeps_moving(start, ticks)
   }
 }

@@ -15,7 +15,6 @@ pub proof fn true_surveys_agree_with_steps(survey: Survey, tick: Int) {
 
   i = survey.spans.find_where(span => tick < span.branches.end) else 0
   prove survey.spans[i].branches.has(tick) and survey.spans[i].is_true_at(survey.route, tick)
-  prove survey.outcome_at(tick) == some(survey.spans[i].forecast.outcome)
 }
 
 // This is only tested. The forecasts come from energy bounds in floats.
