@@ -60,7 +60,7 @@ pub fn Leg.new(
 
   claim never allocates
   claim (result.start, result.commands) == (start, commands) and result.ticks <= most
-  claim result.is_exact(course, body)
+  claim result.is_exact(course, body) and result.serves(Laws { course, body, commands }, start)
 
   var end = copy start
   motion = end.step(course, body, commands)

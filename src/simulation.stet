@@ -43,7 +43,7 @@ inline fn pop_first(edit trains: Trains) -> Int? {
 }
 
 pub fn Simulation.new(course: Course) -> Simulation {
-  claim result.is_sound(course)
+  claim result.is_sound(course) and result.was_well_served
 
   ride = Ride.new(course)
   var simulation = Simulation { ride, between_legs: trains_where(i => i < course.bodies.size) }
@@ -81,7 +81,13 @@ pub inline fn Simulation.leap(
     }
   }
 
-  // Every train moves just as single steps under the controller's commands would move it.
+  // The devices do what the controller says, and after a stop that's always to hold.
+  claim last Controller.step returned given and given == @commands
+  claim if old @ride.controller.is_stopped {
+    @commands == controller.all_hold and @ride.controller.is_stopped
+  }
+
+  // Every train moves just as single steps under those commands would move it.
   claim if (old self).is_sound(course) and @was_well_served {
     @is_sound(course) and every i in 0..course.bodies.size {
       @progress(course, i)

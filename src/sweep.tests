@@ -123,6 +123,37 @@ test "a sweep of the club layout agrees with plain stops" {
   expect_plain_at_samples(Course.new(Layout.parse(samples.club_json)), circuit: 3, seed: 0)
 }
 
+// This tries Route.is_exact, on which the proofs rest.
+test "the recorded legs follow the real ride through every tick of the circuit" (seed: u64) {
+  course = Course.new(roomy_layout(seed))
+  recorder = Recorder {
+    simulation: Simulation.new(course),
+    legs: course.bodies.map(_ => List<TimedLeg>()),
+  }
+
+  var timetable = Timetable.new(course, units.last_tick, 3, recorder), ride = Ride.new(course)
+  timetable.drive(course, (state, supply) => state.leap(course, 3, edit supply))
+  while ride.circuit(course) < 3 { expect plain_step(edit ride, course) is none }
+  expect timetable.state().start == ride.tick
+
+  while ride.circuit(course) == 3 {
+    before = copy ride
+    expect plain_step(edit ride, course) is none
+    for i, body in course.bodies {
+      TimedLeg { tick, leg } = timetable.state().legs[i]
+          .last_where(timed => timed.tick <= before.tick)
+        else panic("no leg has this tick")
+      var train = copy before.trains[i]
+      expect tick < before.tick or leg.start == train
+      _ = train.step(course, body, leg.commands)
+      expect train == ride.trains[i]
+      expect ride.tick < tick + leg.ticks or (ride.tick == tick + leg.ticks and leg.end == train)
+    }
+  }
+
+  expect timetable.state().simulation.ride.tick == ride.tick
+}
+
 fn replayed(course: Course, stop_at: Tick?) -> Ending? {
   replay.play(course, Script { circuits: 2, stop_at }, (_, _) => {})
 }
