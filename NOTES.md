@@ -17,6 +17,7 @@
 5. Every failure that I'm shown comes with a run that reproduces it exactly.
 6. A train has no motor: away from the lifts and brakes, nothing that the controller does affects it.
 7. No shortcut changes an answer: I get what stepping every tick of every branch would give, on any number of cores.
+8. The station keeps each train for its own loading time.
 
 ## Other rules
 - The first train starts on the station's arrival sensor, and the others on those of the devices behind it, in the layout's order.
@@ -31,3 +32,4 @@
 - Neighboring stops are reported as one range if the same train fails in the same way in the same section.
 - If the ride fails in normal running by the end of the circuit, `check` reports only that, with no throughput.
 - A train that's slower than 1 mm/s and isn't gaining speed sticks.
+- If stepping a stop ever contradicts its forecast, `check` panics and gives no verdict.

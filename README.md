@@ -66,12 +66,13 @@ A device has a `name` and a `kind`, and runs `from` one distance `to` another. I
 | layout, course | The builder's file, and its form in fixed point (units) |
 | slopes | The prefix-summed slope table, which gives the pull on a whole train from two rows. The millimeters of a straight share a row |
 | train | One tick of one train. This defines the physics |
+| laws, stride, proofs/ | The same physics in exact numbers, and the terms and lemmas that proofs use |
 | contact, rolling, legs | Many ticks of one train at once, with exactly the same result |
-| controller, sections, separation | The block controller, which keeps sections as bits, and its proof |
-| ride, simulation | Trains, sensors and controller together, from one event to the next. A ride's state is under 200 bytes, with no pointers |
+| controller, sections, separation, loading | The block controller, which keeps sections as bits, and its proofs |
+| ride, sensing, simulation | Trains, sensors and controller together, from one event to the next. A ride's state is under 200 bytes, with no pointers |
 | timetable, supply | Legs that other cores work out ahead. One is used only if the controller then gives the commands that it assumed |
 | terrain, energy, forecast | Bounds on how and when a train ends up after a stop, for many ticks at once |
-| sweep, route, spans, survey, findings, report | `check` |
+| sweep, route, spans, survey, verdicts, findings, report | `check` |
 | replay, narration | `run` |
 
 `check` finds the outcome of a stop at every tick, but doesn't step every branch to its end. Neighboring branches are settled together when bounds on their energy, which allow for all the rounding, leave only one outcome. The others are copied and stepped in fixed point, as is every stop whose time or place is printed.
@@ -93,20 +94,40 @@ The bounds help little in two cases, where a check can take a second or more. On
 
 ## What's proved
 
-- The controller releases a train only if it has the next section down as free and all three of that section's sensors report no train. Once that's so, it does release a train that it has seen, except in the station or after a stop.
+**The controller**
+- It releases a train only if it has the next section down as free and all three of that section's sensors report no train. Once that's so, it does release a train that it has seen, unless that's still loading or the ride has been stopped.
 - A silent sensor frees nothing. A section becomes free only when its exit sensor reports a train and later reports none. No device is told to bring a train to a sensor that's silent.
-- Two trains never share a section, whichever sensors are silent, as long as none overruns or rolls back and no sensor lies. This is proved of the real controller, on a model of which sections the trains are in. That the simulated trains and sensors keep to that model is only tested.
-- After an emergency stop, the controller tells every device to hold, on every later tick.
+- The station keeps a train for a whole loading time after its arrival sensor reports it, and takes the trains' times in turn. That the turn always belongs to the train that's really there is only tested.
+- Skipping ticks while it waits gives the same state and commands as stepping through them.
+- Two trains never share a section, whichever sensors are silent, as long as none overruns or rolls back and no sensor lies. This is proved of the real controller, on a model of which sections the trains are in. That the simulated trains move only as that model allows is only tested.
+- After an emergency stop, it tells every device to hold, on every later tick.
+
+**The trains and sensors**
 - A train's single step reports an overrun whenever it leaves a section unreleased, and reports it held only if it's standing still on a device. Between devices, no command changes how it moves.
-- The tally is safe only if no stop that was recorded in it failed, and its ranges of ticks add up to the number that did.
+- A leg of many ticks ends exactly where single steps do, and no sensor changes before its last tick.
+- Given such legs, the simulation moves every train as single steps under the controller's commands would, even when a command cuts a leg short. It reports the first failure, on its own tick. A leg that was planned ahead is used only if it fits the train and its commands.
+- Each simulated sensor that isn't silent tells the controller whether a train is over it, as the proof of separation needs. What's kept from one leg to the next never goes stale.
+
+**The verdict**
+- `check` has exactly one outcome for each train at each tick that it covers. A stop counts as parked if every train's outcome is parked, and otherwise as failed. The two counts add up to the stops tried.
+- Its report ends with SAFE, and it exits with 0, exactly when every stop is parked. Each stop that fails is in one of its ranges, and the train that a range names has that failure at every tick of it.
+- **If the forecasts come true and the recorded legs are the ride's,** each outcome is the one that single steps reach. A range then names the first train to fail, and its time, place and speed are those of single steps. Both conditions are only tested.
+
+The compiler also checks that no step, leg, forecast or branch allocates memory, and nor does a leap from one event to the next, unless its legs are planned or recorded.
+
+## What's checked at run time
+
+If one of these fails, the program panics and gives no verdict.
+- A train has a recorded leg for every tick of the circuit, and each leg starts on the track.
+- The first stop of each range is stepped to its end, and has to fail as forecast. When a span is looked at more closely, its parts have to keep its outcome.
+- Overflow and indexes, wherever the compiler hasn't ruled a fault out.
 
 ## What's only tested
 
-- The physics, against textbook formulas, and the slope table, against floating point. Neither has been compared with a real model, so measure your own friction and grip.
-- That taking many ticks at once, as both commands do, gives just what single steps of the trains and the controller would.
-- That the bounds on a train's energy and time hold. src/energy.stet gives the reasoning, and tests compare them with single steps, on generated layouts and on both sides of the speeds at which the outcome changes.
-- That `check` covers every tick, counts a stop as failed if any train fails, and reports just what running a copy of the whole ride for each stop does. That's compared in full on two dozen generated layouts, and at chosen ticks on more.
+- **That the forecasts come true. A SAFE verdict rests on this.** They come from bounds on a train's energy and time, in floats, and src/energy.stet gives the reasoning. Tests compare them with exact runs on layouts from the whole allowed range of lengths, grips, speeds and resistances, and on both sides of the speeds and ticks at which the outcome changes.
+- That the proved parts are put together rightly: handing legs from one thread to another, recording them, counting circuits, telling the controller how long to wait, and seeing that a ride has come to rest. So is the choice of the slowest stop.
+  - `check` is compared with running a copy of the whole ride for each stop. That's done at every tick of circuits 1 and 3 on 24 layouts, and of circuit 3 on 16 whose trains are planned ahead. It's done at chosen ticks on the club layout and on generated ones.
+  - Those tests have one thread. test/threads.py has the built program print the same on 1, 2, 3, 4 and 8 cores, for 100 layouts.
 - That each printed run reproduces its failure exactly.
-- Loading times, throughput, reading layouts and the printed text.
-
-Overflow and indexes are checked at run time wherever the compiler hasn't ruled a fault out.
+- The physics, against textbook formulas, and the slope table's heights, against floating point. Neither has been compared with a real model, so measure your own friction and grip.
+- Throughput, reading layouts and the rest of the printed text.
