@@ -95,7 +95,7 @@ The bounds help little in two cases, where a check can take a second or more. On
 ## What's proved
 
 **The controller**
-- It releases a train only if it has the next section down as free and all three of that section's sensors report no train. Once that's so, it does release a train that it has seen, unless that's still loading or the ride has been stopped.
+- It releases a train only if it has the next section down as free and all three of that section's sensors report no train. Once that's so, it does release a train that it has seen, unless that's in the station and hasn't loaded yet, or the ride has been stopped.
 - A silent sensor frees nothing. A section becomes free only when its exit sensor reports a train and later reports none. No device is told to bring a train to a sensor that's silent.
 - The station keeps a train for a whole loading time after its arrival sensor reports it, and takes the trains' times in turn. That the turn always belongs to the train that's really there is only tested.
 - Skipping ticks while it waits gives the same state and commands as stepping through them.
