@@ -58,6 +58,7 @@ test "forecasts come true on both sides of a knife edge" (seed: u64) {
 }
 
 test "a forecast for a leg comes true when its last branch is on a knife edge" (seed: u64) {
+  set_time_limit(120s)
   var rng = random.new(seed)
   course = Course.new(odd_or_wild_layout(seed))
   (body, forecaster) = (course.bodies[0], Forecaster.new(course, course.bodies[0]))

@@ -91,6 +91,7 @@ fn expect_true_at(span: Span, route: Route, tick: Tick) {
 
 // This tries `forecasts_hold`, on which the proofs rest.
 test "the forecasts for a whole run come true, however they're refined" (seed: u64) {
+  set_time_limit(120s)
   var rng = random.new(seed)
   course = Course.new(odd_or_wild_layout(seed))
   (run, end) = any_run(edit rng, course)

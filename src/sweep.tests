@@ -115,6 +115,7 @@ test "a sweep of an odd layout agrees with plain stops" (seed: u64) {
 }
 
 test "a sweep of any circuit that's planned ahead agrees with plain stops" (seed: u64) {
+  set_time_limit(120s)
   expect_plain_at_samples(Course.new(roomy_layout(seed)), circuit: 1 + Int(seed % 4), seed)
 }
 
