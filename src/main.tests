@@ -144,3 +144,11 @@ test "bad input exits with 2" with scenarios {
     }
   })
 }
+
+test "a sensor can be silenced if its device has an equals sign in its name" with scenarios {
+  with_tool(() => {
+    scenarios.write_file("renamed", garden_json.replace(`"name": "lift"`, `"name": "lift v=350"`))
+    expect outcome("run renamed --silence 'lift v=350.exit=9000'")
+      == (0, "Every train is safely parked at tick 17371.")
+  })
+}
