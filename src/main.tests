@@ -1,5 +1,8 @@
 // These tests run the real main on a simulated machine.
+import json
+import shlex
 import server/scenarios { CommandResult, run_command }
+import ./layout { Name }
 import ./samples { daredevil_json, garden_json }
 
 fn with_tool(scene: fn()) {
@@ -150,5 +153,17 @@ test "a sensor can be silenced if its device has an equals sign in its name" wit
     scenarios.write_file("renamed", garden_json.replace(`"name": "lift"`, `"name": "lift v=350"`))
     expect outcome("run renamed --silence 'lift v=350.exit=9000'")
       == (0, "Every train is safely parked at tick 17371.")
+  })
+}
+
+test "a device's name makes no difference to silencing its sensors" (word: Name) with scenarios {
+  with_tool(() => {
+    for mark in ` !"#$%&'()*+,-./:;<=>?@[\]^_{|}~`.chars {
+      name = "{mark}{word}{mark}7.exit{mark}"
+      layout = garden_json.replace(`"name": "lift"`, `"name": ` + json.encode(name))
+      scenarios.write_file("renamed", layout)
+      expect outcome(shlex.join(["run", "renamed", "--silence={name}.exit=9000"]))
+        == (0, "Every train is safely parked at tick 17371.")
+    }
   })
 }
