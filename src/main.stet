@@ -31,7 +31,7 @@ data Check {
 data Run {
   circuit: Circuit = typical_circuit,  // end after this circuit, if there's no stop or silence
   stop_at: Tick?,                      // press the emergency stop at this tick
-  silence: List<(Text, Tick)>,         // silence DEVICE.arrival or DEVICE.exit from this tick on
+  silence: List<Text>,                 // silence DEVICE.arrival or DEVICE.exit from this tick on
 }
 
 Command is cli.Cli
@@ -69,16 +69,23 @@ fn check_stops(file: cli.File, circuit: Circuit) -> u8 {
   if swept.findings.is_safe() { exit_safe } else { exit_unsafe }
 }
 
+// Reads SENSOR=TICK. A device's name may have equals signs of its own.
+fn parse_silence(course: Course, option: Str) -> Silence {
+  (name, tick) = option.cut_last('=')
+  from = parse_tick(tick)
+    else fail BadInput { message: "{option} doesn't end in a tick: write SENSOR=TICK" }
+
+  sensors = replay.find_sensor(course, name)
+    else fail BadInput { message: "no sensor is named {name}: write DEVICE.arrival or DEVICE.exit" }
+
+  Silence { sensors, from }
+}
+
+fn parse_tick(text: Str?) -> Tick? { Tick.of(try text?.to_int()) }
+
 fn run(file: cli.File, options: Run) -> u8 {
   course = load(file)
-  silences = options.silence.map(((name, from)) => {
-    sensors = replay.find_sensor(course, name) else fail BadInput {
-      message: "no sensor is named {name}: write DEVICE.arrival or DEVICE.exit",
-    }
-
-    Silence { sensors, from }
-  })
-
+  silences = options.silence.map(option => parse_silence(course, option))
   script = Script { circuits: options.circuit, stop_at: options.stop_at, silences }
   ending = narration.narrate(course, script, line => Console.print(line))
   if ending?.failure is none { exit_safe } else { exit_unsafe }

@@ -142,6 +142,11 @@ test "bad input exits with 2" with scenarios {
       == refusal("steep: the track from 1000 to 1400 is steeper than vertical")
     expect run_command("run garden --silence lift=5")
       == refusal("no sensor is named lift: write DEVICE.arrival or DEVICE.exit")
+    for ending in ["", "=", "=-1", "=1.5", "=72057594037927937"] {
+      expect run_command("run garden --silence lift.exit{ending}")
+        == refusal("lift.exit{ending} doesn't end in a tick: write SENSOR=TICK")
+    }
+
     for options in ["--circuit 0", "--stop-at=-1", "--silence lift.exit"] {
       expect run_command("run garden {options}").exit_code == 2
     }
