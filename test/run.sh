@@ -29,14 +29,16 @@ expect_text out '30764 safely parked, 0 failed'
 # Each command that a check prints can be pasted into a shell, whatever the file is called, and ends
 # in the failure that's printed below it.
 coaster() { "$PROGRAM" "$@"; }
-cp daredevil.json "./-Ann's ride.json"
-expect_exit 1 "$PROGRAM" check -- "-Ann's ride.json"
-grep '^  ' out > failures
-[ "$(wc -l < failures)" -eq 4 ]
-while read -r command && read -r failure; do
-  expect_exit 1 eval "$command"
-  expect_text out "FAILED: $failure."
-done < failures
+for name in "-Ann's ride.json" "$(printf 'caf\351.json')"; do
+  cp daredevil.json "./$name"
+  expect_exit 1 "$PROGRAM" check -- "$name"
+  grep '^  ' out > failures
+  [ "$(wc -l < failures)" -eq 4 ]
+  while read -r command && read -r failure; do
+    expect_exit 1 eval "$command"
+    expect_text out "FAILED: $failure."
+  done < failures
+done
 
 # Only the built program has threads. These checksums are of what it printed before it was tuned,
 # when it stepped every tick and every branch.
