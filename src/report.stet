@@ -1,5 +1,6 @@
 // What the check command prints.
 import shlex
+import system
 import ./course { Course }
 import ./findings { Window }
 import ./layout { Seconds }
@@ -69,7 +70,26 @@ table verdict(is_safe: Bool) -> Str {
 }
 
 fn run_command(file: Str) -> Text {
-  "coaster run {shlex.quote(if file.starts_with("-") { "./{file}" } else { file })}"
+  "coaster run {shell_word(if file.starts_with("-") { "./{file}" } else { file })}"
+}
+
+// Quotes a file's name, so that it can be copied from a terminal to a shell.
+fn shell_word(file: Str) -> Text {
+  var word = ""
+  for chars in file.char_list().chunks_by(needs_printf) {
+    piece = chars.map(c => "{c}").join("")
+    word.add(if needs_printf(chars[0]) { by_printf(piece) } else { shlex.quote(piece) })
+  }
+
+  word
+}
+
+// A shell would drop a newline from the end of printf's output, and a quoted one copies well.
+fn needs_printf(c: Char) -> Bool { c.is_unsafe_to_print() and c != '\n' }
+
+fn by_printf(piece: Str) -> Text {
+  escapes = system.raw_name_bytes(piece).map(byte => "\\{Int(byte).to_radix(8, 3)}")
+  `"$(printf '` + escapes.join("") + `')"`
 }
 
 fn seconds(ticks: Int) -> Text { "{Seconds.units(ticks)} s" }

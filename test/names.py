@@ -5,9 +5,15 @@ import random
 import re
 import shutil
 import subprocess
+import unicodedata
 
 LAYOUT = os.path.join(os.path.dirname(__file__), "../layouts/daredevil.json")
 FAILURE = "red rolls back in the final section at tick 92712 (11011 mm, 0 mm/s)"
+
+
+def is_text(char):
+    """A terminal copies a private or unassigned character too, even if it can't draw it."""
+    return char.isprintable() or char == "\n" or unicodedata.category(char) in ("Co", "Cn")
 
 
 def can_be_copied(name):
@@ -16,8 +22,7 @@ def can_be_copied(name):
     command = re.search(r"coaster run .*? --stop-at 87614", check.stdout.decode(), re.DOTALL)[0]
     run = subprocess.run(["sh", "-c", f'coaster() {{ "$PROGRAM" "$@"; }}; {command}'.encode()],
                          capture_output=True)
-    return (command.replace("\n", "").isprintable()
-            and run.stdout.decode().endswith(f"FAILED: {FAILURE}.\n"))
+    return all(map(is_text, command)) and run.stdout.decode().endswith(f"FAILED: {FAILURE}.\n")
 
 
 # The last of these is the character that Stet uses for the byte E9 in a name.
