@@ -97,13 +97,14 @@ The bounds help little in two cases, where a check can take a second or more. On
 **The controller**
 - It releases a train only if it has the next section down as free and all three of that section's sensors report no train. Once that's so, it does release a train that it has seen, unless that's in the station and hasn't loaded yet, or the ride has been stopped.
 - A silent sensor frees nothing. A section becomes free only when its exit sensor reports a train and later reports none. No device is told to bring a train to a sensor that's silent.
+- Once an arrival sensor has reported a train in a section that isn't free, its device holds until that train is released.
 - The station keeps a train for a whole loading time after its arrival sensor reports it, and takes the trains' times in turn. That the turn always belongs to the train that's really there is only tested.
 - Skipping ticks while it waits gives the same state and commands as stepping through them.
 - Two trains never share a section, whichever sensors are silent, as long as none overruns or rolls back and no sensor lies. This is proved of the real controller, on a model of which sections the trains are in. That the simulated trains move only as that model allows is only tested.
 - After an emergency stop, it tells every device to hold, on every later tick.
 
 **The trains and sensors**
-- A train's single step reports an overrun whenever it leaves a section unreleased, and reports it held only if it's standing still on a device. Between devices, no command changes how it moves.
+- A train's single step reports an overrun whenever it leaves a section unreleased, and reports it held only if it's standing still on a device that's told to hold. Between devices, no command changes how it moves.
 - A leg of many ticks ends exactly where single steps do, and no sensor changes before its last tick.
 - Given such legs, the simulation moves every train as single steps under the controller's commands would, even when a command cuts a leg short. It reports the first failure, on its own tick. A leg that was planned ahead is used only if it fits the train and its commands.
 - Each simulated sensor that isn't silent tells the controller whether a train is over it, as the proof of separation needs. What's kept from one leg to the next never goes stale.
@@ -111,6 +112,7 @@ The bounds help little in two cases, where a check can take a second or more. On
 **The verdict**
 - `check` has exactly one outcome for each train at each tick that it covers. A stop counts as parked if every train's outcome is parked, and otherwise as failed. The two counts add up to the stops tried.
 - Its report ends with SAFE, and it exits with 0, exactly when every stop is parked. Each stop that fails is in one of its ranges, and the train that a range names has that failure at every tick of it.
+- If it finds a failure in normal running, its report ends with UNSAFE. `run` exits with 0 exactly when its run ends with no failure.
 - **If the forecasts come true and the recorded legs are the ride's,** each outcome is the one that single steps reach. A range then names the first train to fail, and its time, place and speed are those of single steps. Both conditions are only tested.
 
 The compiler also checks that no step, leg, forecast or branch allocates memory, and nor does a leap from one event to the next, unless its legs are planned or recorded.
@@ -129,5 +131,5 @@ If one of these fails, the program panics and gives no verdict.
   - `check` is compared with running a copy of the whole ride for each stop. That's done at every tick of circuits 1 and 3 on 24 layouts, and of circuit 3 on 16 whose trains are planned ahead. It's done at chosen ticks on the club layout and on generated ones.
   - Those tests have one thread. test/threads.py has the built program print the same on 1, 2, 3, 4 and 8 cores, for 100 layouts.
 - That each printed run reproduces its failure exactly.
-- The physics, against textbook formulas, and the slope table's heights, against floating point. Neither has been compared with a real model, so measure your own friction and grip.
+- The physics, including when a train rolls back, against textbook formulas, and the slope table's heights, against floating point. Neither has been compared with a real model, so measure your own friction and grip.
 - Throughput, reading layouts and the rest of the printed text.

@@ -113,6 +113,11 @@ pub fn Controller.step(edit self, plan: Plan, readings: Readings) -> Commands {
   // No train is driven toward an arrival sensor that's silent.
   claim result.receive & ~readings.arrival.clear == 0 by bits
 
+  // Once an arrival sensor has reported a train, its device holds until that train is released.
+  spec reported = old @arrived | (old @reserved & readings.arrival.covered)
+  claim @is_stopped or is_within(reported, @arrived | old @leaving) by bits
+  claim result.receive & @arrived == 0 by bits
+
   // The proof in separation.stet builds on this.
   claim if old @is_stopped {
     self == old self

@@ -84,6 +84,10 @@ fn parse_silence(course: Course, option: Str) -> Silence {
 fn parse_tick(text: Str?) -> Tick? { Tick.of(try text?.to_int()) }
 
 fn run(file: cli.File, options: Run) -> u8 {
+  claim if succeeds {
+    (result == 0) == any narration.narrate returned ended { ended?.failure is none }
+  }
+
   course = load(file)
   silences = options.silence.map(option => parse_silence(course, option))
   script = Script { circuits: options.circuit, stop_at: options.stop_at, silences }

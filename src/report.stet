@@ -39,6 +39,8 @@ pub fn breakdown_lines(
   circuit: Int,
   breakdown: Breakdown,
 ) -> List<Text> {
+  claim result.last() is some(line) and line.starts_with("UNSAFE")
+
   [
     track_line(course),
     "",

@@ -42,6 +42,9 @@ pub inline fn Train.step(edit self, course: Course, body: Body, commands: Comman
     @speed == 0 and old @speed == 0 and @nose == old @nose and @is_on_a_device(course, body)
   }
 
+  // And one of the devices under it has been told to hold.
+  claim if result == :held { @is_on_a_holding_device(course, body, commands) }
+
   block = course.blocks[@section]
   mode = commands.mode(@section)
   if mode == :release { @is_released = true }
@@ -122,6 +125,13 @@ pub fn coasting_ignores_commands(
 spec fn Train.is_on_a_device(self, course: Course, body: Body) -> Bool {
   nose = units.to_mm(@nose)
   nose < body.length or (course.blocks.get(@section) is some(block) and nose >= block.device_start)
+}
+
+spec fn Train.is_on_a_holding_device(self, course: Course, body: Body, commands: Commands) -> Bool {
+  block = course.blocks.get(@section) else return false
+  nose = units.to_mm(@nose)
+  (nose >= block.device_start and commands.mode(@section) == :hold)
+    or (nose < body.length and commands.mode(course.previous(@section)) == :hold)
 }
 
 // The speed after a tick of gravity and air resistance.
