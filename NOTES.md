@@ -1,9 +1,9 @@
 # Notes
 
 ## Open questions about the spec
-- **What is a typical circuit?** We take the third time that the first train goes around, from one dispatch to its next, so that the queue at start-up has cleared. `--circuit` picks another.
+- **What is a typical circuit?** We take the third time that the first train goes around, from one dispatch to its next, and `--circuit` picks another. But some rides haven't settled by then, so **a ride that's called SAFE can fail in its very next circuit**, as layouts/unsettled.json does, and its throughput can change. Should `check` run on, say for 100 circuits, before it says SAFE? That would take about 0.1 s for layouts/club.json. No count is enough for every ride, since many don't repeat exactly.
 - **What is a silent sensor?** We take it to be one that reports nothing, which the controller can tell from a report of "no train". A sensor that lies isn't modeled.
-- **Should `check` also try silent sensors?** The spec branches only emergency stops, so we don't. `run --silence` tries one case at a time.
+- **Should `check` also try silent sensors?** The spec branches only emergency stops, so we don't. So a SAFE ride can overrun a weak brake when one sensor falls silent. `run --silence` tries one case at a time, and `check` could try each sensor in turn.
 - **Does an emergency stop close a brake on a train that's already released?** We say yes: every brake closes and every chain stops. That train may still slide on into the section that was reserved for it, which isn't an overrun.
 - **Must every branch be stepped to its end?** We say no, as long as the answer for every tick is exactly what stepping would give. `check` settles neighboring branches together where bounds leave only one outcome, and steps the rest.
 - **Must the slope table have a row for each millimeter?** We say no. The millimeters of a straight share a row, which holds their slope and the prefix sum before them, and gives the same sums.

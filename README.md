@@ -33,7 +33,11 @@ The trains have no motors. They roll under gravity, and only a lift or a brake c
     coaster run layouts/daredevil.json --stop-at 87614
     coaster run layouts/garden.json --silence lift.exit=9000
 
-`check` tries the one circuit, with the given loading times and every sensor working. A brake that's too weak can pass if it never has to hold a train there. To make it try, silence a sensor in the section after it:
+**SAFE is for the one circuit**, with the given loading times and every sensor working. `check` doesn't see whether the trains have settled into their spacing. layouts/unsettled.json is SAFE in its third circuit, and three seconds later a train overruns the station, with no stop pressed. So check a late circuit too, which also runs all those before it:
+
+    coaster check layouts/unsettled.json --circuit 1000
+
+A brake that's too weak can pass if it never has to hold a train in that circuit. To make it try, silence a sensor in the section after it:
 
     coaster run layouts/daredevil.json --silence final.exit=0
 

@@ -10,7 +10,8 @@ import ./report
 import ./sweep
 import ./units { Tick }
 
-// The trains start in a queue, and take a circuit or two to settle into their usual spacing.
+// The trains start in a queue. Most rides settle into their usual spacing in a circuit or two, but
+// some take longer, and nothing checks that this one has.
 const typical_circuit = 3
 
 const exit_safe: u8 = 0

@@ -131,6 +131,19 @@ test "a brake that's too weak is overrun when a silent sensor keeps it closed" w
   })
 }
 
+// README.md warns of this, and NOTES.md asks whether it should change.
+test "a verdict is for one circuit, even if the ride fails in the next" with scenarios {
+  with_tool(() => {
+    scenarios.write_file("unsettled", samples.unsettled_json)
+    expect outcome("check unsettled")
+      == (0, "SAFE: a stop at any tick of the circuit leaves every train parked.")
+    expect outcome("check unsettled --circuit 4")
+      == (1, "UNSAFE: the ride fails in normal running.")
+    expect outcome("run unsettled --circuit 1000")
+      == (1, "FAILED: blue overruns station at tick 62268 (1000 mm, 2852 mm/s).")
+  })
+}
+
 fn refusal(message: Str) -> CommandResult {
   CommandResult { exit_code: 2, stderr: "coaster: {message}\n" }
 }

@@ -9,6 +9,7 @@ import ./units
 
 pub const garden_json: Str = embed "../layouts/garden.json"
 pub const daredevil_json: Str = embed "../layouts/daredevil.json"
+pub const unsettled_json: Str = embed "../layouts/unsettled.json"
 pub const club_json: Str = embed "../layouts/club.json"
 
 pub fn garden() -> Layout { Layout.parse(garden_json) }
