@@ -7,6 +7,7 @@
 - **Does an emergency stop close a brake on a train that's already released?** We say yes: every brake closes and every chain stops. That train may still slide on into the section that was reserved for it, which isn't an overrun.
 - **Must every branch be stepped to its end?** We say no, as long as the answer for every tick is exactly what stepping would give. `check` settles neighboring branches together where bounds leave only one outcome, and steps the rest.
 - **Must the slope table have a row for each millimeter?** We say no. The millimeters of a straight share a row, which holds their slope and the prefix sum before them, and gives the same sums.
+- **Should `check` ever cut its work short?** We say no, so a slow chain on long, level track can take minutes or far longer, with nothing printed (README.md, Speed). Giving the slowest stop only roughly, and refusing a `friction` of 0, would avoid most of that.
 - **How large can a coaster be?** The spec gives no limits, but fixed point and a small state need some. README.md lists ours, such as 8 trains and 32 sections.
 
 ## Rules that must always hold
@@ -23,7 +24,7 @@
 - The first train starts on the station's arrival sensor, and the others on those of the devices behind it, in the layout's order.
 - A section whose arrival sensor is silent at start-up is never taken to be clear.
 - Outside the station, a train is released as soon as it's in a section and the next is known to be clear, so it may pass an open brake at full speed.
-- Loading is timed from when the train reaches the station's arrival sensor, since the controller can't see it stop.
+- Loading is timed from when the train reaches the station's arrival sensor, since the controller can't see it stop. So it stands still for a little less, and with a very short time it may not stop at all.
 - A silent sensor doesn't press the emergency stop. The trains queue up behind it, and `run` counts that as safely parked.
 - A train that's held while it straddles two sections is safely parked. Whether the ride could restart after a stop isn't checked.
 - A run ends at its first failure, which may hide a later one. Of two on the same tick, the train that's first in the layout is reported.
@@ -32,4 +33,6 @@
 - Neighboring stops are reported as one range if the same train fails in the same way in the same section.
 - If the ride fails in normal running by the end of the circuit, `check` reports only that, with no throughput.
 - A train that's slower than 1 mm/s and isn't gaining speed sticks.
+- Forces are rounded down, which gives a train as much speed as a fall of about 3 mm in a kilometer. Any `friction` but 0 outweighs that.
+- A printed run names the layout as `check` was given it. If that was a pipe, the run needs the same input again.
 - If stepping a stop ever contradicts its forecast, `check` panics and gives no verdict.

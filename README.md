@@ -94,7 +94,10 @@ These times are for four cores, and include about 1.5 ms to start the program.
 
 `bench/trials.py FOLDER PROGRAM` times twenty variants of the club layout, which take 0.25 s in all.
 
-The bounds help little in two cases, where a check can take a second or more. One is a track with a height for every millimeter. The other is when thousands of stops nearly tie for the slowest, as on a very slow lift with a level top and almost no friction.
+Where the bounds help little, `check` steps nearly every branch, so its time is the number of stops times the length of each:
+- A track with a height for every millimeter. The club layout then takes about a second.
+- Stops that nearly tie for the slowest, as all those on a level stretch of chain do. 20 m of it at 300 mm/s takes about a second, or 7 s if `friction` is 0.001.
+- A slow train on the level with no friction, where the time grows with the square of the length. A 3 m lap at 10 mm/s takes about a minute of processor time.
 
 ## What's proved
 

@@ -16,7 +16,9 @@ pub const one_mm: Fixed = 1 << fraction_bits
 pub const gravity: Fixed = (980_665 << fraction_bits) / 100_000_000
 
 // These ranges keep the arithmetic within its words. They also keep a train under 20 mm a tick, so
-// that the shortest one can't pass a sensor between two ticks.
+// that the shortest one can't pass a sensor between two ticks. The exception is a train that
+// nothing slows for thousands of laps, not even friction, since rounding gives it a little speed on
+// each.
 pub type Distance = Int where 0 <= it <= 1_000_000
 pub type Height = Int where 0 <= it <= 10_000
 pub type TrainLength = Int where 50 <= it <= 5000
