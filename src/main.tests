@@ -131,12 +131,24 @@ test "a brake that's too weak is overrun when a silent sensor keeps it closed" w
   })
 }
 
-// README.md warns of this, and NOTES.md asks whether it should change.
-test "a verdict is for one circuit, even if the ride fails in the next" with scenarios {
+test "a ride that fails in the circuit after the one that's checked is unsafe" with scenarios {
+  stdout = """
+    Track:       19000 mm, 4 sections, 2 trains
+    Circuit:     number 3 takes 16.146 s, from tick 42964 to 59110
+    Throughput:  445.9 trains an hour
+    Stops:       16146 tried, 16146 safely parked, 0 failed
+    Slowest:     5.172 s to park, from tick 50838
+
+    With no stop pressed, the ride doesn't complete circuit 4.
+      coaster run unsettled --circuit 4
+      blue overruns station at tick 62268 (1000 mm, 2852 mm/s)
+
+    UNSAFE: the ride fails in normal running.
+
+    """
   with_tool(() => {
     scenarios.write_file("unsettled", samples.unsettled_json)
-    expect outcome("check unsettled")
-      == (0, "SAFE: a stop at any tick of the circuit leaves every train parked.")
+    expect run_command("check unsettled") == CommandResult { exit_code: 1, stdout }
     expect outcome("check unsettled --circuit 4")
       == (1, "UNSAFE: the ride fails in normal running.")
     expect outcome("run unsettled --circuit 1000")
