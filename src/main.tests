@@ -156,6 +156,20 @@ test "a ride that fails in the circuit after the one that's checked is unsafe" w
   })
 }
 
+test "a ride is safe just if its stops park and it runs 100 more circuits" (seed: u64)
+    with scenarios {
+  layout = each(samples.unsettled_layout(seed), samples.altered_garden(seed))
+  circuit = 1 + Int(seed % 3)
+  with_tool(() => {
+    scenarios.write_file("ride", json.encode(layout))
+    checked = run_command("check ride --circuit {circuit}")
+    do_all_park = checked.stdout.contains(" safely parked, 0 failed")
+    is_safe = do_all_park and outcome("run ride --circuit {circuit + 100}").0 == 0
+    expect checked.exit_code == if is_safe { 0 } else { 1 }
+    expect checked.stdout.contains("\nSAFE") == is_safe
+  })
+}
+
 fn refusal(message: Str) -> CommandResult {
   CommandResult { exit_code: 2, stderr: "coaster: {message}\n" }
 }

@@ -37,6 +37,15 @@ pub fn altered_garden(seed: u64) -> Layout {
   layout
 }
 
+// Many of these get through a circuit or a few, and then fail as the trains' spacing changes.
+pub fn unsettled_layout(seed: u64) -> Layout {
+  var rng = random.new(seed), layout = Layout.parse(unsettled_json)
+  layout.devices[1].speed = 550 + rng.below(150)
+  layout.devices[2].grip = Ratio.units(2500 + rng.below(1500))
+  for edit train in layout.trains { train.loading += Seconds.units(rng.below(2000) - 1000) }
+  layout
+}
+
 // Usually a number from `low` up to `high`, and now and then one of the extremes.
 fn usually(edit rng: Rng, low: Int, high: Int, extremes: [Int]) -> Int {
   if rng.below(8) == 0 { extremes[rng.below(extremes.size)] } else { low + rng.below(high - low) }
