@@ -3,6 +3,7 @@ import cli
 import io
 import system
 import ./course { Course }
+import ./endurance
 import ./layout { Layout }
 import ./narration
 import ./replay { Script, Silence }
@@ -11,7 +12,7 @@ import ./sweep
 import ./units { Tick }
 
 // The trains start in a queue. Most rides settle into their usual spacing in a circuit or two, but
-// some take longer, and nothing checks that this one has.
+// some take longer, which is why `check` runs on.
 const typical_circuit = 3
 
 const exit_safe: u8 = 0
@@ -52,9 +53,20 @@ fn load(file: cli.File) -> Course {
 }
 
 fn check_stops(file: cli.File, circuit: Circuit) -> u8 {
+  // It's safe exactly when every stop in the circuit parks, and the ride then lasts for 100 more.
   claim if succeeds {
-    (result == 0)
-      == any sweep.sweep(_, asked) returned swept { asked == circuit and swept.findings.is_safe() }
+    (result == 0) == any sweep.sweep(_, asked) returned swept {
+      asked == circuit
+        and swept.findings.is_safe()
+        and any endurance.run_on(_, from, to) returned ran {
+          from == swept.ride and to == circuit + 100 and ran is :lasted(_)
+        }
+    }
+  }
+
+  // A ride that's already unsafe isn't run on.
+  claim before endurance.run_on(_, _, _) {
+    last sweep.sweep returned swept and swept.findings.is_safe()
   }
 
   course = load(file)
@@ -66,8 +78,14 @@ fn check_stops(file: cli.File, circuit: Circuit) -> u8 {
     return exit_unsafe
   }
 
-  for line in report.sweep_lines(course, file.text(), circuit, swept) { Console.print(line) }
-  if swept.findings.is_safe() { exit_safe } else { exit_unsafe }
+  later = if swept.findings.is_safe() {
+    some(endurance.run_on(course, swept.ride, circuit + endurance.extra_circuits))
+  } else {
+    none
+  }
+
+  for line in report.sweep_lines(course, file.text(), circuit, swept, later) { Console.print(line) }
+  if later is some(:lasted(_)) { exit_safe } else { exit_unsafe }
 }
 
 // Reads SENSOR=TICK. A device's name may have equals signs of its own.

@@ -1,6 +1,6 @@
 // One run of a ride, from start-up. A layout and a script decide every tick of it.
 import ./course { Course }
-import ./ride { Ending, Sensors, Simulation }
+import ./ride { Ending, Ride, Sensors, Simulation }
 import ./sections { only }
 import ./supply { Supply }
 import ./units { Tick }
@@ -23,6 +23,10 @@ pub fn find_sensor(course: Course, name: Str) -> Sensors? {
 pub type Replay { pub readonly simulation: Simulation, pub readonly ending: Ending? = none }
 
 pub fn Replay.new(course: Course) -> Replay { Replay { simulation: Simulation.new(course) } }
+
+pub fn Replay.resume(course: Course, ride: Ride) -> Replay {
+  Replay { simulation: Simulation.resume(course, ride) }
+}
 
 pub fn Replay.leap(edit self, course: Course, script: Script, edit supply: Supply) {
   now = @simulation.ride.tick

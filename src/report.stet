@@ -2,27 +2,35 @@
 import shlex
 import system
 import ./course { Course }
+import ./endurance { Endurance, extra_circuits }
 import ./findings { Window }
 import ./layout { Seconds }
 import ./narration
 import ./sweep { Breakdown, Sweep }
-import ./units
+import ./units { Tick }
 
 type PerHour = Decimal(1)
 
 const ticks_per_hour = 3600 * units.ticks_per_second
 
-pub fn sweep_lines(course: Course, file: Str, circuit: Int, sweep: Sweep) -> List<Text> {
-  claim result.last() is some(line) and line.starts_with("SAFE") == sweep.findings.is_safe()
+// `later` is how the ride ran on, which it does only if every stop parks.
+pub fn sweep_lines(
+  course: Course,
+  file: Str,
+  circuit: Int,
+  sweep: Sweep,
+  later: Endurance?,
+) -> List<Text> {
+  proved require (later is not none) == sweep.findings.is_safe()
+
+  claim result.last() is some(line) and line.starts_with("SAFE") == (later is some(:lasted(_)))
 
   ticks = sweep.end - sweep.start
   findings = sweep.findings
-  throughput = PerHour.from_ratio(course.bodies.size * ticks_per_hour, ticks, :half_even)
-    else panic("a circuit takes at least a tick")
   var lines: List<Text> = [
     track_line(course),
     "Circuit:     number {circuit} takes {seconds(ticks)}, from tick {sweep.start} to {sweep.end}",
-    "Throughput:  {throughput} trains an hour",
+    "Throughput:  {throughput(course, circuits: 1, ticks)} trains an hour",
     "Stops:       {ticks} tried, {findings.parked} safely parked, {findings.failed} failed",
   ]
   if findings.slowest is some(stop) {
@@ -30,7 +38,12 @@ pub fn sweep_lines(course: Course, file: Str, circuit: Int, sweep: Sweep) -> Lis
   }
 
   for window in findings.windows { lines += window_lines(course, file, window) }
-  lines + ["", verdict(findings.is_safe())]
+  lines + match later {
+    none => ["", "UNSAFE: some emergency stops fail."]
+    some(:lasted(until)) => safe_lines(course, circuit, sweep.end, until)
+    some(:broke_down(failed_in, breakdown)) =>
+      incomplete_lines(course, file, "With no stop pressed,", failed_in, breakdown)
+  }
 }
 
 pub fn breakdown_lines(
@@ -41,15 +54,41 @@ pub fn breakdown_lines(
 ) -> List<Text> {
   claim result.last() is some(line) and line.starts_with("UNSAFE")
 
+  [track_line(course)]
+    + incomplete_lines(course, file, "No stops were tried, since", circuit, breakdown)
+}
+
+fn safe_lines(course: Course, circuit: Int, from: Tick, until: Tick) -> List<Text> {
+  (first, last) = (circuit + 1, circuit + extra_circuits)
+  average = throughput(course, extra_circuits, until - from)
   [
-    track_line(course),
+    "Running on:  no failure in circuits {first} to {last}, to tick {until}",
+    "Average:     {average} trains an hour in those circuits",
     "",
-    "No stops were tried, since the ride doesn't complete circuit {circuit}.",
+    "SAFE: a stop at any tick of the circuit leaves every train parked.",
+  ]
+}
+
+fn incomplete_lines(
+  course: Course,
+  file: Str,
+  opening: Str,
+  circuit: Int,
+  breakdown: Breakdown,
+) -> List<Text> {
+  [
+    "",
+    "{opening} the ride doesn't complete circuit {circuit}.",
     "  {run_command(file)} --circuit {circuit}",
     "  {narration.describe(course, breakdown.failure, breakdown.tick)}",
     "",
     "UNSAFE: the ride fails in normal running.",
   ]
+}
+
+fn throughput(course: Course, circuits: Int, ticks: Int) -> PerHour {
+  PerHour.from_ratio(circuits * course.bodies.size * ticks_per_hour, ticks, :half_even)
+    else panic("a circuit takes at least a tick")
 }
 
 fn track_line(course: Course) -> Text {
@@ -64,11 +103,6 @@ fn window_lines(course: Course, file: Str, window: Window) -> List<Text> {
     "  {run_command(file)} --stop-at {window.first}",
     "  {narration.describe(course, window.failure, window.failed_at)}",
   ]
-}
-
-table verdict(is_safe: Bool) -> Str {
-  true  => "SAFE: a stop at any tick of the circuit leaves every train parked."
-  false => "UNSAFE: some emergency stops fail."
 }
 
 fn run_command(file: Str) -> Text {

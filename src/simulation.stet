@@ -45,7 +45,13 @@ inline fn pop_first(edit trains: Trains) -> Int? {
 pub fn Simulation.new(course: Course) -> Simulation {
   claim result.is_sound(course) and result.was_well_served
 
-  ride = Ride.new(course)
+  Simulation.resume(course, Ride.new(course))
+}
+
+// Every train of the ride has to be up to date, as in a snapshot.
+pub fn Simulation.resume(course: Course, ride: Ride) -> Simulation {
+  claim result.ride == ride and result.is_sound(course) and result.was_well_served
+
   var simulation = Simulation { ride, between_legs: trains_where(i => i < course.bodies.size) }
   for i, body in course.bodies {
     simulation.under[i] = sensors_under(course, body, ride.trains[i])
@@ -53,6 +59,35 @@ pub fn Simulation.new(course: Course) -> Simulation {
 
   simulation
 }
+
+// The ride, with each train brought up to date.
+pub fn Simulation.snapshot(self, course: Course) -> Ride {
+  claim result == Ride { ..@ride, trains: result.trains }
+  claim if @is_sound(course) {
+    every i in 0..course.bodies.size { @progress(course, i).state().is_of(result.trains[i]) }
+  }
+
+  var ride = copy @ride
+  for i, body in course.bodies {
+    invariant every j in i..max_trains { ride.trains[j] == @ride.trains[j] }
+    invariant if @is_sound(course) {
+      every j in 0..i { @progress(course, j).state().is_of(ride.trains[j]) }
+    }
+
+    if (@between_legs >> i) & 1 == 0 {
+      proof if @is_sound(course) {
+        was = @progress(course, i)
+        legs.serves_throughout(was.leg, was.rules, was.train, was.taken)
+      }
+
+      ride.trains[i] = @legs[i].after(course, body, @ticks_taken(i))
+    }
+  }
+
+  ride
+}
+
+inline fn Simulation.ticks_taken(self, i: Int) -> Int { @legs[i].ticks - (@ends[i] - @ride.tick) }
 
 pub fn Simulation.emergency_stop(edit self) {
   claim @ride.controller.is_stopped
@@ -187,7 +222,7 @@ inline fn Simulation.give(edit self, course: Course, commands: Commands) {
       }
     }
 
-    ticks_taken = @legs[i].ticks - (@ends[i] - @ride.tick)
+    ticks_taken = @ticks_taken(i)
     proof if (old self).is_sound(course) and i < course.bodies.size {
       was = (old self).progress(course, i)
       legs.serves_throughout(was.leg, was.rules, was.train, ticks_taken)

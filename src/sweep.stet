@@ -4,7 +4,7 @@ import ./course { Course }
 import ./findings { Findings, Window }
 import ./forecast { Forecaster }
 import ./laws { State }
-import ./ride { Ending, Failure, Sensors, Simulation }
+import ./ride { Ending, Failure, Ride, Sensors, Simulation }
 import ./route { Route, TimedLeg }
 import ./supply { Supply }
 import ./survey {
@@ -13,11 +13,16 @@ import ./survey {
 import ./timetable { Timetable }
 import ./units { Tick }
 
-// The ticks from `start` up to `end`, and how the stops at them ended.
-pub data Sweep { start: Tick, end: Tick, findings: Findings }
+// The ticks from `start` up to `end`, and how the stops at them ended. `ride` is as it is at `end`.
+pub data Sweep { start: Tick, end: Tick, findings: Findings, ride: Ride }
 
-// The ride failed by the end of the circuit, with no emergency stop.
+// The ride failed with no emergency stop, and every sensor working.
 pub data Breakdown { tick: Tick, failure: Failure }
+
+pub fn Breakdown.of(ending: Ending) -> Breakdown {
+  failure = ending.failure else panic("with a spare section and working sensors, a train can move")
+  Breakdown { tick: ending.tick, failure }
+}
 
 pub fn sweep(course: Course, circuit: Int) -> Sweep {
   // The findings are the tally of all the trains' surveys, over the whole circuit.
@@ -26,8 +31,8 @@ pub fn sweep(course: Course, circuit: Int) -> Sweep {
   }
 
   claim if succeeds {
-    any tally(_, from, to) returned findings {
-      (from, to) == (result.start, result.end) and identical(findings, result.findings)
+    any tally(_, from, to) returned tallied {
+      (from, to) == (result.start, result.end) and identical(tallied, result.findings)
     }
   }
 
@@ -40,13 +45,11 @@ pub fn sweep(course: Course, circuit: Int) -> Sweep {
   timetable.drive(course, (state, supply) => state.leap(course, circuit, edit supply))
 
   Recorder { simulation, legs, start, ending } = timetable.state()
-  if ending is some(ended) {
-    failure = ended.failure else panic("with a spare section and working sensors, a train can move")
-    fail Breakdown { tick: ended.tick, failure }
-  }
+  if ending is some(ended) { fail Breakdown.of(ended) }
 
   end = simulation.ride.tick
-  Sweep { start, end, findings: tally(survey_trains(course, legs, start, end), start, end) }
+  findings = tally(survey_trains(course, legs, start, end), start, end)
+  Sweep { start, end, findings, ride: simulation.snapshot(course) }
 }
 
 fn survey_trains(course: Course, legs: [List<TimedLeg>], start: Tick, end: Tick) -> List<Survey> {

@@ -30,7 +30,7 @@ fn plain_sweep(course: Course, circuit: Int) -> Sweep {
     }
   }
 
-  Sweep { start, end: ride.tick, findings }
+  Sweep { start, end: ride.tick, findings, ride }
 }
 
 fn expect_plain_throughout(layout: Layout, circuit: Int) {
@@ -107,7 +107,7 @@ fn expect_plain_at_samples(course: Course, circuit: Int, seed: u64) {
     expect plain_step(edit ride, course) is none
   }
 
-  expect ride.circuit(course) == circuit + 1
+  expect ride.circuit(course) == circuit + 1 and ride == swept.ride
 }
 
 test "a sweep of an odd layout agrees with plain stops" (seed: u64) {
