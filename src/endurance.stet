@@ -5,6 +5,7 @@ import ./replay { Replay, Script }
 import ./ride { Ride }
 import ./supply { Supply }
 import ./sweep { Breakdown }
+import ./timetable { Timetable }
 import ./units { Tick }
 
 pub const extra_circuits = 100
@@ -14,18 +15,25 @@ pub type Endurance = lasted(until: Tick) | broke_down(circuit: Int, Breakdown)
 // Plays the rest of the run that `run --circuit` would, without telling its events.
 pub fn run_on(course: Course, ride: Ride, last_circuit: Int) -> Endurance {
   script = Script { circuits: last_circuit }
-  var trial = Trial { replay: Replay.resume(course, ride) }, supply = Supply.new(course)
-  while not trial.replay.is_over(course, script) { trial.leap(course, script, edit supply) }
+  trial = Trial { replay: Replay.resume(course, ride) }
+  circuits_left = last_circuit - ride.circuit(course) + 1
+  var timetable = Timetable.new(course, ride, units.last_tick, circuits_left, trial)
+  while not timetable.state().replay.is_over(course, script) {
+    timetable.drive(course, (state, supply) => state.leap(course, script, edit supply))
+  }
 
-  ending = trial.replay.ending else return :lasted(trial.replay.simulation.ride.tick)
-  :broke_down(trial.circuit, Breakdown.of(ending))
+  Trial { replay, circuit } = timetable.state()
+  ending = replay.ending else return :lasted(replay.simulation.ride.tick)
+  :broke_down(circuit, Breakdown.of(ending))
 }
 
 // `circuit` is the one that the last leap began in. A failure on the very tick of a dispatch ends
 // that circuit's run, though the ride has then counted the next.
 type Trial { replay: Replay, circuit: Int = 0 }
 
-fn Trial.leap(edit self, course: Course, script: Script, edit supply: Supply) {
+// Returns whether there's more to do.
+fn Trial.leap(edit self, course: Course, script: Script, edit supply: Supply) -> Bool {
   @circuit = @replay.simulation.ride.circuit(course)
   @replay.leap(course, script, edit supply)
+  not @replay.is_over(course, script)
 }

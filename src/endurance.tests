@@ -1,5 +1,5 @@
 import ./layout { Layout, Seconds, Stock }
-import ./ride { Ending, plain_step }
+import ./ride { Ending, plain_step, start_of }
 import ./samples { altered_garden, garden, odd_layout, roomy_layout, unsettled_layout }
 
 // The plain version of running on, which takes single steps through one circuit after another.
@@ -13,16 +13,6 @@ fn plain_run_on(course: Course, take ride: Ride, last_circuit: Int) -> Endurance
   }
 
   :lasted(ride.tick)
-}
-
-// The ride as a circuit begins, unless it fails before then.
-fn start_of(course: Course, circuit: Int) -> Ride? {
-  var ride = Ride.new(course)
-  while ride.circuit(course) < circuit {
-    if plain_step(edit ride, course) is not none { return none }
-  }
-
-  ride
 }
 
 fn run_ending(course: Course, circuits: Int) -> Ending? {

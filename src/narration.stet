@@ -25,8 +25,13 @@ pub fn narrate(course: Course, script: Script, print: fn(Str)) -> Ending? {
     )
   }
 
-  var timetable =
-    Timetable.new(course, script.first_change(from: 0), script.last_circuit(), narrator)
+  var timetable = Timetable.new(
+    course,
+    Ride.new(course),
+    script.first_change(from: 0),
+    script.last_circuit(),
+    narrator,
+  )
   while not timetable.state().replay.is_over(course, script) {
     timetable.drive(course, (state, supply) => state.leap(course, script, edit supply))
     edit lines = timetable.state().lines

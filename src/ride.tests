@@ -26,6 +26,16 @@ fn Ride.step(edit self, course: Course, silent: Sensors = Sensors {}) -> Ending?
 
 pub fn plain_step(edit ride: Ride, course: Course) -> Ending? { ride.step(course) }
 
+// The ride as a circuit begins, unless it fails before then.
+pub fn start_of(course: Course, circuit: Int) -> Ride? {
+  var ride = Ride.new(course)
+  while ride.circuit(course) < circuit {
+    if ride.step(course) is not none { return none }
+  }
+
+  ride
+}
+
 // Every section that has some part of a train in it, once for each train.
 fn occupied(course: Course, ride: Ride) -> List<Int> {
   var found = List<Int>()

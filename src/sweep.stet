@@ -41,7 +41,7 @@ pub fn sweep(course: Course, circuit: Int) -> Sweep {
     legs: course.bodies.map(_ => List<TimedLeg>()),
   }
 
-  var timetable = Timetable.new(course, units.last_tick, circuit, recorder)
+  var timetable = Timetable.new(course, Ride.new(course), units.last_tick, circuit, recorder)
   timetable.drive(course, (state, supply) => state.leap(course, circuit, edit supply))
 
   Recorder { simulation, legs, start, ending } = timetable.state()

@@ -132,7 +132,7 @@ test "the recorded legs follow the real ride through every tick of the circuit" 
     legs: course.bodies.map(_ => List<TimedLeg>()),
   }
 
-  var timetable = Timetable.new(course, units.last_tick, 3, recorder), ride = Ride.new(course)
+  var ride = Ride.new(course), timetable = Timetable.new(course, ride, units.last_tick, 3, recorder)
   timetable.drive(course, (state, supply) => state.leap(course, 3, edit supply))
   while ride.circuit(course) < 3 { expect plain_step(edit ride, course) is none }
   expect timetable.state().start == ride.tick

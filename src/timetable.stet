@@ -8,7 +8,7 @@ import ./controller { Commands }
 import ./course { Course }
 import ./legs { Leg }
 import ./ride { Ride }
-import ./sections { only }
+import ./sections { Section, has, only }
 import ./supply { Supply }
 import ./train { Train }
 import ./units { Tick }
@@ -24,7 +24,7 @@ pub type Timetable<F> {
 }
 
 // How far a train has been planned.
-data Runner { train: Train, tick: Tick = 0, sections_passed: Int = 0, is_busy: Bool = false }
+data Runner { train: Train, tick: Tick, sections_passed: Int = 0, is_busy: Bool = false }
 
 type Follower<F> { state: F, supply: Supply, is_paused: Bool = false }
 
@@ -33,20 +33,36 @@ type Job<F> = plan(Passage) | follow(Box<Follower<F>>, List<Passage>)
 // The follower moves between cores, so it waits until it has this much to do.
 const passages_per_turn = 16
 
+// `ride` is at start-up or at the start of a circuit, and `circuits` are counted from there.
 pub fn Timetable.new<F>(
   course: Course,
+  ride: Ride,
   horizon: Tick,
   circuits: Int,
   take state: F,
 ) -> Timetable<F> {
   count = course.bodies.size
-  var clear_from = List<Tick?>.filled(course.blocks.size, none), supply = Supply.new(course)
-  for section in 1..=course.blocks.size - count { clear_from[section] = 0 }
+  clear_from = List.filled_by(course.blocks.size, section => first_clear(course, ride, section))
+  var supply = Supply.new(course)
 
   // On a crowded track, nearly every train would be waiting for another.
   if count == 1 or 2 * count >= course.blocks.size or horizon == 0 { supply.close() }
-  runners = Ride.new(course).trains[..count].map(train => Runner { train })
+  runners = ride.trains[..count].map(train => Runner { train, tick: ride.tick })
   Timetable { runners, clear_from, horizon, circuits, follower: Box.of(Follower { state, supply }) }
+}
+
+// When the controller will know a section to be clear, if no part of a train is in it now.
+fn first_clear(course: Course, ride: Ride, section: Section) -> Tick? {
+  for i, body in course.bodies {
+    train = ride.trains[i]
+    is_overhanging = units.to_mm(train.nose) < body.length
+    if train.section == section or (is_overhanging and train.section == course.next(section)) {
+      return none
+    }
+  }
+
+  // If it's reserved, it has only just been vacated, or it's for a train that's already released.
+  ride.tick + Int(has(ride.controller.reserved, section))
 }
 
 pub fn Timetable.state(self) -> edit F { @home().state }
@@ -173,7 +189,7 @@ fn Passage.run(take self, course: Course) -> Passage {
       }
     }
 
-    is_released = @tick >= release_at
+    is_released = @train.is_released or @tick >= release_at
     commands = Commands {
       receive: if has_arrived { 0 } else { only(section) },
       release: only(course.previous(section)) | if is_released { only(section) } else { 0 },

@@ -1,4 +1,4 @@
-import ./ride { Ending, Sensors, Simulation }
+import ./ride { Ending, Sensors, Simulation, start_of }
 import ./samples { odd_layout, roomy_layout }
 
 // The same ride, with and without planning.
@@ -41,9 +41,16 @@ fn Pair.is_over(self, course: Course) -> Bool {
   @ending is not none or @planned.ride.circuit(course) > 2
 }
 
-fn run_pair(course: Course, silent_from: Tick, circuits_planned: Int) -> Timetable<Pair> {
-  pair = Pair { planned: Simulation.new(course), plain: Simulation.new(course) }
-  var timetable = Timetable.new(course, units.last_tick, circuits_planned, pair)
+// It starts as `first_circuit` begins, or at start-up if the ride doesn't get that far.
+fn run_pair(
+  course: Course,
+  silent_from: Tick,
+  circuits_planned: Int,
+  first_circuit: Int = 0,
+) -> Timetable<Pair> {
+  ride = start_of(course, first_circuit) else Ride.new(course)
+  pair = Pair { planned: Simulation.resume(course, ride), plain: Simulation.resume(course, ride) }
+  var timetable = Timetable.new(course, ride, units.last_tick, circuits_planned, pair)
   while not timetable.state().is_over(course) {
     timetable.drive(course, (state, supply) => state.leap(course, silent_from, edit supply))
   }
@@ -58,7 +65,7 @@ test "planning changes nothing, even if it's wrong or ends early" (seed: u64, ti
 
 test "with working sensors and room to move, no guess is wrong" (seed: u64) {
   course = Course.new(odd_layout(seed, most_devices: 16))
-  timetable = run_pair(course, units.last_tick, circuits_planned: 99)
+  timetable = run_pair(course, units.last_tick, circuits_planned: 99, first_circuit: each(0..=2))
   is_roomy = 1 < course.bodies.size and 2 * course.bodies.size < course.blocks.size
 
   // The planning also ends if it comes to a failure, which brings the horizon in.
@@ -68,7 +75,11 @@ test "with working sensors and room to move, no guess is wrong" (seed: u64) {
 }
 
 test "the roomy layouts that the sweep's tests use really are planned ahead" {
-  timetable =
-    run_pair(Course.new(roomy_layout(u64(each(0..16)))), units.last_tick, circuits_planned: 99)
+  timetable = run_pair(
+    Course.new(roomy_layout(u64(each(0..16)))),
+    units.last_tick,
+    circuits_planned: 99,
+    first_circuit: each(0, 2),
+  )
   expect timetable.state().closed_at is none
 }
