@@ -14,6 +14,9 @@ from collections import Counter
 LAYOUTS = 100
 CORES = [2, 3, 4, 8]
 
+# Every stop in the first circuit of these layouts parks, and they fail in circuits 2 to 9.
+UNSETTLED_SEEDS = [36, 174, 249, 277, 456, 1034, 1199, 1466, 1933]
+
 
 def any_layout(rng):
     """Lifts and brakes with hills between them. Some rides fail, at a stop or with none."""
@@ -51,18 +54,35 @@ def any_layout(rng):
     return {"heights": heights, "devices": devices, "trains": trains}
 
 
-def coaster(*arguments):
+def coaster(*arguments, cores=CORES):
     """Returns what the command prints, which has to be the same on any number of cores."""
-    def call(cores):
+    def call(count):
         result = subprocess.run([os.environ["PROGRAM"], *map(str, arguments)], capture_output=True,
-                                text=True, timeout=60, env={**os.environ, "STET_CORES": str(cores)})
+                                text=True, timeout=60, env={**os.environ, "STET_CORES": str(count)})
         return result.returncode, result.stdout, result.stderr
 
     code, printed, errors = expected = call(1)
     assert (code, errors) == (int("UNSAFE" in printed or "FAILED" in printed), ""), (arguments, errors)
-    for cores in CORES:
-        assert call(cores) == expected, f"{arguments} differs on {cores} cores"
+    for count in cores:
+        assert call(count) == expected, f"{arguments} differs on {count} cores"
     return printed
+
+
+def try_running_on(file, circuit):
+    """Returns whether the check finds a failure by running on. Runs have to bear out either answer."""
+    def ending(circuits):
+        return coaster("run", file, "--circuit", circuits, cores=[]).splitlines()[-1]
+
+    check = coaster("check", file, "--circuit", circuit)
+    failed = re.search(r"With no stop pressed.*\n  coaster run \S+ --circuit (\d+)\n  (.*)", check)
+    if failed:
+        assert ending(failed[1]) == f"FAILED: {failed[2]}.", file
+        assert ending(int(failed[1]) - 1).startswith("No failure"), file
+    elif "UNSAFE" not in check:
+        last, tick = circuit + 100, re.search(r"Running on: .* to tick (\d+)", check)[1]
+        assert ending(last) == f"No failure by the end of circuit {last}, at tick {tick}.", file
+
+    return bool(failed)
 
 
 def try_layout(file, layout, rng):
@@ -71,7 +91,7 @@ def try_layout(file, layout, rng):
         return coaster("run", file, *options).splitlines()[-1]
 
     check = coaster("check", file)
-    coaster("check", file, "--circuit", rng.choice([1, 2, 7]))
+    try_running_on(file, rng.choice([1, 2, 7]))
     sensor = f"{rng.choice(layout['devices'])['name']}.{rng.choice(['arrival', 'exit'])}"
     ending("--silence", f"{sensor}={rng.randrange(300_000)}")
 
@@ -98,13 +118,18 @@ def try_layout(file, layout, rng):
     return check.splitlines()[-1]
 
 
-verdicts = Counter()
-for seed in range(LAYOUTS):
+def write_layout(seed):
     rng, name = random.Random(seed), f"layout{seed}.json"
     layout = any_layout(rng)
     with open(name, "w") as file:
         json.dump(layout, file)
-    verdicts[try_layout(name, layout, rng)] += 1
+    return name, layout, rng
 
+
+for seed in UNSETTLED_SEEDS:
+    name, _, _ = write_layout(seed)
+    assert try_running_on(name, circuit=1), name
+
+verdicts = Counter(try_layout(*write_layout(seed)) for seed in range(LAYOUTS))
 print(verdicts)
 assert len(verdicts) == 3 and min(verdicts.values()) >= 5, "the layouts should get every verdict"
