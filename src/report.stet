@@ -24,6 +24,7 @@ pub fn sweep_lines(
   proved require (later is not none) == sweep.findings.is_safe()
 
   claim result.last() is some(line) and line.starts_with("SAFE") == (later is some(:lasted(_)))
+  claim result.last() is some(line) and (line.starts_with("UNSAFE") or later is some(:lasted(_)))
 
   ticks = sweep.end - sweep.start
   findings = sweep.findings
