@@ -33,9 +33,24 @@ The trains have no motors. They roll under gravity, and only a lift or a brake c
     coaster run layouts/daredevil.json --stop-at 87614
     coaster run layouts/garden.json --silence lift.exit=9000
 
-**SAFE is for the one circuit**, with the given loading times and every sensor working. `check` doesn't see whether the trains have settled into their spacing. layouts/unsettled.json is SAFE in its third circuit, and three seconds later a train overruns the station, with no stop pressed. So check a late circuit too, which also runs all those before it:
+If every stop parks, `check` runs the ride on for 100 more circuits with no stop pressed, since the trains may not have settled into their spacing. For layouts/garden.json, the report then ends:
 
-    coaster check layouts/unsettled.json --circuit 1000
+    Running on:  no failure in circuits 4 to 103, to tick 3174777
+    Average:     351.1 trains an hour in those circuits
+
+    SAFE: a stop at any tick of the circuit leaves every train parked.
+
+In layouts/unsettled.json, every stop in the third circuit parks too, but three seconds after it a train overruns the station:
+
+    With no stop pressed, the ride doesn't complete circuit 4.
+      coaster run layouts/unsettled.json --circuit 4
+      blue overruns station at tick 62268 (1000 mm, 2852 mm/s)
+
+    UNSAFE: the ride fails in normal running.
+
+**SAFE has limits.** It's for the given loading times, with every sensor working. Stops are tried in circuit N alone, and normal running only to the end of circuit N + 100. No count covers every ride, so one could still fail after that, or at a stop in another circuit. To look further, check a late circuit too, which also runs all those before it:
+
+    coaster check layouts/garden.json --circuit 1000
 
 A brake that's too weak can pass if it never has to hold a train in that circuit. To make it try, silence a sensor in the section after it:
 
@@ -76,7 +91,7 @@ A device has a `name` and a `kind`, and runs `from` one distance `to` another. I
 | ride, sensing, simulation | Trains, sensors and controller together, from one event to the next. A ride's state is under 200 bytes, with no pointers |
 | timetable, supply | Legs that other cores work out ahead. One is used only if the controller then gives the commands that it assumed |
 | terrain, energy, forecast | Bounds on how and when a train ends up after a stop, for many ticks at once |
-| sweep, route, spans, survey, verdicts, findings, report | `check` |
+| sweep, route, spans, survey, verdicts, findings, endurance, report | `check` |
 | replay, narration | `run` |
 
 `check` finds the outcome of a stop at every tick, but doesn't step every branch to its end. Neighboring branches are settled together when bounds on their energy, which allow for all the rounding, leave only one outcome. The others are copied and stepped in fixed point, as is every stop whose time or place is printed.
@@ -87,15 +102,16 @@ These times are for four cores, and include about 1.5 ms to start the program.
 
 | Command | Time | Memory |
 |-|-|-|
-| `check layouts/garden.json`, 30,764 stops | 3 ms | 2.2 MB |
-| `check layouts/club.json`, 614,192 stops on 250 m with 8 trains | 10 ms | 3.5 MB |
+| `check layouts/garden.json`, 30,764 stops and 100 more circuits | 18 ms | 2.2 MB |
+| `check layouts/club.json`, 614,192 stops on 250 m with 8 trains, some of which fail | 10 ms | 3.5 MB |
 | The first `run` that it prints | 6 ms | 2.8 MB |
-| `check` on the layout in test/largest.py, 29 million stops | 14 ms | 3.5 MB |
+| `check` on a variant of that layout that's SAFE, and so runs on | 110 ms | 3.9 MB |
+| `check` on the layout in test/largest.py, 29 million stops and 100 more circuits | 180 ms | 4.2 MB |
 
-`bench/trials.py FOLDER PROGRAM` times twenty variants of the club layout, which take 0.25 s in all.
+Running on takes most of a SAFE check's time in these, and a check in which a stop fails skips it. `bench/trials.py FOLDER PROGRAM` times twenty variants of the club layout, twelve of them SAFE, which take 1.2 s in all.
 
 Where the bounds help little, `check` steps nearly every branch, so its time is the number of stops times the length of each:
-- A track with a height for every millimeter. The club layout then takes about a second.
+- A track with a height for every millimeter. The club layout then takes about a second, and a SAFE variant of it a little over two.
 - Stops that nearly tie for the slowest, as all those on a level stretch of chain do. 20 m of it at 300 mm/s takes about a second, or 7 s if `friction` is 0.001.
 - A slow train on the level with no friction, where the time grows with the square of the length. A 3 m lap at 10 mm/s takes about a minute of processor time.
 
@@ -118,8 +134,8 @@ Where the bounds help little, `check` steps nearly every branch, so its time is 
 
 **The verdict**
 - `check` has exactly one outcome for each train at each tick that it covers. A stop counts as parked if every train's outcome is parked, and otherwise as failed. The two counts add up to the stops tried.
-- Its report ends with SAFE, and it exits with 0, exactly when every stop is parked. Each stop that fails is in one of its ranges, and the train that a range names has that failure at every tick of it.
-- If it finds a failure in normal running, its report ends with UNSAFE. `run` exits with 0 exactly when its run ends with no failure.
+- Its report ends with SAFE, and it exits with 0, exactly when every stop is parked and running on to circuit N + 100 then finds no failure. The running on itself is only tested. Each stop that fails is in one of its ranges, and the train that a range names has that failure at every tick of it.
+- If it finds a failure in normal running, before the stops or after them, its report ends with UNSAFE. `run` exits with 0 exactly when its run ends with no failure.
 - **If the forecasts come true and the recorded legs are the ride's,** each outcome is the one that single steps reach. A range then names the first train to fail, and its time, place and speed are those of single steps. Both conditions are only tested.
 
 The compiler also checks that no step, leg, forecast or branch allocates memory, and nor does a leap from one event to the next, unless its legs are planned or recorded.
@@ -136,7 +152,8 @@ If one of these fails, the program panics and gives no verdict.
 - **That the forecasts come true. A SAFE verdict rests on this.** They come from bounds on a train's energy and time, in floats, and src/energy.stet gives the reasoning. Tests compare them with exact runs on layouts from the whole allowed range of lengths, grips, speeds and resistances, and on both sides of the speeds and ticks at which the outcome changes.
 - That the proved parts are put together rightly: handing legs from one thread to another, recording them, counting circuits, telling the controller how long to wait, and seeing that a ride has come to rest. So is the choice of the slowest stop.
   - `check` is compared with running a copy of the whole ride for each stop. That's done at every tick of circuits 1 and 3 on 24 layouts, and of circuit 3 on 16 whose trains are planned ahead. It's done at chosen ticks on the club layout and on generated ones.
-  - Those tests have one thread. test/threads.py has the built program print the same on 1, 2, 3, 4 and 8 cores, for 100 layouts.
+  - Those tests have one thread. test/threads.py has the built program print the same on 1, 2, 3, 4 and 8 cores, for 100 layouts, and for nine more that fail only when they run on.
+- That running on starts where the checked circuit ended, and finds the first failure and its circuit. It's compared with single steps over a few circuits, and with `run` over all 100, on generated layouts.
 - That each printed run reproduces its failure exactly.
 - The physics, including when a train rolls back, against textbook formulas, and the slope table's heights, against floating point. Neither has been compared with a real model, so measure your own friction and grip.
-- Throughput, reading layouts and the rest of the printed text.
+- Throughput and its average, reading layouts and the rest of the printed text.
