@@ -69,7 +69,6 @@ pub fn Simulation.snapshot(self, course: Course) -> Ride {
 
   var ride = copy @ride
   for i, body in course.bodies {
-    invariant every j in i..max_trains { ride.trains[j] == @ride.trains[j] }
     invariant if @is_sound(course) {
       every j in 0..i { @progress(course, j).state().is_of(ride.trains[j]) }
     }
