@@ -12,11 +12,17 @@ None.
 6. A train has no motor: away from the lifts and brakes, nothing that the controller does affects it.
 7. No shortcut changes an answer: I get what stepping every tick of every branch would give, on any number of cores.
 8. The station keeps each train for its own loading time.
+9. With `--sensors`, my ride is called SAFE only if it's SAFE without, and any one sensor falling silent, at start-up or at any tick of the checked circuit, leaves every train parked.
+10. The counts and ticks of silences are exactly what running each one would give, and each printed run reproduces its failure, on any number of cores.
 
 ## Other rules
 - The typical circuit is the third time that the first train goes around, from one dispatch to its next.
 - A silent sensor reports nothing, which the controller can tell from a report of "no train". A sensor that lies isn't modeled.
-- `check` doesn't try silent sensors, so a SAFE ride can overrun a weak brake when one falls silent.
+- `check` tries silent sensors only with `--sensors`, and only on a ride that's SAFE without it. A SAFE report without the option says that they weren't tried.
+- A silence has the outcome of `run --silence`, however long after the circuit the ride parks or fails.
+- Silences that fail get a paragraph for each sensor and way. A way is a kind of failure and the section that it names, whichever train it befalls, so consecutive ticks are one range even where the train changes.
+- Those paragraphs follow the layout's order of devices, with arrival before exit, and then their earliest ticks. Each has the run for its earliest tick.
+- A printed run quotes a sensor's name as it does the file's, and joins one that begins with a dash to the option, as in `--silence=-trim.exit=0`.
 - An emergency stop closes a brake even on a train that's already released. That train may still slide on into the section that was reserved for it, which isn't an overrun.
 - Branches may be settled together, and a straight may share a row of the slope table, so long as every answer is exactly what stepping gives.
 - `check` never cuts its work short or gives a rough answer, however long it takes, and a `friction` of 0 is allowed.
