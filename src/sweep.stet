@@ -14,7 +14,7 @@ import ./timetable { Timetable }
 import ./units { Tick }
 
 // The ticks from `start` up to `end`, and how the stops at them ended. `ride` is as it is at `end`.
-pub data Sweep { start: Tick, end: Tick, findings: Findings, ride: Ride }
+pub data Sweep { start: Tick, end: Tick, findings: Findings, ride_at_start: Ride, ride: Ride }
 
 // The ride failed with no emergency stop, and every sensor working.
 pub data Breakdown { tick: Tick, failure: Failure }
@@ -39,17 +39,18 @@ pub fn sweep(course: Course, circuit: Int) -> Sweep {
   recorder = Recorder {
     simulation: Simulation.new(course),
     legs: course.bodies.map(_ => List<TimedLeg>()),
+    ride_at_start: Ride.new(course),
   }
 
   var timetable = Timetable.new(course, Ride.new(course), units.last_tick, circuit, recorder)
   timetable.drive(course, (state, supply) => state.leap(course, circuit, edit supply))
 
-  Recorder { simulation, legs, start, ending } = timetable.state()
+  Recorder { simulation, legs, ride_at_start, ending } = timetable.state()
   if ending is some(ended) { fail Breakdown.of(ended) }
 
-  end = simulation.ride.tick
+  (start, end) = (ride_at_start.tick, simulation.ride.tick)
   findings = tally(survey_trains(course, legs, start, end), start, end)
-  Sweep { start, end, findings, ride: simulation.snapshot(course) }
+  Sweep { start, end, findings, ride_at_start, ride: simulation.snapshot(course) }
 }
 
 fn survey_trains(course: Course, legs: [List<TimedLeg>], start: Tick, end: Tick) -> List<Survey> {
@@ -118,7 +119,7 @@ spec fn is_borne_out(window: Window, surveys: [Survey]) -> Bool {
 type Recorder {
   simulation: Simulation,
   legs: List<List<TimedLeg>>,
-  start: Tick = 0,
+  ride_at_start: Ride,
   ending: Ending? = none,
 }
 
@@ -132,8 +133,12 @@ fn Recorder.leap(edit self, course: Course, circuit: Int, edit supply: Supply) -
     leg
   })
 
-  if is_early { @start = @simulation.ride.tick }
-  @ending is none and @simulation.ride.circuit(course) <= circuit
+  reached = @simulation.ride.circuit(course)
+  if is_early and reached == circuit and @ending is none {
+    @ride_at_start = @simulation.snapshot(course)
+  }
+
+  @ending is none and reached <= circuit
 }
 
 // The details come from stepping the range's first stop, which also tests its forecast.

@@ -17,20 +17,21 @@ fn plain_stop(course: Course, ride: Ride) -> Ending {
 
 // The plain version of a sweep, which takes a plain stop at every tick.
 fn plain_sweep(course: Course, circuit: Int) -> Sweep {
-  var ride = Ride.new(course), findings = Findings.new(), start = 0
+  var ride = Ride.new(course), findings = Findings.new(), ride_at_start = Ride.new(course)
   while ride.circuit(course) <= circuit {
-    if ride.circuit(course) < circuit {
-      start = ride.tick + 1
-    } else {
+    is_early = ride.circuit(course) < circuit
+    if not is_early {
       record_stop(edit findings, ride.tick, plain_stop(course, ride))
     }
 
     if plain_step(edit ride, course) is some(Ending { tick, failure: some(failure) }) {
       fail Breakdown { tick, failure }
     }
+
+    if is_early { ride_at_start = ride }
   }
 
-  Sweep { start, end: ride.tick, findings, ride }
+  Sweep { start: ride_at_start.tick, end: ride.tick, findings, ride_at_start, ride }
 }
 
 fn expect_plain_throughout(layout: Layout, circuit: Int) {
@@ -86,6 +87,7 @@ fn expect_plain_at_samples(course: Course, circuit: Int, seed: u64) {
   while ride.tick < swept.end {
     tick = ride.tick
     expect (tick >= swept.start) == (ride.circuit(course) == circuit)
+    expect tick != swept.start or ride == swept.ride_at_start
     if tick >= swept.start and (rng.below(200) == 0 or marks.any(mark => (mark - tick).abs() < 3)) {
       ending = plain_stop(course, ride)
       match swept.findings.windows.first_where(window => window.first <= tick <= window.last) {
@@ -130,12 +132,13 @@ test "the recorded legs follow the real ride through every tick of the circuit" 
   recorder = Recorder {
     simulation: Simulation.new(course),
     legs: course.bodies.map(_ => List<TimedLeg>()),
+    ride_at_start: Ride.new(course),
   }
 
   var ride = Ride.new(course), timetable = Timetable.new(course, ride, units.last_tick, 3, recorder)
   timetable.drive(course, (state, supply) => state.leap(course, 3, edit supply))
   while ride.circuit(course) < 3 { expect plain_step(edit ride, course) is none }
-  expect timetable.state().start == ride.tick
+  expect timetable.state().ride_at_start == ride
 
   while ride.circuit(course) == 3 {
     before = copy ride
