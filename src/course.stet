@@ -32,6 +32,7 @@ pub type Course {
   pub readonly friction: Fixed,
   pub readonly drag: Fixed,  // Per meter.
   pub readonly lap: Distance,
+  pub readonly first_listed: Section,  // That of the layout's first device.
   origin: Distance,  // Where the station's section starts, in the builder's distances.
 }
   where blocks.size == plan.section_count and bodies.size == plan.loading_ticks.size,
@@ -56,6 +57,7 @@ pub fn Course.new(layout: Layout) -> Course {
     friction: scaled(units.gravity, layout.friction),
     drag: scaled(units.from_mm(1), layout.drag),
     lap: layout.lap(),
+    first_listed: (count - station) % count,
     origin,
   }
 }

@@ -9,6 +9,21 @@ pub data Silence { sensors: Sensors, from: Tick }
 
 pub data Script { circuits: Int, stop_at: Tick? = none, silences: List<Silence> = [] }
 
+pub data Sensor { name: Text, bit: Sensors }
+
+// They're in the layout's order, wherever the station comes, with each arrival before its exit.
+pub fn all_sensors(course: Course) -> List<Sensor> {
+  var sensors = List<Sensor>()
+  for i in 0..course.blocks.size {
+    section = (course.first_listed + i) % course.blocks.size
+    device = course.blocks[section].name
+    sensors.push(Sensor { name: "{device}.arrival", bit: Sensors { arrival: only(section) } })
+    sensors.push(Sensor { name: "{device}.exit", bit: Sensors { exit: only(section) } })
+  }
+
+  sensors
+}
+
 // Looks up a name such as lift.arrival or lift.exit.
 pub fn find_sensor(course: Course, name: Str) -> Sensors? {
   (device, role) = name.cut_last('.')

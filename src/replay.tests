@@ -20,6 +20,17 @@ test "a sensor is named for its device" {
   expect find_sensor(course, each("lift", "lift.", "lift.top", "loop.exit", "")) is none
 }
 
+test "every sensor is listed in the layout's order, by the name that finds it" {
+  var layout = garden()
+  station = each(0..4)
+  (layout.devices[0].kind, layout.devices[station].kind) = (:brake, :station)
+  course = Course.new(layout)
+  sensors = all_sensors(course)
+  expect sensors.map(sensor => sensor.name)
+    == layout.devices.flat_map(device => ["{device.name}.arrival", "{device.name}.exit"])
+  for sensor in sensors { expect find_sensor(course, sensor.name) == sensor.bit }
+}
+
 test "a silent sensor halts the ride, and no train is released into its section" {
   course = Course.new(garden())
   (section, from) = (each(0..4), each(0, 20_000, 27_000, 34_000))

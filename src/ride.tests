@@ -24,7 +24,9 @@ fn Ride.step(edit self, course: Course, silent: Sensors = Sensors {}) -> Ending?
   if is_at_rest or failure is not none { Ending { tick: @tick, failure } } else { none }
 }
 
-pub fn plain_step(edit ride: Ride, course: Course) -> Ending? { ride.step(course) }
+pub fn plain_step(edit ride: Ride, course: Course, silent: Sensors = Sensors {}) -> Ending? {
+  ride.step(course, silent)
+}
 
 // The ride as a circuit begins, unless it fails before then.
 pub fn start_of(course: Course, circuit: Int) -> Ride? {

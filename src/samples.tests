@@ -10,7 +10,11 @@ import ./units
 pub const garden_json: Str = embed "../layouts/garden.json"
 pub const daredevil_json: Str = embed "../layouts/daredevil.json"
 pub const unsettled_json: Str = embed "../layouts/unsettled.json"
+pub const underbraked_json: Str = embed "../layouts/underbraked.json"
 pub const club_json: Str = embed "../layouts/club.json"
+
+// Four trains in five sections. It's SAFE, but a silence can make one roll back or stall.
+pub const crowded_json: Str = embed "../test/layouts/crowded.json"
 
 pub fn garden() -> Layout { Layout.parse(garden_json) }
 

@@ -95,6 +95,13 @@ pub fn Simulation.emergency_stop(edit self) {
   @ride.emergency_stop()
 }
 
+// Whether the controller would do just the same on this tick if these sensors were silent.
+pub inline fn Simulation.can_spare(self, course: Course, silent: Sensors) -> Bool {
+  var usual = copy @ride.controller, deaf = copy @ride.controller
+  commands = usual.step(course.plan, @listen(course, Sensors {}))
+  deaf.step(course.plan, @listen(course, silent)) == commands and deaf == usual
+}
+
 // Takes at least one tick, and goes on to the next event or to `until`. `next_leg` has to return a
 // leg for that train from that state. If several trains fail at once, the first in the layout is
 // reported.

@@ -38,6 +38,15 @@ fn Way.add(edit self, range: Range) {
   if open.last + 1 == range.first { open.last = range.last } else { @ticks.push(range) }
 }
 
+// Whether a tally would put the two together.
+pub fn ends_alike(a: Ending, b: Ending) -> Bool {
+  match (a.failure, b.failure) {
+    (some(one), some(other)) => is_same_way(one, other)
+    (none, none) => true
+    else => false
+  }
+}
+
 // It doesn't matter which train it befalls.
 fn is_same_way(a: Failure, b: Failure) -> Bool {
   a.mishap == b.mishap and a.state.section == b.state.section

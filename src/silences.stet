@@ -1,0 +1,143 @@
+// Silences each sensor in turn, from start-up and from every tick of a circuit.
+//
+// On most ticks, the ride would end up in just the same state without a given sensor. A silence
+// from such a tick is then the same run as one from the next. So only the silences that make a
+// difference on their first tick are played, and each stands for those since the one before it.
+import parallel
+import ./course { Course }
+import ./legs { Leg }
+import ./replay { Sensor }
+import ./ride { Ending, Ride, Sensors, Simulation }
+import ./tally { Range, Tally }
+import ./units { Tick }
+
+pub data Silenced { sensor: Sensor, tally: Tally }
+
+// Tries tick 0, and each tick from the ride's up to `end`. The ride has to get that far with every
+// sensor working.
+pub fn try_all(course: Course, ride: Ride, end: Tick) -> List<Silenced> {
+  require 0 < ride.tick < end
+
+  sensors = replay.all_sensors(course)
+  marks = mark_out(course, ride, end)
+  pieces =
+    parallel.filled_by(marks.size - 1, i => try_piece(course, sensors, marks[i], marks[i + 1].tick))
+
+  parallel.filled_by(sensors.size, i => {
+    trials = pieces.flat_map(piece => piece[i])
+    tally = tally_up(course, sensors[i].bit, ride.tick, trials, marks[marks.size - 1])
+    Silenced { sensor: sensors[i], tally }
+  })
+}
+
+// A few short stretches of a circuit take nearly all the time, so it takes this many pieces to keep
+// every core busy.
+const most_pieces = 512
+
+// The ride at the start of each piece, and at the end of the last.
+fn mark_out(course: Course, ride: Ride, end: Tick) -> List<Ride> {
+  ticks_each = (end - ride.tick).ceil_div(most_pieces)
+  var marks: List<Ride> = [ride], simulation = Simulation.resume(course, ride)
+  while simulation.ride.tick < end {
+    until = min(simulation.ride.tick + ticks_each, end)
+    while simulation.ride.tick < until {
+      ending = simulation.leap(
+        course,
+        Sensors {},
+        until,
+        (i, train, commands) => Leg.new(course, course.bodies[i], train, commands),
+      )
+
+      if ending is not none { panic("the ride gets through its circuit") }
+    }
+
+    marks.push(simulation.snapshot(course))
+  }
+
+  marks
+}
+
+// The silences since the trial before, up to the one from `last`, all end as the first of them
+// does.
+data Trial { last: Tick, ending: Ending }
+
+// Returns each sensor's trials from the ride's tick up to `end`.
+fn try_piece(course: Course, sensors: [Sensor], ride: Ride, end: Tick) -> List<List<Trial>> {
+  var trials = sensors.map(_ => List<Trial>()), simulation = Simulation.resume(course, ride)
+  for tick in ride.tick..end {
+    before = copy simulation
+    if step(edit simulation, course, Sensors {}) is not none {
+      panic("the ride gets through its circuit")
+    }
+
+    for i, sensor in sensors {
+      if is_missed(course, sensor.bit, before, simulation.ride) {
+        add_trial(edit trials[i], Trial {
+          last: tick,
+          ending: play_out(course, before.ride, sensor.bit),
+        })
+      }
+    }
+  }
+
+  trials
+}
+
+fn add_trial(edit trials: List<Trial>, trial: Trial) {
+  if trials.last() is some(open) and tally.ends_alike(open.ending, trial.ending) {
+    trials[trials.size - 1].last = trial.last
+  } else {
+    trials.push(trial)
+  }
+}
+
+// Whether the tick that leads from `before` to `after` would go differently without these sensors.
+inline fn is_missed(course: Course, silent: Sensors, before: Simulation, after: Ride) -> Bool {
+  if before.can_spare(course, silent) { return false }
+
+  // A device may be told something else while there's no train on it.
+  var branch = copy before
+  step(edit branch, course, silent) is not none or branch.ride != after
+}
+
+// Takes one tick. No leg lasts any longer, so every train is then up to date.
+fn step(edit simulation: Simulation, course: Course, silent: Sensors) -> Ending? {
+  simulation.leap(
+    course,
+    silent,
+    simulation.ride.tick + 1,
+    (i, train, commands) => Leg.new(course, course.bodies[i], train, commands, most: 1),
+  )
+}
+
+// No train is released into a section with a silent sensor, so the ride ends within about a lap.
+fn play_out(course: Course, ride: Ride, silent: Sensors) -> Ending {
+  var simulation = Simulation.resume(course, ride)
+  loop {
+    ending = simulation.leap(
+      course,
+      silent,
+      units.last_tick,
+      (i, train, commands) => Leg.new(course, course.bodies[i], train, commands),
+    )
+
+    if ending is some(ended) { return ended }
+  }
+}
+
+// `at_end` is the ride just after the last tick that's tried.
+fn tally_up(course: Course, silent: Sensors, start: Tick, trials: [Trial], at_end: Ride) -> Tally {
+  var tally = Tally.new(), first = start
+  tally.add(Range { first: 0, last: 0 }, play_out(course, Ride.new(course), silent))
+  for trial in trials {
+    tally.add(Range { first, last: trial.last }, trial.ending)
+    first = trial.last + 1
+  }
+
+  // The rest make no difference until after the circuit.
+  if first < at_end.tick {
+    tally.add(Range { first, last: at_end.tick - 1 }, play_out(course, at_end, silent))
+  }
+
+  tally
+}
