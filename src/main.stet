@@ -8,6 +8,7 @@ import ./layout { Layout }
 import ./narration
 import ./replay { Script, Silence }
 import ./report
+import ./silences
 import ./sweep
 import ./units { Tick }
 
@@ -28,6 +29,7 @@ type Circuit = Int where it >= 1
 
 data Check {
   circuit: Circuit = typical_circuit,  // which circuit to check
+  sensors: Bool,                       // also try each sensor falling silent
 }
 
 data Run {
@@ -52,15 +54,20 @@ fn load(file: cli.File) -> Course {
   Course.new(layout)
 }
 
-fn check_stops(file: cli.File, circuit: Circuit) -> u8 {
+fn check(file: cli.File, options: Check) -> u8 {
   // It's safe exactly when every stop in the circuit parks, and the ride then lasts for 100 more.
+  // With --sensors, every silence in that circuit has to park too.
   claim if succeeds {
     (result == 0) == any sweep.sweep(_, asked) returned swept {
-      asked == circuit
+      asked == options.circuit
         and swept.findings.is_safe()
         and any endurance.run_on(_, from, to) returned ran {
-          from == swept.ride and to == circuit + 100 and ran is :lasted(_)
+          from == swept.ride and to == options.circuit + 100 and ran is :lasted(_)
         }
+        and (not options.sensors or any silences.try_all(_, first, end) returned found {
+          (first, end) == (swept.ride_at_start, swept.end)
+            and every silenced in found { silenced.tally.failed == 0 }
+        })
     }
   }
 
@@ -69,7 +76,12 @@ fn check_stops(file: cli.File, circuit: Circuit) -> u8 {
     last sweep.sweep returned swept and swept.findings.is_safe()
   }
 
-  course = load(file)
+  // Silences are tried only if they're asked for, and the ride is safe without them.
+  claim before silences.try_all(_, _, _) {
+    options.sensors and last endurance.run_on returned ran and ran is :lasted(_)
+  }
+
+  (course, circuit) = (load(file), options.circuit)
   swept = sweep.sweep(course, circuit) catch breakdown {
     for line in report.breakdown_lines(course, file.text(), circuit, breakdown) {
       Console.print(line)
@@ -84,8 +96,19 @@ fn check_stops(file: cli.File, circuit: Circuit) -> u8 {
     none
   }
 
-  for line in report.sweep_lines(course, file.text(), circuit, swept, later) { Console.print(line) }
-  if later is some(:lasted(_)) { exit_safe } else { exit_unsafe }
+  has_lasted = later is some(:lasted(_))
+  silenced = if options.sensors and has_lasted {
+    some(silences.try_all(course, swept.ride_at_start, swept.end))
+  } else {
+    none
+  }
+
+  for line in report.sweep_lines(course, file.text(), circuit, swept, later, silenced) {
+    Console.print(line)
+  }
+
+  has_failed_silence = silenced is some(found) and not silences.all_park(found)
+  if has_lasted and not has_failed_silence { exit_safe } else { exit_unsafe }
 }
 
 // Reads SENSOR=TICK. A device's name may have equals signs of its own.
@@ -117,7 +140,7 @@ fn run(file: cli.File, options: Run) -> u8 {
 fn main() -> u8 {
   command = cli.read<Command>("coaster") catch e { return cli.report(e) }
   match command {
-    :check(file, options) => check_stops(file, options.circuit)
+    :check(file, options) => check(file, options)
     :run(file, options) => run(file, options)
   } catch e {
     io.report(exit_bad_input, "coaster: {system.unquoted_line(e.message)}")

@@ -5,6 +5,10 @@ import server/scenarios { CommandResult, run_command }
 import ./layout { Layout, Name, Ratio, Seconds }
 import ./samples { daredevil_json, garden_json, unsettled_json }
 
+const hasty_json: Str = embed "../test/layouts/hasty.json"
+const shifted_json: Str = embed "../test/layouts/shifted.json"
+const lone_json: Str = embed "../test/layouts/lone.json"
+
 fn with_tool(scene: fn()) {
   weak = garden_json.replace(`"grip": 0.8`, `"grip": 0.1`)
   steep = garden_json.replace("[3400, 1200]", "[1400, 1200]")
@@ -73,6 +77,7 @@ test "a safe ride gets its throughput" with scenarios {
     Slowest:     5.329 s to park, from tick 75866
     Running on:  no failure in circuits 4 to 103, to tick 3174777
     Average:     351.1 trains an hour in those circuits
+    Silences:    not tried; add --sensors
 
     SAFE: a stop at any tick of the circuit leaves every train parked.
 
@@ -211,6 +216,7 @@ test "a check runs on from whichever circuit it's given" with scenarios {
     Slowest:     4.852 s to park, from tick 4598184
     Running on:  no failure in circuits 151 to 250, to tick 7697096
     Average:     351.1 trains an hour in those circuits
+    Silences:    not tried; add --sensors
 
     SAFE: a stop at any tick of the circuit leaves every train parked.
 
@@ -231,6 +237,7 @@ test "the average is for the circuits after the checked one" with scenarios {
     Slowest:     5.152 s to park, from tick 61014
     Running on:  no failure in circuits 4 to 103, to tick 1953370
     Average:     380.8 trains an hour in those circuits
+    Silences:    not tried; add --sensors
 
     SAFE: a stop at any tick of the circuit leaves every train parked.
 
@@ -294,6 +301,224 @@ test "a ride is safe just if its stops park and it runs 100 more circuits" (seed
   })
 }
 
+fn expect_report(layout: Str, options: Str, exit_code: Int, stdout: Str) {
+  with_tool(() => {
+    scenarios.write_file("ride.json", layout)
+    expect run_command("check ride.json {options}") == CommandResult { exit_code, stdout }
+  })
+}
+
+test "a ride is safe with --sensors if every silence parks" with scenarios {
+  set_time_limit(120s)
+  stdout = """
+    Track:       19000 mm, 4 sections, 3 trains
+    Circuit:     number 3 takes 30.764 s, from tick 67607 to 98371
+    Throughput:  351.1 trains an hour
+    Stops:       30764 tried, 30764 safely parked, 0 failed
+    Slowest:     5.329 s to park, from tick 75866
+    Running on:  no failure in circuits 4 to 103, to tick 3174777
+    Average:     351.1 trains an hour in those circuits
+    Silences:    246120 tried, 246120 safely parked, 0 failed
+
+    SAFE: a stop or a silent sensor at any tick of the circuit leaves every train parked.
+
+    """
+  expect_report(garden_json, "--sensors", exit_code: 0, stdout)
+}
+
+test "a brake that never had to hold a train fails when a sensor falls silent" with scenarios {
+  set_time_limit(120s)
+  stdout = """
+    Track:       19000 mm, 4 sections, 2 trains
+    Circuit:     number 3 takes 18.810 s, from tick 43490 to 62300
+    Throughput:  382.8 trains an hour
+    Stops:       18810 tried, 18810 safely parked, 0 failed
+    Slowest:     7.989 s to park, from tick 48943
+    Running on:  no failure in circuits 4 to 103, to tick 1943251
+    Average:     382.8 trains an hour in those circuits
+    Silences:    150488 tried, 82086 safely parked, 68402 failed
+
+    A train overruns midway if station.arrival falls silent.
+      ticks: 43490 to 46880, 47448 to 56202, 56770 to 62299
+      coaster run ride.json --silence station.arrival=43490
+      red overruns midway at tick 52472 (12000 mm, 872 mm/s)
+
+    A train overruns midway if station.exit falls silent.
+      ticks: 43490 to 45096, 52758 to 54364
+      coaster run ride.json --silence station.exit=43490
+      red overruns midway at tick 52472 (12000 mm, 872 mm/s)
+
+    A train overruns midway if midway.exit falls silent.
+      ticks: 43997 to 48941, 53265 to 58209
+      coaster run ride.json --silence midway.exit=43997
+      red overruns midway at tick 52472 (12000 mm, 872 mm/s)
+
+    A train overruns midway if final.arrival falls silent.
+      ticks: 0, 43490 to 62299
+      coaster run ride.json --silence final.arrival=0
+      red overruns midway at tick 14578 (12000 mm, 871 mm/s)
+
+    A train overruns midway if final.exit falls silent.
+      ticks: 0, 43490 to 62299
+      coaster run ride.json --silence final.exit=0
+      red overruns midway at tick 14578 (12000 mm, 871 mm/s)
+
+    UNSAFE: a silent sensor can make the ride fail.
+
+    """
+  expect_report(samples.underbraked_json, "--sensors", exit_code: 1, stdout)
+}
+
+test "a sensor has a paragraph for each way of failing" with scenarios {
+  set_time_limit(120s)
+  stdout = """
+    Track:       24400 mm, 5 sections, 4 trains
+    Circuit:     number 3 takes 44.926 s, from tick 94310 to 139236
+    Throughput:  320.5 trains an hour
+    Stops:       44926 tried, 44926 safely parked, 0 failed
+    Slowest:     5.118 s to park, from tick 111485
+    Running on:  no failure in circuits 4 to 103, to tick 4631707
+    Average:     320.5 trains an hour in those circuits
+    Silences:    449270 tried, 412721 safely parked, 36549 failed
+
+    A train rolls back in the mid1 section if mid1.arrival falls silent.
+      ticks: 94310 to 94608, 122938 to 128386, 134045 to 139235
+      coaster run ride.json --silence mid1.arrival=94310
+      green rolls back in the mid1 section at tick 98708 (14945 mm, 0 mm/s)
+
+    A train stalls in the mid1 section if mid1.arrival falls silent.
+      ticks: 94609 to 94818, 100364 to 105799, 128387 to 128583
+      coaster run ride.json --silence mid1.arrival=94609
+      green stalls in the mid1 section at tick 98708 (14958 mm, 0 mm/s)
+
+    A train rolls back in the final section if final.arrival falls silent.
+      ticks: 98708 to 103646, 110143 to 114941, 121425 to 126118, 132402 to 137311
+      coaster run ride.json --silence final.arrival=98708
+      green rolls back in the final section at tick 107287 (22759 mm, 0 mm/s)
+
+    A train stalls in the final section if final.arrival falls silent.
+      ticks: 103647 to 103783, 114942 to 115034, 126119 to 126187, 137312 to 137437
+      coaster run ride.json --silence final.arrival=103647
+      green stalls in the final section at tick 107287 (22894 mm, 0 mm/s)
+
+    UNSAFE: a silent sensor can make the ride fail.
+
+    """
+  expect_report(samples.crowded_json, "--sensors", exit_code: 1, stdout)
+}
+
+test "a silence may fail only at start-up" with scenarios {
+  set_time_limit(120s)
+  stdout = """
+    Track:       24400 mm, 5 sections, 3 trains
+    Circuit:     number 3 takes 21.584 s, from tick 42307 to 63891
+    Throughput:  500.4 trains an hour
+    Stops:       21584 tried, 21584 safely parked, 0 failed
+    Slowest:     5.481 s to park, from tick 43076
+    Running on:  no failure in circuits 4 to 103, to tick 2287449
+    Average:     485.7 trains an hour in those circuits
+    Silences:    215850 tried, 215848 safely parked, 2 failed
+
+    A train stalls in the final section if mid0.arrival falls silent.
+      ticks: 0
+      coaster run ride.json --silence mid0.arrival=0
+      green stalls in the final section at tick 10811 (22902 mm, 0 mm/s)
+
+    A train stalls in the final section if mid0.exit falls silent.
+      ticks: 0
+      coaster run ride.json --silence mid0.exit=0
+      green stalls in the final section at tick 10811 (22902 mm, 0 mm/s)
+
+    UNSAFE: a silent sensor can make the ride fail.
+
+    """
+  expect_report(hasty_json, "--sensors", exit_code: 1, stdout)
+}
+
+test "sensors come in the layout's order, and their names are quoted" with scenarios {
+  set_time_limit(120s)
+  stdout = """
+    Track:       19000 mm, 4 sections, 2 trains
+    Circuit:     number 2 takes 18.821 s, from tick 24669 to 43490
+    Throughput:  382.6 trains an hour
+    Stops:       18821 tried, 18821 safely parked, 0 failed
+    Slowest:     8.061 s to park, from tick 39403
+    Running on:  no failure in circuits 3 to 102, to tick 1924441
+    Average:     382.8 trains an hour in those circuits
+    Silences:    150576 tried, 82141 safely parked, 68435 failed
+
+    A train overruns -trim if -trim.exit falls silent.
+      ticks: 25176 to 30120, 34457 to 39401
+      coaster run ride.json --silence=-trim.exit=25176
+      red overruns -trim at tick 33651 (4500 mm, 871 mm/s)
+
+    A train overruns -trim if last brake.arrival falls silent.
+      ticks: 0, 24669 to 43489
+      coaster run ride.json --silence 'last brake.arrival'=0
+      red overruns -trim at tick 14578 (4500 mm, 871 mm/s)
+
+    A train overruns -trim if last brake.exit falls silent.
+      ticks: 0, 24669 to 43489
+      coaster run ride.json --silence 'last brake.exit'=0
+      red overruns -trim at tick 14578 (4500 mm, 871 mm/s)
+
+    A train overruns -trim if station.arrival falls silent.
+      ticks: 24669 to 28072, 28640 to 37392, 37960 to 43489
+      coaster run ride.json --silence station.arrival=24669
+      red overruns -trim at tick 33651 (4500 mm, 871 mm/s)
+
+    A train overruns -trim if station.exit falls silent.
+      ticks: 24669 to 26275, 33950 to 35556
+      coaster run ride.json --silence station.exit=24669
+      red overruns -trim at tick 33651 (4500 mm, 871 mm/s)
+
+    UNSAFE: a silent sensor can make the ride fail.
+
+    """
+  expect_report(shifted_json, "--circuit 2 --sensors", exit_code: 1, stdout)
+}
+
+test "tick 0 shares a range with a circuit that starts at tick 1" with scenarios {
+  set_time_limit(120s)
+  stdout = """
+    Track:       18500 mm, 4 sections, 1 train
+    Circuit:     number 1 takes 11.608 s, from tick 1 to 11609
+    Throughput:  310.1 trains an hour
+    Stops:       11608 tried, 11608 safely parked, 0 failed
+    Slowest:     3.642 s to park, from tick 5245
+    Running on:  no failure in circuits 2 to 101, to tick 1171710
+    Average:     310.3 trains an hour in those circuits
+    Silences:    92872 tried, 74111 safely parked, 18761 failed
+
+    A train overruns lift if lift.exit falls silent.
+      ticks: 1 to 566
+      coaster run ride.json --silence lift.exit=1
+      red overruns lift at tick 5827 (4200 mm, 269 mm/s)
+
+    A train overruns lift if mid0.arrival falls silent.
+      ticks: 0 to 11608
+      coaster run ride.json --silence mid0.arrival=0
+      red overruns lift at tick 5827 (4200 mm, 269 mm/s)
+
+    A train overruns lift if mid0.exit falls silent.
+      ticks: 0 to 566, 5590 to 11608
+      coaster run ride.json --silence mid0.exit=0
+      red overruns lift at tick 5827 (4200 mm, 269 mm/s)
+
+    UNSAFE: a silent sensor can make the ride fail.
+
+    """
+  expect_report(lone_json, "--circuit 1 --sensors", exit_code: 1, stdout)
+}
+
+test "no silence is tried on a ride that's already unsafe" with scenarios {
+  with_tool(() => {
+    file = each("daredevil", "unsettled", "weak")
+    checked = run_command("check {file} --sensors")
+    expect checked.exit_code == 1 and checked == run_command("check {file}")
+  })
+}
+
 fn refusal(message: Str) -> CommandResult {
   CommandResult { exit_code: 2, stderr: "coaster: {message}\n" }
 }
@@ -310,7 +535,7 @@ test "bad input exits with 2" with scenarios {
         == refusal("lift.exit{ending} doesn't end in a tick: write SENSOR=TICK")
     }
 
-    for options in ["--circuit 0", "--stop-at=-1", "--silence lift.exit"] {
+    for options in ["--circuit 0", "--stop-at=-1", "--silence lift.exit", "--sensors"] {
       expect run_command("run garden {options}").exit_code == 2
     }
   })

@@ -50,16 +50,17 @@ pub fn narrate(course: Course, script: Script, print: fn(Str)) -> Ending? {
 }
 
 pub fn describe(course: Course, failure: Failure, tick: Tick) -> Text {
-  "{headline(course, failure)} at tick {tick} ({motion(course, failure.state)})"
+  name = course.bodies[failure.train].name
+  "{name} {mishap(course, failure)} at tick {tick} ({motion(course, failure.state)})"
 }
 
-fn headline(course: Course, failure: Failure) -> Text {
-  name = course.bodies[failure.train].name
+// What the train does, such as "overruns midway".
+pub fn mishap(course: Course, failure: Failure) -> Text {
   section = failure.state.section
   match failure.mishap {
-    :overrun => "{name} overruns {course.blocks[course.previous(section)].name}"
-    :rollback => "{name} rolls back in the {course.blocks[section].name} section"
-    :stall => "{name} stalls in the {course.blocks[section].name} section"
+    :overrun => "overruns {course.blocks[course.previous(section)].name}"
+    :rollback => "rolls back in the {course.blocks[section].name} section"
+    :stall => "stalls in the {course.blocks[section].name} section"
   }
 }
 

@@ -6,25 +6,35 @@ import ./endurance { Endurance, extra_circuits }
 import ./findings { Window }
 import ./layout { Seconds }
 import ./narration
+import ./silences { Silenced }
 import ./sweep { Breakdown, Sweep }
+import ./tally { Range, Way }
 import ./units { Tick }
 
 type PerHour = Decimal(1)
 
 const ticks_per_hour = 3600 * units.ticks_per_second
 
-// `later` is how the ride ran on, which it does only if every stop parks.
+// `later` is how the ride ran on, which it does only if every stop parks. Silences may be tried if
+// it lasted.
 pub fn sweep_lines(
   course: Course,
   file: Str,
   circuit: Int,
   sweep: Sweep,
   later: Endurance?,
+  silenced: List<Silenced>?,
 ) -> List<Text> {
   proved require (later is not none) == sweep.findings.is_safe()
+  proved require silenced is none or later is some(:lasted(_))
 
-  claim result.last() is some(line) and line.starts_with("SAFE") == (later is some(:lasted(_)))
-  claim result.last() is some(line) and (line.starts_with("UNSAFE") or later is some(:lasted(_)))
+  spec is_safe = later is some(:lasted(_))
+    and if silenced is some(found) {
+      every one in found { one.tally.failed == 0 }
+    }
+
+  claim result.last() is some(line) and line.starts_with("SAFE") == is_safe
+  claim result.last() is some(line) and (line.starts_with("UNSAFE") or is_safe)
 
   ticks = sweep.end - sweep.start
   findings = sweep.findings
@@ -41,7 +51,8 @@ pub fn sweep_lines(
   for window in findings.windows { lines += window_lines(course, file, window) }
   lines + match later {
     none => ["", "UNSAFE: some emergency stops fail."]
-    some(:lasted(until)) => safe_lines(course, circuit, sweep.end, until)
+    some(:lasted(until)) =>
+      lasted_lines(course, circuit, sweep.end, until) + silence_lines(course, file, silenced)
     some(:broke_down(failed_in, breakdown)) =>
       incomplete_lines(course, file, "With no stop pressed,", failed_in, breakdown)
   }
@@ -59,15 +70,52 @@ pub fn breakdown_lines(
     + incomplete_lines(course, file, "No stops were tried, since", circuit, breakdown)
 }
 
-fn safe_lines(course: Course, circuit: Int, from: Tick, until: Tick) -> List<Text> {
+fn lasted_lines(course: Course, circuit: Int, from: Tick, until: Tick) -> List<Text> {
   (first, last) = (circuit + 1, circuit + extra_circuits)
   average = throughput(course, extra_circuits, until - from)
   [
     "Running on:  no failure in circuits {first} to {last}, to tick {until}",
     "Average:     {average} trains an hour in those circuits",
+  ]
+}
+
+fn silence_lines(course: Course, file: Str, silenced: List<Silenced>?) -> List<Text> {
+  found = silenced else return [
+    "Silences:    not tried; add --sensors",
     "",
     "SAFE: a stop at any tick of the circuit leaves every train parked.",
   ]
+
+  (parked, failed) = (found.sum(one => one.tally.parked), found.sum(one => one.tally.failed))
+  var lines: List<Text> = [
+    "Silences:    {parked + failed} tried, {parked} safely parked, {failed} failed",
+  ]
+  for Silenced { sensor, tally } in found {
+    for way in tally.ways { lines += way_lines(course, file, sensor.name, way) }
+  }
+
+  lines
+    + if silences.all_park(found) {
+      ["", "SAFE: a stop or a silent sensor at any tick of the circuit leaves every train parked."]
+    } else {
+      ["", "UNSAFE: a silent sensor can make the ride fail."]
+    }
+}
+
+fn way_lines(course: Course, file: Str, sensor: Str, way: Way) -> List<Text> {
+  // By itself, a name that begins with a dash would be taken for an option.
+  option = if sensor.starts_with("-") { "--silence=" } else { "--silence " }
+  [
+    "",
+    "A train {narration.mishap(course, way.failure)} if {sensor} falls silent.",
+    "  ticks: {way.ticks.map(range_text).join(", ")}",
+    "  {run_command(file)} {option}{shell_word(sensor)}={way.ticks[0].first}",
+    "  {narration.describe(course, way.failure, way.failed_at)}",
+  ]
+}
+
+fn range_text(range: Range) -> Text {
+  if range.first == range.last { "{range.first}" } else { "{range.first} to {range.last}" }
 }
 
 fn incomplete_lines(
@@ -110,10 +158,10 @@ fn run_command(file: Str) -> Text {
   "coaster run {shell_word(if file.starts_with("-") { "./{file}" } else { file })}"
 }
 
-// Quotes a file's name, so that it can be copied from a terminal to a shell.
-fn shell_word(file: Str) -> Text {
+// Quotes the name of a file or a sensor, so that it can be copied from a terminal to a shell.
+fn shell_word(name: Str) -> Text {
   var word = ""
-  for chars in file.char_list().chunks_by(needs_printf) {
+  for chars in name.char_list().chunks_by(needs_printf) {
     piece = chars.map(c => "{c}").join("")
     word.add(if needs_printf(chars[0]) { by_printf(piece) } else { shlex.quote(piece) })
   }

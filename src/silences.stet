@@ -13,6 +13,8 @@ import ./units { Tick }
 
 pub data Silenced { sensor: Sensor, tally: Tally }
 
+pub fn all_park(found: [Silenced]) -> Bool { found.all(silenced => silenced.tally.failed == 0) }
+
 // Tries tick 0, and each tick from the ride's up to `end`. The ride has to get that far with every
 // sensor working.
 pub fn try_all(course: Course, ride: Ride, end: Tick) -> List<Silenced> {
