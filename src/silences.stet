@@ -9,6 +9,7 @@ import ./legs { Leg }
 import ./replay { Sensor }
 import ./ride { Ending, Ride, Sensors, Simulation }
 import ./tally { Range, Tally }
+import ./trail { Trail }
 import ./units { Tick }
 
 pub data Silenced { sensor: Sensor, tally: Tally }
@@ -65,7 +66,8 @@ data Trial { last: Tick, ending: Ending }
 
 // Returns each sensor's trials from the ride's tick up to `end`.
 fn try_piece(course: Course, sensors: [Sensor], ride: Ride, end: Tick) -> List<List<Trial>> {
-  var trials = sensors.map(_ => List<Trial>()), simulation = Simulation.resume(course, ride)
+  var trials = sensors.map(_ => List<Trial>()), trails = sensors.map(_ => Trail.new(course))
+  var simulation = Simulation.resume(course, ride)
   for tick in ride.tick..end {
     before = copy simulation
     if step(edit simulation, course, Sensors {}) is not none {
@@ -74,10 +76,8 @@ fn try_piece(course: Course, sensors: [Sensor], ride: Ride, end: Tick) -> List<L
 
     for i, sensor in sensors {
       if is_missed(course, sensor.bit, before, simulation.ride) {
-        add_trial(edit trials[i], Trial {
-          last: tick,
-          ending: play_out(course, before.ride, sensor.bit),
-        })
+        ending = play_out(course, before.ride, sensor.bit, edit trails[i])
+        add_trial(edit trials[i], Trial { last: tick, ending })
       }
     }
   }
@@ -113,14 +113,15 @@ fn step(edit simulation: Simulation, course: Course, silent: Sensors) -> Ending?
 }
 
 // No train is released into a section with a silent sensor, so the ride ends within about a lap.
-fn play_out(course: Course, ride: Ride, silent: Sensors) -> Ending {
+fn play_out(course: Course, ride: Ride, silent: Sensors, edit trail: Trail) -> Ending {
   var simulation = Simulation.resume(course, ride)
+  trail.rewind()
   loop {
     ending = simulation.leap(
       course,
       silent,
       units.last_tick,
-      (i, train, commands) => Leg.new(course, course.bodies[i], train, commands),
+      (i, train, commands) => trail.next_leg(course, i, train, commands),
     )
 
     if ending is some(ended) { return ended }
@@ -129,8 +130,8 @@ fn play_out(course: Course, ride: Ride, silent: Sensors) -> Ending {
 
 // `at_end` is the ride just after the last tick that's tried.
 fn tally_up(course: Course, silent: Sensors, start: Tick, trials: [Trial], at_end: Ride) -> Tally {
-  var tally = Tally.new(), first = start
-  tally.add(Range { first: 0, last: 0 }, play_out(course, Ride.new(course), silent))
+  var tally = Tally.new(), first = start, trail = Trail.new(course)
+  tally.add(Range { first: 0, last: 0 }, play_out(course, Ride.new(course), silent, edit trail))
   for trial in trials {
     tally.add(Range { first, last: trial.last }, trial.ending)
     first = trial.last + 1
@@ -138,7 +139,7 @@ fn tally_up(course: Course, silent: Sensors, start: Tick, trials: [Trial], at_en
 
   // The rest make no difference until after the circuit.
   if first < at_end.tick {
-    tally.add(Range { first, last: at_end.tick - 1 }, play_out(course, at_end, silent))
+    tally.add(Range { first, last: at_end.tick - 1 }, play_out(course, at_end, silent, edit trail))
   }
 
   tally
