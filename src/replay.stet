@@ -13,8 +13,14 @@ pub data Sensor { name: Text, bit: Sensors }
 
 // They're in the layout's order, wherever the station comes, with each arrival before its exit.
 pub fn all_sensors(course: Course) -> List<Sensor> {
+  // No sensor is left out.
+  claim result.size == 2 * course.blocks.size
+  claim every i in 0..course.blocks.size { is_listed_at(result, course, i) }
+
   var sensors = List<Sensor>()
   for i in 0..course.blocks.size {
+    invariant sensors.size == 2 * i and every done in 0..i { is_listed_at(sensors, course, done) }
+
     section = (course.first_listed + i) % course.blocks.size
     device = course.blocks[section].name
     sensors.push(Sensor { name: "{device}.arrival", bit: Sensors { arrival: only(section) } })
@@ -22,6 +28,13 @@ pub fn all_sensors(course: Course) -> List<Sensor> {
   }
 
   sensors
+}
+
+// Whether the two sensors of the layout's device `i` are in their places.
+spec fn is_listed_at(sensors: [Sensor], course: Course, i: Int) -> Bool {
+  bit = only((course.first_listed + i).floor_mod(course.blocks.size))
+  sensors.get(2 * i)?.bit == some(Sensors { arrival: bit })
+    and sensors.get(2 * i + 1)?.bit == some(Sensors { exit: bit })
 }
 
 // Looks up a name such as lift.arrival or lift.exit.

@@ -28,11 +28,7 @@ pub fn sweep_lines(
   proved require (later is not none) == sweep.findings.is_safe()
   proved require silenced is none or later is some(:lasted(_))
 
-  spec is_safe = later is some(:lasted(_))
-    and if silenced is some(found) {
-      every one in found { one.tally.failed == 0 }
-    }
-
+  spec is_safe = later is some(:lasted(_)) and has_no_failure(silenced)
   claim result.last() is some(line) and line.starts_with("SAFE") == is_safe
   claim result.last() is some(line) and (line.starts_with("UNSAFE") or is_safe)
 
@@ -80,6 +76,9 @@ fn lasted_lines(course: Course, circuit: Int, from: Tick, until: Tick) -> List<T
 }
 
 fn silence_lines(course: Course, file: Str, silenced: List<Silenced>?) -> List<Text> {
+  claim result.last() is some(line) and line.starts_with("SAFE") == has_no_failure(silenced)
+  claim result.last() is some(line) and (line.starts_with("UNSAFE") or has_no_failure(silenced))
+
   found = silenced else return [
     "Silences:    not tried; add --sensors",
     "",
@@ -100,6 +99,11 @@ fn silence_lines(course: Course, file: Str, silenced: List<Silenced>?) -> List<T
     } else {
       ["", "UNSAFE: a silent sensor can make the ride fail."]
     }
+}
+
+spec fn has_no_failure(silenced: List<Silenced>?) -> Bool {
+  found = silenced else return true
+  every one in found { one.tally.failed == 0 }
 }
 
 fn way_lines(course: Course, file: Str, sensor: Str, way: Way) -> List<Text> {

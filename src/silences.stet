@@ -21,6 +21,13 @@ pub fn all_park(found: [Silenced]) -> Bool { found.all(silenced => silenced.tall
 pub fn try_all(course: Course, ride: Ride, end: Tick) -> List<Silenced> {
   require 0 < ride.tick < end
 
+  // Each sensor has one outcome for each of those ticks.
+  claim result.size == 2 * course.blocks.size
+  claim every i, silenced in result {
+    silenced.sensor == replay.all_sensors(course)[i]
+      and silenced.tally.parked + silenced.tally.failed == 1 + end - ride.tick
+  }
+
   sensors = replay.all_sensors(course)
   marks = mark_out(course, ride, end)
   pieces =
@@ -39,6 +46,8 @@ const most_pieces = 512
 
 // The ride at the start of each piece, and at the end of the last.
 fn mark_out(course: Course, ride: Ride, end: Tick) -> List<Ride> {
+  claim if ride.tick <= end { result.last() is some(mark) and mark.tick == end }
+
   ticks_each = (end - ride.tick).ceil_div(most_pieces)
   var marks: List<Ride> = [ride], simulation = Simulation.resume(course, ride)
   while simulation.ride.tick < end {
@@ -64,6 +73,10 @@ fn mark_out(course: Course, ride: Ride, end: Tick) -> List<Ride> {
 // does.
 data Trial { last: Tick, ending: Ending }
 
+spec fn do_all_park(trials: [Trial]) -> Bool {
+  every trial in trials { trial.ending.failure is none }
+}
+
 // Returns each sensor's trials from the ride's tick up to `end`.
 fn try_piece(course: Course, sensors: [Sensor], ride: Ride, end: Tick) -> List<List<Trial>> {
   var trials = sensors.map(_ => List<Trial>()), trails = sensors.map(_ => Trail.new(course))
@@ -86,6 +99,9 @@ fn try_piece(course: Course, sensors: [Sensor], ride: Ride, end: Tick) -> List<L
 }
 
 fn add_trial(edit trials: List<Trial>, trial: Trial) {
+  // Joining two trials hides no failure.
+  claim do_all_park(trials) == (do_all_park(old trials) and trial.ending.failure is none)
+
   if trials.last() is some(open) and tally.ends_alike(open.ending, trial.ending) {
     trials[trials.size - 1].last = trial.last
   } else {
@@ -130,6 +146,15 @@ fn play_out(course: Course, ride: Ride, silent: Sensors, edit trail: Trail) -> E
 
 // `at_end` is the ride just after the last tick that's tried.
 fn tally_up(course: Course, silent: Sensors, start: Tick, trials: [Trial], at_end: Ride) -> Tally {
+  require start <= at_end.tick and trials.all(trial => trial.last < at_end.tick)
+
+  claim result.parked + result.failed == 1 + at_end.tick - start
+
+  // It finds no failure only if there's none in any trial, at start-up or in the rest.
+  claim if result.failed == 0 {
+    do_all_park(trials) and every play_out returned ended { ended.failure is none }
+  }
+
   var tally = Tally.new(), first = start, trail = Trail.new(course)
   tally.add(Range { first: 0, last: 0 }, play_out(course, Ride.new(course), silent, edit trail))
   for trial in trials {

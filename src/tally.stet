@@ -1,24 +1,56 @@
 // How the silences of one sensor ended.
 import ./ride { Ending, Failure }
+import ./train { Mishap }
 import ./units { Tick }
 
 pub data Range { first: Tick, last: Tick } where first <= last
 
+spec fn Range.has(self, tick: Int) -> Bool { @first <= tick <= @last }
+
 // A kind of failure in one section, and the ticks from which a silence ends in it. The details are
 // the first tick's.
 pub data Way { ticks: List<Range>, failed_at: Tick, failure: Failure } where not ticks.is_empty()
+
+spec fn Way.has(self, tick: Int) -> Bool {
+  any range in @ticks { range.has(tick) }
+}
+
+spec fn Way.count(self) -> Int { @ticks.sum(range => range.last - range.first + 1) }
 
 pub type Tally {
   pub readonly parked: Size = 0,
   pub readonly failed: Size = 0,
   pub readonly ways: List<Way> = [],
 }
+  // The ways account for every silence that failed, and none is listed twice.
   claim (@failed == 0) == @ways.is_empty()
+  claim @failed == @ways.sum(way => way.count())
+  claim every i, way in @ways {
+    every earlier in 0..i { not is_same_way(@ways[earlier].failure, way.failure) }
+  }
 
 pub fn Tally.new() -> Tally { Tally {} }
 
+spec fn Tally.lists(self, tick: Int, mishap: Mishap, section: Int) -> Bool {
+  any way in @ways {
+    way.failure.mishap == mishap and way.failure.state.section == section and way.has(tick)
+  }
+}
+
 // Ranges should be added in order of their ticks. `ending` is that of the range's first.
 pub fn Tally.add(edit self, range: Range, ending: Ending) {
+  claim @parked + @failed == old @parked + old @failed + range.last - range.first + 1
+  claim if ending.failure is none { @failed == old @failed } else { @parked == old @parked }
+
+  // These ticks are listed under their own way of failing, and no other tick is gained or lost.
+  claim every tick: Int, mishap: Mishap, section: Int {
+    is_added = range.has(tick)
+      and ending.failure is some(failure)
+      and failure.mishap == mishap
+      and failure.state.section == section
+    @lists(tick, mishap, section) == ((old self).lists(tick, mishap, section) or is_added)
+  }
+
   count = range.last - range.first + 1
   failure = ending.failure else {
     @parked += count
@@ -34,6 +66,9 @@ pub fn Tally.add(edit self, range: Range, ending: Ending) {
 }
 
 fn Way.add(edit self, range: Range) {
+  claim @failure == old @failure and @count() == (old self).count() + range.last - range.first + 1
+  claim every tick: Int { @has(tick) == ((old self).has(tick) or range.has(tick)) }
+
   edit open = @ticks[@ticks.size - 1]
   if open.last + 1 == range.first { open.last = range.last } else { @ticks.push(range) }
 }
