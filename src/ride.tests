@@ -28,6 +28,13 @@ pub fn plain_step(edit ride: Ride, course: Course, silent: Sensors = Sensors {})
   ride.step(course, silent)
 }
 
+// The ride at start-up, if these sensors were silent as its controller was switched on.
+pub fn switched_on_without(course: Course, silent: Sensors) -> Ride {
+  ride = Ride.new(course)
+  heard = readings(course, covered_sensors(course, ride.trains), silent)
+  Ride { ..ride, controller: Controller.new(course.plan, heard) }
+}
+
 // The ride as a circuit begins, unless it fails before then.
 pub fn start_of(course: Course, circuit: Int) -> Ride? {
   var ride = Ride.new(course)

@@ -1,7 +1,7 @@
 import random
 import ./layout { Layout }
 import ./replay { Script, Silence }
-import ./ride { plain_step, start_of }
+import ./ride { plain_step, start_of, switched_on_without }
 import ./samples { altered_garden, odd_layout, roomy_layout }
 
 // The plain version of a silence: copy the whole ride, and take single steps to its end.
@@ -88,6 +88,14 @@ test "the silences around an event end as single steps do" (seed: u64) {
     }
 
     expect tally == plain
+  }
+}
+
+test "a silence from tick 0 ends as if its sensor was unplugged before switching on" (seed: u64) {
+  course = Course.new(each(altered_garden(seed), odd_layout(seed)))
+  for sensor in replay.all_sensors(course) {
+    expect run_silence(course, sensor, from: 0)
+      == plain_silence(course, switched_on_without(course, sensor.bit), sensor.bit)
   }
 }
 
