@@ -31,3 +31,9 @@ assert "1000000 mm, 32 sections, 8 trains" in check.stdout
 tried, parked = re.search(r"(\d+) tried, (\d+) safely parked, 0 failed", check.stdout).groups()
 assert tried == parked and int(tried) > 8 * 3_600_000  # Each train loads for an hour.
 assert "no failure in circuits 4 to 103" in check.stdout
+
+check = subprocess.run([*check.args, "--sensors"], capture_output=True, text=True)
+print(check.stdout, check.stderr)
+assert check.returncode == 0
+silences = 64 * (int(tried) + 1)
+assert f"{silences} tried, {silences} safely parked, 0 failed" in check.stdout
