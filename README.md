@@ -1,6 +1,6 @@
 # coaster
 
-Tests whether an emergency stop at any moment leaves every train on a model roller coaster safely parked.
+Tests whether an emergency stop at any moment leaves every train on a model roller coaster safely parked. It can do the same for any one sensor falling silent.
 
 The trains have no motors. They roll under gravity, and only a lift or a brake can stop them. A block controller works those from track sensors alone. `coaster` simulates all of it in ticks of a millisecond, in fixed point, so every run repeats exactly.
 
@@ -37,6 +37,7 @@ If every stop parks, `check` runs the ride on for 100 more circuits with no stop
 
     Running on:  no failure in circuits 4 to 103, to tick 3174777
     Average:     351.1 trains an hour in those circuits
+    Silences:    not tried; add --sensors
 
     SAFE: a stop at any tick of the circuit leaves every train parked.
 
@@ -48,15 +49,51 @@ In layouts/unsettled.json, every stop in the third circuit parks too, but three 
 
     UNSAFE: the ride fails in normal running.
 
-**SAFE has limits.** It's for the given loading times, with every sensor working. Stops are tried in circuit N alone, and normal running only to the end of circuit N + 100. No count covers every ride, so one could still fail after that, or at a stop in another circuit. To look further, check a late circuit too, which also runs all those before it:
+A failure is an **overrun** (a train enters a section that it wasn't released into), a **rollback** (it starts to move backward) or a **stall** (it's at rest with nothing holding it). Both commands exit with 0 if there's no failure, 1 if there is, and 2 for bad input.
+
+## Trying silent sensors
+
+A loose sensor wire leaves the ride running, so trains queue on brakes that may never have had to hold one. If a ride is otherwise SAFE, `--sensors` silences each sensor in turn, from start-up and from every tick of the checked circuit. No stop is pressed, and the ride goes on until it parks or fails, as in `run --silence`.
+
+layouts/underbraked.json is SAFE without the option, but its midway brake is too weak to hold a train:
+
+    $ coaster check layouts/underbraked.json --sensors
+    ...
+    Average:     382.8 trains an hour in those circuits
+    Silences:    150488 tried, 82086 safely parked, 68402 failed
+
+    A train overruns midway if station.arrival falls silent.
+      ticks: 43490 to 46880, 47448 to 56202, 56770 to 62299
+      coaster run layouts/underbraked.json --silence station.arrival=43490
+      red overruns midway at tick 52472 (12000 mm, 872 mm/s)
+
+    ...
+
+    A train overruns midway if final.exit falls silent.
+      ticks: 0, 43490 to 62299
+      coaster run layouts/underbraked.json --silence final.exit=0
+      red overruns midway at tick 14578 (12000 mm, 871 mm/s)
+
+    UNSAFE: a silent sensor can make the ride fail.
+
+There's a paragraph for each sensor and way of failing, with every tick tried that fails that way, and the run for the earliest. For layouts/garden.json, the report ends:
+
+    Silences:    246120 tried, 246120 safely parked, 0 failed
+
+    SAFE: a stop or a silent sensor at any tick of the circuit leaves every train parked.
+
+## What SAFE leaves out
+
+It's for the given loading times. Without `--sensors`, it's also for every sensor working, so a brake that's too weak can pass if it never has to hold a train.
+
+Even with `--sensors`, `check` doesn't try **two silent sensors at once**, or **a stop pressed while one is silent**. `run` can try one such case at a time:
+
+    coaster run layouts/garden.json --silence lift.exit=9000 --silence final.exit=0
+    coaster run layouts/garden.json --silence lift.exit=9000 --stop-at 12000
+
+Stops are tried in circuit N alone, silences there and at start-up, and normal running only to the end of circuit N + 100. No count covers every ride, so one could still fail after that, or at a stop or a silence in another circuit. To look further, check a late circuit too, which also runs all those before it:
 
     coaster check layouts/garden.json --circuit 1000
-
-A brake that's too weak can pass if it never has to hold a train in that circuit. To make it try, silence a sensor in the section after it:
-
-    coaster run layouts/daredevil.json --silence final.exit=0
-
-A failure is an **overrun** (a train enters a section that it wasn't released into), a **rollback** (it starts to move backward) or a **stall** (it's at rest with nothing holding it). Both commands exit with 0 if there's no failure, 1 if there is, and 2 for bad input.
 
 ## Describing a layout
 
@@ -92,9 +129,12 @@ A device has a `name` and a `kind`, and runs `from` one distance `to` another. I
 | timetable, supply | Legs that other cores work out ahead. One is used only if the controller then gives the commands that it assumed |
 | terrain, energy, forecast | Bounds on how and when a train ends up after a stop, for many ticks at once |
 | sweep, route, spans, survey, verdicts, findings, endurance, report | `check` |
+| silences, trail, tally | `check --sensors` |
 | replay, narration | `run` |
 
 `check` finds the outcome of a stop at every tick, but doesn't step every branch to its end. Neighboring branches are settled together when bounds on their energy, which allow for all the rounding, leave only one outcome. The others are copied and stepped in fixed point, as is every stop whose time or place is printed.
+
+Silences need no bounds. On most ticks, the ride would end up in just the same state without a given sensor, so a silence from that tick is the same run as one from the next. The others are played to their ends in fixed point, reusing any legs that they share with the run before.
 
 ## Speed
 
@@ -107,11 +147,14 @@ These times are for four cores, and include about 1.5 ms to start the program.
 | The first `run` that it prints | 6 ms | 2.8 MB |
 | `check` on a variant of that layout that's SAFE, and so runs on | 110 ms | 3.9 MB |
 | `check` on the layout in test/largest.py, 29 million stops and 100 more circuits | 180 ms | 4.2 MB |
+| `check layouts/garden.json --sensors`, 246,120 silences | 0.12 s | 3 MB |
+| `check --sensors` on the SAFE variants of the club layout, 31 to 42 million silences | 14 to 21 s | 7 MB |
+| `check --sensors` on the layout in test/largest.py, 1.9 billion silences | 30 s | 9 MB |
 
-Running on takes most of a SAFE check's time in these, and a check in which a stop fails skips it. `bench/trials.py FOLDER PROGRAM` times twenty variants of the club layout, twelve of them SAFE, which take 1.2 s in all.
+Without `--sensors`, running on takes most of a SAFE check's time in these, and a check in which a stop fails skips it. `bench/trials.py FOLDER PROGRAM` times twenty variants of the club layout, twelve of them SAFE, which take 1.2 s in all.
 
 Where the bounds help little, `check` steps nearly every branch, so its time is the number of stops times the length of each:
-- A track with a height for every millimeter. The club layout then takes about a second, and a SAFE variant of it a little over two.
+- A track with a height for every millimeter. The club layout then takes about a second, and a SAFE variant of it a little over two. Such a track slows silences too: with `--sensors`, that variant takes 200 s.
 - Stops that nearly tie for the slowest, as all those on a level stretch of chain do. 20 m of it at 300 mm/s takes about a second, or 7 s if `friction` is 0.001.
 - A slow train on the level with no friction, where the time grows with the square of the length. A 3 m lap at 10 mm/s takes about a minute of processor time.
 
@@ -134,9 +177,15 @@ Where the bounds help little, `check` steps nearly every branch, so its time is 
 
 **The verdict**
 - `check` has exactly one outcome for each train at each tick that it covers. A stop counts as parked if every train's outcome is parked, and otherwise as failed. The two counts add up to the stops tried.
-- Its report ends with SAFE, and it exits with 0, exactly when every stop is parked and running on to circuit N + 100 then finds no failure. The running on itself is only tested. Each stop that fails is in one of its ranges, and the train that a range names has that failure at every tick of it.
+- Its report ends with SAFE, and it exits with 0, exactly when every stop is parked, running on to circuit N + 100 then finds no failure, and, with `--sensors`, no silence is counted as failed. The running on itself is only tested, and so is finding how each silence ends. Each stop that fails is in one of its ranges, and the train that a range names has that failure at every tick of it.
 - If it finds a failure in normal running, before the stops or after them, its report ends with UNSAFE. `run` exits with 0 exactly when its run ends with no failure.
 - **If the forecasts come true and the recorded legs are the ride's,** each outcome is the one that single steps reach. A range then names the first train to fail, and its time, place and speed are those of single steps. Both conditions are only tested.
+
+**The silences**
+- They're tried only with `--sensors`, and only on a ride that's SAFE without it.
+- Both sensors of every device are tried. For each, the parked and the failed add up to the circuit's ticks, and one more for start-up.
+- When ticks are added to a sensor's tally, those that failed are listed under their own way of failing, and no other tick is gained or lost. No way is listed twice, and the listed ticks add up to the count of failures. Joining neighboring silences hides no failure.
+- A leg that's reused from another silence is exact for the train and its commands, whichever runs came before.
 
 The compiler also checks that no step, leg, forecast or branch allocates memory, and nor does a leap from one event to the next, unless its legs are planned or recorded.
 
@@ -145,6 +194,7 @@ The compiler also checks that no step, leg, forecast or branch allocates memory,
 If one of these fails, the program panics and gives no verdict.
 - A train has a recorded leg for every tick of the circuit, and each leg starts on the track.
 - The first stop of each range is stepped to its end, and has to fail as forecast. When a span is looked at more closely, its parts have to keep its outcome.
+- When the circuit is run again for the silences, the ride has to get through it with every sensor working.
 - Overflow and indexes, wherever the compiler hasn't ruled a fault out.
 
 ## What's only tested
@@ -154,6 +204,9 @@ If one of these fails, the program panics and gives no verdict.
   - `check` is compared with running a copy of the whole ride for each stop. That's done at every tick of circuits 1 and 3 on 24 layouts, and of circuit 3 on 16 whose trains are planned ahead. It's done at chosen ticks on the club layout and on generated ones.
   - Those tests have one thread. test/threads.py has the built program print the same on 1, 2, 3, 4 and 8 cores, for 100 layouts, and for nine more that fail only when they run on.
 - That running on starts where the checked circuit ended, and finds the first failure and its circuit. It's compared with single steps over a few circuits, and with `run` over all 100, on generated layouts.
-- That each printed run reproduces its failure exactly.
+- **That each silence is given the outcome of `run --silence`. A SAFE verdict with `--sensors` rests on this.** That includes choosing which silences to play, and which ticks each stands for.
+  - On generated layouts, the silences around an event are compared with single steps of the whole ride. Whole circuits are compared with `run`, on both sides of each range's ends and at other ticks.
+  - test/silences.py does the latter with the built program, and has it print the same on 1, 3, 4 and 8 cores. It also checks the order of the paragraphs and their ranges.
+- That each printed run reproduces its failure exactly, and works when it's pasted into a shell.
 - The physics, including when a train rolls back, against textbook formulas, and the slope table's heights, against floating point. Neither has been compared with a real model, so measure your own friction and grip.
 - Throughput and its average, reading layouts and the rest of the printed text.
