@@ -14,6 +14,8 @@ None.
 8. The station keeps each train for its own loading time.
 9. With `--sensors`, my ride is called SAFE only if it's SAFE without, and any one sensor falling silent, at start-up or at any tick of the checked circuit, leaves every train parked.
 10. The counts and ticks of silences are exactly what running each one would give, and each printed run reproduces its failure, on any number of cores.
+11. Leaving a train off gives the verdict and the figures that I'd get by deleting it from the layout.
+12. My layout file is never changed.
 
 ## Other rules
 - The typical circuit is the third time that the first train goes around, from one dispatch to its next.
@@ -23,11 +25,15 @@ None.
 - Silences that fail get a paragraph for each sensor and way. A way is a kind of failure and the section that it names, whichever train it befalls, so consecutive ticks are one range even where the train changes.
 - Those paragraphs follow the layout's order of devices, with arrival before exit, and then their earliest ticks. Each has the run for its earliest tick.
 - A printed run quotes a sensor's name as it does the file's, and joins one that begins with a dash to the option, as in `--silence=-trim.exit=0`.
+- `run` takes `--without` too, since a failure's run has to reproduce it. It prints just what it would for a layout with those trains deleted.
+- A printed run leaves off the same trains as its check. They come right after the file, once each and in the layout's order, and are quoted and joined as a sensor's name is.
+- Every report of a check with `--without` has the `Without:` line, even one that tries no stops.
+- With `--without`, a fault in the layout is reported first, then the first unknown name as I typed them, and only then that no train remains.
 - An emergency stop closes a brake even on a train that's already released. That train may still slide on into the section that was reserved for it, which isn't an overrun.
 - Branches may be settled together, and a straight may share a row of the slope table, so long as every answer is exactly what stepping gives.
 - `check` never cuts its work short or gives a rough answer, however long it takes, and a `friction` of 0 is allowed.
 - A coaster's size is limited as README.md says, such as to 8 trains and 32 sections, since fixed point and a small state need limits.
-- The first train starts on the station's arrival sensor, and the others on those of the devices behind it, in the layout's order.
+- Of the trains that aren't left off, the first starts on the station's arrival sensor, and the others on those of the devices behind it, in the layout's order.
 - A section whose arrival sensor is silent at start-up is never taken to be clear.
 - Outside the station, a train is released as soon as it's in a section and the next is known to be clear, so it may pass an open brake at full speed.
 - Loading is timed from when the train reaches the station's arrival sensor, since the controller can't see it stop. So it stands still for a little less, and with a very short time it may not stop at all.
