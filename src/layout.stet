@@ -58,6 +58,31 @@ pub fn Layout.validate(self) {
   for i in 0..@devices.size { @check_room(i) }
 }
 
+// Deletes the named trains, and returns their names in the layout's order.
+pub fn Layout.take_off(edit self, names: [Text]) -> List<Name> {
+  spec before = old @trains
+  spec kept = before.filter(train => not names.has(train.name))
+  spec are_known = every name in names { before.any(train => train.name == name) }
+  claim succeeds == (are_known and kept.size > 0)
+
+  // The others stay as they were, in order, and so does the rest of the layout.
+  claim if succeeds { identical(self, Layout { ..old self, trains: kept }) }
+
+  // No train goes missing unless it's reported, and none that's reported is still on the track.
+  claim if succeeds {
+    before.all(train => result.has(train.name) != @trains.has(train))
+  }
+
+  for name in names {
+    demand(@trains.any(train => train.name == name), "no train is named {name}")
+  }
+
+  left_off = @trains.map(train => train.name).filter(name => names.has(name))
+  @trains.retain(train => not names.has(train.name))
+  demand(not @trains.is_empty(), "at least one train must remain")
+  left_off
+}
+
 pub fn Layout.lap(self) -> Distance { @heights[@heights.size - 1].0 }
 
 pub fn Layout.longest_train(self) -> TrainLength {

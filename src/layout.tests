@@ -64,3 +64,31 @@ test "a damaged file is read or refused, with no panic" (position: u16, byte: u8
   source[Int(position) % source.size] = byte
   _ = refusal_of(source.utf8_lossy())
 }
+
+test "trains are taken off in the layout's order, however they're named" {
+  var layout = garden()
+  expect layout.take_off([]) == [] and layout == garden()
+  expect layout.take_off(["green", "red", "green"]) == ["red", "green"]
+  expect layout == Layout { ..garden(), trains: [garden().trains[1]] }
+}
+
+fn refusal_without(names: [Text]) -> Text {
+  var layout = garden()
+  _ = layout.take_off(names) catch e { return e.reason }
+  "accepted"
+}
+
+test "a train that's taken off has to be named exactly, and can't be the last" {
+  name = each("Red", "re", "red ", "red,blue", "lift", "")
+  expect refusal_without(["blue", name, "gold"]) == "no train is named {name}"
+  expect refusal_without(["red", "red", "red"]) == "accepted"
+  expect refusal_without(["green", "red", "blue"]) == "at least one train must remain"
+  expect refusal_without(["green", "red", "blue", name]) == "no train is named {name}"
+}
+
+test "a layout is still valid with trains taken off" (seed: u64) {
+  var layout = samples.odd_layout(seed)
+  kept = layout.trains[Int(seed % u64(layout.trains.size))]
+  _ = layout.take_off(layout.trains.filter(train => train != kept).map(train => "{train.name}"))
+  expect layout.trains == [kept] and refusal_of(json.encode(layout)) == "accepted"
+}
