@@ -36,6 +36,7 @@ data Run {
   circuit: Circuit = typical_circuit,  // end after this circuit, if there's no stop or silence
   stop_at: Tick?,                      // press the emergency stop at this tick
   silence: List<Text>,                 // silence DEVICE.arrival or DEVICE.exit from this tick on
+  without: List<Text>,                 // leave this train off
 }
 
 Command is cli.Cli
@@ -43,14 +44,21 @@ Command is cli.Cli
 Check is cli.Cli { circuit as "--circuit N" }
 
 Run is cli.Cli {
-  circuit as "--circuit N", stop_at as "--stop-at TICK", silence as "--silence SENSOR=TICK"
+  circuit as "--circuit N",
+  stop_at as "--stop-at TICK",
+  silence as "--silence SENSOR=TICK",
+  without as "--without NAME"
 }
 
 type BadInput { message: Text }
 
-fn load(file: cli.File) -> Course {
+fn load(file: cli.File, without: [Text]) -> Course {
   source = io.reader(file.path()).read_all() catch e { fail BadInput { message: "{e}" } }
-  layout = Layout.parse(source) catch e { fail BadInput { message: "{file.text()}: {e.reason}" } }
+  var layout = Layout.parse(source) catch e {
+    fail BadInput { message: "{file.text()}: {e.reason}" }
+  }
+
+  _ = layout.take_off(without) catch e { fail BadInput { message: e.reason } }
   Course.new(layout)
 }
 
@@ -81,7 +89,7 @@ fn check(file: cli.File, options: Check) -> u8 {
     options.sensors and last endurance.run_on returned ran and ran is :lasted(_)
   }
 
-  (course, circuit) = (load(file), options.circuit)
+  (course, circuit) = (load(file, without: []), options.circuit)
   swept = sweep.sweep(course, circuit) catch breakdown {
     for line in report.breakdown_lines(course, file.text(), circuit, breakdown) {
       Console.print(line)
@@ -130,7 +138,7 @@ fn run(file: cli.File, options: Run) -> u8 {
     (result == 0) == any narration.narrate returned ended { ended?.failure is none }
   }
 
-  course = load(file)
+  course = load(file, options.without)
   silences = options.silence.map(option => parse_silence(course, option))
   script = Script { circuits: options.circuit, stop_at: options.stop_at, silences }
   ending = narration.narrate(course, script, line => Console.print(line))

@@ -1,5 +1,6 @@
 // These tests run the real main on a simulated machine.
 import json
+import random
 import shlex
 import server/scenarios { CommandResult, run_command }
 import ./layout { Layout, Name, Ratio, Seconds }
@@ -558,5 +559,40 @@ test "a device's name makes no difference to silencing its sensors" (word: Name)
       expect outcome(shlex.join(["run", "renamed", "--silence={name}.exit=9000"]))
         == (0, "Every train is safely parked at tick 17371.")
     }
+  })
+}
+
+// Saves the layout as "ride", and as "copy" with some of its trains deleted. Returns their names.
+fn write_with_copy(layout: Layout, seed: u64) -> List<Text> {
+  var rng = random.new(seed), fewer = layout
+  for _ in 0..1 + rng.below(layout.trains.size) {
+    if fewer.trains.size > 1 { _ = fewer.trains.remove(rng.below(fewer.trains.size)) }
+  }
+
+  scenarios.write_file("ride", json.encode(layout))
+  scenarios.write_file("copy", json.encode(fewer))
+  layout.trains.filter(train => not fewer.trains.has(train)).map(train => "{train.name}")
+}
+
+fn without(names: [Text]) -> Text { names.map(name => "--without={shlex.quote(name)}").join(" ") }
+
+test "a run with trains left off is that of a copy with them deleted" (seed: u64) with scenarios {
+  layout = each(samples.altered_garden(seed), samples.odd_layout(seed))
+  with_tool(() => {
+    left_off = write_with_copy(layout, seed)
+    sensor = shlex.quote("{layout.devices[1].name}.exit")
+    for options in ["--circuit 2", "--stop-at 9000", "--silence {sensor}=9000"] {
+      ran = run_command("run ride {without(left_off)} {options}")
+      expect ran.exit_code != 2 and ran == run_command("run copy {options}")
+    }
+  })
+}
+
+test "a run can't leave off an unknown train, or all of them" with scenarios {
+  with_tool(() => {
+    expect run_command("run garden --without Red") == refusal("no train is named Red")
+    expect run_command("run garden --without ''") == refusal("no train is named ")
+    expect run_command("run daredevil --without blue --without red")
+      == refusal("at least one train must remain")
   })
 }
