@@ -4,10 +4,10 @@ import io
 import system
 import ./course { Course }
 import ./endurance
-import ./layout { Layout }
+import ./layout { Layout, Name }
 import ./narration
 import ./replay { Script, Silence }
-import ./report
+import ./report { Subject }
 import ./silences
 import ./sweep
 import ./units { Tick }
@@ -30,6 +30,7 @@ type Circuit = Int where it >= 1
 data Check {
   circuit: Circuit = typical_circuit,  // which circuit to check
   sensors: Bool,                       // also try each sensor falling silent
+  without: List<Text>,                 // leave this train off
 }
 
 data Run {
@@ -41,7 +42,7 @@ data Run {
 
 Command is cli.Cli
 
-Check is cli.Cli { circuit as "--circuit N" }
+Check is cli.Cli { circuit as "--circuit N", without as "--without NAME" }
 
 Run is cli.Cli {
   circuit as "--circuit N",
@@ -52,14 +53,15 @@ Run is cli.Cli {
 
 type BadInput { message: Text }
 
-fn load(file: cli.File, without: [Text]) -> Course {
+// Also returns the trains that were left off, in the layout's order.
+fn load(file: cli.File, without: [Text]) -> (Course, List<Name>) {
   source = io.reader(file.path()).read_all() catch e { fail BadInput { message: "{e}" } }
   var layout = Layout.parse(source) catch e {
     fail BadInput { message: "{file.text()}: {e.reason}" }
   }
 
-  _ = layout.take_off(without) catch e { fail BadInput { message: e.reason } }
-  Course.new(layout)
+  left_off = layout.take_off(without) catch e { fail BadInput { message: e.reason } }
+  (Course.new(layout), left_off)
 }
 
 fn check(file: cli.File, options: Check) -> u8 {
@@ -89,11 +91,10 @@ fn check(file: cli.File, options: Check) -> u8 {
     options.sensors and last endurance.run_on returned ran and ran is :lasted(_)
   }
 
-  (course, circuit) = (load(file, without: []), options.circuit)
+  (course, left_off) = load(file, options.without)
+  (subject, circuit) = (Subject { file: file.text(), left_off }, options.circuit)
   swept = sweep.sweep(course, circuit) catch breakdown {
-    for line in report.breakdown_lines(course, file.text(), circuit, breakdown) {
-      Console.print(line)
-    }
+    for line in report.breakdown_lines(course, subject, circuit, breakdown) { Console.print(line) }
 
     return exit_unsafe
   }
@@ -111,7 +112,7 @@ fn check(file: cli.File, options: Check) -> u8 {
     none
   }
 
-  for line in report.sweep_lines(course, file.text(), circuit, swept, later, silenced) {
+  for line in report.sweep_lines(course, subject, circuit, swept, later, silenced) {
     Console.print(line)
   }
 
@@ -138,7 +139,7 @@ fn run(file: cli.File, options: Run) -> u8 {
     (result == 0) == any narration.narrate returned ended { ended?.failure is none }
   }
 
-  course = load(file, options.without)
+  (course, _) = load(file, options.without)
   silences = options.silence.map(option => parse_silence(course, option))
   script = Script { circuits: options.circuit, stop_at: options.stop_at, silences }
   ending = narration.narrate(course, script, line => Console.print(line))

@@ -9,6 +9,11 @@ import ./samples { daredevil_json, garden_json, unsettled_json }
 const hasty_json: Str = embed "../test/layouts/hasty.json"
 const shifted_json: Str = embed "../test/layouts/shifted.json"
 const lone_json: Str = embed "../test/layouts/lone.json"
+const brisk_json: Str = embed "../test/layouts/brisk.json"
+const low_json: Str = embed "../test/layouts/low.json"
+const tall_json: Str = embed "../test/layouts/tall.json"
+const spare_json: Str = embed "../test/layouts/spare.json"
+const steady_json: Str = embed "../test/layouts/steady.json"
 
 fn with_tool(scene: fn()) {
   weak = garden_json.replace(`"grip": 0.8`, `"grip": 0.1`)
@@ -595,4 +600,140 @@ test "a run can't leave off an unknown train, or all of them" with scenarios {
     expect run_command("run daredevil --without blue --without red")
       == refusal("at least one train must remain")
   })
+}
+
+test "a check counts only the trains that remain" with scenarios {
+  stdout = """
+    Track:       18500 mm, 4 sections, 2 trains
+    Without:     green
+    Circuit:     number 3 takes 13.016 s, from tick 26657 to 39673
+    Throughput:  553.2 trains an hour
+    Stops:       13016 tried, 13016 safely parked, 0 failed
+    Slowest:     4.021 s to park, from tick 28090
+    Running on:  no failure in circuits 4 to 103, to tick 1337655
+    Average:     554.7 trains an hour in those circuits
+    Silences:    not tried; add --sensors
+
+    SAFE: a stop at any tick of the circuit leaves every train parked.
+
+    """
+  expect_report(brisk_json, "--without green", exit_code: 0, stdout)
+}
+
+test "the first train that remains starts in the station" with scenarios {
+  stdout = """
+    Track:       18500 mm, 4 sections, 2 trains
+    Without:     red
+    Circuit:     number 3 takes 17.612 s, from tick 37617 to 55229
+    Throughput:  408.8 trains an hour
+    Stops:       17612 tried, 17612 safely parked, 0 failed
+    Slowest:     4.208 s to park, from tick 43080
+    Running on:  no failure in circuits 4 to 103, to tick 1804248
+    Average:     411.7 trains an hour in those circuits
+    Silences:    not tried; add --sensors
+
+    SAFE: a stop at any tick of the circuit leaves every train parked.
+
+    """
+  expect_report(low_json, "--without red", exit_code: 0, stdout)
+}
+
+test "trains that are left off are named in the layout's order" with scenarios {
+  set_time_limit(120s)
+  stdout = """
+    Track:       18500 mm, 4 sections, 1 train
+    Without:     red, old blue
+    Circuit:     number 3 takes 16.611 s, from tick 35002 to 51613
+    Throughput:  216.7 trains an hour
+    Stops:       16611 tried, 16611 safely parked, 0 failed
+    Slowest:     3.426 s to park, from tick 47138
+    Running on:  no failure in circuits 4 to 103, to tick 1712647
+    Average:     216.7 trains an hour in those circuits
+    Silences:    132896 tried, 132896 safely parked, 0 failed
+
+    SAFE: a stop or a silent sensor at any tick of the circuit leaves every train parked.
+
+    """
+  expect_report(tall_json, "--without 'old blue' --without red --sensors", exit_code: 0, stdout)
+}
+
+test "a train may be named twice, or begin with a dash" with scenarios {
+  stdout = """
+    Track:       24400 mm, 5 sections, 2 trains
+    Without:     -spare, Red
+    Circuit:     number 2 takes 16.011 s, from tick 19355 to 35366
+    Throughput:  449.7 trains an hour
+    Stops:       16011 tried, 16011 safely parked, 0 failed
+    Slowest:     5.132 s to park, from tick 26715
+    Running on:  no failure in circuits 3 to 102, to tick 1638068
+    Average:     449.2 trains an hour in those circuits
+    Silences:    not tried; add --sensors
+
+    SAFE: a stop at any tick of the circuit leaves every train parked.
+
+    """
+  expect_report(
+    spare_json,
+    "--without Red --without=-spare --without Red --circuit 2",
+    exit_code: 0,
+    stdout,
+  )
+}
+
+test "--without works with --circuit and --sensors" with scenarios {
+  set_time_limit(120s)
+  stdout = """
+    Track:       18500 mm, 4 sections, 2 trains
+    Without:     blue
+    Circuit:     number 1 takes 16.141 s, from tick 2541 to 18682
+    Throughput:  446.1 trains an hour
+    Stops:       16141 tried, 16141 safely parked, 0 failed
+    Slowest:     4.225 s to park, from tick 10706
+    Running on:  no failure in circuits 2 to 101, to tick 1560682
+    Average:     466.9 trains an hour in those circuits
+    Silences:    129136 tried, 129136 safely parked, 0 failed
+
+    SAFE: a stop or a silent sensor at any tick of the circuit leaves every train parked.
+
+    """
+  expect_report(steady_json, "--without blue --circuit 1 --sensors", exit_code: 0, stdout)
+}
+
+test "a check can't leave off an unknown train, or all of them" with scenarios {
+  with_tool(() => {
+    scenarios.write_file("ride.json", brisk_json)
+    expect run_command("check ride.json --without red --without Green")
+      == refusal("no train is named Green")
+    expect run_command("check ride.json --without green --without red --without blue")
+      == refusal("at least one train must remain")
+  })
+}
+
+test "a layout has to be valid with all its trains" with scenarios {
+  with_tool(() => {
+    scenarios.write_file("ride.json", brisk_json.replace(`"length": 336`, `"length": 2000`))
+    expect run_command("{each("check", "run")} ride.json --without {each("green", "gold")}")
+      == refusal(
+        "ride.json: station's sensor is 865 mm into its section, too near for a train of 2000 mm"
+      )
+  })
+}
+
+test "a printed run leaves off the same trains" with scenarios {
+  stdout = """
+    Track:       19000 mm, 4 sections, 1 train
+    Without:     -spare, old blue
+
+    No stops were tried, since the ride doesn't complete circuit 3.
+      coaster run ride.json --without=-spare --without 'old blue' --circuit 3
+      green overruns station at tick 17946 (1000 mm, 2770 mm/s)
+
+    UNSAFE: the ride fails in normal running.
+
+    """
+  layout = garden_json
+    .replace(`"grip": 0.8`, `"grip": 0.1`)
+    .replace("red", "-spare")
+    .replace("blue", "old blue")
+  expect_report(layout, "--without 'old blue' --without=-spare", exit_code: 1, stdout)
 }

@@ -4,12 +4,15 @@ import system
 import ./course { Course }
 import ./endurance { Endurance, extra_circuits }
 import ./findings { Window }
-import ./layout { Seconds }
+import ./layout { Name, Seconds }
 import ./narration
 import ./silences { Silenced }
 import ./sweep { Breakdown, Sweep }
 import ./tally { Range, Way }
 import ./units { Tick }
+
+// What was checked: the layout's file, and the trains that were left off it, in its order.
+pub data Subject { file: Str, left_off: [Name] }
 
 type PerHour = Decimal(1)
 
@@ -19,7 +22,7 @@ const ticks_per_hour = 3600 * units.ticks_per_second
 // it lasted.
 pub fn sweep_lines(
   course: Course,
-  file: Str,
+  subject: Subject,
   circuit: Int,
   sweep: Sweep,
   later: Endurance?,
@@ -34,8 +37,7 @@ pub fn sweep_lines(
 
   ticks = sweep.end - sweep.start
   findings = sweep.findings
-  var lines: List<Text> = [
-    track_line(course),
+  var lines = track_lines(course, subject) + [
     "Circuit:     number {circuit} takes {seconds(ticks)}, from tick {sweep.start} to {sweep.end}",
     "Throughput:  {throughput(course, circuits: 1, ticks)} trains an hour",
     "Stops:       {ticks} tried, {findings.parked} safely parked, {findings.failed} failed",
@@ -44,26 +46,26 @@ pub fn sweep_lines(
     lines.push("Slowest:     {seconds(stop.ticks_to_park)} to park, from tick {stop.pressed_at}")
   }
 
-  for window in findings.windows { lines += window_lines(course, file, window) }
+  for window in findings.windows { lines += window_lines(course, subject, window) }
   lines + match later {
     none => ["", "UNSAFE: some emergency stops fail."]
     some(:lasted(until)) =>
-      lasted_lines(course, circuit, sweep.end, until) + silence_lines(course, file, silenced)
+      lasted_lines(course, circuit, sweep.end, until) + silence_lines(course, subject, silenced)
     some(:broke_down(failed_in, breakdown)) =>
-      incomplete_lines(course, file, "With no stop pressed,", failed_in, breakdown)
+      incomplete_lines(course, subject, "With no stop pressed,", failed_in, breakdown)
   }
 }
 
 pub fn breakdown_lines(
   course: Course,
-  file: Str,
+  subject: Subject,
   circuit: Int,
   breakdown: Breakdown,
 ) -> List<Text> {
   claim result.last() is some(line) and line.starts_with("UNSAFE")
 
-  [track_line(course)]
-    + incomplete_lines(course, file, "No stops were tried, since", circuit, breakdown)
+  track_lines(course, subject)
+    + incomplete_lines(course, subject, "No stops were tried, since", circuit, breakdown)
 }
 
 fn lasted_lines(course: Course, circuit: Int, from: Tick, until: Tick) -> List<Text> {
@@ -75,7 +77,7 @@ fn lasted_lines(course: Course, circuit: Int, from: Tick, until: Tick) -> List<T
   ]
 }
 
-fn silence_lines(course: Course, file: Str, silenced: List<Silenced>?) -> List<Text> {
+fn silence_lines(course: Course, subject: Subject, silenced: List<Silenced>?) -> List<Text> {
   claim result.last() is some(line) and line.starts_with("SAFE") == has_no_failure(silenced)
   claim result.last() is some(line) and (line.starts_with("UNSAFE") or has_no_failure(silenced))
 
@@ -90,7 +92,7 @@ fn silence_lines(course: Course, file: Str, silenced: List<Silenced>?) -> List<T
     "Silences:    {parked + failed} tried, {parked} safely parked, {failed} failed",
   ]
   for Silenced { sensor, tally } in found {
-    for way in tally.ways { lines += way_lines(course, file, sensor.name, way) }
+    for way in tally.ways { lines += way_lines(course, subject, sensor.name, way) }
   }
 
   lines
@@ -106,14 +108,12 @@ spec fn has_no_failure(silenced: List<Silenced>?) -> Bool {
   every one in found { one.tally.failed == 0 }
 }
 
-fn way_lines(course: Course, file: Str, sensor: Str, way: Way) -> List<Text> {
-  // By itself, a name that begins with a dash would be taken for an option.
-  option = if sensor.starts_with("-") { "--silence=" } else { "--silence " }
+fn way_lines(course: Course, subject: Subject, sensor: Str, way: Way) -> List<Text> {
   [
     "",
     "A train {narration.mishap(course, way.failure)} if {sensor} falls silent.",
     "  ticks: {way.ticks.map(range_text).join(", ")}",
-    "  {run_command(file)} {option}{shell_word(sensor)}={way.ticks[0].first}",
+    "  {run_command(subject)} {option("--silence", sensor)}={way.ticks[0].first}",
     "  {narration.describe(course, way.failure, way.failed_at)}",
   ]
 }
@@ -124,7 +124,7 @@ fn range_text(range: Range) -> Text {
 
 fn incomplete_lines(
   course: Course,
-  file: Str,
+  subject: Subject,
   opening: Str,
   circuit: Int,
   breakdown: Breakdown,
@@ -132,7 +132,7 @@ fn incomplete_lines(
   [
     "",
     "{opening} the ride doesn't complete circuit {circuit}.",
-    "  {run_command(file)} --circuit {circuit}",
+    "  {run_command(subject)} --circuit {circuit}",
     "  {narration.describe(course, breakdown.failure, breakdown.tick)}",
     "",
     "UNSAFE: the ride fails in normal running.",
@@ -144,25 +144,36 @@ fn throughput(course: Course, circuits: Int, ticks: Int) -> PerHour {
     else panic("a circuit takes at least a tick")
 }
 
-fn track_line(course: Course) -> Text {
+fn track_lines(course: Course, subject: Subject) -> List<Text> {
   trains = course.bodies.size.with_noun("train", "trains")
-  "Track:       {course.lap} mm, {course.blocks.size} sections, {trains}"
+  track = "Track:       {course.lap} mm, {course.blocks.size} sections, {trains}"
+  if subject.left_off.is_empty() { return [track] }
+  [track, "Without:     {subject.left_off.join(", ")}"]
 }
 
-fn window_lines(course: Course, file: Str, window: Window) -> List<Text> {
+fn window_lines(course: Course, subject: Subject, window: Window) -> List<Text> {
   [
     "",
     "A stop at any tick from {window.first} to {window.last} fails like this one.",
-    "  {run_command(file)} --stop-at {window.first}",
+    "  {run_command(subject)} --stop-at {window.first}",
     "  {narration.describe(course, window.failure, window.failed_at)}",
   ]
 }
 
-fn run_command(file: Str) -> Text {
-  "coaster run {shell_word(if file.starts_with("-") { "./{file}" } else { file })}"
+// A run can only reproduce a failure if it has the same trains.
+fn run_command(subject: Subject) -> Text {
+  file = subject.file
+  var command = "coaster run {shell_word(if file.starts_with("-") { "./{file}" } else { file })}"
+  for name in subject.left_off { command.add(" {option("--without", name)}") }
+  command
 }
 
-// Quotes the name of a file or a sensor, so that it can be copied from a terminal to a shell.
+// By itself, a name that begins with a dash would be taken for an option.
+fn option(flag: Str, name: Str) -> Text {
+  "{flag}{if name.starts_with("-") { "=" } else { " " }}{shell_word(name)}"
+}
+
+// Quotes the name of a file, a sensor or a train, so it can be copied from a terminal to a shell.
 fn shell_word(name: Str) -> Text {
   var word = ""
   for chars in name.char_list().chunks_by(needs_printf) {
