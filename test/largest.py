@@ -37,3 +37,13 @@ print(check.stdout, check.stderr)
 assert check.returncode == 0
 silences = 64 * (int(tried) + 1)
 assert f"{silences} tried, {silences} safely parked, 0 failed" in check.stdout
+
+# With one train left, each circuit has one hour of loading.
+without = [f"--without=train {number}" for number in range(7)]
+check = subprocess.run([*check.args, *without], capture_output=True, text=True)
+print(check.stdout, check.stderr)
+assert check.returncode == 0
+assert "32 sections, 1 train\nWithout:     train 0, train 1, " in check.stdout
+tried = int(re.search(r"(\d+) tried", check.stdout)[1])
+assert 3_600_000 < tried < 2 * 3_600_000
+assert f"{64 * (tried + 1)} safely parked, 0 failed" in check.stdout

@@ -50,6 +50,26 @@ def can_be_silenced(name):
     return can_be_read and pasted(command).endswith(f"FAILED: {failure}.\n")
 
 
+def can_be_left_off(name):
+    """Returns None if a train can't have this name."""
+    with open(LAYOUT) as file:
+        layout = json.load(file)
+    layout["trains"].insert(0, {"name": name, "length": 50, "loading": 0})
+    with open("ride.json", "w") as file:
+        json.dump(layout, file)
+
+    check = subprocess.run([os.environ["PROGRAM"], "check", "ride.json", f"--without={name}"],
+                           capture_output=True)
+    if b"can't be blank or have control characters" in check.stderr:
+        return None
+
+    report = check.stdout.decode()
+    command = re.search(r"coaster run .* --stop-at 87614", report)
+    return (f"\nWithout:     {name}\n" in report
+            and all(map(is_text, command[0].replace("\xa0", " ")))
+            and pasted(command[0]).endswith(f"FAILED: {FAILURE}.\n"))
+
+
 # The last of these is the character that Stet uses for the byte E9 in a name.
 pieces = [bytes([byte]) for byte in range(1, 256) if byte != ord("/")]
 pieces += [char.encode() for char in "é過🎢\x85\u2028\u202e\U0010fee9"]
@@ -63,7 +83,8 @@ assert not wrong, f"{len(wrong)} of {len(names)} names fail, such as {wrong[0]}"
 
 marks = [chr(code) for code in range(1, 128)] + list("é過🎢\x85\xa0\u2028\u202e\ue000\U0010fee9")
 names = [mark + "a" + mark for mark in marks] + ["-", "--", "--help", "-a b", "a=1", "a.exit", "-'"]
-answers = {name: can_be_silenced(name) for name in names}
-wrong = [name for name in names if answers[name] is False]
-assert not wrong, f"{len(wrong)} of {len(names)} devices' names fail, such as {wrong[0]!r}"
-assert all(answers[name] for name in names if name.isprintable()), "a printable name is refused"
+for things, can_be_named in [("devices", can_be_silenced), ("trains", can_be_left_off)]:
+    answers = {name: can_be_named(name) for name in names}
+    wrong = [name for name in names if answers[name] is False]
+    assert not wrong, f"{len(wrong)} of {len(names)} {things}' names fail, such as {wrong[0]!r}"
+    assert all(answers[name] for name in names if name.isprintable()), "a printable name is refused"
