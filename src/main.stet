@@ -20,6 +20,9 @@ const exit_safe: u8 = 0
 const exit_unsafe: u8 = 1
 const exit_bad_input: u8 = 2
 
+// The layout's file is never changed, and nor is any other.
+claim never uses files except [files.read]
+
 // Simulates a model roller coaster. A tick is a millisecond.
 type Command =
   | check(layout: cli.File, Check)  // try an emergency stop at every tick of a circuit
@@ -55,6 +58,18 @@ type BadInput { message: Text }
 
 // Also returns the trains that were left off, in the layout's order.
 fn load(file: cli.File, without: [Text]) -> (Course, List<Name>) {
+  // The course is built from the layout as it was read, less the named trains.
+  claim before Course.new(fewer) {
+    last Layout.parse returned whole and identical(fewer, Layout {
+      ..whole,
+      trains: whole.trains.filter(train => not without.has(train.name)),
+    })
+  }
+
+  claim if succeeds {
+    last Course.new returned built and identical(built, result.0)
+  }
+
   source = io.reader(file.path()).read_all() catch e { fail BadInput { message: "{e}" } }
   var layout = Layout.parse(source) catch e {
     fail BadInput { message: "{file.text()}: {e.reason}" }
@@ -81,6 +96,11 @@ fn check(file: cli.File, options: Check) -> u8 {
     }
   }
 
+  // The stops are tried with the trains that were asked for.
+  claim before sweep.sweep(tried, _) {
+    last load(_, names) returned loaded and names == options.without and identical(loaded.0, tried)
+  }
+
   // A ride that's already unsafe isn't run on.
   claim before endurance.run_on(_, _, _) {
     last sweep.sweep returned swept and swept.findings.is_safe()
@@ -95,7 +115,6 @@ fn check(file: cli.File, options: Check) -> u8 {
   (subject, circuit) = (Subject { file: file.text(), left_off }, options.circuit)
   swept = sweep.sweep(course, circuit) catch breakdown {
     for line in report.breakdown_lines(course, subject, circuit, breakdown) { Console.print(line) }
-
     return exit_unsafe
   }
 
