@@ -82,7 +82,27 @@ There's a paragraph for each sensor and way of failing, with every tick tried th
 
     SAFE: a stop or a silent sensor at any tick of the circuit leaves every train parked.
 
+## Leaving trains off
+
+With fewer trains, the others queue less and reach the brakes at other speeds. `--without NAME` checks the ride as if that train were deleted from the layout, and leaves the file as it is. layouts/garden.json is SAFE with all three trains, but not with two:
+
+    $ coaster check layouts/garden.json --without green
+    Track:       19000 mm, 4 sections, 2 trains
+    Without:     green
+
+    No stops were tried, since the ride doesn't complete circuit 3.
+      coaster run layouts/garden.json --without green --circuit 3
+      red overruns station at tick 20264 (1001 mm, 2372 mm/s)
+
+    UNSAFE: the ride fails in normal running.
+
+Repeat the option to leave off more. It works with `--circuit` and `--sensors`, and `run` takes it too. The first train that remains starts in the station, and circuits are counted by it.
+
+A name has to match exactly, and one that begins with a dash is joined to the option, as in `--without=-spare`. It's bad input if a name is unknown, if no train remains, or if the layout isn't valid with all its trains.
+
 ## What SAFE leaves out
+
+**SAFE covers only the trains that were checked.** It says nothing about the ride with fewer of them or with more, so check each line-up that you run.
 
 It's for the given loading times. Without `--sensors`, it's also for every sensor working, so a brake that's too weak can pass if it never has to hold a train.
 
@@ -187,7 +207,11 @@ Where the bounds help little, `check` steps nearly every branch, so its time is 
 - When ticks are added to a sensor's tally, those that failed are listed under their own way of failing, and no other tick is gained or lost. No way is listed twice, and the listed ticks add up to the count of failures. Joining neighboring silences hides no failure.
 - A leg that's reused from another silence is exact for the train and its commands, whichever runs came before.
 
-The compiler also checks that no step, leg, forecast or branch allocates memory, and nor does a leap from one event to the next, unless its legs are planned or recorded.
+**Leaving trains off**
+- `--without` deletes just the named trains from the layout that was read, and changes nothing else in it. `check` tries its stops on the course that's built from what's left.
+- Deleting them is refused exactly when a name is unknown or no train would remain. Otherwise each of the layout's trains is either still there or listed as left off, and never both. Printing that list is only tested.
+
+The compiler also checks that the program only reads files, so it can't change a layout. And it checks that no step, leg, forecast or branch allocates memory, and nor does a leap from one event to the next, unless its legs are planned or recorded.
 
 ## What's checked at run time
 
@@ -207,6 +231,7 @@ If one of these fails, the program panics and gives no verdict.
 - **That each silence is given the outcome of `run --silence`. A SAFE verdict with `--sensors` rests on this.** That includes choosing which silences to play, and which ticks each stands for.
   - On generated layouts, the silences around an event are compared with single steps of the whole ride. Whole circuits are compared with `run`, on both sides of each range's ends and at other ticks.
   - test/silences.py does the latter with the built program, and has it print the same on 1, 3, 4 and 8 cores. It also checks the order of the paragraphs and their ranges.
+- That the whole report with `--without`, and each run that it prints, match those for a copy with the trains deleted. test/without.py compares them for every line-up of 48 layouts.
 - That each printed run reproduces its failure exactly, and works when it's pasted into a shell.
 - The physics, including when a train rolls back, against textbook formulas, and the slope table's heights, against floating point. Neither has been compared with a real model, so measure your own friction and grip.
 - Throughput and its average, reading layouts and the rest of the printed text.
