@@ -180,8 +180,12 @@ Where the bounds help little, `check` steps nearly every branch, so its time is 
 
 ## What's proved
 
+A SAFE verdict isn't proved as a whole. These rules are, but it also rests on things that are only tested, which are listed below. Among those are reading the layout and printing the results.
+
+Two words come up here. A *leg* is a run of ticks that's worked out at once for one train. A *forecast* says how a train will end up after a stop, without stepping it there.
+
 **The controller**
-- It releases a train only if it has the next section down as free and all three of that section's sensors report no train. Once that's so, it does release a train that it has seen, unless that's in the station and hasn't loaded yet, or the ride has been stopped.
+- It releases a train only if it counts the next section as free, and three sensors report no train: this section's exit, and the next one's arrival and exit. Once that's so, it does release a train that it has seen, unless that train is still loading or the ride has been stopped.
 - A silent sensor frees nothing. A section becomes free only when its exit sensor reports a train and later reports none. No device is told to bring a train to a sensor that's silent.
 - Once an arrival sensor has reported a train in a section that isn't free, its device holds until that train is released.
 - The station keeps a train for a whole loading time after its arrival sensor reports it, and takes the trains' times in turn. That the turn always belongs to the train that's really there is only tested.
@@ -196,19 +200,21 @@ Where the bounds help little, `check` steps nearly every branch, so its time is 
 - Each simulated sensor that isn't silent tells the controller whether a train is over it, as the proof of separation needs. What's kept from one leg to the next never goes stale.
 
 **The verdict**
-- `check` has exactly one outcome for each train at each tick that it covers. A stop counts as parked if every train's outcome is parked, and otherwise as failed. The two counts add up to the stops tried.
-- Its report ends with SAFE, and it exits with 0, exactly when every stop is parked, running on to circuit N + 100 then finds no failure, and, with `--sensors`, no silence is counted as failed. The running on itself is only tested, and so is finding how each silence ends. Each stop that fails is in one of its ranges, and the train that a range names has that failure at every tick of it.
-- If it finds a failure in normal running, before the stops or after them, its report ends with UNSAFE. `run` exits with 0 exactly when its run ends with no failure.
-- **If the forecasts come true and the recorded legs are the ride's,** each outcome is the one that single steps reach. A range then names the first train to fail, and its time, place and speed are those of single steps. Both conditions are only tested.
+- For a stop at each tick that it covers, `check` gives each train exactly one outcome. The stop counts as parked if every train's outcome is parked, and otherwise as failed. The two counts add up to the stops tried.
+- Each stop that's counted as failed is in one of the report's ranges. The train that a range names is given that failure at every tick of it.
+- **If the forecasts come true and the recorded legs are the ride's,** each outcome is the one that single steps reach. A range then names the first train to fail, with the time, place and speed that single steps give for its first stop. Both conditions are only tested.
+- `check` exits with 0 exactly when no stop is counted as failed, running on to circuit N + 100 finds no failure, and, with `--sensors`, no silence is counted as failed. The running on itself is only tested.
+- A report ends with SAFE exactly when the results that it's given meet that same rule, and otherwise with UNSAFE. That it's given the same results as the exit code is only tested.
+- `run` exits with 0 exactly when its run ends with no failure.
 
 **The silences**
 - They're tried only with `--sensors`, and only on a ride that's SAFE without it.
-- Both sensors of every device are tried. For each, the parked and the failed add up to the circuit's ticks, and one more for start-up.
+- Both sensors of every device get a tally, in which the parked and the failed add up to the circuit's ticks, and one more for start-up. That a tally comes from silencing its own sensor, and how each silence ends, are only tested.
 - When ticks are added to a sensor's tally, those that failed are listed under their own way of failing, and no other tick is gained or lost. No way is listed twice, and the listed ticks add up to the count of failures. Joining neighboring silences hides no failure.
 - A leg that's reused from another silence is exact for the train and its commands, whichever runs came before.
 
 **Leaving trains off**
-- `--without` deletes just the named trains from the layout that was read, and changes nothing else in it. `check` tries its stops on the course that's built from what's left.
+- `check --without` deletes just the named trains from the layout that was read, changes nothing else in it, and tries its stops on what's left. That running on, the silences and `run --without` use those same trains is only tested.
 - Deleting them is refused exactly when a name is unknown or no train would remain. Otherwise each of the layout's trains is either still there or listed as left off, and never both. Printing that list is only tested.
 
 The compiler also checks that the program only reads files, so it can't change a layout. And it checks that no step, leg, forecast or branch allocates memory, and nor does a leap from one event to the next, unless its legs are planned or recorded.
