@@ -5,6 +5,7 @@ import shlex
 import server/scenarios { CommandResult, run_command }
 import ./layout { Layout, Name, Ratio, Seconds, Stock }
 import ./samples { daredevil_json, garden_json, unsettled_json }
+import ./sweep { barely_safe, plain_circuits }
 
 const hasty_json: Str = embed "../test/layouts/hasty.json"
 const shifted_json: Str = embed "../test/layouts/shifted.json"
@@ -905,4 +906,52 @@ test "silences are tried once every other stop parks" with scenarios {
     """
   layout = slipping_json.replace(`"grip": 0.055`, `"grip": 0.8`)
   expect_report(layout, "--sensors", exit_code: 0, stdout)
+}
+
+const borderline_seeds = 12
+
+// A ride whose station or brake only just parks every stop in one circuit, and that circuit.
+fn borderline(seed: Int) -> (Layout, Int) {
+  circuit = 1 + seed % 3
+  (barely_safe(samples.short_layout(u64(seed)), device: 2 * (seed % 2), circuit), circuit)
+}
+
+test "a check says what running a stop at every tick from switching on does" with scenarios {
+  set_time_limit(120s)
+  (layout, circuit) = borderline(each(0..borderline_seeds))
+  course = Course.new(layout)
+  plain = plain_circuits(course, last: circuit + 100)
+  with_tool(() => {
+    scenarios.write_file("ride", json.encode(layout))
+    CommandResult { exit_code, stdout, .. } = run_command("check ride --circuit {circuit}")
+    is_safe = plain is some(tallies) and tallies.all(one => one.is_safe())
+    expect (exit_code, stdout.contains("\nSAFE")) == (Int(not is_safe), is_safe)
+
+    circuits = plain else return
+    parked = circuits.sum(one => one.parked) - circuits[circuit].parked
+    failed = circuits.sum(one => one.failed)
+    counts = "{parked + failed} tried, {parked} safely parked, {failed} failed"
+    expect stdout.contains("\nOther stops: {counts}\n")
+
+    first = circuits.find_where(one => not one.is_safe()) else return
+    when = if first == 0 { "before circuit 1" } else { "in circuit {first}" }
+    window = circuits[first].windows[0]
+    command = "run ride --stop-at {window.first}"
+    failure = narration.describe(course, window.failure, window.failed_at)
+    expect stdout.contains("is {when}.\n  coaster {command}\n  {failure}\n")
+    expect outcome(command) == (1, "FAILED: {failure}.")
+  })
+}
+
+test "some of those rides fail in an earlier circuit, and some in a later one" {
+  var seen = Set<Int>()
+  for seed in 0..borderline_seeds {
+    (layout, circuit) = borderline(seed)
+    for other in 1..=5 {
+      swept = sweep.sweep(Course.new(layout), other) catch _ { break }
+      if not swept.findings.is_safe() { seen.add((other - circuit).sign()) }
+    }
+  }
+
+  expect seen.keys().sorted() == [-1, 1]
 }

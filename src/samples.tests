@@ -50,6 +50,38 @@ pub fn unsettled_layout(seed: u64) -> Layout {
   layout
 }
 
+// A lap of about a meter and two seconds, so that a test can step every stop in 100 circuits.
+pub fn short_layout(seed: u64) -> Layout {
+  var rng = random.new(seed)
+  (top, slope) = (90 + rng.below(40), 20 + rng.below(20))
+  var layout = Layout {
+    heights: [(0, 0), (200, 0), (500, top), (750, slope), (1000, 0)],
+    devices: [
+      Device {
+        name: "station",
+        kind: :station,
+        from: 0,
+        sensor: 150,
+        to: 200,
+        speed: 400,
+        grip: 3,
+      },
+      Device { name: "lift", kind: :lift, from: 200, sensor: 400, to: 500, speed: 400 },
+      Device { name: "brake", kind: :brake, from: 750, sensor: 950, to: 1000, speed: 400, grip: 3 },
+    ],
+    trains: List.filled_by(1 + rng.below(2), i => Stock {
+      name: "train {i}",
+      length: 50 + rng.below(30),
+      loading: Seconds.units(rng.below(300)),
+    }),
+    friction: 0.03,
+  }
+
+  for edit device in layout.devices { device.speed += rng.below(400) }
+  layout.validate()
+  layout
+}
+
 // Usually a number from `low` up to `high`, and now and then one of the extremes.
 fn usually(edit rng: Rng, low: Int, high: Int, extremes: [Int]) -> Int {
   if rng.below(8) == 0 { extremes[rng.below(extremes.size)] } else { low + rng.below(high - low) }

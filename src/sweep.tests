@@ -1,7 +1,7 @@
 import random
 import ./findings { SafeStop, record_stop }
-import ./layout { Layout }
-import ./replay { Script }
+import ./layout { Layout, Ratio }
+import ./replay { Replay, Script }
 import ./ride { Ending, Ride, plain_step }
 import ./samples { altered_garden, odd_layout, roomy_layout }
 
@@ -32,6 +32,41 @@ fn plain_sweep(course: Course, circuit: Int) -> Sweep {
   }
 
   Sweep { start: ride_at_start.tick, end: ride.tick, findings, ride_at_start, ride }
+}
+
+// The rest of `run --stop-at`, from the ride as it is at that tick. It's quicker than a plain stop.
+fn run_stop(course: Course, ride: Ride) -> Ending {
+  var replay = Replay.resume(course, ride), supply = Supply.new(course)
+  loop {
+    replay.leap(course, Script { circuits: 1, stop_at: ride.tick }, edit supply)
+    if replay.ending is some(ending) { return ending }
+  }
+}
+
+// Runs a stop at every tick from start-up, and tallies those of each circuit from 0 to `last`. It's
+// none if the ride doesn't get that far.
+pub fn plain_circuits(course: Course, last: Int) -> List<Findings>? {
+  var ride = Ride.new(course), circuits = List.filled(last + 1, Findings.new())
+  while ride.circuit(course) <= last {
+    record_stop(edit circuits[ride.circuit(course)], ride.tick, run_stop(course, ride))
+    if plain_step(edit ride, course) is not none { return none }
+  }
+
+  circuits
+}
+
+// Gives a device just enough grip for a circuit's stops to park. That may not do for the others.
+pub fn barely_safe(take layout: Layout, device: Int, circuit: Int) -> Layout {
+  var too_little = 0, enough = 30_000
+  while too_little + 1 < enough {
+    grip = (too_little + enough) / 2
+    layout.devices[device].grip = Ratio.units(grip)
+    is_safe = (sweep(Course.new(layout), circuit).findings.is_safe()) catch _ { false }
+    if is_safe { enough = grip } else { too_little = grip }
+  }
+
+  layout.devices[device].grip = Ratio.units(enough)
+  layout
 }
 
 fn expect_plain_throughout(layout: Layout, circuit: Int) {
