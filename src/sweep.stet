@@ -25,31 +25,38 @@ pub fn Breakdown.of(ending: Ending) -> Breakdown {
 }
 
 pub fn sweep(course: Course, circuit: Int) -> Sweep {
+  sweep_from(course, Ride.new(course), circuit, wants_slowest: true)
+}
+
+// `ride` is at start-up, or at the start of this circuit or an earlier one. The ticks before the
+// first dispatch are circuit 0. Finding the slowest stop can take far longer than all the rest.
+pub fn sweep_from(course: Course, ride: Ride, circuit: Int, wants_slowest: Bool) -> Sweep {
   // The findings are the tally of all the trains' surveys, over the whole circuit.
-  claim before tally(surveys, _, _) {
+  claim before tally(surveys, _, _, _) {
     last survey_trains returned found and identical(found, surveys)
   }
 
   claim if succeeds {
-    any tally(_, from, to) returned tallied {
+    any tally(_, from, to, _) returned tallied {
       (from, to) == (result.start, result.end) and identical(tallied, result.findings)
     }
   }
 
   recorder = Recorder {
-    simulation: Simulation.new(course),
+    simulation: Simulation.resume(course, ride),
     legs: course.bodies.map(_ => List<TimedLeg>()),
-    ride_at_start: Ride.new(course),
+    ride_at_start: ride,
   }
 
-  var timetable = Timetable.new(course, Ride.new(course), units.last_tick, circuit, recorder)
+  circuits_left = circuit - max(ride.circuit(course) - 1, 0)
+  var timetable = Timetable.new(course, ride, units.last_tick, circuits_left, recorder)
   timetable.drive(course, (state, supply) => state.leap(course, circuit, edit supply))
 
   Recorder { simulation, legs, ride_at_start, ending } = timetable.state()
   if ending is some(ended) { fail Breakdown.of(ended) }
 
   (start, end) = (ride_at_start.tick, simulation.ride.tick)
-  findings = tally(survey_trains(course, legs, start, end), start, end)
+  findings = tally(survey_trains(course, legs, start, end), start, end, wants_slowest)
   Sweep { start, end, findings, ride_at_start, ride: simulation.snapshot(course) }
 }
 
@@ -68,7 +75,7 @@ fn survey_trains(course: Course, legs: [List<TimedLeg>], start: Tick, end: Tick)
   )
 }
 
-fn tally(surveys: [Survey], start: Tick, end: Tick) -> Findings {
+fn tally(surveys: [Survey], start: Tick, end: Tick, wants_slowest: Bool) -> Findings {
   claim result.is_safe() == every tick in start..end { all_park(surveys, tick) }
   claim result.parked == parked_count(surveys, start, end)
   claim result.parked + result.failed == end - start
@@ -94,7 +101,7 @@ fn tally(surveys: [Survey], start: Tick, end: Tick) -> Findings {
 
   findings.add_parked(parked)
   first_safe = survey.first_safe_tick(failing, start)
-  if first_safe < end {
+  if wants_slowest and first_safe < end {
     findings.note_time(survey.slowest_stop(surveys, failing, first_safe))
   }
 

@@ -85,7 +85,17 @@ fn expect_plain_throughout(layout: Layout, circuit: Int) {
 
 test "every branch ends as a copy of the whole ride does" {
   set_time_limit(120s)
-  expect_plain_throughout(altered_garden(u64(each(0..24))), circuit: each(1, 3))
+  expect_plain_throughout(altered_garden(u64(each(0..24))), circuit: each(0, 1, 3))
+}
+
+test "a sweep from the end of one circuit is that of the next from start-up" (seed: u64) {
+  course = Course.new(each(odd_layout(seed), roomy_layout(seed)))
+  var ride = Ride.new(course)
+  for circuit in 0..=2 {
+    whole = sweep(course, circuit) catch _ { return }
+    expect sweep_from(course, ride, circuit, wants_slowest: true) == whole
+    ride = whole.ride
+  }
 }
 
 const roomy_seeds = 16
@@ -148,7 +158,7 @@ fn expect_plain_at_samples(course: Course, circuit: Int, seed: u64) {
 }
 
 test "a sweep of an odd layout agrees with plain stops" (seed: u64) {
-  expect_plain_at_samples(Course.new(odd_layout(seed, most_devices: 8)), each(1, 3), seed)
+  expect_plain_at_samples(Course.new(odd_layout(seed, most_devices: 8)), each(0, 1, 3), seed)
 }
 
 test "a sweep of any circuit that's planned ahead agrees with plain stops" (seed: u64) {
