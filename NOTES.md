@@ -7,7 +7,7 @@ None.
 1. A train is released only when the whole next section is known to be clear, so two trains never share a section.
 2. A silent sensor never counts as proof.
 3. After an emergency stop, every lift and brake holds, and no train is released.
-4. My ride is called SAFE only if a stop at every tick of the checked circuit leaves every train parked at a lift or a brake, and it then runs 100 more circuits with no failure.
+4. My ride is called SAFE only if it runs to the end of circuit N + 100 with no failure, where N is the checked circuit, and a stop at every tick from switching on until then leaves every train parked at a lift or a brake.
 5. Every failure that I'm shown, including one found by running on, comes with a run that reproduces it exactly, on any number of cores.
 6. A train has no motor: away from the lifts and brakes, nothing that the controller does affects it.
 7. No shortcut changes an answer: I get what stepping every tick of every branch would give, on any number of cores.
@@ -16,9 +16,12 @@ None.
 10. The counts and ticks of silences are exactly what running each one would give, and each printed run reproduces its failure, on any number of cores.
 11. Leaving a train off gives the verdict and the figures that I'd get by deleting it from the layout.
 12. My layout file is never changed.
+13. The counts of stops and the earliest failing stop are exactly what running each stop would give, and the printed run reproduces its failure, on any number of cores.
 
 ## Other rules
 - The typical circuit is the third time that the first train goes around, from one dispatch to its next.
+- Stops outside circuit N are tried only if that circuit's all park and running on finds no failure. They're from tick 0 up to but not including the end of circuit N + 100, and all are counted, even after one has failed.
+- Such a stop has the outcome of `run --stop-at`, however much later the ride parks or fails. It's named for the circuit in which it's pressed.
 - A silent sensor reports nothing, which the controller can tell from a report of "no train". A sensor that lies isn't modeled.
 - `check` tries silent sensors only with `--sensors`, and only on a ride that's SAFE without it. A SAFE report without the option says that they weren't tried.
 - A silence has the outcome of `run --silence`, however long after the circuit the ride parks or fails.

@@ -6,6 +6,7 @@ import ./course { Course }
 import ./endurance
 import ./layout { Layout, Name }
 import ./narration
+import ./others
 import ./replay { Script, Silence }
 import ./report { Subject }
 import ./silences
@@ -80,14 +81,18 @@ fn load(file: cli.File, without: [Text]) -> (Course, List<Name>) {
 }
 
 fn check(file: cli.File, options: Check) -> u8 {
-  // It's safe exactly when every stop in the circuit parks, and the ride then lasts for 100 more.
-  // With --sensors, every silence in that circuit has to park too.
+  // It's safe exactly when every stop in the circuit parks, the ride then lasts for 100 more, and
+  // every other stop up to their end parks. With --sensors, so must every silence in that circuit.
   claim if succeeds {
     (result == 0) == any sweep.sweep(_, asked) returned swept {
       asked == options.circuit
         and swept.findings.is_safe()
         and any endurance.run_on(_, from, to) returned ran {
-          from == swept.ride and to == options.circuit + 100 and ran is :lasted(_)
+          from == swept.ride
+            and to == options.circuit + 100
+            and any others.try_all(_, checked, until) returned tried {
+              identical(checked, swept) and ran == :lasted(until) and tried.failed == 0
+            }
         }
         and (not options.sensors or any silences.try_all(_, first, end) returned found {
           (first, end) == (swept.ride_at_start, swept.end)
@@ -108,7 +113,11 @@ fn check(file: cli.File, options: Check) -> u8 {
 
   // Silences are tried only if they're asked for, and the ride is safe without them.
   claim before silences.try_all(_, _, _) {
-    options.sensors and last endurance.run_on returned ran and ran is :lasted(_)
+    options.sensors
+      and last endurance.run_on returned ran
+      and ran is :lasted(_)
+      and last others.try_all returned tried
+      and tried.failed == 0
   }
 
   (course, left_off) = load(file, options.without)
@@ -124,19 +133,25 @@ fn check(file: cli.File, options: Check) -> u8 {
     none
   }
 
-  has_lasted = later is some(:lasted(_))
-  silenced = if options.sensors and has_lasted {
+  other_stops = if later is some(:lasted(until)) {
+    some(others.try_all(course, swept, until))
+  } else {
+    none
+  }
+
+  do_all_stops_park = other_stops is some(tried) and tried.failed == 0
+  silenced = if options.sensors and do_all_stops_park {
     some(silences.try_all(course, swept.ride_at_start, swept.end))
   } else {
     none
   }
 
-  for line in report.sweep_lines(course, subject, circuit, swept, later, silenced) {
+  for line in report.sweep_lines(course, subject, circuit, swept, later, other_stops, silenced) {
     Console.print(line)
   }
 
   has_failed_silence = silenced is some(found) and not silences.all_park(found)
-  if has_lasted and not has_failed_silence { exit_safe } else { exit_unsafe }
+  if do_all_stops_park and not has_failed_silence { exit_safe } else { exit_unsafe }
 }
 
 // Reads SENSOR=TICK. A device's name may have equals signs of its own.

@@ -88,6 +88,7 @@ test "a safe ride gets its throughput" with scenarios {
     Slowest:     5.329 s to park, from tick 75866
     Running on:  no failure in circuits 4 to 103, to tick 3174777
     Average:     351.1 trains an hour in those circuits
+    Other stops: 3144013 tried, 3144013 safely parked, 0 failed
     Silences:    not tried; add --sensors
 
     SAFE: a stop at any tick of the circuit leaves every train parked.
@@ -227,6 +228,7 @@ test "a check runs on from whichever circuit it's given" with scenarios {
     Slowest:     4.852 s to park, from tick 4598184
     Running on:  no failure in circuits 151 to 250, to tick 7697096
     Average:     351.1 trains an hour in those circuits
+    Other stops: 7666332 tried, 7666332 safely parked, 0 failed
     Silences:    not tried; add --sensors
 
     SAFE: a stop at any tick of the circuit leaves every train parked.
@@ -248,6 +250,7 @@ test "the average is for the circuits after the checked one" with scenarios {
     Slowest:     5.152 s to park, from tick 61014
     Running on:  no failure in circuits 4 to 103, to tick 1953370
     Average:     380.8 trains an hour in those circuits
+    Other stops: 1934124 tried, 1934124 safely parked, 0 failed
     Silences:    not tried; add --sensors
 
     SAFE: a stop at any tick of the circuit leaves every train parked.
@@ -329,6 +332,7 @@ test "a ride is safe with --sensors if every silence parks" with scenarios {
     Slowest:     5.329 s to park, from tick 75866
     Running on:  no failure in circuits 4 to 103, to tick 3174777
     Average:     351.1 trains an hour in those circuits
+    Other stops: 3144013 tried, 3144013 safely parked, 0 failed
     Silences:    246120 tried, 246120 safely parked, 0 failed
 
     SAFE: a stop or a silent sensor at any tick of the circuit leaves every train parked.
@@ -347,6 +351,7 @@ test "a brake that never had to hold a train fails when a sensor falls silent" w
     Slowest:     7.989 s to park, from tick 48943
     Running on:  no failure in circuits 4 to 103, to tick 1943251
     Average:     382.8 trains an hour in those circuits
+    Other stops: 1924441 tried, 1924441 safely parked, 0 failed
     Silences:    150488 tried, 82086 safely parked, 68402 failed
 
     A train overruns midway if station.arrival falls silent.
@@ -390,6 +395,7 @@ test "a sensor has a paragraph for each way of failing" with scenarios {
     Slowest:     5.118 s to park, from tick 111485
     Running on:  no failure in circuits 4 to 103, to tick 4631707
     Average:     320.5 trains an hour in those circuits
+    Other stops: 4586781 tried, 4586781 safely parked, 0 failed
     Silences:    449270 tried, 412721 safely parked, 36549 failed
 
     A train rolls back in the mid1 section if mid1.arrival falls silent.
@@ -428,6 +434,7 @@ test "a silence may fail only at start-up" with scenarios {
     Slowest:     5.481 s to park, from tick 43076
     Running on:  no failure in circuits 4 to 103, to tick 2287449
     Average:     485.7 trains an hour in those circuits
+    Other stops: 2265865 tried, 2265865 safely parked, 0 failed
     Silences:    215850 tried, 215848 safely parked, 2 failed
 
     A train stalls in the final section if mid0.arrival falls silent.
@@ -456,6 +463,7 @@ test "sensors come in the layout's order, and their names are quoted" with scena
     Slowest:     8.061 s to park, from tick 39403
     Running on:  no failure in circuits 3 to 102, to tick 1924441
     Average:     382.8 trains an hour in those circuits
+    Other stops: 1905620 tried, 1905620 safely parked, 0 failed
     Silences:    150576 tried, 82141 safely parked, 68435 failed
 
     A train overruns -trim if -trim.exit falls silent.
@@ -499,6 +507,7 @@ test "tick 0 shares a range with a circuit that starts at tick 1" with scenarios
     Slowest:     3.642 s to park, from tick 5245
     Running on:  no failure in circuits 2 to 101, to tick 1171710
     Average:     310.3 trains an hour in those circuits
+    Other stops: 1160102 tried, 1160102 safely parked, 0 failed
     Silences:    92872 tried, 74111 safely parked, 18761 failed
 
     A train overruns lift if lift.exit falls silent.
@@ -617,6 +626,7 @@ test "a check counts only the trains that remain" with scenarios {
     Slowest:     4.021 s to park, from tick 28090
     Running on:  no failure in circuits 4 to 103, to tick 1337655
     Average:     554.7 trains an hour in those circuits
+    Other stops: 1324639 tried, 1324639 safely parked, 0 failed
     Silences:    not tried; add --sensors
 
     SAFE: a stop at any tick of the circuit leaves every train parked.
@@ -635,6 +645,7 @@ test "the first train that remains starts in the station" with scenarios {
     Slowest:     4.208 s to park, from tick 43080
     Running on:  no failure in circuits 4 to 103, to tick 1804248
     Average:     411.7 trains an hour in those circuits
+    Other stops: 1786636 tried, 1786636 safely parked, 0 failed
     Silences:    not tried; add --sensors
 
     SAFE: a stop at any tick of the circuit leaves every train parked.
@@ -654,6 +665,7 @@ test "trains that are left off are named in the layout's order" with scenarios {
     Slowest:     3.426 s to park, from tick 47138
     Running on:  no failure in circuits 4 to 103, to tick 1712647
     Average:     216.7 trains an hour in those circuits
+    Other stops: 1696036 tried, 1696036 safely parked, 0 failed
     Silences:    132896 tried, 132896 safely parked, 0 failed
 
     SAFE: a stop or a silent sensor at any tick of the circuit leaves every train parked.
@@ -672,6 +684,7 @@ test "a train may be named twice, or begin with a dash" with scenarios {
     Slowest:     5.132 s to park, from tick 26715
     Running on:  no failure in circuits 3 to 102, to tick 1638068
     Average:     449.2 trains an hour in those circuits
+    Other stops: 1622057 tried, 1622057 safely parked, 0 failed
     Silences:    not tried; add --sensors
 
     SAFE: a stop at any tick of the circuit leaves every train parked.
@@ -696,6 +709,7 @@ test "--without works with --circuit and --sensors" with scenarios {
     Slowest:     4.225 s to park, from tick 10706
     Running on:  no failure in circuits 2 to 101, to tick 1560682
     Average:     466.9 trains an hour in those circuits
+    Other stops: 1544541 tried, 1544541 safely parked, 0 failed
     Silences:    129136 tried, 129136 safely parked, 0 failed
 
     SAFE: a stop or a silent sensor at any tick of the circuit leaves every train parked.

@@ -6,6 +6,7 @@ import ./endurance { Endurance, extra_circuits }
 import ./findings { Window }
 import ./layout { Name, Seconds }
 import ./narration
+import ./others { FailingStop, Others }
 import ./silences { Silenced }
 import ./sweep { Breakdown, Sweep }
 import ./tally { Range, Way }
@@ -18,20 +19,25 @@ type PerHour = Decimal(1)
 
 const ticks_per_hour = 3600 * units.ticks_per_second
 
-// `later` is how the ride ran on, which it does only if every stop parks. Silences may be tried if
-// it lasted.
+const some_stops_fail = "UNSAFE: some emergency stops fail."
+
+// `later` is how the ride ran on, which it does only if every stop parks. The other stops are tried
+// if it lasted, and silences may be if those park too.
 pub fn sweep_lines(
   course: Course,
   subject: Subject,
   circuit: Int,
   sweep: Sweep,
   later: Endurance?,
+  others: Others?,
   silenced: List<Silenced>?,
 ) -> List<Text> {
   proved require (later is not none) == sweep.findings.is_safe()
-  proved require silenced is none or later is some(:lasted(_))
+  proved require (others is not none) == (later is some(:lasted(_)))
+  proved require silenced is none or others?.failed == some(0)
 
-  spec is_safe = later is some(:lasted(_)) and has_no_failure(silenced)
+  spec is_safe =
+    later is some(:lasted(_)) and others?.failed == some(0) and has_no_failure(silenced)
   claim result.last() is some(line) and line.starts_with("SAFE") == is_safe
   claim result.last() is some(line) and (line.starts_with("UNSAFE") or is_safe)
 
@@ -48,9 +54,14 @@ pub fn sweep_lines(
 
   for window in findings.windows { lines += window_lines(course, subject, window) }
   lines + match later {
-    none => ["", "UNSAFE: some emergency stops fail."]
-    some(:lasted(until)) =>
-      lasted_lines(course, circuit, sweep.end, until) + silence_lines(course, subject, silenced)
+    none => ["", some_stops_fail]
+    some(:lasted(until)) => {
+      tried = others else panic("the other stops are tried on a ride that lasts")
+      lasted_lines(course, circuit, sweep.end, until, tried) + match tried.earliest {
+        some(stop) => earliest_lines(course, subject, stop)
+        none => silence_lines(course, subject, silenced)
+      }
+    }
     some(:broke_down(failed_in, breakdown)) =>
       incomplete_lines(course, subject, "With no stop pressed,", failed_in, breakdown)
   }
@@ -68,13 +79,27 @@ pub fn breakdown_lines(
     + incomplete_lines(course, subject, "No stops were tried, since", circuit, breakdown)
 }
 
-fn lasted_lines(course: Course, circuit: Int, from: Tick, until: Tick) -> List<Text> {
+fn lasted_lines(
+  course: Course,
+  circuit: Int,
+  from: Tick,
+  until: Tick,
+  others: Others,
+) -> List<Text> {
   (first, last) = (circuit + 1, circuit + extra_circuits)
   average = throughput(course, extra_circuits, until - from)
+  (parked, failed) = (others.parked, others.failed)
   [
     "Running on:  no failure in circuits {first} to {last}, to tick {until}",
     "Average:     {average} trains an hour in those circuits",
+    "Other stops: {parked + failed} tried, {parked} safely parked, {failed} failed",
   ]
+}
+
+fn earliest_lines(course: Course, subject: Subject, stop: FailingStop) -> List<Text> {
+  when = if stop.circuit == 0 { "before circuit 1" } else { "in circuit {stop.circuit}" }
+  stop_lines(course, subject, "The earliest stop that fails is {when}.", stop.window)
+    + ["", some_stops_fail]
 }
 
 fn silence_lines(course: Course, subject: Subject, silenced: List<Silenced>?) -> List<Text> {
@@ -152,9 +177,15 @@ fn track_lines(course: Course, subject: Subject) -> List<Text> {
 }
 
 fn window_lines(course: Course, subject: Subject, window: Window) -> List<Text> {
+  heading = "A stop at any tick from {window.first} to {window.last} fails like this one."
+  stop_lines(course, subject, heading, window)
+}
+
+// A paragraph with the run for the window's first stop.
+fn stop_lines(course: Course, subject: Subject, heading: Str, window: Window) -> List<Text> {
   [
     "",
-    "A stop at any tick from {window.first} to {window.last} fails like this one.",
+    heading,
     "  {run_command(subject)} --stop-at {window.first}",
     "  {narration.describe(course, window.failure, window.failed_at)}",
   ]
