@@ -1,10 +1,11 @@
 // Tries a stop at every tick outside the circuit that was checked, from switching on to the end of
 // running on. Trains start in a queue, and seldom take two laps alike, so no circuit can stand for
-// another. Each is swept in turn, which needs no more memory than one does.
+// another.
+import parallel
 import ./course { Course }
 import ./findings { Findings, Window }
 import ./ride { Ride }
-import ./sweep { Sweep }
+import ./sweep { Recording, Sweep }
 import ./units { Tick }
 
 // The stop at the window's first tick, and the circuit that it's pressed in. That's 0 before the
@@ -29,18 +30,35 @@ pub fn try_all(course: Course, checked: Sweep, until: Tick) -> Others {
 fn Others.try_between(edit self, course: Course, from: Ride, end: Tick) {
   var ride = copy from
   while ride.tick < end {
-    circuit = ride.circuit(course)
-    swept = sweep.sweep_from(course, ride, circuit, wants_slowest: false) catch _ {
-      panic("the ride gets through its circuits")
+    recordings = record_some(course, ride, end)
+    for swept in parallel.map(recordings, one => one.sweep(course, wants_slowest: false)) {
+      if swept.start != ride.tick { panic("a circuit starts where the last one ended") }
+      @add(ride.circuit(course), swept.findings)
+      ride = swept.ride
     }
-
-    @add(circuit, swept.findings)
-    ride = swept.ride
   }
 
   if ride.tick != end {
     panic("a circuit ends at the same tick each time that it's run")
   }
+}
+
+// One stretch of one train's lap can take nearly all of a circuit's time, so it takes several
+// circuits to keep every core busy. Any more would only use memory.
+const circuits_at_once = 16
+
+fn record_some(course: Course, from: Ride, end: Tick) -> List<Recording> {
+  var recordings = List<Recording>(), ride = copy from
+  while ride.tick < end and recordings.size < circuits_at_once {
+    recording = sweep.record(course, ride, ride.circuit(course)) catch _ {
+      panic("the ride gets through its circuits")
+    }
+
+    ride = recording.ride
+    recordings.push(recording)
+  }
+
+  recordings
 }
 
 // Circuits have to be added in order.

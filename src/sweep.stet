@@ -25,39 +25,51 @@ pub fn Breakdown.of(ending: Ending) -> Breakdown {
 }
 
 pub fn sweep(course: Course, circuit: Int) -> Sweep {
-  sweep_from(course, Ride.new(course), circuit, wants_slowest: true)
+  claim if succeeds {
+    any Recording.sweep returned swept { identical(swept, result) }
+  }
+
+  record(course, Ride.new(course), circuit).sweep(course, wants_slowest: true)
 }
 
-// `ride` is at start-up, or at the start of this circuit or an earlier one. The ticks before the
-// first dispatch are circuit 0. Finding the slowest stop can take far longer than all the rest.
-pub fn sweep_from(course: Course, ride: Ride, circuit: Int, wants_slowest: Bool) -> Sweep {
+// The legs that each train takes in one circuit. `ride` is as it is at the end.
+pub data Recording { legs: List<List<TimedLeg>>, ride_at_start: Ride, ride: Ride }
+
+// `from` is at start-up, or at the start of this circuit or an earlier one. The ticks before the
+// first dispatch are circuit 0.
+pub fn record(course: Course, from: Ride, circuit: Int) -> Recording {
+  recorder = Recorder {
+    simulation: Simulation.resume(course, from),
+    legs: course.bodies.map(_ => List<TimedLeg>()),
+    ride_at_start: from,
+  }
+
+  circuits_left = circuit - max(from.circuit(course) - 1, 0)
+  var timetable = Timetable.new(course, from, units.last_tick, circuits_left, recorder)
+  timetable.drive(course, (state, supply) => state.leap(course, circuit, edit supply))
+
+  Recorder { simulation, legs, ride_at_start, ending } = timetable.state()
+  if ending is some(ended) { fail Breakdown.of(ended) }
+  Recording { legs, ride_at_start, ride: simulation.snapshot(course) }
+}
+
+// Finding the slowest stop can take far longer than all the rest.
+pub fn Recording.sweep(self, course: Course, wants_slowest: Bool) -> Sweep {
   // The findings are the tally of all the trains' surveys, over the whole circuit.
   claim before tally(surveys, _, _, _) {
     last survey_trains returned found and identical(found, surveys)
   }
 
-  claim if succeeds {
-    any tally(_, from, to, _) returned tallied {
-      (from, to) == (result.start, result.end) and identical(tallied, result.findings)
-    }
+  claim any tally(_, from, to, _) returned tallied {
+    (from, to) == (result.start, result.end) and identical(tallied, result.findings)
   }
 
-  recorder = Recorder {
-    simulation: Simulation.resume(course, ride),
-    legs: course.bodies.map(_ => List<TimedLeg>()),
-    ride_at_start: ride,
-  }
+  claim (result.start, result.end) == (@ride_at_start.tick, @ride.tick) and result.ride == @ride
+  claim result.findings.parked + result.findings.failed == result.end - result.start
 
-  circuits_left = circuit - max(ride.circuit(course) - 1, 0)
-  var timetable = Timetable.new(course, ride, units.last_tick, circuits_left, recorder)
-  timetable.drive(course, (state, supply) => state.leap(course, circuit, edit supply))
-
-  Recorder { simulation, legs, ride_at_start, ending } = timetable.state()
-  if ending is some(ended) { fail Breakdown.of(ended) }
-
-  (start, end) = (ride_at_start.tick, simulation.ride.tick)
-  findings = tally(survey_trains(course, legs, start, end), start, end, wants_slowest)
-  Sweep { start, end, findings, ride_at_start, ride: simulation.snapshot(course) }
+  (start, end) = (@ride_at_start.tick, @ride.tick)
+  findings = tally(survey_trains(course, @legs, start, end), start, end, wants_slowest)
+  Sweep { start, end, findings, ride_at_start: @ride_at_start, ride: @ride }
 }
 
 fn survey_trains(course: Course, legs: [List<TimedLeg>], start: Tick, end: Tick) -> List<Survey> {

@@ -93,7 +93,7 @@ test "a sweep from the end of one circuit is that of the next from start-up" (se
   var ride = Ride.new(course)
   for circuit in 0..=2 {
     whole = sweep(course, circuit) catch _ { return }
-    expect sweep_from(course, ride, circuit, wants_slowest: true) == whole
+    expect record(course, ride, circuit).sweep(course, wants_slowest: true) == whole
     ride = whole.ride
   }
 }
