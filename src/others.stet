@@ -21,17 +21,34 @@ pub type Others {
 
 // The ride has to get to `until` with no stop pressed, and a circuit has to end there.
 pub fn try_all(course: Course, checked: Sweep, until: Tick) -> Others {
+  // Each tick before or after the checked circuit is counted once.
+  claim result.parked + result.failed == checked.start + until - checked.ride.tick
+
+  // It finds no failure only if each of those ticks is in a circuit whose stops all parked.
+  claim every tick in 0..until {
+    result.failed > 0 or checked.start <= tick < checked.ride.tick or is_swept_safe(tick)
+  }
+
   var others = Others {}
   others.try_between(course, Ride.new(course), checked.start)
   others.try_between(course, checked.ride, until)
   others
 }
 
+spec fn is_swept_safe(tick: Int) -> Bool {
+  any sweep_some returned sweeps {
+    any swept in sweeps { swept.start <= tick < swept.end and swept.findings.is_safe() }
+  }
+}
+
 fn Others.try_between(edit self, course: Course, from: Ride, end: Tick) {
+  claim @parked + @failed == old @parked + old @failed + end - from.tick
+  claim @failed >= old @failed
+  claim every tick in from.tick..end { @failed > 0 or is_swept_safe(tick) }
+
   var ride = copy from
   while ride.tick < end {
-    recordings = record_some(course, ride, end)
-    for swept in parallel.map(recordings, one => one.sweep(course, wants_slowest: false)) {
+    for swept in sweep_some(course, ride, end) {
       if swept.start != ride.tick { panic("a circuit starts where the last one ended") }
       @add(ride.circuit(course), swept.findings)
       ride = swept.ride
@@ -47,7 +64,8 @@ fn Others.try_between(edit self, course: Course, from: Ride, end: Tick) {
 // circuits to keep every core busy. Any more would only use memory.
 const circuits_at_once = 16
 
-fn record_some(course: Course, from: Ride, end: Tick) -> List<Recording> {
+// Sweeps the next few circuits.
+fn sweep_some(course: Course, from: Ride, end: Tick) -> List<Sweep> {
   var recordings = List<Recording>(), ride = copy from
   while ride.tick < end and recordings.size < circuits_at_once {
     recording = sweep.record(course, ride, ride.circuit(course)) catch _ {
@@ -58,11 +76,17 @@ fn record_some(course: Course, from: Ride, end: Tick) -> List<Recording> {
     recordings.push(recording)
   }
 
-  recordings
+  parallel.map(recordings, recording => recording.sweep(course, wants_slowest: false))
 }
 
 // Circuits have to be added in order.
 fn Others.add(edit self, circuit: Int, findings: Findings) {
+  claim (@parked, @failed) == (old @parked + findings.parked, old @failed + findings.failed)
+
+  // A later failure never takes the place of an earlier one.
+  claim @earliest
+    == (old @earliest else findings.windows.first().map(window => FailingStop { circuit, window }))
+
   @parked += findings.parked
   @failed += findings.failed
   if @earliest is none and findings.windows.first() is some(window) {
