@@ -30,7 +30,8 @@ assert check.returncode == 0
 assert "1000000 mm, 32 sections, 8 trains" in check.stdout
 tried, parked = re.search(r"(\d+) tried, (\d+) safely parked, 0 failed", check.stdout).groups()
 assert tried == parked and int(tried) > 8 * 3_600_000  # Each train loads for an hour.
-assert "no failure in circuits 4 to 103" in check.stdout
+others = int(re.search(r"no failure in circuits 4 to 103, to tick (\d+)", check.stdout)[1]) - int(tried)
+assert f"Other stops: {others} tried, {others} safely parked, 0 failed" in check.stdout
 
 check = subprocess.run([*check.args, "--sensors"], capture_output=True, text=True)
 print(check.stdout, check.stderr)

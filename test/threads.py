@@ -10,12 +10,16 @@ import random
 import re
 import subprocess
 from collections import Counter
+from concurrent.futures import ThreadPoolExecutor
 
 LAYOUTS = 100
 CORES = [2, 3, 4, 8]
 
 # Every stop in the first circuit of these layouts parks, and they fail in circuits 2 to 9.
 UNSETTLED_SEEDS = [36, 174, 249, 277, 456, 1034, 1199, 1466, 1933]
+
+# Every stop in the third circuit of these layouts parks, but not every stop in circuit 1, 2 or 4.
+OTHER_STOP_SEEDS = [153, 175, 212, 518, 698, 715, 988, 1372]
 
 
 def any_layout(rng):
@@ -78,11 +82,30 @@ def try_running_on(file, circuit):
     if failed:
         assert ending(failed[1]) == f"FAILED: {failed[2]}.", file
         assert ending(int(failed[1]) - 1).startswith("No failure"), file
-    elif "UNSAFE" not in check:
+    elif "Running on:" in check:
         last, tick = circuit + 100, re.search(r"Running on: .* to tick (\d+)", check)[1]
         assert ending(last) == f"No failure by the end of circuit {last}, at tick {tick}.", file
 
     return bool(failed)
+
+
+def try_other_stops(file):
+    """Runs have to bear out how many other stops there are, and which is the earliest to fail."""
+    def ending(*options):
+        return coaster("run", file, *options, cores=[]).splitlines()[-1]
+
+    def end_of(circuit):
+        return int(re.search(r"at tick (\d+)", ending("--circuit", circuit))[1])
+
+    check = coaster("check", file, "--sensors")
+    assert f"Other stops: {end_of(2) + end_of(103) - end_of(3)} tried" in check, file
+    assert "Silences:" not in check, file
+
+    circuit, tick, failure = re.search(r"is in circuit (\d+).\n.* --stop-at (\d+)\n  (.*)", check).groups()
+    circuit, tick = int(circuit), int(tick)
+    assert ending("--stop-at", tick) == f"FAILED: {failure}.", file
+    assert ending("--stop-at", tick - 1).startswith("Every train is safely parked"), file
+    assert tick < end_of(circuit) and (circuit == 1 or end_of(circuit - 1) <= tick), file
 
 
 def try_layout(file, layout, rng):
@@ -130,6 +153,11 @@ for seed in UNSETTLED_SEEDS:
     name, _, _ = write_layout(seed)
     assert try_running_on(name, circuit=1), name
 
-verdicts = Counter(try_layout(*write_layout(seed)) for seed in range(LAYOUTS))
+for seed in OTHER_STOP_SEEDS:
+    try_other_stops(write_layout(seed)[0])
+
+with ThreadPoolExecutor(4) as pool:
+    verdicts = Counter(pool.map(lambda seed: try_layout(*write_layout(seed)), range(LAYOUTS)))
+
 print(verdicts)
 assert len(verdicts) == 3 and min(verdicts.values()) >= 5, "the layouts should get every verdict"
