@@ -22,6 +22,7 @@ None.
 - The typical circuit is the third time that the first train goes around, from one dispatch to its next.
 - Stops outside circuit N are tried only if that circuit's all park and running on finds no failure. They're from tick 0 up to but not including the end of circuit N + 100, and all are counted, even after one has failed.
 - Such a stop has the outcome of `run --stop-at`, however much later the ride parks or fails. It's named for the circuit in which it's pressed.
+- SAFE covers exactly the loading times given, and `check` tries no others.
 - A silent sensor reports nothing, which the controller can tell from a report of "no train". A sensor that lies isn't modeled.
 - `check` tries silent sensors only with `--sensors`, and only on a ride that's SAFE without it. A SAFE report without the option says that they weren't tried.
 - A silence has the outcome of `run --silence`, however long after the circuit the ride parks or fails.

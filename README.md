@@ -104,7 +104,11 @@ A name has to match exactly, and one that begins with a dash is joined to the op
 
 **SAFE covers only the trains that were checked.** It says nothing about the ride with fewer of them or with more, so check each line-up that you run.
 
-It's for the given loading times. Without `--sensors`, it's also for every sensor working, so a brake that's too weak can pass if it never has to hold a train.
+**SAFE covers exactly the loading times given.** Each change to one needs a new check.
+- **A second can be enough to crash the ride.** In layouts/garden.json, with red and blue both loading for 8 s, `check --without green --sensors` says SAFE. With blue at 7 s, red overruns the station with no stop pressed.
+- **Checking the two ends of a range doesn't cover the middle.** Without `--sensors`, layouts/underbraked.json is SAFE with red loading for 6 s or for 7 s. At 6.5 s, red overruns the station.
+
+Without `--sensors`, SAFE is also for every sensor working, so a brake that's too weak can pass if it never has to hold a train.
 
 Even with `--sensors`, `check` doesn't try **two silent sensors at once**, or **a stop pressed while one is silent**. `run` can try one such case at a time:
 

@@ -969,3 +969,22 @@ test "some of those rides fail in an earlier circuit, and some in a later one" {
 
   expect seen.keys().sorted() == [-1, 1]
 }
+
+// These are README.md's warnings.
+test "a verdict is for exactly the loading times that are given" with scenarios {
+  set_time_limit(120s)
+  with_tool(() => {
+    var garden = samples.garden(), underbraked = Layout.parse(samples.underbraked_json)
+    for (blue, exit_code) in [(8, 0), (7, 1)] {
+      (garden.trains[0].loading, garden.trains[1].loading) = (8, Seconds.units(1000 * blue))
+      scenarios.write_file("ride", json.encode(garden))
+      expect outcome("check ride --without green --sensors").0 == exit_code
+    }
+
+    for (red_ms, exit_code) in [(6000, 0), (6500, 1), (7000, 0)] {
+      underbraked.trains[0].loading = Seconds.units(red_ms)
+      scenarios.write_file("ride", json.encode(underbraked))
+      expect outcome("check ride").0 == exit_code
+    }
+  })
+}
