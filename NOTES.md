@@ -1,7 +1,7 @@
 # Notes
 
 ## Open questions about the spec
-None.
+- Is a wait of about 90 s acceptable on a long, slow, falling chain? You accepted 13 s for 6 m of it at 65 mm/s, but that was for circuit N's stops alone. The other stops add the rest, and I took it that an exact answer comes first.
 
 ## Rules that must always hold
 1. A train is released only when the whole next section is known to be clear, so two trains never share a section.
@@ -35,7 +35,7 @@ None.
 - With `--without`, a fault in the layout is reported first, then the first unknown name as I typed them, and only then that no train remains.
 - An emergency stop closes a brake even on a train that's already released. That train may still slide on into the section that was reserved for it, which isn't an overrun.
 - Branches may be settled together, and a straight may share a row of the slope table, so long as every answer is exactly what stepping gives.
-- `check` never cuts its work short or gives a rough answer, however long it takes, and a `friction` of 0 is allowed.
+- `check` never cuts its work short or gives a rough answer, however long it takes, and shows no progress. A `friction` of 0 is allowed.
 - A coaster's size is limited as README.md says, such as to 8 trains and 32 sections, since fixed point and a small state need limits.
 - Of the trains that aren't left off, the first starts on the station's arrival sensor, and the others on those of the devices behind it, in the layout's order.
 - A section whose arrival sensor is silent at start-up is never taken to be clear.

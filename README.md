@@ -9,7 +9,7 @@ The trains have no motors. They roll under gravity, and only a lift or a brake c
 
 ## Checking a layout
 
-`check` branches an emergency stop from every tick of a typical circuit, which is the third unless you pass `--circuit N`. layouts/garden.json is safe. In layouts/daredevil.json, the midway brake can slow a train without catching it, and then it can't climb the next hill:
+`check` first branches an emergency stop from every tick of a typical circuit, which is the third unless you pass `--circuit N`. layouts/garden.json is safe. In layouts/daredevil.json, the midway brake can slow a train without catching it, and then it can't climb the next hill:
 
     $ coaster check layouts/daredevil.json
     Track:       16000 mm, 4 sections, 2 trains
@@ -33,13 +33,24 @@ The trains have no motors. They roll under gravity, and only a lift or a brake c
     coaster run layouts/daredevil.json --stop-at 87614
     coaster run layouts/garden.json --silence lift.exit=9000
 
-If every stop parks, `check` runs the ride on for 100 more circuits with no stop pressed, since the trains may not have settled into their spacing. For layouts/garden.json, the report then ends:
+If every stop parks, `check` runs the ride on for 100 more circuits with no stop pressed, since the trains may not have settled into their spacing. If that finds no failure, it tries a stop at every other tick too, from switching on up to the end of circuit N + 100. For layouts/garden.json, the report then ends:
 
     Running on:  no failure in circuits 4 to 103, to tick 3174777
     Average:     351.1 trains an hour in those circuits
+    Other stops: 3144013 tried, 3144013 safely parked, 0 failed
     Silences:    not tried; add --sensors
 
     SAFE: a stop at any tick of the circuit leaves every train parked.
+
+`Stops:` and `Slowest:` describe circuit N alone, and `Other stops:` counts all the rest. SAFE needs every one of both to park. If some of the others fail, the earliest is shown. In test/layouts/slipping.json, the final brake can't hold the train that starts on it:
+
+    Other stops: 2205540 tried, 2202031 safely parked, 3509 failed
+
+    The earliest stop that fails is before circuit 1.
+      coaster run test/layouts/slipping.json --stop-at 0
+      blue overruns final at tick 4515 (0 mm, 221 mm/s)
+
+    UNSAFE: some emergency stops fail.
 
 In layouts/unsettled.json, every stop in the third circuit parks too, but three seconds after it a train overruns the station:
 
@@ -60,6 +71,7 @@ layouts/underbraked.json is SAFE without the option, but its midway brake is too
     $ coaster check layouts/underbraked.json --sensors
     ...
     Average:     382.8 trains an hour in those circuits
+    Other stops: 1924441 tried, 1924441 safely parked, 0 failed
     Silences:    150488 tried, 82086 safely parked, 68402 failed
 
     A train overruns midway if station.arrival falls silent.
@@ -115,7 +127,7 @@ Even with `--sensors`, `check` doesn't try **two silent sensors at once**, or **
     coaster run layouts/garden.json --silence lift.exit=9000 --silence final.exit=0
     coaster run layouts/garden.json --silence lift.exit=9000 --stop-at 12000
 
-Stops are tried in circuit N alone, silences there and at start-up, and normal running only to the end of circuit N + 100. No count covers every ride, so one could still fail after that, or at a stop or a silence in another circuit. To look further, check a late circuit too, which also runs all those before it:
+**Stops and normal running are tried only to the end of circuit N + 100,** which is circuit 103 unless you pass `--circuit`. Silences are tried only in circuit N and at start-up. No count covers every ride, so one could still fail after that, or at a silence in another circuit. To look further, check a late circuit, which also tries the stops in all those before it:
 
     coaster check layouts/garden.json --circuit 1000
 
@@ -152,7 +164,7 @@ A device has a `name` and a `kind`, and runs `from` one distance `to` another. I
 | ride, sensing, simulation | Trains, sensors and controller together, from one event to the next. A ride's state is under 200 bytes, with no pointers |
 | timetable, supply | Legs that other cores work out ahead. One is used only if the controller then gives the commands that it assumed |
 | terrain, energy, forecast | Bounds on how and when a train ends up after a stop, for many ticks at once |
-| sweep, route, spans, survey, verdicts, findings, endurance, report | `check` |
+| sweep, route, spans, survey, verdicts, findings, endurance, others, report | `check` |
 | silences, trail, tally | `check --sensors` |
 | replay, narration | `run` |
 
@@ -166,21 +178,23 @@ These times are for four cores, and include about 1.5 ms to start the program.
 
 | Command | Time | Memory |
 |-|-|-|
-| `check layouts/garden.json`, 30,764 stops and 100 more circuits | 18 ms | 2.2 MB |
+| `check layouts/garden.json`, 3.2 million stops in 103 circuits | 35 ms | 2.9 MB |
 | `check layouts/club.json`, 614,192 stops on 250 m with 8 trains, some of which fail | 10 ms | 3.5 MB |
 | The first `run` that it prints | 6 ms | 2.8 MB |
-| `check` on a variant of that layout that's SAFE, and so runs on | 110 ms | 3.9 MB |
-| `check` on the layout in test/largest.py, 29 million stops and 100 more circuits | 180 ms | 4.2 MB |
+| `check` on a variant of that layout that's SAFE, with about 60 million stops | 0.4 s | 8 MB |
+| `check` on the layout in test/largest.py, 3 billion stops | 0.7 s | 11 MB |
+| `check layouts/garden.json --circuit 1000`, 34 million stops | 0.35 s | 3.2 MB |
 | `check layouts/garden.json --sensors`, 246,120 silences | 0.12 s | 3 MB |
-| `check --sensors` on the SAFE variants of the club layout, 31 to 42 million silences | 14 to 21 s | 7 MB |
-| `check --sensors` on the layout in test/largest.py, 1.9 billion silences | 30 s | 9 MB |
+| `check --sensors` on the SAFE variants of the club layout, 31 to 42 million silences | 12 to 21 s | 12 MB |
+| `check --sensors` on the layout in test/largest.py, 1.9 billion silences | 30 s | 15 MB |
 
-Without `--sensors`, running on takes most of a SAFE check's time in these, and a check in which a stop fails skips it. `bench/trials.py FOLDER PROGRAM` times twenty variants of the club layout, twelve of them SAFE, which take 1.2 s in all.
+Without `--sensors`, the other stops take most of a SAFE check's time in these. A check skips them if a stop in circuit N fails, or if the ride fails in normal running. `bench/trials.py FOLDER PROGRAM` times twenty variants of the club layout, twelve of them SAFE, which take 4.7 s in all.
 
-Where the bounds help little, `check` steps nearly every branch, so its time is the number of stops times the length of each:
-- A track with a height for every millimeter. The club layout then takes about a second, and a SAFE variant of it a little over two. Such a track slows silences too: with `--sensors`, that variant takes 200 s.
-- Stops that nearly tie for the slowest, as all those on a level stretch of chain do. 20 m of it at 300 mm/s takes about a second, or 7 s if `friction` is 0.001.
-- A slow train on the level with no friction, where the time grows with the square of the length. A 3 m lap at 10 mm/s takes about a minute of processor time.
+Where the bounds help little, `check` steps nearly every branch, so its time is the number of stops times the length of each. It prints nothing until it's done.
+- A track with a height for every millimeter. The club layout then takes about a second, a SAFE variant of it 25 s, and the layout in test/largest.py a minute and 360 MB. Such a track slows silences too: with `--sensors`, that variant takes 200 s.
+- Stops that nearly tie for the slowest, as all those on a level stretch of chain do. 20 m of it at 300 mm/s takes about 15 s if `friction` is 0.001.
+- A long, slow chain that slopes down almost enough to make up for friction, so that a stopped train slides on for a long time. With `friction` 0.01, a lift that ends in 6 m of chain at 65 mm/s, falling 59 mm, takes about 13 s for circuit N, and 90 s with the other stops of three trains.
+- A slow train on the level with no friction, where the time grows with the square of the length. A 3 m lap at 10 mm/s takes about a minute of processor time for circuit N, and the other stops can take up to a hundred times that.
 
 ## What's proved
 
@@ -207,7 +221,8 @@ Two words come up here. A *leg* is a run of ticks that's worked out at once for 
 - For a stop at each tick that it covers, `check` gives each train exactly one outcome. The stop counts as parked if every train's outcome is parked, and otherwise as failed. The two counts add up to the stops tried.
 - Each stop that's counted as failed is in one of the report's ranges. The train that a range names is given that failure at every tick of it.
 - **If the forecasts come true and the recorded legs are the ride's,** each outcome is the one that single steps reach. A range then names the first train to fail, with the time, place and speed that single steps give for its first stop. Both conditions are only tested.
-- `check` exits with 0 exactly when no stop is counted as failed, running on to circuit N + 100 finds no failure, and, with `--sensors`, no silence is counted as failed. The running on itself is only tested.
+- The other stops are as many as the ticks outside circuit N, from switching on to the end of running on. None is counted as failed only if each of those ticks is in a circuit with no failed stop, and an earliest is kept exactly when some are. That the circuits join up is checked on every call. That the one kept is the earliest, and is named for its circuit, is only tested.
+- `check` exits with 0 exactly when no stop in circuit N and no other stop is counted as failed, running on to circuit N + 100 finds no failure, and, with `--sensors`, no silence is counted as failed. The running on itself is only tested.
 - A report ends with SAFE exactly when the results that it's given meet that same rule, and otherwise with UNSAFE. That it's given the same results as the exit code is only tested.
 - `run` exits with 0 exactly when its run ends with no failure.
 
@@ -218,7 +233,7 @@ Two words come up here. A *leg* is a run of ticks that's worked out at once for 
 - A leg that's reused from another silence is exact for the train and its commands, whichever runs came before.
 
 **Leaving trains off**
-- `check --without` deletes just the named trains from the layout that was read, changes nothing else in it, and tries its stops on what's left. That running on, the silences and `run --without` use those same trains is only tested.
+- `check --without` deletes just the named trains from the layout that was read, changes nothing else in it, and tries its stops on what's left. That running on, the other stops, the silences and `run --without` use those same trains is only tested.
 - Deleting them is refused exactly when a name is unknown or no train would remain. Otherwise each of the layout's trains is either still there or listed as left off, and never both. Printing that list is only tested.
 
 The compiler also checks that the program only reads files, so it can't change a layout. And it checks that no step, leg, forecast or branch allocates memory, and nor does a leap from one event to the next, unless its legs are planned or recorded.
@@ -228,6 +243,7 @@ The compiler also checks that the program only reads files, so it can't change a
 If one of these fails, the program panics and gives no verdict.
 - A train has a recorded leg for every tick of the circuit, and each leg starts on the track.
 - The first stop of each range is stepped to its end, and has to fail as forecast. When a span is looked at more closely, its parts have to keep its outcome.
+- When the ride is run again for the other stops, it has to get through each circuit. Each has to start where the last ended, and they have to end at the start of circuit N and at the end of running on.
 - When the circuit is run again for the silences, the ride has to get through it with every sensor working.
 - Overflow and indexes, wherever the compiler hasn't ruled a fault out.
 
@@ -235,8 +251,9 @@ If one of these fails, the program panics and gives no verdict.
 
 - **That the forecasts come true. A SAFE verdict rests on this.** They come from bounds on a train's energy and time, in floats, and src/energy.stet gives the reasoning. Tests compare them with exact runs on layouts from the whole allowed range of lengths, grips, speeds and resistances, and on both sides of the speeds and ticks at which the outcome changes.
 - That the proved parts are put together rightly: handing legs from one thread to another, recording them, counting circuits, telling the controller how long to wait, and seeing that a ride has come to rest. So is the choice of the slowest stop.
-  - `check` is compared with running a copy of the whole ride for each stop. That's done at every tick of circuits 1 and 3 on 24 layouts, and of circuit 3 on 16 whose trains are planned ahead. It's done at chosen ticks on the club layout and on generated ones.
-  - Those tests have one thread. test/threads.py has the built program print the same on 1, 2, 3, 4 and 8 cores, for 100 layouts, and for nine more that fail only when they run on.
+  - `check` is compared with running a copy of the whole ride for each stop. That's done at every tick before circuit 1 and in circuits 1 and 3 on 24 layouts, and of circuit 3 on 16 whose trains are planned ahead. It's done at chosen ticks on the club layout and on generated ones.
+  - Those tests have one thread. test/threads.py has the built program print the same on 1, 2, 3, 4 and 8 cores, for 100 layouts, for nine more that fail only when they run on, and for eight that fail only at other stops.
+- That the other stops' counts and earliest failure are those of `run --stop-at`. They're compared with running a stop at every tick: to the end of circuit N + 100 on 12 short rides with barely enough grip, and to the end of circuit 3 on 12 whose trains are planned ahead.
 - That running on starts where the checked circuit ended, and finds the first failure and its circuit. It's compared with single steps over a few circuits, and with `run` over all 100, on generated layouts.
 - **That each silence is given the outcome of `run --silence`. A SAFE verdict with `--sensors` rests on this.** That includes choosing which silences to play, and which ticks each stands for.
   - On generated layouts, the silences around an event are compared with single steps of the whole ride. Whole circuits are compared with `run`, on both sides of each range's ends and at other ticks.

@@ -1,5 +1,7 @@
 # Reviews
 
+The owner has since settled the three questions below. `check` now tries stops in every circuit up to N + 100, a long wait is acceptable, and SAFE covers exactly the loading times given.
+
 ## 2027-01-08, at e2843dd
 
 **No bug found.**
