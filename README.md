@@ -221,7 +221,7 @@ Two words come up here. A *leg* is a run of ticks that's worked out at once for 
 - For a stop at each tick that it covers, `check` gives each train exactly one outcome. The stop counts as parked if every train's outcome is parked, and otherwise as failed. The two counts add up to the stops tried.
 - Each stop that's counted as failed is in one of the report's ranges. The train that a range names is given that failure at every tick of it.
 - **If the forecasts come true and the recorded legs are the ride's,** each outcome is the one that single steps reach. A range then names the first train to fail, with the time, place and speed that single steps give for its first stop. Both conditions are only tested.
-- The other stops are as many as the ticks outside circuit N, from switching on to the end of running on. None is counted as failed only if each of those ticks is in a circuit with no failed stop, and an earliest is kept exactly when some are. That the circuits join up is checked on every call. That the one kept is the earliest, and is named for its circuit, is only tested.
+- The other stops are as many as the ticks outside circuit N, from switching on to the end of running on. If none is counted as failed, each of those ticks is in a circuit whose stops were all counted as parked. Otherwise a failing stop is kept for the report. That the circuits join up is checked on every call. That the one kept is the earliest, and is named for its circuit, is only tested.
 - `check` exits with 0 exactly when no stop in circuit N and no other stop is counted as failed, running on to circuit N + 100 finds no failure, and, with `--sensors`, no silence is counted as failed. The running on itself is only tested.
 - A report ends with SAFE exactly when the results that it's given meet that same rule, and otherwise with UNSAFE. That it's given the same results as the exit code is only tested.
 - `run` exits with 0 exactly when its run ends with no failure.
