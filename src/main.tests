@@ -7,19 +7,6 @@ import ./layout { Layout, Name, Ratio, Seconds, Stock }
 import ./samples { daredevil_json, garden_json, unsettled_json }
 import ./sweep { barely_safe, plain_circuits }
 
-const hasty_json: Str = embed "../test/layouts/hasty.json"
-const shifted_json: Str = embed "../test/layouts/shifted.json"
-const lone_json: Str = embed "../test/layouts/lone.json"
-const brisk_json: Str = embed "../test/layouts/brisk.json"
-const low_json: Str = embed "../test/layouts/low.json"
-const tall_json: Str = embed "../test/layouts/tall.json"
-const spare_json: Str = embed "../test/layouts/spare.json"
-const steady_json: Str = embed "../test/layouts/steady.json"
-const slipping_json: Str = embed "../test/layouts/slipping.json"
-const tiny_json: Str = embed "../test/layouts/tiny.json"
-const drifting_json: Str = embed "../test/layouts/drifting.json"
-const marginal_json: Str = embed "../test/layouts/marginal.json"
-
 fn with_tool(scene: fn()) {
   weak = garden_json.replace(`"grip": 0.8`, `"grip": 0.1`)
   steep = garden_json.replace("[3400, 1200]", "[1400, 1200]")
@@ -450,7 +437,7 @@ test "a silence may fail only at start-up" with scenarios {
     UNSAFE: a silent sensor can make the ride fail.
 
     """
-  expect_report(hasty_json, "--sensors", exit_code: 1, stdout)
+  expect_report(samples.hasty_json, "--sensors", exit_code: 1, stdout)
 }
 
 test "sensors come in the layout's order, and their names are quoted" with scenarios {
@@ -494,7 +481,7 @@ test "sensors come in the layout's order, and their names are quoted" with scena
     UNSAFE: a silent sensor can make the ride fail.
 
     """
-  expect_report(shifted_json, "--circuit 2 --sensors", exit_code: 1, stdout)
+  expect_report(samples.shifted_json, "--circuit 2 --sensors", exit_code: 1, stdout)
 }
 
 test "tick 0 shares a range with a circuit that starts at tick 1" with scenarios {
@@ -528,7 +515,7 @@ test "tick 0 shares a range with a circuit that starts at tick 1" with scenarios
     UNSAFE: a silent sensor can make the ride fail.
 
     """
-  expect_report(lone_json, "--circuit 1 --sensors", exit_code: 1, stdout)
+  expect_report(samples.lone_json, "--circuit 1 --sensors", exit_code: 1, stdout)
 }
 
 test "no silence is tried on a ride that's already unsafe" with scenarios {
@@ -632,7 +619,7 @@ test "a check counts only the trains that remain" with scenarios {
     SAFE: a stop at any tick of the circuit leaves every train parked.
 
     """
-  expect_report(brisk_json, "--without green", exit_code: 0, stdout)
+  expect_report(samples.brisk_json, "--without green", exit_code: 0, stdout)
 }
 
 test "the first train that remains starts in the station" with scenarios {
@@ -651,7 +638,7 @@ test "the first train that remains starts in the station" with scenarios {
     SAFE: a stop at any tick of the circuit leaves every train parked.
 
     """
-  expect_report(low_json, "--without red", exit_code: 0, stdout)
+  expect_report(samples.low_json, "--without red", exit_code: 0, stdout)
 }
 
 test "trains that are left off are named in the layout's order" with scenarios {
@@ -671,7 +658,12 @@ test "trains that are left off are named in the layout's order" with scenarios {
     SAFE: a stop or a silent sensor at any tick of the circuit leaves every train parked.
 
     """
-  expect_report(tall_json, "--without 'old blue' --without red --sensors", exit_code: 0, stdout)
+  expect_report(
+    samples.tall_json,
+    "--without 'old blue' --without red --sensors",
+    exit_code: 0,
+    stdout,
+  )
 }
 
 test "a train may be named twice, or begin with a dash" with scenarios {
@@ -691,7 +683,7 @@ test "a train may be named twice, or begin with a dash" with scenarios {
 
     """
   expect_report(
-    spare_json,
+    samples.spare_json,
     "--without Red --without=-spare --without Red --circuit 2",
     exit_code: 0,
     stdout,
@@ -715,12 +707,12 @@ test "--without works with --circuit and --sensors" with scenarios {
     SAFE: a stop or a silent sensor at any tick of the circuit leaves every train parked.
 
     """
-  expect_report(steady_json, "--without blue --circuit 1 --sensors", exit_code: 0, stdout)
+  expect_report(samples.steady_json, "--without blue --circuit 1 --sensors", exit_code: 0, stdout)
 }
 
 test "a check can't leave off an unknown train, or all of them" with scenarios {
   with_tool(() => {
-    scenarios.write_file("ride.json", brisk_json)
+    scenarios.write_file("ride.json", samples.brisk_json)
     expect run_command("check ride.json --without red --without Green")
       == refusal("no train is named Green")
     expect run_command("check ride.json --without green --without red --without blue")
@@ -730,7 +722,7 @@ test "a check can't leave off an unknown train, or all of them" with scenarios {
 
 test "a layout has to be valid with all its trains" with scenarios {
   with_tool(() => {
-    scenarios.write_file("ride.json", brisk_json.replace(`"length": 336`, `"length": 2000`))
+    scenarios.write_file("ride.json", samples.brisk_json.replace(`"length": 336`, `"length": 2000`))
     expect run_command("{each("check", "run")} ride.json --without {each("green", "gold")}")
       == refusal(
         "ride.json: station's sensor is 865 mm into its section, too near for a train of 2000 mm"
@@ -775,7 +767,7 @@ test "a stop before the first dispatch can make a ride unsafe" with scenarios {
     UNSAFE: some emergency stops fail.
 
     """
-  expect_report(slipping_json, "", exit_code: 1, stdout)
+  expect_report(samples.slipping_json, "", exit_code: 1, stdout)
 }
 
 test "a failing stop is another stop only if it's outside the checked circuit" with scenarios {
@@ -833,7 +825,7 @@ test "no silence is tried if a stop in a later circuit fails" with scenarios {
     UNSAFE: some emergency stops fail.
 
     """
-  expect_report(tiny_json, "--sensors", exit_code: 1, stdout)
+  expect_report(samples.tiny_json, "--sensors", exit_code: 1, stdout)
 }
 
 test "the earliest stop that fails may be many circuits on" with scenarios {
@@ -854,7 +846,7 @@ test "the earliest stop that fails may be many circuits on" with scenarios {
     UNSAFE: some emergency stops fail.
 
     """
-  expect_report(drifting_json, "", exit_code: 1, stdout)
+  expect_report(samples.drifting_json, "", exit_code: 1, stdout)
 }
 
 test "the other stops follow whichever circuit is checked" with scenarios {
@@ -875,7 +867,7 @@ test "the other stops follow whichever circuit is checked" with scenarios {
     UNSAFE: some emergency stops fail.
 
     """
-  expect_report(marginal_json, "--circuit 1", exit_code: 1, stdout)
+  expect_report(samples.marginal_json, "--circuit 1", exit_code: 1, stdout)
 }
 
 test "the earliest stop's run leaves off the same trains" with scenarios {
@@ -897,7 +889,7 @@ test "the earliest stop's run leaves off the same trains" with scenarios {
     UNSAFE: some emergency stops fail.
 
     """
-  var layout = Layout.parse(slipping_json)
+  var layout = Layout.parse(samples.slipping_json)
   layout.trains.insert(1, Stock { name: "green", length: 450, loading: 3 })
   expect_report(json.encode(layout), "--without green --circuit 2", exit_code: 1, stdout)
 }
@@ -918,7 +910,7 @@ test "silences are tried once every other stop parks" with scenarios {
     SAFE: a stop or a silent sensor at any tick of the circuit leaves every train parked.
 
     """
-  layout = slipping_json.replace(`"grip": 0.055`, `"grip": 0.8`)
+  layout = samples.slipping_json.replace(`"grip": 0.055`, `"grip": 0.8`)
   expect_report(layout, "--sensors", exit_code: 0, stdout)
 }
 

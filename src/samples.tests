@@ -1,4 +1,4 @@
-// Layouts that several modules' tests share.
+// The tests' layouts: first those in files, and then those that are generated.
 import random { Rng }
 import ./controller { Commands }
 import ./course { Course }
@@ -7,14 +7,59 @@ import ./replay { Script }
 import ./train { Train }
 import ./units
 
+// Three trains in four sections. It's SAFE, even with --sensors.
 pub const garden_json: Str = embed "../layouts/garden.json"
+
+// A stop can slow a train without catching it, and it then rolls back.
 pub const daredevil_json: Str = embed "../layouts/daredevil.json"
+
+// Every stop in circuit 3 parks, but the ride fails in circuit 4 with no stop pressed.
 pub const unsettled_json: Str = embed "../layouts/unsettled.json"
+
+// It's SAFE, but a silence makes a train wait on a brake that's too weak to hold it.
 pub const underbraked_json: Str = embed "../layouts/underbraked.json"
+
+// Eight trains on 250 m, with room for them to be planned ahead. Some stops fail.
 pub const club_json: Str = embed "../layouts/club.json"
+
+// The final brake can't hold the train that starts on it, so stops fail before circuit 1.
+pub const slipping_json: Str = embed "../test/layouts/slipping.json"
+
+// One train on 613 mm. Stops fail only from circuit 4 on.
+pub const tiny_json: Str = embed "../test/layouts/tiny.json"
+
+// One train whose laps differ slightly. No stop fails until circuit 34.
+pub const drifting_json: Str = embed "../test/layouts/drifting.json"
+
+// Every stop in circuit 1 parks, but not every stop in circuit 2.
+pub const marginal_json: Str = embed "../test/layouts/marginal.json"
 
 // Four trains in five sections. It's SAFE, but a silence can make one roll back or stall.
 pub const crowded_json: Str = embed "../test/layouts/crowded.json"
+
+// It's SAFE, and the only silences that fail are at start-up.
+pub const hasty_json: Str = embed "../test/layouts/hasty.json"
+
+// The underbraked ride, with the station listed third and names that a printed run has to quote.
+pub const shifted_json: Str = embed "../test/layouts/shifted.json"
+
+// One train with no loading time, so that circuit 1 starts at tick 1.
+pub const lone_json: Str = embed "../test/layouts/lone.json"
+
+// For leaving off the last of three trains, which changes the counts and the throughput.
+pub const brisk_json: Str = embed "../test/layouts/brisk.json"
+
+// For leaving off the first of three trains. With all of them, one rolls back on a hill.
+pub const low_json: Str = embed "../test/layouts/low.json"
+
+// For leaving off two of three trains, one with a space in its name.
+pub const tall_json: Str = embed "../test/layouts/tall.json"
+
+// For leaving off the middle one of three trains, along with --circuit and --sensors.
+pub const steady_json: Str = embed "../test/layouts/steady.json"
+
+// For leaving off trains with awkward names: "-spare", and "Red" beside "red".
+pub const spare_json: Str = embed "../test/layouts/spare.json"
 
 pub fn garden() -> Layout { Layout.parse(garden_json) }
 
