@@ -7,9 +7,32 @@ import ./layout { Layout, Name, Ratio, Seconds, Stock }
 import ./samples { daredevil_json, garden_json, unsettled_json }
 import ./sweep { barely_safe, plain_circuits }
 
+// Runs the command on a machine whose only file is ride.json, which holds this layout.
+pub fn coaster(layout: Str, arguments: Str) -> CommandResult {
+  var result = CommandResult {}
+  scenarios.run(main, autostart: false, files: [("ride.json", layout)], () => {
+    result = run_command(arguments)
+  })
+
+  result
+}
+
+// The exit code and the last line of `run`.
+pub fn run_ending(layout: Str, options: Str) -> (Int, Text) {
+  result = coaster(layout, "run ride.json {options}")
+  (result.exit_code, result.stdout.lines().last() else "")
+}
+
+pub fn expect_events(layout: Str, options: Str, exit_code: Int, stdout: Str) {
+  expect coaster(layout, "run ride.json {options}") == CommandResult { exit_code, stdout }
+}
+
+pub fn expect_report(layout: Str, options: Str, exit_code: Int, stdout: Str) {
+  expect coaster(layout, "check ride.json {options}") == CommandResult { exit_code, stdout }
+}
+
 fn with_tool(scene: fn()) {
   weak = garden_json.replace(`"grip": 0.8`, `"grip": 0.1`)
-  steep = garden_json.replace("[3400, 1200]", "[1400, 1200]")
   scenarios.run(
     main,
     autostart: false,
@@ -18,7 +41,6 @@ fn with_tool(scene: fn()) {
       ("daredevil", daredevil_json),
       ("unsettled", unsettled_json),
       ("weak", weak),
-      ("steep", steep),
     ],
     scene,
   )
@@ -27,43 +49,6 @@ fn with_tool(scene: fn()) {
 fn outcome(arguments: Str) -> (Int, Text) {
   result = run_command(arguments)
   (result.exit_code, result.stdout.lines().last() else "")
-}
-
-test "a run ends after its circuits, at rest or at a failure" with scenarios {
-  with_tool(() => {
-    expect outcome("run garden --circuit 1")
-      == (0, "No failure by the end of circuit 1, at tick 36843.")
-    expect outcome("run garden --silence lift.exit=9000")
-      == (0, "Every train is safely parked at tick 17371.")
-    expect outcome("run weak")
-      == (1, "FAILED: green overruns final at tick 14245 (0 mm, 2245 mm/s).")
-  })
-}
-
-test "a run tells each event" with scenarios {
-  stdout = """
-       tick  event
-          0  red starts in the station section (800 mm)
-          0  blue starts in the final section (18850 mm)
-          0  green starts in the midway section (11850 mm)
-       6001  red is released from station
-       6572  red passes the end of station (1000 mm, 400 mm/s)
-       8191  blue is released from final
-       8921  blue passes the end of final (0 mm, 410 mm/s)
-      10372  green is released from midway
-      11000  blue stops in the station section (825 mm)
-      11107  green passes the end of midway (12000 mm, 407 mm/s)
-      11651  red is released from lift
-      14189  red passes the end of lift (3700 mm, 350 mm/s)
-      15000  EMERGENCY STOP
-      15055  green stops in the final section (18396 mm)
-      17592  red stops in the midway section (11277 mm)
-    Every train is safely parked at tick 17593.
-
-    """
-  with_tool(() => {
-    expect run_command("run garden --stop-at 15000") == CommandResult { stdout }
-  })
 }
 
 test "a safe ride gets its throughput" with scenarios {
@@ -128,13 +113,6 @@ test "a failure in normal running comes with its run too" with scenarios {
     """
   with_tool(() => {
     expect run_command("check weak") == CommandResult { exit_code: 1, stdout }
-  })
-}
-
-test "a brake that's too weak is overrun when a silent sensor keeps it closed" with scenarios {
-  with_tool(() => {
-    expect outcome("run daredevil --silence final.exit=0")
-      == (1, "FAILED: red overruns midway at tick 22304 (8600 mm, 1756 mm/s).")
   })
 }
 
@@ -299,13 +277,6 @@ test "a ride is safe just if its stops park and it runs 100 more circuits" (seed
     is_safe = do_all_park and outcome("run ride --circuit {circuit + 100}").0 == 0
     expect checked.exit_code == if is_safe { 0 } else { 1 }
     expect checked.stdout.contains("\nSAFE") == is_safe
-  })
-}
-
-fn expect_report(layout: Str, options: Str, exit_code: Int, stdout: Str) {
-  with_tool(() => {
-    scenarios.write_file("ride.json", layout)
-    expect run_command("check ride.json {options}") == CommandResult { exit_code, stdout }
   })
 }
 
@@ -526,48 +497,6 @@ test "no silence is tried on a ride that's already unsafe" with scenarios {
   })
 }
 
-fn refusal(message: Str) -> CommandResult {
-  CommandResult { exit_code: 2, stderr: "coaster: {message}\n" }
-}
-
-test "bad input exits with 2" with scenarios {
-  with_tool(() => {
-    expect run_command("run x") == refusal(`"x": no such file or folder`)
-    expect run_command("run steep")
-      == refusal("steep: the track from 1000 to 1400 is steeper than vertical")
-    expect run_command("run garden --silence lift=5")
-      == refusal("no sensor is named lift: write DEVICE.arrival or DEVICE.exit")
-    for ending in ["", "=", "=-1", "=1.5", "=72057594037927937"] {
-      expect run_command("run garden --silence lift.exit{ending}")
-        == refusal("lift.exit{ending} doesn't end in a tick: write SENSOR=TICK")
-    }
-
-    for options in ["--circuit 0", "--stop-at=-1", "--silence lift.exit", "--sensors"] {
-      expect run_command("run garden {options}").exit_code == 2
-    }
-  })
-}
-
-test "a sensor can be silenced if its device has an equals sign in its name" with scenarios {
-  with_tool(() => {
-    scenarios.write_file("renamed", garden_json.replace(`"name": "lift"`, `"name": "lift v=350"`))
-    expect outcome("run renamed --silence 'lift v=350.exit=9000'")
-      == (0, "Every train is safely parked at tick 17371.")
-  })
-}
-
-test "a device's name makes no difference to silencing its sensors" (word: Name) with scenarios {
-  with_tool(() => {
-    for mark in ` !"#$%&'()*+,-./:;<=>?@[\]^_{|}~`.chars {
-      name = "{mark}{word}{mark}7.exit{mark}"
-      layout = garden_json.replace(`"name": "lift"`, `"name": ` + json.encode(name))
-      scenarios.write_file("renamed", layout)
-      expect outcome(shlex.join(["run", "renamed", "--silence={name}.exit=9000"]))
-        == (0, "Every train is safely parked at tick 17371.")
-    }
-  })
-}
-
 // Saves the layout as "ride", and as "copy" with some of its trains deleted. Returns their names.
 fn write_with_copy(layout: Layout, seed: u64) -> List<Text> {
   var rng = random.new(seed), fewer = layout
@@ -591,15 +520,6 @@ test "a run with trains left off is that of a copy with them deleted" (seed: u64
       ran = run_command("run ride {without(left_off)} {options}")
       expect ran.exit_code != 2 and ran == run_command("run copy {options}")
     }
-  })
-}
-
-test "a run can't leave off an unknown train, or all of them" with scenarios {
-  with_tool(() => {
-    expect run_command("run garden --without Red") == refusal("no train is named Red")
-    expect run_command("run garden --without ''") == refusal("no train is named ")
-    expect run_command("run daredevil --without blue --without red")
-      == refusal("at least one train must remain")
   })
 }
 
@@ -708,26 +628,6 @@ test "--without works with --circuit and --sensors" with scenarios {
 
     """
   expect_report(samples.steady_json, "--without blue --circuit 1 --sensors", exit_code: 0, stdout)
-}
-
-test "a check can't leave off an unknown train, or all of them" with scenarios {
-  with_tool(() => {
-    scenarios.write_file("ride.json", samples.brisk_json)
-    expect run_command("check ride.json --without red --without Green")
-      == refusal("no train is named Green")
-    expect run_command("check ride.json --without green --without red --without blue")
-      == refusal("at least one train must remain")
-  })
-}
-
-test "a layout has to be valid with all its trains" with scenarios {
-  with_tool(() => {
-    scenarios.write_file("ride.json", samples.brisk_json.replace(`"length": 336`, `"length": 2000`))
-    expect run_command("{each("check", "run")} ride.json --without {each("green", "gold")}")
-      == refusal(
-        "ride.json: station's sensor is 865 mm into its section, too near for a train of 2000 mm"
-      )
-  })
 }
 
 test "a printed run leaves off the same trains" with scenarios {

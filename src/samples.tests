@@ -61,6 +61,9 @@ pub const steady_json: Str = embed "../test/layouts/steady.json"
 // For leaving off trains with awkward names: "-spare", and "Red" beside "red".
 pub const spare_json: Str = embed "../test/layouts/spare.json"
 
+// The garden with brakes so weak that a train overruns one in circuit 1.
+pub const weak_json: Text = garden_json.replace(`"grip": 0.8`, `"grip": 0.1`)
+
 pub fn garden() -> Layout { Layout.parse(garden_json) }
 
 // The garden as another builder might have made it. Some are safe, and the rest fail in every way.
