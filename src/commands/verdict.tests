@@ -8,15 +8,29 @@ import ../narration
 import ../samples
 import ../sweep { barely_safe, plain_circuits }
 
-test "a ride is safe just if its stops park and it runs 100 more circuits" (seed: u64)
-    with scenarios {
-  layout = each(samples.unsettled_layout(seed), samples.altered_garden(seed))
-  circuit = 1 + Int(seed % 3)
-  checked = coaster(json.encode(layout), "check ride.json --circuit {circuit}")
-  do_all_park = checked.stdout.contains(" safely parked, 0 failed")
-  is_safe = do_all_park and run_ending(json.encode(layout), "--circuit {circuit + 100}").0 == 0
+// There are too many other stops to run each, so the one that a report shows has to fail in a run.
+fn expect_right_verdict(layout: Str, circuit: Int) {
+  checked = coaster(layout, "check ride.json --circuit {circuit}")
+  lines = checked.stdout.lines()
+  does_circuit_park = lines.any(line => line.starts_with("Stops:") and line.ends_with(", 0 failed"))
+  does_shown_stop_fail = lines
+    .filter_map(line => line.strip_prefix("  coaster run ride.json --stop-at "))
+    .any(tick => run_ending(layout, "--stop-at {tick}").0 == 1)
+  is_safe = does_circuit_park
+    and run_ending(layout, "--circuit {circuit + 100}").0 == 0
+    and not does_shown_stop_fail
   expect checked.exit_code == if is_safe { 0 } else { 1 }
   expect checked.stdout.contains("\nSAFE") == is_safe
+}
+
+test "a ride is safe just if it runs 100 more circuits, and no stop until then fails" (seed: u64)
+    with scenarios {
+  layout = each(samples.unsettled_layout(seed), samples.altered_garden(seed))
+  expect_right_verdict(json.encode(layout), circuit: 1 + Int(seed % 3))
+}
+
+test "that holds of a ride whose only failing stops are in another circuit" with scenarios {
+  expect_right_verdict(samples.tiny_json, circuit: 3)
 }
 
 const borderline_seeds = 12
