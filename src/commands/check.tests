@@ -59,6 +59,32 @@ test "a brake that slows a train without stopping it causes a rollback" with sce
     == [0, 1, 0]
 }
 
+test "neighboring stops that fail in different ways get a paragraph each" with scenarios {
+  stdout = """
+    Track:       16000 mm, 4 sections, 2 trains
+    Circuit:     number 1 takes 33.688 s, from tick 12001 to 45689
+    Throughput:  213.7 trains an hour
+    Stops:       33688 tried, 30184 safely parked, 3504 failed
+    Slowest:     3.982 s to park, from tick 38951
+
+    A stop at any tick from 20381 to 22131 fails like this one.
+      coaster run ride.json --stop-at 20381
+      red rolls back in the final section at tick 25130 (11011 mm, 0 mm/s)
+
+    A stop at any tick from 22132 to 22132 fails like this one.
+      coaster run ride.json --stop-at 22132
+      red stalls in the final section at tick 24245 (11846 mm, 0 mm/s)
+
+    A stop at any tick from 37199 to 38950 fails like this one.
+      coaster run ride.json --stop-at 37199
+      blue rolls back in the final section at tick 42312 (11011 mm, 0 mm/s)
+
+    UNSAFE: some emergency stops fail.
+
+    """
+  expect_report(daredevil_json, "--circuit 1", exit_code: 1, stdout)
+}
+
 test "a failure in normal running comes with its run too" with scenarios {
   stdout = """
     Track:       19000 mm, 4 sections, 3 trains

@@ -12,7 +12,7 @@ test "a layout that's missing or can't be built is refused" with scenarios {
   expect_refusal(garden_json, "run x", `"x": no such file or folder`)
   expect_refusal(
     garden_json.replace("[3400, 1200]", "[1400, 1200]"),
-    "run ride.json",
+    "{each("check", "run")} ride.json",
     "ride.json: the track from 1000 to 1400 is steeper than vertical",
   )
 }
@@ -22,6 +22,11 @@ test "a silence needs a known sensor and a tick" with scenarios {
     garden_json,
     "run ride.json --silence lift=5",
     "no sensor is named lift: write DEVICE.arrival or DEVICE.exit",
+  )
+  expect_refusal(
+    garden_json,
+    "run ride.json --silence lift.top=9000",
+    "no sensor is named lift.top: write DEVICE.arrival or DEVICE.exit",
   )
   for ending in ["", "=", "=-1", "=1.5", "=72057594037927937"] {
     expect_refusal(

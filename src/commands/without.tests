@@ -4,7 +4,7 @@ import random
 import shlex
 import server/scenarios
 import ../layout { Layout, Stock }
-import ../main { coaster, expect_report }
+import ../main { coaster, expect_events, expect_report }
 import ../samples { weak_json }
 
 // A copy with some of the trains deleted, and the options that leave those same ones off.
@@ -26,6 +26,32 @@ test "a run with trains left off is that of a copy with them deleted" (seed: u64
     ran = coaster(json.encode(layout), "run ride.json {without} {options}")
     expect ran.exit_code != 2 and ran == coaster(json.encode(fewer), "run ride.json {options}")
   }
+}
+
+test "a run tells only of the trains that remain" with scenarios {
+  stdout = """
+       tick  event
+          0  blue starts in the station section (800 mm)
+          0  green starts in the final section (18850 mm)
+       6501  blue is released from station
+       7072  blue passes the end of station (1000 mm, 400 mm/s)
+       7073  blue is released from lift
+       8691  green is released from final
+       9421  green passes the end of final (0 mm, 410 mm/s)
+      11519  green stops in the station section (825 mm)
+      14689  blue passes the end of lift (3700 mm, 350 mm/s)
+      14690  blue is released from midway
+      15653  green is released from station
+      16159  green passes the end of station (1000 mm, 400 mm/s)
+      18259  blue passes the end of midway (12000 mm, 2252 mm/s)
+      18260  blue is released from final
+      18503  green is released from lift
+      20363  blue passes the end of final (2 mm, 3487 mm/s)
+      20670  blue passes the end of station (1000 mm, 2822 mm/s)
+    FAILED: blue overruns station at tick 20670 (1000 mm, 2822 mm/s).
+
+    """
+  expect_events(samples.garden_json, "--without red", exit_code: 1, stdout)
 }
 
 test "a check counts only the trains that remain" with scenarios {
