@@ -1,4 +1,4 @@
-// The tally of how a circuit's emergency stops ended.
+// How a circuit's emergency stops ended.
 import ./ride { Failure }
 import ./units { Tick }
 

@@ -3,7 +3,7 @@ import ./train { Train }
 
 const rollback = Failure { mishap: :rollback, train: 0, state: Train {} }
 
-// The plain way to keep a tally, a stop at a time.
+// The plain way to keep findings, a stop at a time.
 pub fn record_stop(edit findings: Findings, pressed_at: Tick, ending: Ending) {
   match ending.failure {
     some(failure) => findings.add_failed(Window {
@@ -20,7 +20,7 @@ pub fn record_stop(edit findings: Findings, pressed_at: Tick, ending: Ending) {
 }
 
 // Stop i is pressed at tick i, and ends 10 ticks later.
-fn tally(failures: [Failure?], from: Tick = 0) -> Findings {
+fn findings_of(failures: [Failure?], from: Tick = 0) -> Findings {
   var findings = Findings.new()
   for i, failure in failures {
     record_stop(edit findings, from + i, Ending { tick: from + i + 10, failure })
@@ -33,7 +33,7 @@ fn Findings.ranges(self) -> List<(Int, Int)> { @windows.map(window => (window.fi
 
 test "neighboring stops that fail alike share a window" {
   further = Failure { ..rollback, state: Train { nose: 9 } }
-  findings = tally([none, rollback, further, none, rollback])
+  findings = findings_of([none, rollback, further, none, rollback])
   expect findings.ranges() == [(1, 2), (4, 4)]
   expect findings.windows[0].failure == rollback and findings.windows[0].failed_at == 11
   expect findings.parked == 2 and findings.failed == 3
@@ -45,20 +45,21 @@ test "another mishap, train or section starts a new window" {
     Failure { ..rollback, train: 1 },
     Failure { ..rollback, state: Train { section: 1 } },
   )
-  expect tally([rollback, other]).ranges() == [(0, 0), (1, 1)]
+  expect findings_of([rollback, other]).ranges() == [(0, 0), (1, 1)]
 }
 
 test "of equally slow stops, the first is kept" {
-  expect tally([rollback, none, none]).slowest == SafeStop { pressed_at: 1, ticks_to_park: 10 }
+  expect findings_of([rollback, none, none]).slowest
+    == SafeStop { pressed_at: 1, ticks_to_park: 10 }
 }
 
-test "a tally in two parts is the same as in one" (first: List<Bool>, second: List<Bool>) {
+test "findings in two parts are the same as in one" (first: List<Bool>, second: List<Bool>) {
   failures: List<Failure?> =
     (first + second).map(has_failed => if has_failed { some(rollback) } else { none })
-  var joined = tally(failures[..first.size])
-  later = tally(failures[first.size..], from: first.size)
+  var joined = findings_of(failures[..first.size])
+  later = findings_of(failures[first.size..], from: first.size)
   for window in later.windows { joined.add_failed(window) }
   joined.add_parked(later.parked)
   if later.slowest is some(stop) { joined.note_time(stop) }
-  expect joined == tally(failures)
+  expect joined == findings_of(failures)
 }

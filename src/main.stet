@@ -6,7 +6,7 @@ import ./course { Course }
 import ./endurance
 import ./layout { Layout, Name }
 import ./narration
-import ./others
+import ./other_stops
 import ./replay { Script, Silence }
 import ./report { Subject }
 import ./silences
@@ -90,7 +90,7 @@ fn check(file: cli.File, options: Check) -> u8 {
         and any endurance.run_on(_, from, to) returned ran {
           from == swept.ride
             and to == options.circuit + 100
-            and any others.try_all(_, checked, until) returned tried {
+            and any other_stops.try_all(_, checked, until) returned tried {
               identical(checked, swept) and ran == :lasted(until) and tried.failed == 0
             }
         }
@@ -116,7 +116,7 @@ fn check(file: cli.File, options: Check) -> u8 {
     options.sensors
       and last endurance.run_on returned ran
       and ran is :lasted(_)
-      and last others.try_all returned tried
+      and last other_stops.try_all returned tried
       and tried.failed == 0
   }
 
@@ -133,24 +133,24 @@ fn check(file: cli.File, options: Check) -> u8 {
     none
   }
 
-  other_stops = if later is some(:lasted(until)) {
-    some(others.try_all(course, swept, until))
+  other = if later is some(:lasted(until)) {
+    some(other_stops.try_all(course, swept, until))
   } else {
     none
   }
 
-  do_all_stops_park = other_stops is some(tried) and tried.failed == 0
+  do_all_stops_park = other is some(tried) and tried.failed == 0
   silenced = if options.sensors and do_all_stops_park {
     some(silences.try_all(course, swept.ride_at_start, swept.end))
   } else {
     none
   }
 
-  for line in report.sweep_lines(course, subject, circuit, swept, later, other_stops, silenced) {
+  for line in report.sweep_lines(course, subject, circuit, swept, later, other, silenced) {
     Console.print(line)
   }
 
-  has_failed_silence = silenced is some(found) and not silences.all_park(found)
+  has_failed_silence = silenced is some(found) and not silences.every_silence_parks(found)
   if do_all_stops_park and not has_failed_silence { exit_safe } else { exit_unsafe }
 }
 

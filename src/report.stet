@@ -6,7 +6,7 @@ import ./endurance { Endurance, extra_circuits }
 import ./findings { Window }
 import ./layout { Name, Seconds }
 import ./narration
-import ./others { FailingStop, Others }
+import ./other_stops { FailingStop, OtherStops }
 import ./silences { Silenced }
 import ./sweep { Breakdown, Sweep }
 import ./tally { Range, Way }
@@ -29,7 +29,7 @@ pub fn sweep_lines(
   circuit: Int,
   sweep: Sweep,
   later: Endurance?,
-  others: Others?,
+  others: OtherStops?,
   silenced: List<Silenced>?,
 ) -> List<Text> {
   proved require (later is not none) == sweep.findings.is_safe()
@@ -46,7 +46,7 @@ pub fn sweep_lines(
   var lines = track_lines(course, subject) + [
     "Circuit:     number {circuit} takes {seconds(ticks)}, from tick {sweep.start} to {sweep.end}",
     "Throughput:  {throughput(course, circuits: 1, ticks)} trains an hour",
-    "Stops:       {ticks} tried, {findings.parked} safely parked, {findings.failed} failed",
+    "Stops:       {counts(findings.parked, findings.failed)}",
   ]
   if findings.slowest is some(stop) {
     lines.push("Slowest:     {seconds(stop.ticks_to_park)} to park, from tick {stop.pressed_at}")
@@ -84,15 +84,14 @@ fn lasted_lines(
   circuit: Int,
   from: Tick,
   until: Tick,
-  others: Others,
+  others: OtherStops,
 ) -> List<Text> {
   (first, last) = (circuit + 1, circuit + extra_circuits)
   average = throughput(course, extra_circuits, until - from)
-  (parked, failed) = (others.parked, others.failed)
   [
     "Running on:  no failure in circuits {first} to {last}, to tick {until}",
     "Average:     {average} trains an hour in those circuits",
-    "Other stops: {parked + failed} tried, {parked} safely parked, {failed} failed",
+    "Other stops: {counts(others.parked, others.failed)}",
   ]
 }
 
@@ -113,15 +112,13 @@ fn silence_lines(course: Course, subject: Subject, silenced: List<Silenced>?) ->
   ]
 
   (parked, failed) = (found.sum(one => one.tally.parked), found.sum(one => one.tally.failed))
-  var lines: List<Text> = [
-    "Silences:    {parked + failed} tried, {parked} safely parked, {failed} failed",
-  ]
+  var lines: List<Text> = ["Silences:    {counts(parked, failed)}"]
   for Silenced { sensor, tally } in found {
     for way in tally.ways { lines += way_lines(course, subject, sensor.name, way) }
   }
 
   lines
-    + if silences.all_park(found) {
+    + if silences.every_silence_parks(found) {
       ["", "SAFE: a stop or a silent sensor at any tick of the circuit leaves every train parked."]
     } else {
       ["", "UNSAFE: a silent sensor can make the ride fail."]
@@ -162,6 +159,10 @@ fn incomplete_lines(
     "",
     "UNSAFE: the ride fails in normal running.",
   ]
+}
+
+fn counts(parked: Int, failed: Int) -> Text {
+  "{parked + failed} tried, {parked} safely parked, {failed} failed"
 }
 
 fn throughput(course: Course, circuits: Int, ticks: Int) -> PerHour {

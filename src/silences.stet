@@ -14,7 +14,9 @@ import ./units { Tick }
 
 pub data Silenced { sensor: Sensor, tally: Tally }
 
-pub fn all_park(found: [Silenced]) -> Bool { found.all(silenced => silenced.tally.failed == 0) }
+pub fn every_silence_parks(found: [Silenced]) -> Bool {
+  found.all(silenced => silenced.tally.failed == 0)
+}
 
 // Tries tick 0, and each tick from the ride's up to `end`. The ride has to get that far with every
 // sensor working.
@@ -73,7 +75,7 @@ fn mark_out(course: Course, ride: Ride, end: Tick) -> List<Ride> {
 // does.
 data Trial { last: Tick, ending: Ending }
 
-spec fn do_all_park(trials: [Trial]) -> Bool {
+spec fn every_trial_parks(trials: [Trial]) -> Bool {
   every trial in trials { trial.ending.failure is none }
 }
 
@@ -100,7 +102,8 @@ fn try_piece(course: Course, sensors: [Sensor], ride: Ride, end: Tick) -> List<L
 
 fn add_trial(edit trials: List<Trial>, trial: Trial) {
   // Joining two trials hides no failure.
-  claim do_all_park(trials) == (do_all_park(old trials) and trial.ending.failure is none)
+  claim every_trial_parks(trials)
+    == (every_trial_parks(old trials) and trial.ending.failure is none)
 
   if trials.last() is some(open) and tally.ends_alike(open.ending, trial.ending) {
     trials[trials.size - 1].last = trial.last
@@ -152,7 +155,7 @@ fn tally_up(course: Course, silent: Sensors, start: Tick, trials: [Trial], at_en
 
   // It finds no failure only if there's none in any trial, at start-up or in the rest.
   claim if result.failed == 0 {
-    do_all_park(trials) and every play_out returned ended { ended.failure is none }
+    every_trial_parks(trials) and every play_out returned ended { ended.failure is none }
   }
 
   var tally = Tally.new(), first = start, trail = Trail.new(course)

@@ -11,7 +11,7 @@ import ./spans {
 import ./terrain { Outcome }
 import ./units { Tick }
 
-part verdicts, proofs/survey
+part outcomes, proofs/survey
 
 pub type Survey {
   pub readonly route: Route,

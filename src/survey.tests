@@ -37,7 +37,7 @@ test "the first failure wins, and the slowest stop is one at which no train fail
   if legs.any(one => one[0].leg.ticks < end or one[0].leg.motion is :failed(_)) { return }
   forecaster = Forecaster.new(course, body)
   surveys = List.filled_by(3, i => Survey.new(Route { forecaster, legs: legs[i], end }, 0))
-  failing = Verdicts.new(surveys, 0, end).failing
+  failing = RideOutcomes.new(surveys, 0, end).failing
 
   var slowest: SafeStop? = none
   for tick in 0..Int(end) {

@@ -8,7 +8,8 @@ import ./ride { Ending, Failure, Ride, Sensors, Simulation }
 import ./route { Route, TimedLeg }
 import ./supply { Supply }
 import ./survey {
-  FailingRange, Survey, Verdicts, all_park, are_true, fails_first, is_failing, parked_count,
+  FailingRange, Survey, RideOutcomes, every_train_parks, are_true, fails_first, is_failing,
+  parked_count,
 }
 import ./timetable { Timetable }
 import ./units { Tick }
@@ -55,20 +56,20 @@ pub fn record(course: Course, from: Ride, circuit: Int) -> Recording {
 
 // Finding the slowest stop can take far longer than all the rest.
 pub fn Recording.sweep(self, course: Course, wants_slowest: Bool) -> Sweep {
-  // The findings are the tally of all the trains' surveys, over the whole circuit.
-  claim before tally(surveys, _, _, _) {
+  // The findings come from all the trains' surveys, over the whole circuit.
+  claim before findings_of(surveys, _, _, _) {
     last survey_trains returned found and identical(found, surveys)
   }
 
-  claim any tally(_, from, to, _) returned tallied {
-    (from, to) == (result.start, result.end) and identical(tallied, result.findings)
+  claim any findings_of(_, from, to, _) returned counted {
+    (from, to) == (result.start, result.end) and identical(counted, result.findings)
   }
 
   claim (result.start, result.end) == (@ride_at_start.tick, @ride.tick) and result.ride == @ride
   claim result.findings.parked + result.findings.failed == result.end - result.start
 
   (start, end) = (@ride_at_start.tick, @ride.tick)
-  findings = tally(survey_trains(course, @legs, start, end), start, end, wants_slowest)
+  findings = findings_of(survey_trains(course, @legs, start, end), start, end, wants_slowest)
   Sweep { start, end, findings, ride_at_start: @ride_at_start, ride: @ride }
 }
 
@@ -87,16 +88,19 @@ fn survey_trains(course: Course, legs: [List<TimedLeg>], start: Tick, end: Tick)
   )
 }
 
-fn tally(surveys: [Survey], start: Tick, end: Tick, wants_slowest: Bool) -> Findings {
-  claim result.is_safe() == every tick in start..end { all_park(surveys, tick) }
+fn findings_of(surveys: [Survey], start: Tick, end: Tick, wants_slowest: Bool) -> Findings {
+  claim result.is_safe() == every tick in start..end { every_train_parks(surveys, tick) }
   claim result.parked == parked_count(surveys, start, end)
   claim result.parked + result.failed == end - start
 
   // Each stop that fails is in a window, and each stop in a window fails as it says.
-  claim every tick in start..end { all_park(surveys, tick) or result.has_window_at(tick) }
+  claim every tick in start..end {
+    every_train_parks(surveys, tick) or result.has_window_at(tick)
+  }
+
   claim every window in result.windows { is_borne_out(window, surveys) }
 
-  Verdicts { parked, failing } = Verdicts.new(surveys, start, end)
+  RideOutcomes { parked, failing } = RideOutcomes.new(surveys, start, end)
   windows = parallel.map(failing, range => window_of(range, surveys[range.train].route))
   var findings = Findings.new()
   for i, window in windows {

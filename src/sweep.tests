@@ -43,7 +43,7 @@ fn run_stop(course: Course, ride: Ride) -> Ending {
   }
 }
 
-// Runs a stop at every tick from start-up, and tallies those of each circuit from 0 to `last`. It's
+// Runs a stop at every tick from start-up, and counts those of each circuit from 0 to `last`. It's
 // none if the ride doesn't get that far.
 pub fn plain_circuits(course: Course, last: Int) -> List<Findings>? {
   var ride = Ride.new(course), circuits = List.filled(last + 1, Findings.new())

@@ -2,7 +2,7 @@
 part of survey
 
 // A tick that some train has no span for doesn't count.
-pub spec fn all_park(surveys: [Survey], tick: Int) -> Bool {
+pub spec fn every_train_parks(surveys: [Survey], tick: Int) -> Bool {
   every survey in surveys { survey.outcome_at(tick) == some(:parked) }
 }
 
@@ -38,13 +38,16 @@ pub spec fn fails_first(surveys: [Survey], train: Int, tick: Int) -> Bool {
   }
 }
 
-pub data Verdicts { parked: Size, failing: List<FailingRange> }
+pub data RideOutcomes { parked: Size, failing: List<FailingRange> }
 
-pub fn Verdicts.new(surveys: [Survey], start: Tick, end: Tick) -> Verdicts {
+pub fn RideOutcomes.new(surveys: [Survey], start: Tick, end: Tick) -> RideOutcomes {
   require start <= end
 
   // A stop fails exactly when some train does, and it's blamed on the first to fail.
-  claim every tick in start..end { all_park(surveys, tick) or is_failing(result.failing, tick) }
+  claim every tick in start..end {
+    every_train_parks(surveys, tick) or is_failing(result.failing, tick)
+  }
+
   claim every range in result.failing {
     start <= range.first and range.end <= end and range.is_borne_out(surveys)
   }
@@ -58,8 +61,11 @@ pub fn Verdicts.new(surveys: [Survey], start: Tick, end: Tick) -> Verdicts {
   while now < end {
     invariant start <= now <= end and are_true_to(cursors, surveys)
 
-    // No tick is passed over without a verdict.
-    invariant every tick in start..now { all_park(surveys, tick) or is_failing(failing, tick) }
+    // No tick is passed over without an outcome.
+    invariant every tick in start..now {
+      every_train_parks(surveys, tick) or is_failing(failing, tick)
+    }
+
     invariant every range in failing {
       start <= range.first and range.end <= now and range.is_borne_out(surveys)
     }
@@ -70,11 +76,11 @@ pub fn Verdicts.new(surveys: [Survey], start: Tick, end: Tick) -> Verdicts {
     next = min(find_spans(surveys, now, edit cursors, edit spans), end)
     match first_to_fail(spans) {
       :nobody => {
-        prove every tick in now..next { all_park(surveys, tick) }
+        prove every tick in now..next { every_train_parks(surveys, tick) }
         parked += next - now
       }
       :train(train) => {
-        prove every tick in now..next { not all_park(surveys, tick) }
+        prove every tick in now..next { not every_train_parks(surveys, tick) }
         prove every tick in now..next {
           if are_true(surveys) { fails_first(surveys, train, tick) }
         } by {
@@ -92,11 +98,11 @@ pub fn Verdicts.new(surveys: [Survey], start: Tick, end: Tick) -> Verdicts {
     now = next
   }
 
-  Verdicts { parked, failing }
+  RideOutcomes { parked, failing }
 }
 
 pub spec fn parked_count(surveys: [Survey], start: Int, end: Int) -> Int {
-  range_list(start, end).count(tick => all_park(surveys, tick))
+  range_list(start, end).count(tick => every_train_parks(surveys, tick))
 }
 
 pub spec fn is_failing(ranges: [FailingRange], tick: Int) -> Bool {

@@ -12,7 +12,7 @@ import ./units { Tick }
 // first dispatch.
 pub data FailingStop { circuit: Int, window: Window }
 
-pub type Others {
+pub type OtherStops {
   pub readonly parked: Size = 0,
   pub readonly failed: Size = 0,
   pub readonly earliest: FailingStop? = none,
@@ -20,7 +20,7 @@ pub type Others {
   claim (@earliest is none) == (@failed == 0)
 
 // The ride has to get to `until` with no stop pressed, and a circuit has to end there.
-pub fn try_all(course: Course, checked: Sweep, until: Tick) -> Others {
+pub fn try_all(course: Course, checked: Sweep, until: Tick) -> OtherStops {
   // Each tick before or after the checked circuit is counted once.
   claim result.parked + result.failed == checked.start + until - checked.ride.tick
 
@@ -29,10 +29,10 @@ pub fn try_all(course: Course, checked: Sweep, until: Tick) -> Others {
     result.failed > 0 or checked.start <= tick < checked.ride.tick or is_swept_safe(tick)
   }
 
-  var others = Others {}
-  others.try_between(course, Ride.new(course), checked.start)
-  others.try_between(course, checked.ride, until)
-  others
+  var stops = OtherStops {}
+  stops.try_between(course, Ride.new(course), checked.start)
+  stops.try_between(course, checked.ride, until)
+  stops
 }
 
 spec fn is_swept_safe(tick: Int) -> Bool {
@@ -41,7 +41,7 @@ spec fn is_swept_safe(tick: Int) -> Bool {
   }
 }
 
-fn Others.try_between(edit self, course: Course, from: Ride, end: Tick) {
+fn OtherStops.try_between(edit self, course: Course, from: Ride, end: Tick) {
   claim @parked + @failed == old @parked + old @failed + end - from.tick
   claim @failed >= old @failed
   claim every tick in from.tick..end { @failed > 0 or is_swept_safe(tick) }
@@ -80,7 +80,7 @@ fn sweep_some(course: Course, from: Ride, end: Tick) -> List<Sweep> {
 }
 
 // Circuits have to be added in order.
-fn Others.add(edit self, circuit: Int, findings: Findings) {
+fn OtherStops.add(edit self, circuit: Int, findings: Findings) {
   claim (@parked, @failed) == (old @parked + findings.parked, old @failed + findings.failed)
 
   // A later failure never takes the place of an earlier one.

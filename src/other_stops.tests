@@ -15,7 +15,7 @@ test "the counts and the earliest failure are those of running each stop" {
       .first_where(circuit => not circuits[circuit].is_safe())
       .map(circuit => FailingStop { circuit, window: circuits[circuit].windows[0] })
 
-    expect try_all(course, sweep.sweep(course, checked), until: next.tick) == Others {
+    expect try_all(course, sweep.sweep(course, checked), until: next.tick) == OtherStops {
       parked: rest.sum(circuit => circuits[circuit].parked),
       failed: rest.sum(circuit => circuits[circuit].failed),
       earliest,
