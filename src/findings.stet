@@ -1,9 +1,10 @@
 // How a circuit's emergency stops ended.
 import ./ride { Failure }
+import ./tick_range { TickRange }
 import ./units { Tick }
 
-// Stops at each tick from `first` to `last` fail in the same way. The details are the first one's.
-pub data Window { first: Tick, last: Tick, failed_at: Tick, failure: Failure } where first <= last
+// The stops at these ticks all fail in the same way. The details are the first one's.
+pub data FailingStops { ticks: TickRange, failed_at: Tick, failure: Failure }
 
 pub data SafeStop { pressed_at: Tick, ticks_to_park: Int }
 
@@ -16,36 +17,36 @@ pub type Findings {
   pub readonly parked: Size = 0,
   pub readonly failed: Size = 0,
   pub readonly slowest: SafeStop? = none,
-  pub readonly windows: List<Window> = [],
+  pub readonly failing: List<FailingStops> = [],
 }
-  // The windows account for every stop that failed.
-  claim @failed == @windows.sum(window => window.last - window.first + 1)
+  // Every stop that failed is listed.
+  claim @failed == @failing.sum(stops => stops.ticks.count())
 
 pub fn Findings.new() -> Findings { Findings {} }
 
 pub fn Findings.is_safe(self) -> Bool { @failed == 0 }
 
-pub spec fn Findings.has_window_at(self, tick: Int) -> Bool {
-  any window in @windows { window.first <= tick <= window.last }
+pub spec fn Findings.lists(self, tick: Int) -> Bool {
+  any stops in @failing { stops.ticks.has(tick) }
 }
 
-// Windows should be added in order of their ticks.
-pub fn Findings.add_failed(edit self, window: Window) {
-  claim not @is_safe() and @failed == old @failed + window.last - window.first + 1
-  claim @windows.last() is some(added)
-    and added.last == window.last
-    and is_alike(added.failure, window.failure)
+// They should be added in order of their ticks.
+pub fn Findings.add_failed(edit self, stops: FailingStops) {
+  claim not @is_safe() and @failed == old @failed + stops.ticks.count()
+  claim @failing.last() is some(added)
+    and added.ticks.end == stops.ticks.end
+    and is_alike(added.failure, stops.failure)
   claim every tick: Int {
-    @has_window_at(tick) == ((old self).has_window_at(tick) or window.first <= tick <= window.last)
+    @lists(tick) == ((old self).lists(tick) or stops.ticks.has(tick))
   }
 
-  @failed += window.last - window.first + 1
-  if @windows.last() is some(open)
-      and open.last + 1 == window.first
-      and is_alike(open.failure, window.failure) {
-    @windows[@windows.size - 1].last = window.last
+  @failed += stops.ticks.count()
+  if @failing.last() is some(open)
+      and open.ticks.end == stops.ticks.first
+      and is_alike(open.failure, stops.failure) {
+    @failing[@failing.size - 1].ticks.end = stops.ticks.end
   } else {
-    @windows.push(window)
+    @failing.push(stops)
   }
 }
 

@@ -6,9 +6,8 @@ const rollback = Failure { mishap: :rollback, train: 0, state: Train {} }
 // The plain way to keep findings, a stop at a time.
 pub fn record_stop(edit findings: Findings, pressed_at: Tick, ending: Ending) {
   match ending.failure {
-    some(failure) => findings.add_failed(Window {
-      first: pressed_at,
-      last: pressed_at,
+    some(failure) => findings.add_failed(FailingStops {
+      ticks: TickRange.only(pressed_at),
       failed_at: ending.tick,
       failure,
     })
@@ -29,17 +28,19 @@ fn findings_of(failures: [Failure?], from: Tick = 0) -> Findings {
   findings
 }
 
-fn Findings.ranges(self) -> List<(Int, Int)> { @windows.map(window => (window.first, window.last)) }
+fn Findings.ranges(self) -> List<(Int, Int)> {
+  @failing.map(stops => (stops.ticks.first, stops.ticks.last()))
+}
 
-test "neighboring stops that fail alike share a window" {
+test "neighboring stops that fail alike share a range" {
   further = Failure { ..rollback, state: Train { nose: 9 } }
   findings = findings_of([none, rollback, further, none, rollback])
   expect findings.ranges() == [(1, 2), (4, 4)]
-  expect findings.windows[0].failure == rollback and findings.windows[0].failed_at == 11
+  expect findings.failing[0].failure == rollback and findings.failing[0].failed_at == 11
   expect findings.parked == 2 and findings.failed == 3
 }
 
-test "another mishap, train or section starts a new window" {
+test "another mishap, train or section starts a new range" {
   other = each(
     Failure { ..rollback, mishap: :stall },
     Failure { ..rollback, train: 1 },
@@ -58,7 +59,7 @@ test "findings in two parts are the same as in one" (first: List<Bool>, second: 
     (first + second).map(has_failed => if has_failed { some(rollback) } else { none })
   var joined = findings_of(failures[..first.size])
   later = findings_of(failures[first.size..], from: first.size)
-  for window in later.windows { joined.add_failed(window) }
+  for stops in later.failing { joined.add_failed(stops) }
   joined.add_parked(later.parked)
   if later.slowest is some(stop) { joined.note_time(stop) }
   expect joined == findings_of(failures)

@@ -3,19 +3,19 @@
 // another.
 import parallel
 import ./course { Course }
-import ./findings { Findings, Window }
+import ./findings { FailingStops, Findings }
 import ./ride { Ride }
 import ./sweep { Recording, Sweep }
 import ./units { Tick }
 
-// The stop at the window's first tick, and the circuit that it's pressed in. That's 0 before the
+// The first range of stops that fails, and the circuit that they're pressed in. That's 0 before the
 // first dispatch.
-pub data FailingStop { circuit: Int, window: Window }
+pub data EarliestFailure { circuit: Int, stops: FailingStops }
 
 pub type OtherStops {
   pub readonly parked: Size = 0,
   pub readonly failed: Size = 0,
-  pub readonly earliest: FailingStop? = none,
+  pub readonly earliest: EarliestFailure? = none,
 }
   claim (@earliest is none) == (@failed == 0)
 
@@ -84,12 +84,12 @@ fn OtherStops.add(edit self, circuit: Int, findings: Findings) {
   claim (@parked, @failed) == (old @parked + findings.parked, old @failed + findings.failed)
 
   // A later failure never takes the place of an earlier one.
-  claim @earliest
-    == (old @earliest else findings.windows.first().map(window => FailingStop { circuit, window }))
+  claim @earliest == (old @earliest
+    else findings.failing.first().map(stops => EarliestFailure { circuit, stops }))
 
   @parked += findings.parked
   @failed += findings.failed
-  if @earliest is none and findings.windows.first() is some(window) {
-    @earliest = FailingStop { circuit, window }
+  if @earliest is none and findings.failing.first() is some(stops) {
+    @earliest = EarliestFailure { circuit, stops }
   }
 }

@@ -13,7 +13,7 @@ test "the counts and the earliest failure are those of running each stop" {
     rest = [0, 1, 2, 3].filter(circuit => circuit != checked)
     earliest = rest
       .first_where(circuit => not circuits[circuit].is_safe())
-      .map(circuit => FailingStop { circuit, window: circuits[circuit].windows[0] })
+      .map(circuit => EarliestFailure { circuit, stops: circuits[circuit].failing[0] })
 
     expect try_all(course, sweep.sweep(course, checked), until: next.tick) == OtherStops {
       parked: rest.sum(circuit => circuits[circuit].parked),

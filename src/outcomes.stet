@@ -6,16 +6,16 @@ pub spec fn every_train_parks(surveys: [Survey], tick: Int) -> Bool {
   every survey in surveys { survey.outcome_at(tick) == some(:parked) }
 }
 
-// The stops from `first` up to `end` all fail in the way that `span` does, which has the first of
-// them.
-pub data FailingRange { first: Tick, end: Tick, train: Size, span: Span } where first < end
+// This train is the first to fail after a stop at any of these ticks. It always does so in the way
+// that `span` does, which has the first of them.
+pub data Blame { ticks: TickRange, train: Size, span: Span }
 
-pub spec fn FailingRange.is_borne_out(self, surveys: [Survey]) -> Bool {
+pub spec fn Blame.is_borne_out(self, surveys: [Survey]) -> Bool {
   @train < surveys.size
     and @span.forecast.outcome != :parked
-    and @span.branches.has(@first)
+    and @span.branches.has(@ticks.first)
     and surveys[@train].bears_out(@span)
-    and every tick in @first..@end {
+    and every tick in @ticks.first..@ticks.end {
       surveys[@train].outcome_at(tick) == some(@span.forecast.outcome)
         and if are_true(surveys) { fails_first(surveys, @train, tick) }
     }
@@ -38,40 +38,40 @@ pub spec fn fails_first(surveys: [Survey], train: Int, tick: Int) -> Bool {
   }
 }
 
-pub data RideOutcomes { parked: Size, failing: List<FailingRange> }
+pub data RideOutcomes { parked: Size, blames: List<Blame> }
 
 pub fn RideOutcomes.new(surveys: [Survey], start: Tick, end: Tick) -> RideOutcomes {
   require start <= end
 
   // A stop fails exactly when some train does, and it's blamed on the first to fail.
   claim every tick in start..end {
-    every_train_parks(surveys, tick) or is_failing(result.failing, tick)
+    every_train_parks(surveys, tick) or is_failing(result.blames, tick)
   }
 
-  claim every range in result.failing {
-    start <= range.first and range.end <= end and range.is_borne_out(surveys)
+  claim every blame in result.blames {
+    start <= blame.ticks.first and blame.ticks.end <= end and blame.is_borne_out(surveys)
   }
 
   // Each stop is counted once, and as parked only if every train is.
   claim result.parked == parked_count(surveys, start, end)
-  claim result.parked + result.failing.sum(range => range.end - range.first) == end - start
+  claim result.parked + result.blames.sum(blame => blame.ticks.count()) == end - start
 
   var cursors = List.filled(surveys.size, Cursor {}), spans = List<Span>()
-  var parked: Size = 0, failing = List<FailingRange>(), now: Tick = start
+  var parked: Size = 0, blames = List<Blame>(), now: Tick = start
   while now < end {
     invariant start <= now <= end and are_true_to(cursors, surveys)
 
     // No tick is passed over without an outcome.
     invariant every tick in start..now {
-      every_train_parks(surveys, tick) or is_failing(failing, tick)
+      every_train_parks(surveys, tick) or is_failing(blames, tick)
     }
 
-    invariant every range in failing {
-      start <= range.first and range.end <= now and range.is_borne_out(surveys)
+    invariant every blame in blames {
+      start <= blame.ticks.first and blame.ticks.end <= now and blame.is_borne_out(surveys)
     }
 
     invariant parked == parked_count(surveys, start, now)
-    invariant parked + failing.sum(range => range.end - range.first) == now - start
+    invariant parked + blames.sum(blame => blame.ticks.count()) == now - start
 
     next = min(find_spans(surveys, now, edit cursors, edit spans), end)
     match first_to_fail(spans) {
@@ -87,7 +87,11 @@ pub fn RideOutcomes.new(surveys: [Survey], start: Tick, end: Tick) -> RideOutcom
           leader_fails_first(surveys, spans, train, tick)
         }
 
-        add_range(edit failing, FailingRange { first: now, end: next, train, span: spans[train] })
+        add_blame(edit blames, Blame {
+          ticks: TickRange { first: now, end: next },
+          train,
+          span: spans[train],
+        })
       }
       :unclear(train) => {
         cursors[train].refine(surveys[train], spans[train])
@@ -98,28 +102,28 @@ pub fn RideOutcomes.new(surveys: [Survey], start: Tick, end: Tick) -> RideOutcom
     now = next
   }
 
-  RideOutcomes { parked, failing }
+  RideOutcomes { parked, blames }
 }
 
 pub spec fn parked_count(surveys: [Survey], start: Int, end: Int) -> Int {
   range_list(start, end).count(tick => every_train_parks(surveys, tick))
 }
 
-pub spec fn is_failing(ranges: [FailingRange], tick: Int) -> Bool {
-  any range in ranges { range.first <= tick < range.end }
+pub spec fn is_failing(blames: [Blame], tick: Int) -> Bool {
+  any blame in blames { blame.ticks.has(tick) }
 }
 
-fn add_range(edit ranges: List<FailingRange>, range: FailingRange) {
+fn add_blame(edit blames: List<Blame>, blame: Blame) {
   claim every tick: Int {
-    is_failing(ranges, tick) == (is_failing(old ranges, tick) or range.first <= tick < range.end)
+    is_failing(blames, tick) == (is_failing(old blames, tick) or blame.ticks.has(tick))
   }
 
-  if ranges.last() is some(open)
-      and (open.end, open.train) == (range.first, range.train)
-      and open.span.forecast.outcome == range.span.forecast.outcome {
-    ranges[ranges.size - 1].end = range.end
+  if blames.last() is some(open)
+      and (open.ticks.end, open.train) == (blame.ticks.first, blame.train)
+      and open.span.forecast.outcome == blame.span.forecast.outcome {
+    blames[blames.size - 1].ticks.end = blame.ticks.end
   } else {
-    ranges.push(range)
+    blames.push(blame)
   }
 }
 

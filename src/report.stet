@@ -3,13 +3,14 @@ import shlex
 import system
 import ./course { Course }
 import ./endurance { Endurance, extra_circuits }
-import ./findings { Window }
+import ./findings { FailingStops }
 import ./layout { Name, Seconds }
 import ./narration
-import ./other_stops { FailingStop, OtherStops }
+import ./other_stops { EarliestFailure, OtherStops }
 import ./silences { Silenced }
 import ./sweep { Breakdown, Sweep }
-import ./tally { Range, Way }
+import ./tally { Way }
+import ./tick_range { TickRange }
 import ./units { Tick }
 
 // What was checked: the layout's file, and the trains that were left off it, in its order.
@@ -52,7 +53,7 @@ pub fn sweep_lines(
     lines.push("Slowest:     {seconds(stop.ticks_to_park)} to park, from tick {stop.pressed_at}")
   }
 
-  for window in findings.windows { lines += window_lines(course, subject, window) }
+  for stops in findings.failing { lines += range_lines(course, subject, stops) }
   lines + match later {
     none => ["", some_stops_fail]
     some(:lasted(until)) => {
@@ -95,9 +96,10 @@ fn lasted_lines(
   ]
 }
 
-fn earliest_lines(course: Course, subject: Subject, stop: FailingStop) -> List<Text> {
-  when = if stop.circuit == 0 { "before circuit 1" } else { "in circuit {stop.circuit}" }
-  stop_lines(course, subject, "The earliest stop that fails is {when}.", stop.window)
+fn earliest_lines(course: Course, subject: Subject, earliest: EarliestFailure) -> List<Text> {
+  EarliestFailure { circuit, stops } = earliest
+  when = if circuit == 0 { "before circuit 1" } else { "in circuit {circuit}" }
+  stop_lines(course, subject, "The earliest stop that fails is {when}.", stops)
     + ["", some_stops_fail]
 }
 
@@ -140,8 +142,8 @@ fn way_lines(course: Course, subject: Subject, sensor: Str, way: Way) -> List<Te
   ]
 }
 
-fn range_text(range: Range) -> Text {
-  if range.first == range.last { "{range.first}" } else { "{range.first} to {range.last}" }
+fn range_text(range: TickRange) -> Text {
+  if range.count() == 1 { "{range.first}" } else { "{range.first} to {range.last()}" }
 }
 
 fn incomplete_lines(
@@ -177,18 +179,19 @@ fn track_lines(course: Course, subject: Subject) -> List<Text> {
   [track, "Without:     {subject.left_off.join(", ")}"]
 }
 
-fn window_lines(course: Course, subject: Subject, window: Window) -> List<Text> {
-  heading = "A stop at any tick from {window.first} to {window.last} fails like this one."
-  stop_lines(course, subject, heading, window)
+fn range_lines(course: Course, subject: Subject, stops: FailingStops) -> List<Text> {
+  heading =
+    "A stop at any tick from {stops.ticks.first} to {stops.ticks.last()} fails like this one."
+  stop_lines(course, subject, heading, stops)
 }
 
-// A paragraph with the run for the window's first stop.
-fn stop_lines(course: Course, subject: Subject, heading: Str, window: Window) -> List<Text> {
+// A paragraph with the run for the first of the stops.
+fn stop_lines(course: Course, subject: Subject, heading: Str, stops: FailingStops) -> List<Text> {
   [
     "",
     heading,
-    "  {run_command(subject)} --stop-at {window.first}",
-    "  {narration.describe(course, window.failure, window.failed_at)}",
+    "  {run_command(subject)} --stop-at {stops.ticks.first}",
+    "  {narration.describe(course, stops.failure, stops.failed_at)}",
   ]
 }
 

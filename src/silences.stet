@@ -8,7 +8,8 @@ import ./course { Course }
 import ./legs { Leg }
 import ./replay { Sensor }
 import ./ride { Ending, Ride, Sensors, Simulation }
-import ./tally { Range, Tally }
+import ./tally { Tally }
+import ./tick_range { TickRange }
 import ./trail { Trail }
 import ./units { Tick }
 
@@ -159,15 +160,15 @@ fn tally_up(course: Course, silent: Sensors, start: Tick, trials: [Trial], at_en
   }
 
   var tally = Tally.new(), first = start, trail = Trail.new(course)
-  tally.add(Range { first: 0, last: 0 }, play_out(course, Ride.new(course), silent, edit trail))
+  tally.add(TickRange.only(0), play_out(course, Ride.new(course), silent, edit trail))
   for trial in trials {
-    tally.add(Range { first, last: trial.last }, trial.ending)
+    tally.add(TickRange { first, end: trial.last + 1 }, trial.ending)
     first = trial.last + 1
   }
 
   // The rest make no difference until after the circuit.
   if first < at_end.tick {
-    tally.add(Range { first, last: at_end.tick - 1 }, play_out(course, at_end, silent, edit trail))
+    tally.add(TickRange { first, end: at_end.tick }, play_out(course, at_end, silent, edit trail))
   }
 
   tally

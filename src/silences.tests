@@ -20,7 +20,7 @@ fn run_silence(course: Course, sensor: Sensor, from: Tick) -> Ending {
 }
 
 fn expect_listed(tally: Tally, tick: Tick, ending: Ending) {
-  ways = tally.ways.filter(way => way.ticks.any(range => range.first <= tick <= range.last))
+  ways = tally.ways.filter(way => way.ticks.any(range => range.has(tick)))
   failure = ending.failure else {
     expect ways.is_empty()
     return
@@ -81,10 +81,7 @@ test "the silences around an event end as single steps do" (seed: u64) {
   for Silenced { sensor, tally } in try_all(course, tried[0], tried[0].tick + tried.size) {
     var plain = Tally.new()
     for ride in [Ride.new(course)] + tried {
-      plain.add(
-        Range { first: ride.tick, last: ride.tick },
-        plain_silence(course, ride, sensor.bit),
-      )
+      plain.add(TickRange.only(ride.tick), plain_silence(course, ride, sensor.bit))
     }
 
     expect tally == plain
@@ -109,7 +106,7 @@ fn compared_with_runs(course: Course, circuit: Int) -> List<Text> {
     expect tally.parked + tally.failed == rides.size + 1
     edges = tally.ways
       .flat_map(way => way.ticks)
-      .flat_map(range => [range.first - 1, range.first, range.last, range.last + 1])
+      .flat_map(range => [range.first - 1, range.first, range.last(), range.end])
     for tick in edges + [0, end - 1] + List.filled_by(rides.size / 499, i => start + 499 * i) {
       if tick == 0 or start <= tick < end {
         expect_listed(tally, tick, run_silence(course, sensor, tick))

@@ -9,6 +9,7 @@ import ./spans {
   single_forecasts_hold, tilings_are_in_order,
 }
 import ./terrain { Outcome }
+import ./tick_range { TickRange }
 import ./units { Tick }
 
 part outcomes, proofs/survey
@@ -132,7 +133,7 @@ fn Phase.spans(self, route: Route) -> List<Span> {
 }
 
 // The first tick from `tick` on at which a stop doesn't fail.
-pub fn first_safe_tick(failing: [FailingRange], tick: Tick) -> Tick {
+pub fn first_safe_tick(failing: [TickRange], tick: Tick) -> Tick {
   var safe = tick
   for range in failing[failing.partition_point(earlier => earlier.end <= tick)..] {
     if range.first > safe { break }
@@ -146,7 +147,7 @@ pub fn first_safe_tick(failing: [FailingRange], tick: Tick) -> Tick {
 //
 // Thousands of stops on a lift can take nearly the same time, and telling them apart is slow. So
 // this looks only above a bar, which starts high and is lowered until some stop clears it.
-pub fn slowest_stop(surveys: [Survey], failing: [FailingRange], first_safe: Tick) -> SafeStop {
+pub fn slowest_stop(surveys: [Survey], failing: [TickRange], first_safe: Tick) -> SafeStop {
   var bar = surveys.filter_map(survey => survey.likeliest()?.forecast.longest).max() else 0
 
   // Even if every train is still, it takes a tick to find that out.
@@ -165,7 +166,7 @@ fn Survey.likeliest(self) -> Span? {
   @spans.max_by(span => if span.forecast.outcome == :parked { span.forecast.longest } else { 0 })
 }
 
-fn Survey.slowest(self, failing: [FailingRange], bar: Int, to_beat: SafeStop) -> SafeStop {
+fn Survey.slowest(self, failing: [TickRange], bar: Int, to_beat: SafeStop) -> SafeStop {
   // The likeliest span goes first, so that its time rules out most of the others.
   likeliest = @likeliest() else return to_beat
   var slowest = copy to_beat
@@ -180,7 +181,7 @@ fn Survey.slowest(self, failing: [FailingRange], bar: Int, to_beat: SafeStop) ->
 }
 
 // A stop that has been stepped to its end counts even if it turns out to be below the bar.
-fn Survey.search(self, span: Span, failing: [FailingRange], bar: Int, edit slowest: SafeStop) {
+fn Survey.search(self, span: Span, failing: [TickRange], bar: Int, edit slowest: SafeStop) {
   pressed_at = first_safe_tick(failing, span.branches.first)
   at_worst = SafeStop { pressed_at, ticks_to_park: span.longest_from(pressed_at) }
   if pressed_at >= span.branches.end or not at_worst.is_slower_than(slowest) { return }

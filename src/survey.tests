@@ -37,20 +37,20 @@ test "the first failure wins, and the slowest stop is one at which no train fail
   if legs.any(one => one[0].leg.ticks < end or one[0].leg.motion is :failed(_)) { return }
   forecaster = Forecaster.new(course, body)
   surveys = List.filled_by(3, i => Survey.new(Route { forecaster, legs: legs[i], end }, 0))
-  failing = RideOutcomes.new(surveys, 0, end).failing
+  blames = RideOutcomes.new(surveys, 0, end).blames
 
   var slowest: SafeStop? = none
   for tick in 0..Int(end) {
     fates = legs.map(one => plain_fate(course, one[0].leg.after(course, body, tick)))
     culprits = [0, 1, 2].filter(i => fates[i].1 != :parked)
-    range = failing.first_where(found => found.first <= tick < found.end)
+    blame = blames.first_where(found => found.ticks.has(tick))
     if culprits.min_by(i => (fates[i].0, i)) is some(first) {
-      expect range is some(found)
+      expect blame is some(found)
         and (found.train, found.span.forecast.outcome) == (first, fates[first].1)
       continue
     }
 
-    expect range is none
+    expect blame is none
     ticks_to_park = max(fates[0].0, max(fates[1].0, fates[2].0))
     if ticks_to_park > (slowest?.ticks_to_park else 0) {
       slowest = SafeStop { pressed_at: tick, ticks_to_park }
@@ -58,6 +58,7 @@ test "the first failure wins, and the slowest stop is one at which no train fail
   }
 
   if slowest is some(stop) {
+    failing = blames.map(blame => blame.ticks)
     expect slowest_stop(surveys, failing, first_safe_tick(failing, 0)) == stop
   }
 }

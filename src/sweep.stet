@@ -1,16 +1,16 @@
 // Branches an emergency stop from every tick of one circuit.
 import parallel
 import ./course { Course }
-import ./findings { Findings, Window }
+import ./findings { FailingStops, Findings }
 import ./forecast { Forecaster }
 import ./laws { State }
 import ./ride { Ending, Failure, Ride, Sensors, Simulation }
 import ./route { Route, TimedLeg }
 import ./supply { Supply }
 import ./survey {
-  FailingRange, Survey, RideOutcomes, every_train_parks, are_true, fails_first, is_failing,
-  parked_count,
+  Blame, Survey, RideOutcomes, every_train_parks, are_true, fails_first, is_failing, parked_count,
 }
+import ./tick_range { TickRange }
 import ./timetable { Timetable }
 import ./units { Tick }
 
@@ -93,29 +93,27 @@ fn findings_of(surveys: [Survey], start: Tick, end: Tick, wants_slowest: Bool) -
   claim result.parked == parked_count(surveys, start, end)
   claim result.parked + result.failed == end - start
 
-  // Each stop that fails is in a window, and each stop in a window fails as it says.
-  claim every tick in start..end {
-    every_train_parks(surveys, tick) or result.has_window_at(tick)
-  }
+  // Each stop that fails is listed, and each that's listed fails as the list says.
+  claim every tick in start..end { every_train_parks(surveys, tick) or result.lists(tick) }
+  claim every stops in result.failing { is_borne_out(stops, surveys) }
 
-  claim every window in result.windows { is_borne_out(window, surveys) }
-
-  RideOutcomes { parked, failing } = RideOutcomes.new(surveys, start, end)
-  windows = parallel.map(failing, range => window_of(range, surveys[range.train].route))
+  RideOutcomes { parked, blames } = RideOutcomes.new(surveys, start, end)
+  stepped = parallel.map(blames, blame => step_first(blame, surveys[blame.train].route))
   var findings = Findings.new()
-  for i, window in windows {
+  for i, stops in stepped {
     invariant findings.parked == 0
-    invariant findings.failed == failing[..i].sum(range => range.end - range.first)
+    invariant findings.failed == blames[..i].sum(blame => blame.ticks.count())
     invariant every tick in start..end {
-      if is_failing(failing[..i], tick) { findings.has_window_at(tick) }
+      if is_failing(blames[..i], tick) { findings.lists(tick) }
     }
 
-    invariant every added in findings.windows { is_borne_out(added, surveys) }
+    invariant every added in findings.failing { is_borne_out(added, surveys) }
 
-    findings.add_failed(window)
+    findings.add_failed(stops)
   }
 
   findings.add_parked(parked)
+  failing = blames.map(blame => blame.ticks)
   first_safe = survey.first_safe_tick(failing, start)
   if wants_slowest and first_safe < end {
     findings.note_time(survey.slowest_stop(surveys, failing, first_safe))
@@ -124,15 +122,16 @@ fn findings_of(surveys: [Survey], start: Tick, end: Tick, wants_slowest: Bool) -
   findings
 }
 
-spec fn is_borne_out(window: Window, surveys: [Survey]) -> Bool {
-  Failure { mishap, train, state } = window.failure
+spec fn is_borne_out(stops: FailingStops, surveys: [Survey]) -> Bool {
+  Failure { mishap, train, state } = stops.failure
+  TickRange { first, end } = stops.ticks
   culprit = surveys.get(train) else return false
   printed = State.of(state, :failed(mishap))
-  (rules, start) = (culprit.route.after_stop(), culprit.route.state_at(window.first))
-  ticks = window.failed_at - window.first
+  (rules, start) = (culprit.route.after_stop(), culprit.route.state_at(first))
+  ticks = stops.failed_at - first
   is_exact = rules.keeps_moving(start, ticks) and rules.after(start, ticks) == printed
 
-  (is_exact or not are_true(surveys)) and every tick in window.first..=window.last {
+  (is_exact or not are_true(surveys)) and every tick in first..end {
     culprit.outcome_at(tick) == some(:failed(mishap, state.section))
       and (fails_first(surveys, train, tick) or not are_true(surveys))
   }
@@ -164,18 +163,17 @@ fn Recorder.leap(edit self, course: Course, circuit: Int, edit supply: Supply) -
   @ending is none and reached <= circuit
 }
 
-// The details come from stepping the range's first stop, which also tests its forecast.
-fn window_of(range: FailingRange, route: Route) -> Window {
-  claim (result.first, result.last + 1, result.failure.train)
-    == (range.first, range.end, range.train)
-  claim range.span.forecast.outcome == :failed(result.failure.mishap, result.failure.state.section)
+// The details come from stepping the first of the stops, which also tests its forecast.
+fn step_first(blame: Blame, route: Route) -> FailingStops {
+  claim (result.ticks, result.failure.train) == (blame.ticks, blame.train)
+  claim blame.span.forecast.outcome == :failed(result.failure.mishap, result.failure.state.section)
 
-  fate = range.span.branches.fate(route, range.first)
+  fate = blame.span.branches.fate(route, blame.ticks.first)
   :failed(mishap) = fate.motion else panic("a stop that's forecast to fail does")
-  if range.span.forecast.outcome != :failed(mishap, fate.end.section) {
+  if blame.span.forecast.outcome != :failed(mishap, fate.end.section) {
     panic("a stop fails in the way that was forecast")
   }
 
-  failure = Failure { mishap, train: range.train, state: fate.end }
-  Window { first: range.first, last: range.end - 1, failed_at: range.first + fate.ticks, failure }
+  failure = Failure { mishap, train: blame.train, state: fate.end }
+  FailingStops { ticks: blame.ticks, failed_at: blame.ticks.first + fate.ticks, failure }
 }

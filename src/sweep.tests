@@ -110,7 +110,7 @@ test "some of those rides are safe, and in others several trains fail" {
     List.filled_by(roomy_seeds, seed => sweep(Course.new(roomy_layout(u64(seed))), 3).findings)
   expect found.count(findings => findings.is_safe()) >= 2
   expect found.count(
-    findings => Set.of(findings.windows.map(window => window.failure.train)).size > 1
+    findings => Set.of(findings.failing.map(stops => stops.failure.train)).size > 1
   ) >= 2
 }
 
@@ -127,7 +127,7 @@ fn expect_plain_at_samples(course: Course, circuit: Int, seed: u64) {
 
   slowest = swept.findings.slowest
   var rng = random.new(seed), ride = Ride.new(course)
-  marks = swept.findings.windows.flat_map(window => [window.first, window.last])
+  marks = swept.findings.failing.flat_map(stops => [stops.ticks.first, stops.ticks.last()])
     + [slowest?.pressed_at else 0]
   while ride.tick < swept.end {
     tick = ride.tick
@@ -135,12 +135,12 @@ fn expect_plain_at_samples(course: Course, circuit: Int, seed: u64) {
     expect tick != swept.start or ride == swept.ride_at_start
     if tick >= swept.start and (rng.below(200) == 0 or marks.any(mark => (mark - tick).abs() < 3)) {
       ending = plain_stop(course, ride)
-      match swept.findings.windows.first_where(window => window.first <= tick <= window.last) {
-        some(Window { first, failed_at, failure, .. }) => {
+      match swept.findings.failing.first_where(stops => stops.ticks.has(tick)) {
+        some(FailingStops { ticks, failed_at, failure }) => {
           expect ending.failure is some(found)
             and (found.mishap, found.train) == (failure.mishap, failure.train)
             and found.state.section == failure.state.section
-          expect tick > first or ending == Ending { tick: failed_at, failure }
+          expect tick > ticks.first or ending == Ending { tick: failed_at, failure }
         }
         none => {
           stop = SafeStop { pressed_at: tick, ticks_to_park: ending.tick - tick }
@@ -220,11 +220,10 @@ test "each kind of failure is found, and a run from start-up reproduces it exact
 
     expect swept.findings.parked + swept.findings.failed == swept.end - swept.start
     if swept.findings.is_safe() { seen.add("safe") }
-    for window in swept.findings.windows {
-      expect replayed(course, window.first)
-        == Ending { tick: window.failed_at, failure: window.failure }
-      expect replayed(course, window.last)?.failure?.mishap == window.failure.mishap
-      seen.add("stopping {window.failure.mishap.name}")
+    for FailingStops { ticks, failed_at, failure } in swept.findings.failing {
+      expect replayed(course, ticks.first) == Ending { tick: failed_at, failure }
+      expect replayed(course, ticks.last())?.failure?.mishap == failure.mishap
+      seen.add("stopping {failure.mishap.name}")
     }
   }
 

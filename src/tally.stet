@@ -1,21 +1,19 @@
 // How the silences of one sensor ended.
 import ./ride { Ending, Failure }
+import ./tick_range { TickRange }
 import ./train { Mishap }
 import ./units { Tick }
 
-pub data Range { first: Tick, last: Tick } where first <= last
-
-spec fn Range.has(self, tick: Int) -> Bool { @first <= tick <= @last }
-
 // A kind of failure in one section, and the ticks from which a silence ends in it. The details are
 // the first tick's.
-pub data Way { ticks: List<Range>, failed_at: Tick, failure: Failure } where not ticks.is_empty()
+pub data Way { ticks: List<TickRange>, failed_at: Tick, failure: Failure }
+  where not ticks.is_empty()
 
 spec fn Way.has(self, tick: Int) -> Bool {
   any range in @ticks { range.has(tick) }
 }
 
-spec fn Way.count(self) -> Int { @ticks.sum(range => range.last - range.first + 1) }
+spec fn Way.count(self) -> Int { @ticks.sum(range => range.count()) }
 
 pub type Tally {
   pub readonly parked: Size = 0,
@@ -38,8 +36,8 @@ spec fn Tally.lists(self, tick: Int, mishap: Mishap, section: Int) -> Bool {
 }
 
 // Ranges should be added in order of their ticks. `ending` is that of the range's first.
-pub fn Tally.add(edit self, range: Range, ending: Ending) {
-  claim @parked + @failed == old @parked + old @failed + range.last - range.first + 1
+pub fn Tally.add(edit self, range: TickRange, ending: Ending) {
+  claim @parked + @failed == old @parked + old @failed + range.count()
   claim if ending.failure is none { @failed == old @failed } else { @parked == old @parked }
 
   // These ticks are listed under their own way of failing, and no other tick is gained or lost.
@@ -51,13 +49,12 @@ pub fn Tally.add(edit self, range: Range, ending: Ending) {
     @lists(tick, mishap, section) == ((old self).lists(tick, mishap, section) or is_added)
   }
 
-  count = range.last - range.first + 1
   failure = ending.failure else {
-    @parked += count
+    @parked += range.count()
     return
   }
 
-  @failed += count
+  @failed += range.count()
   if @ways.find_where(way => is_same_way(way.failure, failure)) is some(i) {
     @ways[i].add(range)
   } else {
@@ -65,12 +62,12 @@ pub fn Tally.add(edit self, range: Range, ending: Ending) {
   }
 }
 
-fn Way.add(edit self, range: Range) {
-  claim @failure == old @failure and @count() == (old self).count() + range.last - range.first + 1
+fn Way.add(edit self, range: TickRange) {
+  claim @failure == old @failure and @count() == (old self).count() + range.count()
   claim every tick: Int { @has(tick) == ((old self).has(tick) or range.has(tick)) }
 
   edit open = @ticks[@ticks.size - 1]
-  if open.last + 1 == range.first { open.last = range.last } else { @ticks.push(range) }
+  if open.end == range.first { open.end = range.end } else { @ticks.push(range) }
 }
 
 // Whether a tally would put the two together.

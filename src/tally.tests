@@ -7,14 +7,14 @@ const stall = Failure { ..rollback, mishap: :stall }
 fn tally_of(failures: [Failure?]) -> Tally {
   var tally = Tally.new()
   for i, failure in failures {
-    tally.add(Range { first: i, last: i }, Ending { tick: i + 10, failure })
+    tally.add(TickRange.only(i), Ending { tick: i + 10, failure })
   }
 
   tally
 }
 
 fn Tally.ranges(self) -> List<List<(Int, Int)>> {
-  @ways.map(way => way.ticks.map(range => (range.first, range.last)))
+  @ways.map(way => way.ticks.map(range => (range.first, range.last())))
 }
 
 test "a way has all its ticks and the details of its first, whichever train fails" {
@@ -32,9 +32,9 @@ test "another mishap or section is another way, and ways go by their earliest ti
 
 test "a range counts for each of its ticks, and a gap parts it from the last" {
   var tally = tally_of([stall])
-  tally.add(Range { first: 2, last: 5 }, Ending { tick: 50, failure: stall })
-  tally.add(Range { first: 6, last: 7 }, Ending { tick: 60, failure: stall })
-  tally.add(Range { first: 8, last: 10 }, Ending { tick: 70, failure: none })
+  tally.add(TickRange { first: 2, end: 6 }, Ending { tick: 50, failure: stall })
+  tally.add(TickRange { first: 6, end: 8 }, Ending { tick: 60, failure: stall })
+  tally.add(TickRange { first: 8, end: 11 }, Ending { tick: 70, failure: none })
   expect tally.ranges() == [[(0, 0), (2, 7)]]
   expect tally.parked == 3 and tally.failed == 7
 }

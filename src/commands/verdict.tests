@@ -59,9 +59,9 @@ test "a check says what running a stop at every tick from switching on does" wit
 
   first = circuits.find_where(one => not one.is_safe()) else return
   when = if first == 0 { "before circuit 1" } else { "in circuit {first}" }
-  window = circuits[first].windows[0]
-  option = "--stop-at {window.first}"
-  failure = narration.describe(course, window.failure, window.failed_at)
+  stops = circuits[first].failing[0]
+  option = "--stop-at {stops.ticks.first}"
+  failure = narration.describe(course, stops.failure, stops.failed_at)
   expect stdout.contains("is {when}.\n  coaster run ride.json {option}\n  {failure}\n")
   expect run_ending(source, option) == (1, "FAILED: {failure}.")
 }
