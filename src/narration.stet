@@ -1,45 +1,40 @@
 // Tells the story of a run.
 import ./course { Course }
+import ./driver { Drive, Watcher }
 import ./replay { Replay, Script }
 import ./ride { Ending, Failure, Ride }
-import ./supply { Supply }
-import ./timetable { Timetable }
+import ./sections
 import ./train { Train }
 import ./units { Tick }
-import ./sections
 
 // The lines are printed whenever there are this many bytes of them.
 const buffer_size = 1 << 17
 
-type Narrator { replay: Replay, lines: Text }
+type Narrator { lines: Text }
+
+Narrator is Watcher {
+  fn see_leap(edit self, course: Course, before: Ride, after: Replay) {
+    tell_changes(course, before, after.simulation.ride, edit @lines)
+  }
+
+  fn is_full(self) -> Bool { @lines.size >= buffer_size }
+}
 
 // Plays the script, and passes `print` a line for each event, many at a time.
 pub fn narrate(course: Course, script: Script, print: fn(Str)) -> Ending? {
-  var narrator = Narrator { replay: Replay.new(course), lines: "   tick  event" }
-  narrator.lines.reserve(buffer_size)
+  start = Ride.new(course)
+  var lines = "   tick  event"
+  lines.reserve(buffer_size)
   for i, body in course.bodies {
-    tell(
-      edit narrator.lines,
-      0,
-      "{body.name} starts {place(course, narrator.replay.simulation.ride.trains[i])}",
-    )
+    tell(edit lines, 0, "{body.name} starts {place(course, start.trains[i])}")
   }
 
-  var timetable = Timetable.new(
-    course,
-    Ride.new(course),
-    script.first_change(from: 0),
-    script.last_circuit(),
-    narrator,
-  )
-  while not timetable.state().replay.is_over(course, script) {
-    timetable.drive(course, (state, supply) => state.leap(course, script, edit supply))
-    edit lines = timetable.state().lines
-    if not lines.is_empty() { print(lines) }
-    lines.clear()
-  }
+  Drive { replay, .. } = driver.drive(course, start, script, Narrator { lines }, narrator => {
+    if not narrator.lines.is_empty() { print(narrator.lines) }
+    narrator.lines.clear()
+  })
 
-  (last, ending) = (timetable.state().replay.simulation.ride, timetable.state().replay.ending)
+  (last, ending) = (replay.simulation.ride, replay.ending)
   print(match ending {
     none => "No failure by the end of circuit {script.circuits}, at tick {last.tick}."
     some(Ending { tick, failure: none }) => "Every train is safely parked at tick {tick}."
@@ -62,14 +57,6 @@ pub fn mishap(course: Course, failure: Failure) -> Text {
     :rollback => "rolls back in the {course.blocks[section].name} section"
     :stall => "stalls in the {course.blocks[section].name} section"
   }
-}
-
-// Returns whether there's more to tell, and room for it.
-fn Narrator.leap(edit self, course: Course, script: Script, edit supply: Supply) -> Bool {
-  before = @replay.simulation.ride
-  @replay.leap(course, script, edit supply)
-  tell_changes(course, before, @replay.simulation.ride, edit @lines)
-  @lines.size < buffer_size and not @replay.is_over(course, script)
 }
 
 // The controller acts on the first tick of a leap, and the trains' events come on its last.

@@ -1,5 +1,6 @@
 // One run of a ride, from start-up. A layout and a script decide every tick of it.
 import ./course { Course }
+import ./legs { Leg }
 import ./ride { Ending, Ride, Sensors, Simulation }
 import ./sections { only }
 import ./supply { Supply }
@@ -50,20 +51,29 @@ pub fn find_sensor(course: Course, name: Str) -> Sensors? {
 
 pub type Replay { pub readonly simulation: Simulation, pub readonly ending: Ending? = none }
 
-pub fn Replay.new(course: Course) -> Replay { Replay { simulation: Simulation.new(course) } }
-
 pub fn Replay.resume(course: Course, ride: Ride) -> Replay {
   Replay { simulation: Simulation.resume(course, ride) }
 }
 
-pub fn Replay.leap(edit self, course: Course, script: Script, edit supply: Supply) {
+// Shows `see_leg` each leg that a train starts, with the train's index.
+pub fn Replay.leap(
+  edit self,
+  course: Course,
+  script: Script,
+  edit supply: Supply,
+  see_leg: fn(Int, Leg),
+) {
   now = @simulation.ride.tick
   if script.stop_at == now { @simulation.emergency_stop() }
   @ending = @simulation.leap(
     course,
     script.silent_at(now),
     script.first_change(from: now + 1),
-    (i, train, commands) => supply.next_leg(course, i, train, commands),
+    (i, train, commands) => {
+      leg = supply.next_leg(course, i, train, commands)
+      see_leg(i, leg)
+      leg
+    },
   )
 }
 

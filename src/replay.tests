@@ -3,10 +3,10 @@ import ./samples { garden, odd_layout }
 
 // Shows `watch` the ride before and after each leap.
 pub fn play(course: Course, script: Script, watch: fn(Ride, Ride)) -> Ending? {
-  var replay = Replay.new(course), supply = Supply.new(course)
+  var replay = Replay.resume(course, Ride.new(course)), supply = Supply.new(course)
   while not replay.is_over(course, script) {
     before = replay.simulation.ride
-    replay.leap(course, script, edit supply)
+    replay.leap(course, script, edit supply, (_, _) => {})
     watch(before, replay.simulation.ride)
   }
 

@@ -7,8 +7,9 @@ import ./findings { FailingStops }
 import ./layout { Name, Seconds }
 import ./narration
 import ./other_stops { EarliestFailure, OtherStops }
+import ./ride { Breakdown }
 import ./silences { Silenced }
-import ./sweep { Breakdown, Sweep }
+import ./sweep { Sweep }
 import ./tally { Way }
 import ./tick_range { TickRange }
 import ./units { Tick }

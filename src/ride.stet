@@ -55,3 +55,11 @@ pub fn Ride.new(course: Course) -> Ride {
 pub fn Ride.circuit(self, course: Course) -> Int { @dispatches.ceil_div(course.bodies.size) }
 
 pub fn Ride.emergency_stop(edit self) { @controller.emergency_stop() }
+
+// The ride failed with no emergency stop, and every sensor working.
+pub data Breakdown { tick: Tick, failure: Failure }
+
+pub fn Breakdown.of(ending: Ending) -> Breakdown {
+  failure = ending.failure else panic("with a spare section and working sensors, a train can move")
+  Breakdown { tick: ending.tick, failure }
+}

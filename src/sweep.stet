@@ -1,29 +1,22 @@
 // Branches an emergency stop from every tick of one circuit.
 import parallel
 import ./course { Course }
+import ./driver { Drive, Watcher }
 import ./findings { FailingStops, Findings }
 import ./forecast { Forecaster }
 import ./laws { State }
-import ./ride { Ending, Failure, Ride, Sensors, Simulation }
+import ./legs { Leg }
+import ./replay { Replay, Script }
+import ./ride { Breakdown, Failure, Ride }
 import ./route { Route, TimedLeg }
-import ./supply { Supply }
 import ./survey {
   Blame, Survey, RideOutcomes, every_train_parks, are_true, fails_first, is_failing, parked_count,
 }
 import ./tick_range { TickRange }
-import ./timetable { Timetable }
 import ./units { Tick }
 
 // The ticks from `start` up to `end`, and how the stops at them ended. `ride` is as it is at `end`.
 pub data Sweep { start: Tick, end: Tick, findings: Findings, ride_at_start: Ride, ride: Ride }
-
-// The ride failed with no emergency stop, and every sensor working.
-pub data Breakdown { tick: Tick, failure: Failure }
-
-pub fn Breakdown.of(ending: Ending) -> Breakdown {
-  failure = ending.failure else panic("with a spare section and working sensors, a train can move")
-  Breakdown { tick: ending.tick, failure }
-}
 
 pub fn sweep(course: Course, circuit: Int) -> Sweep {
   claim if succeeds {
@@ -40,18 +33,17 @@ pub data Recording { legs: List<List<TimedLeg>>, ride_at_start: Ride, ride: Ride
 // first dispatch are circuit 0.
 pub fn record(course: Course, from: Ride, circuit: Int) -> Recording {
   recorder = Recorder {
-    simulation: Simulation.resume(course, from),
+    circuit,
+    is_early: from.circuit(course) < circuit,
     legs: course.bodies.map(_ => List<TimedLeg>()),
     ride_at_start: from,
   }
 
-  circuits_left = circuit - max(from.circuit(course) - 1, 0)
-  var timetable = Timetable.new(course, from, units.last_tick, circuits_left, recorder)
-  timetable.drive(course, (state, supply) => state.leap(course, circuit, edit supply))
-
-  Recorder { simulation, legs, ride_at_start, ending } = timetable.state()
-  if ending is some(ended) { fail Breakdown.of(ended) }
-  Recording { legs, ride_at_start, ride: simulation.snapshot(course) }
+  Drive { replay, watcher } =
+    driver.drive(course, from, Script { circuits: circuit }, recorder, _ => {})
+  if replay.ending is some(ending) { fail Breakdown.of(ending) }
+  Recorder { legs, ride_at_start, .. } = take watcher
+  Recording { legs, ride_at_start, ride: replay.simulation.snapshot(course) }
 }
 
 // Finding the slowest stop can take far longer than all the rest.
@@ -137,30 +129,21 @@ spec fn is_borne_out(stops: FailingStops, surveys: [Survey]) -> Bool {
   }
 }
 
-// Runs the ride to the end of a circuit, and keeps the legs that each train takes in it.
-type Recorder {
-  simulation: Simulation,
-  legs: List<List<TimedLeg>>,
-  ride_at_start: Ride,
-  ending: Ending? = none,
-}
+// Keeps the legs that each train takes in one circuit.
+type Recorder { circuit: Int, is_early: Bool, legs: List<List<TimedLeg>>, ride_at_start: Ride }
 
-// Returns whether there's more to do.
-fn Recorder.leap(edit self, course: Course, circuit: Int, edit supply: Supply) -> Bool {
-  (tick, is_early) = (@simulation.ride.tick, @simulation.ride.circuit(course) < circuit)
-  @ending = @simulation.leap(course, Sensors {}, units.last_tick, (i, train, commands) => {
-    leg = supply.next_leg(course, i, train, commands)
-    if is_early { @legs[i].clear() }
+Recorder is Watcher {
+  // Until the circuit begins, only the leg that a train is on can be needed.
+  fn see_leg(edit self, i: Int, tick: Tick, leg: Leg) {
+    if @is_early { @legs[i].clear() }
     @legs[i].push(TimedLeg { tick, leg })
-    leg
-  })
-
-  reached = @simulation.ride.circuit(course)
-  if is_early and reached == circuit and @ending is none {
-    @ride_at_start = @simulation.snapshot(course)
   }
 
-  @ending is none and reached <= circuit
+  fn see_leap(edit self, course: Course, _before: Ride, after: Replay) {
+    if @is_early and after.simulation.ride.circuit(course) == @circuit and after.ending is none {
+      (@is_early, @ride_at_start) = (false, after.simulation.snapshot(course))
+    }
+  }
 }
 
 // The details come from stepping the first of the stops, which also tests its forecast.

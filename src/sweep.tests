@@ -4,6 +4,7 @@ import ./layout { Layout, Ratio }
 import ./replay { Replay, Script }
 import ./ride { Ending, Ride, plain_step }
 import ./samples { altered_garden, odd_layout, roomy_layout }
+import ./supply { Supply }
 
 // The plain version of a branch: copy the whole ride, press the stop, and run it with its
 // controller.
@@ -38,7 +39,7 @@ fn plain_sweep(course: Course, circuit: Int) -> Sweep {
 fn run_stop(course: Course, ride: Ride) -> Ending {
   var replay = Replay.resume(course, ride), supply = Supply.new(course)
   loop {
-    replay.leap(course, Script { circuits: 1, stop_at: ride.tick }, edit supply)
+    replay.leap(course, Script { circuits: 1, stop_at: ride.tick }, edit supply, (_, _) => {})
     if replay.ending is some(ending) { return ending }
   }
 }
@@ -174,23 +175,16 @@ test "a sweep of the club layout agrees with plain stops" {
 // This tries Route.is_exact, on which the proofs rest.
 test "the recorded legs follow the real ride through every tick of the circuit" (seed: u64) {
   course = Course.new(roomy_layout(seed))
-  recorder = Recorder {
-    simulation: Simulation.new(course),
-    legs: course.bodies.map(_ => List<TimedLeg>()),
-    ride_at_start: Ride.new(course),
-  }
-
-  var ride = Ride.new(course), timetable = Timetable.new(course, ride, units.last_tick, 3, recorder)
-  timetable.drive(course, (state, supply) => state.leap(course, 3, edit supply))
+  recording = record(course, Ride.new(course), 3)
+  var ride = Ride.new(course)
   while ride.circuit(course) < 3 { expect plain_step(edit ride, course) is none }
-  expect timetable.state().ride_at_start == ride
+  expect recording.ride_at_start == ride
 
   while ride.circuit(course) == 3 {
     before = copy ride
     expect plain_step(edit ride, course) is none
     for i, body in course.bodies {
-      TimedLeg { tick, leg } = timetable.state().legs[i]
-          .last_where(timed => timed.tick <= before.tick)
+      TimedLeg { tick, leg } = recording.legs[i].last_where(timed => timed.tick <= before.tick)
         else panic("no leg has this tick")
       var train = copy before.trains[i]
       expect tick < before.tick or leg.start == train
@@ -200,7 +194,7 @@ test "the recorded legs follow the real ride through every tick of the circuit" 
     }
   }
 
-  expect timetable.state().simulation.ride.tick == ride.tick
+  expect recording.ride == ride
 }
 
 fn replayed(course: Course, stop_at: Tick?) -> Ending? {

@@ -16,9 +16,9 @@ import ./units { Tick }
 // The follower is the caller's state, with its simulation. It's away while it's a job.
 pub type Timetable<F> {
   runners: List<Runner>,
-  clear_from: List<Tick?>,  // For each section. The next train to need it takes it.
-  horizon: Tick,            // Nothing is needed from this tick on, or after the last circuit.
-  circuits: Int,
+  clear_from: List<Tick?>,      // For each section. The next train to need it takes it.
+  horizon: Tick,                // Nothing is needed from this tick on, or after the last circuit.
+  laps: Int,                    // How many the first train takes to end the last circuit.
   planned: List<Passage> = [],  // Those that the follower hasn't been given yet.
   follower: Box<Follower<F>>?,
 }
@@ -33,12 +33,13 @@ type Job<F> = plan(Passage) | follow(Box<Follower<F>>, List<Passage>)
 // The follower moves between cores, so it waits until it has this much to do.
 const passages_per_turn = 16
 
-// `ride` is at start-up or at the start of a circuit, and `circuits` are counted from there.
+// `ride` is at start-up or at the start of a circuit. Planning too little or too much changes no
+// answer, only the time that it takes.
 pub fn Timetable.new<F>(
   course: Course,
   ride: Ride,
   horizon: Tick,
-  circuits: Int,
+  last_circuit: Int,
   take state: F,
 ) -> Timetable<F> {
   count = course.bodies.size
@@ -48,7 +49,11 @@ pub fn Timetable.new<F>(
   // On a crowded track, nearly every train would be waiting for another.
   if count == 1 or 2 * count >= course.blocks.size or horizon == 0 { supply.close() }
   runners = ride.trains[..count].map(train => Runner { train, tick: ride.tick })
-  Timetable { runners, clear_from, horizon, circuits, follower: Box.of(Follower { state, supply }) }
+
+  // The first train is in the station, and each lap from there takes it through one circuit. At
+  // start-up, which is circuit 0, the first lap takes it through circuit 1.
+  laps = last_circuit - max(ride.circuit(course), 1) + 1
+  Timetable { runners, clear_from, horizon, laps, follower: Box.of(Follower { state, supply }) }
 }
 
 // When the controller will know a section to be clear, if no part of a train is in it now.
@@ -67,6 +72,11 @@ fn first_clear(course: Course, ride: Ride, section: Section) -> Tick? {
 
 pub fn Timetable.state(self) -> edit F { @home().state }
 
+pub fn Timetable.into_state(take self) -> F {
+  follower = take @follower else panic("the follower is only away during a drive")
+  take follower.value.state
+}
+
 // Calls `leap` until it returns false. Each call may take one leg for each train.
 pub fn Timetable.drive<F: Owned>(
   edit self,
@@ -75,7 +85,7 @@ pub fn Timetable.drive<F: Owned>(
 ) {
   @home().is_paused = false
   if @home().supply.is_closed { return @home().follow([], leap) }
-  vacant = Timetable<F> { runners: [], clear_from: [], horizon: 0, circuits: 0, follower: none }
+  vacant = Timetable<F> { runners: [], clear_from: [], horizon: 0, laps: 0, follower: none }
   self = parallel.work_through(
     replace(edit self, vacant),
     at_once: course.bodies.size + 1,
@@ -148,7 +158,7 @@ fn Timetable.finish(edit self, course: Course, take passage: Passage) {
   }
 
   @horizon = min(@horizon, passage.horizon)
-  if passage.index == 0 and runner.sections_passed / course.blocks.size >= @circuits {
+  if passage.index == 0 and runner.sections_passed / course.blocks.size >= @laps {
     @horizon = min(@horizon, passage.tick)
   }
 

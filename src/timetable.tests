@@ -45,12 +45,12 @@ fn Pair.is_over(self, course: Course) -> Bool {
 fn run_pair(
   course: Course,
   silent_from: Tick,
-  circuits_planned: Int,
+  last_planned: Int,
   first_circuit: Int = 0,
 ) -> Timetable<Pair> {
   ride = start_of(course, first_circuit) else Ride.new(course)
   pair = Pair { planned: Simulation.resume(course, ride), plain: Simulation.resume(course, ride) }
-  var timetable = Timetable.new(course, ride, units.last_tick, circuits_planned, pair)
+  var timetable = Timetable.new(course, ride, units.last_tick, last_planned, pair)
   while not timetable.state().is_over(course) {
     timetable.drive(course, (state, supply) => state.leap(course, silent_from, edit supply))
   }
@@ -60,12 +60,12 @@ fn run_pair(
 
 test "planning changes nothing, even if it's wrong or ends early" (seed: u64, tick: u16) {
   course = Course.new(odd_layout(seed, most_devices: 16))
-  expect run_pair(course, each(tick, units.last_tick), circuits_planned: each(1, 2)).state().is_same
+  expect run_pair(course, each(tick, units.last_tick), last_planned: each(1, 2)).state().is_same
 }
 
 test "with working sensors and room to move, no guess is wrong" (seed: u64) {
   course = Course.new(odd_layout(seed, most_devices: 16))
-  timetable = run_pair(course, units.last_tick, circuits_planned: 99, first_circuit: each(0..=2))
+  timetable = run_pair(course, units.last_tick, last_planned: 99, first_circuit: each(0..=2))
   is_roomy = 1 < course.bodies.size and 2 * course.bodies.size < course.blocks.size
 
   // The planning also ends if it comes to a failure, which brings the horizon in.
@@ -78,7 +78,7 @@ test "the roomy layouts that the sweep's tests use really are planned ahead" {
   timetable = run_pair(
     Course.new(roomy_layout(u64(each(0..16)))),
     units.last_tick,
-    circuits_planned: 99,
+    last_planned: 99,
     first_circuit: each(0, 2),
   )
   expect timetable.state().closed_at is none
