@@ -4,8 +4,9 @@
 import parallel
 import ./course { Course }
 import ./findings { FailingStops, Findings }
+import ./recording { Recording }
 import ./ride { Ride }
-import ./sweep { Recording, Sweep }
+import ./sweep { Sweep }
 import ./units { Tick }
 
 // The first range of stops that fails, and the circuit that they're pressed in. That's 0 before the
@@ -68,7 +69,7 @@ const circuits_at_once = 16
 fn sweep_some(course: Course, from: Ride, end: Tick) -> List<Sweep> {
   var recordings = List<Recording>(), ride = copy from
   while ride.tick < end and recordings.size < circuits_at_once {
-    recording = sweep.record(course, ride, ride.circuit(course)) catch _ {
+    recording = Recording.new(course, ride, ride.circuit(course)) catch _ {
       panic("the ride gets through its circuits")
     }
 
@@ -76,7 +77,7 @@ fn sweep_some(course: Course, from: Ride, end: Tick) -> List<Sweep> {
     recordings.push(recording)
   }
 
-  parallel.map(recordings, recording => recording.sweep(course, wants_slowest: false))
+  parallel.map(recordings, recording => Sweep.new(course, recording, wants_slowest: false))
 }
 
 // Circuits have to be added in order.

@@ -1,7 +1,9 @@
 // How one train ends up after a stop at each tick of a circuit, and how the trains' outcomes
 // combine.
 import parallel
+import ./course { Course }
 import ./findings { SafeStop }
+import ./forecast { Forecaster }
 import ./legs { Leg }
 import ./route { Route, TimedLeg, keeps_its_pace, keeps_its_pace_until, ticks_are_in_order }
 import ./spans {
@@ -44,6 +46,26 @@ pub fn Survey.new(take route: Route, start: Tick) -> Survey {
   }
 
   Survey { route, start, spans }
+}
+
+pub fn survey_trains(
+  course: Course,
+  legs: [List<TimedLeg>],
+  start: Tick,
+  end: Tick,
+) -> List<Survey> {
+  // No train is left out, or taken for another.
+  claim result.size == course.bodies.size and every i, found in result {
+    found.route.legs == legs[i] and found.route.forecaster.body == course.bodies[i]
+  }
+
+  parallel.filled_by(
+    course.bodies.size,
+    i => Survey.new(
+      Route { forecaster: Forecaster.new(course, course.bodies[i]), legs: legs[i], end },
+      start,
+    ),
+  )
 }
 
 // Some ticks on which a train is resting, coasting or passing over devices, or else one that starts

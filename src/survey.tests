@@ -1,7 +1,6 @@
 import random
 import ./controller { all_hold }
-import ./course { Course }
-import ./forecast { Forecast, Forecaster }
+import ./forecast { Forecast }
 import ./route { any_run }
 import ./samples { any_commands, any_train, odd_or_wild_layout }
 import ./terrain { Outcome }

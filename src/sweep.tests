@@ -1,8 +1,8 @@
 import random
-import ./findings { SafeStop, record_stop }
+import ./findings { FailingStops, SafeStop, record_stop }
 import ./layout { Layout, Ratio }
 import ./replay { Replay, Script }
-import ./ride { Ending, Ride, plain_step }
+import ./ride { Breakdown, Ending, plain_step }
 import ./samples { altered_garden, odd_layout, roomy_layout }
 import ./supply { Supply }
 
@@ -94,7 +94,7 @@ test "a sweep from the end of one circuit is that of the next from start-up" (se
   var ride = Ride.new(course)
   for circuit in 0..=2 {
     whole = sweep(course, circuit) catch _ { return }
-    expect record(course, ride, circuit).sweep(course, wants_slowest: true) == whole
+    expect Sweep.new(course, Recording.new(course, ride, circuit), wants_slowest: true) == whole
     ride = whole.ride
   }
 }
@@ -170,31 +170,6 @@ test "a sweep of any circuit that's planned ahead agrees with plain stops" (seed
 test "a sweep of the club layout agrees with plain stops" {
   set_time_limit(120s)
   expect_plain_at_samples(Course.new(Layout.parse(samples.club_json)), circuit: 3, seed: 0)
-}
-
-// This tries Route.is_exact, on which the proofs rest.
-test "the recorded legs follow the real ride through every tick of the circuit" (seed: u64) {
-  course = Course.new(roomy_layout(seed))
-  recording = record(course, Ride.new(course), 3)
-  var ride = Ride.new(course)
-  while ride.circuit(course) < 3 { expect plain_step(edit ride, course) is none }
-  expect recording.ride_at_start == ride
-
-  while ride.circuit(course) == 3 {
-    before = copy ride
-    expect plain_step(edit ride, course) is none
-    for i, body in course.bodies {
-      TimedLeg { tick, leg } = recording.legs[i].last_where(timed => timed.tick <= before.tick)
-        else panic("no leg has this tick")
-      var train = copy before.trains[i]
-      expect tick < before.tick or leg.start == train
-      _ = train.step(course, body, leg.commands)
-      expect train == ride.trains[i]
-      expect ride.tick < tick + leg.ticks or (ride.tick == tick + leg.ticks and leg.end == train)
-    }
-  }
-
-  expect recording.ride == ride
 }
 
 fn replayed(course: Course, stop_at: Tick?) -> Ending? {
