@@ -6,17 +6,9 @@ import ./units { Tick }
 // The stops at these ticks all fail in the same way. The details are the first one's.
 pub data FailingStops { ticks: TickRange, failed_at: Tick, failure: Failure }
 
-pub data SafeStop { pressed_at: Tick, ticks_to_park: Int }
-
-// Of two that take equally long, the earlier counts as slower.
-pub fn SafeStop.is_slower_than(self, other: SafeStop) -> Bool {
-  (@ticks_to_park, other.pressed_at) > (other.ticks_to_park, @pressed_at)
-}
-
 pub type Findings {
   pub readonly parked: Size = 0,
   pub readonly failed: Size = 0,
-  pub readonly slowest: SafeStop? = none,
   pub readonly failing: List<FailingStops> = [],
 }
   // Every stop that failed is listed.
@@ -54,13 +46,6 @@ pub fn Findings.add_parked(edit self, count: Size) {
   claim @failed == old @failed
 
   @parked += count
-}
-
-pub fn Findings.note_time(edit self, stop: SafeStop) {
-  claim @failed == old @failed
-
-  if @slowest is some(slowest) and not stop.is_slower_than(slowest) { return }
-  @slowest = stop
 }
 
 fn is_alike(a: Failure, b: Failure) -> Bool {

@@ -11,10 +11,7 @@ pub fn record_stop(edit findings: Findings, pressed_at: Tick, ending: Ending) {
       failed_at: ending.tick,
       failure,
     })
-    none => {
-      findings.add_parked(1)
-      findings.note_time(SafeStop { pressed_at, ticks_to_park: ending.tick - pressed_at })
-    }
+    none => findings.add_parked(1)
   }
 }
 
@@ -49,11 +46,6 @@ test "another mishap, train or section starts a new range" {
   expect findings_of([rollback, other]).ranges() == [(0, 0), (1, 1)]
 }
 
-test "of equally slow stops, the first is kept" {
-  expect findings_of([rollback, none, none]).slowest
-    == SafeStop { pressed_at: 1, ticks_to_park: 10 }
-}
-
 test "findings in two parts are the same as in one" (first: List<Bool>, second: List<Bool>) {
   failures: List<Failure?> =
     (first + second).map(has_failed => if has_failed { some(rollback) } else { none })
@@ -61,6 +53,5 @@ test "findings in two parts are the same as in one" (first: List<Bool>, second: 
   later = findings_of(failures[first.size..], from: first.size)
   for stops in later.failing { joined.add_failed(stops) }
   joined.add_parked(later.parked)
-  if later.slowest is some(stop) { joined.note_time(stop) }
   expect joined == findings_of(failures)
 }

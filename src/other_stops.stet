@@ -27,7 +27,7 @@ pub fn try_all(course: Course, checked: Sweep, until: Tick) -> OtherStops {
 
   // It finds no failure only if each of those ticks is in a circuit whose stops all parked.
   claim every tick in 0..until {
-    result.failed > 0 or checked.start <= tick < checked.ride.tick or is_swept_safe(tick)
+    result.failed > 0 or checked.start <= tick < checked.ride.tick or is_counted_safe(tick)
   }
 
   var stops = OtherStops {}
@@ -36,23 +36,25 @@ pub fn try_all(course: Course, checked: Sweep, until: Tick) -> OtherStops {
   stops
 }
 
-spec fn is_swept_safe(tick: Int) -> Bool {
-  any sweep_some returned sweeps {
-    any swept in sweeps { swept.start <= tick < swept.end and swept.findings.is_safe() }
+spec fn is_counted_safe(tick: Int) -> Bool {
+  any count_some returned circuits {
+    any counted in circuits {
+      counted.start <= tick < counted.ride.tick and counted.findings.is_safe()
+    }
   }
 }
 
 fn OtherStops.try_between(edit self, course: Course, from: Ride, end: Tick) {
   claim @parked + @failed == old @parked + old @failed + end - from.tick
   claim @failed >= old @failed
-  claim every tick in from.tick..end { @failed > 0 or is_swept_safe(tick) }
+  claim every tick in from.tick..end { @failed > 0 or is_counted_safe(tick) }
 
   var ride = copy from
   while ride.tick < end {
-    for swept in sweep_some(course, ride, end) {
-      if swept.start != ride.tick { panic("a circuit starts where the last one ended") }
-      @add(ride.circuit(course), swept.findings)
-      ride = swept.ride
+    for counted in count_some(course, ride, end) {
+      if counted.start != ride.tick { panic("a circuit starts where the last one ended") }
+      @add(ride.circuit(course), counted.findings)
+      ride = counted.ride
     }
   }
 
@@ -65,8 +67,11 @@ fn OtherStops.try_between(edit self, course: Course, from: Ride, end: Tick) {
 // circuits to keep every core busy. Any more would only use memory.
 const circuits_at_once = 16
 
-// Sweeps the next few circuits.
-fn sweep_some(course: Course, from: Ride, end: Tick) -> List<Sweep> {
+// How the stops in one circuit ended. `ride` is as it is at the end of it.
+data CountedCircuit { start: Tick, findings: Findings, ride: Ride }
+
+// Counts the stops in the next few circuits.
+fn count_some(course: Course, from: Ride, end: Tick) -> List<CountedCircuit> {
   var recordings = List<Recording>(), ride = copy from
   while ride.tick < end and recordings.size < circuits_at_once {
     recording = Recording.new(course, ride, ride.circuit(course)) catch _ {
@@ -77,7 +82,11 @@ fn sweep_some(course: Course, from: Ride, end: Tick) -> List<Sweep> {
     recordings.push(recording)
   }
 
-  parallel.map(recordings, recording => Sweep.new(course, recording, wants_slowest: false))
+  parallel.map(recordings, recording => CountedCircuit {
+    start: recording.ride_at_start.tick,
+    findings: sweep.count_stops(course, recording),
+    ride: recording.ride,
+  })
 }
 
 // Circuits have to be added in order.

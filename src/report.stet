@@ -50,7 +50,7 @@ pub fn sweep_lines(
     "Throughput:  {throughput(course, circuits: 1, ticks)} trains an hour",
     "Stops:       {counts(findings.parked, findings.failed)}",
   ]
-  if findings.slowest is some(stop) {
+  if sweep.slowest is some(stop) {
     lines.push("Slowest:     {seconds(stop.ticks_to_park)} to park, from tick {stop.pressed_at}")
   }
 

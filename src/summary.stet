@@ -10,7 +10,7 @@ import ./survey {
 import ./tick_range { TickRange }
 import ./units { Tick }
 
-pub fn findings_of(surveys: [Survey], start: Tick, end: Tick, wants_slowest: Bool) -> Findings {
+pub fn findings_of(surveys: [Survey], start: Tick, end: Tick) -> Findings {
   claim result.is_safe() == every tick in start..end { every_train_parks(surveys, tick) }
   claim result.parked == parked_count(surveys, start, end)
   claim result.parked + result.failed == end - start
@@ -35,12 +35,6 @@ pub fn findings_of(surveys: [Survey], start: Tick, end: Tick, wants_slowest: Boo
   }
 
   findings.add_parked(parked)
-  failing = blames.map(blame => blame.ticks)
-  first_safe = survey.first_safe_tick(failing, start)
-  if wants_slowest and first_safe < end {
-    findings.note_time(survey.slowest_stop(surveys, failing, first_safe))
-  }
-
   findings
 }
 

@@ -2,7 +2,6 @@
 // combine.
 import parallel
 import ./course { Course }
-import ./findings { SafeStop }
 import ./forecast { Forecaster }
 import ./legs { Leg }
 import ./route { Route, TimedLeg, keeps_its_pace, keeps_its_pace_until, ticks_are_in_order }
@@ -152,69 +151,4 @@ fn Phase.spans(self, route: Route) -> List<Span> {
 
   Branches.apart(from, end).resolve(route, edit spans)
   spans
-}
-
-// The first tick from `tick` on at which a stop doesn't fail.
-pub fn first_safe_tick(failing: [TickRange], tick: Tick) -> Tick {
-  var safe = tick
-  for range in failing[failing.partition_point(earlier => earlier.end <= tick)..] {
-    if range.first > safe { break }
-    safe = range.end
-  }
-
-  safe
-}
-
-// The safe stop that takes longest to park, given the first tick at which one is safe.
-//
-// Thousands of stops on a lift can take nearly the same time, and telling them apart is slow. So
-// this looks only above a bar, which starts high and is lowered until some stop clears it.
-pub fn slowest_stop(surveys: [Survey], failing: [TickRange], first_safe: Tick) -> SafeStop {
-  var bar = surveys.filter_map(survey => survey.likeliest()?.forecast.longest).max() else 0
-
-  // Even if every train is still, it takes a tick to find that out.
-  var slowest = SafeStop { pressed_at: first_safe, ticks_to_park: 1 }
-  while slowest.ticks_to_park < bar {
-    bar = if slowest.ticks_to_park > 1 { slowest.ticks_to_park } else { bar * 2 / 3 }
-    for stop in parallel.map(surveys, survey => survey.slowest(failing, bar, to_beat: slowest)) {
-      if stop.is_slower_than(slowest) { slowest = stop }
-    }
-  }
-
-  slowest
-}
-
-fn Survey.likeliest(self) -> Span? {
-  @spans.max_by(span => if span.forecast.outcome == :parked { span.forecast.longest } else { 0 })
-}
-
-fn Survey.slowest(self, failing: [TickRange], bar: Int, to_beat: SafeStop) -> SafeStop {
-  // The likeliest span goes first, so that its time rules out most of the others.
-  likeliest = @likeliest() else return to_beat
-  var slowest = copy to_beat
-  if likeliest.forecast.longest >= bar { @search(likeliest, failing, bar, edit slowest) }
-  for span in @spans {
-    if span.forecast.longest >= bar and span.branches.first != likeliest.branches.first {
-      @search(span, failing, bar, edit slowest)
-    }
-  }
-
-  slowest
-}
-
-// A stop that has been stepped to its end counts even if it turns out to be below the bar.
-fn Survey.search(self, span: Span, failing: [TickRange], bar: Int, edit slowest: SafeStop) {
-  pressed_at = first_safe_tick(failing, span.branches.first)
-  at_worst = SafeStop { pressed_at, ticks_to_park: span.longest_from(pressed_at) }
-  if pressed_at >= span.branches.end or not at_worst.is_slower_than(slowest) { return }
-  if span.is_settled() {
-    slowest = at_worst
-    return
-  }
-
-  if at_worst.ticks_to_park < bar { return }
-  (early, late) = span.refine(@route)
-  rest = late else return @search(early, failing, bar, edit slowest)
-  parts = if rest.forecast.longest > early.forecast.longest { [rest, early] } else { [early, rest] }
-  for part in parts { @search(part, failing, bar, edit slowest) }
 }

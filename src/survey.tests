@@ -3,6 +3,7 @@ import ./controller { all_hold }
 import ./forecast { Forecast }
 import ./route { any_run }
 import ./samples { any_commands, any_train, odd_or_wild_layout }
+import ./slowest { SafeStop, slowest_stop }
 import ./terrain { Outcome }
 import ./train { Train }
 
@@ -56,10 +57,7 @@ test "the first failure wins, and the slowest stop is one at which no train fail
     }
   }
 
-  if slowest is some(stop) {
-    failing = blames.map(blame => blame.ticks)
-    expect slowest_stop(surveys, failing, first_safe_tick(failing, 0)) == stop
-  }
+  expect slowest_stop(surveys, blames.map(blame => blame.ticks), 0, end) == slowest
 }
 
 fn span_with(outcome: Outcome, soonest: Int, longest: Int) -> Span {

@@ -1,5 +1,5 @@
 import random
-import ./findings { FailingStops, SafeStop, record_stop }
+import ./findings { FailingStops, record_stop }
 import ./layout { Layout, Ratio }
 import ./replay { Replay, Script }
 import ./ride { Breakdown, Ending, plain_step }
@@ -19,10 +19,16 @@ fn plain_stop(course: Course, ride: Ride) -> Ending {
 // The plain version of a sweep, which takes a plain stop at every tick.
 fn plain_sweep(course: Course, circuit: Int) -> Sweep {
   var ride = Ride.new(course), findings = Findings.new(), ride_at_start = Ride.new(course)
+  var slowest: SafeStop? = none
   while ride.circuit(course) <= circuit {
     is_early = ride.circuit(course) < circuit
     if not is_early {
-      record_stop(edit findings, ride.tick, plain_stop(course, ride))
+      ending = plain_stop(course, ride)
+      record_stop(edit findings, ride.tick, ending)
+      ticks_to_park = ending.tick - ride.tick
+      if ending.failure is none and ticks_to_park > (slowest?.ticks_to_park else 0) {
+        slowest = SafeStop { pressed_at: ride.tick, ticks_to_park }
+      }
     }
 
     if plain_step(edit ride, course) is some(Ending { tick, failure: some(failure) }) {
@@ -32,7 +38,7 @@ fn plain_sweep(course: Course, circuit: Int) -> Sweep {
     if is_early { ride_at_start = ride }
   }
 
-  Sweep { start: ride_at_start.tick, end: ride.tick, findings, ride_at_start, ride }
+  Sweep { start: ride_at_start.tick, end: ride.tick, findings, slowest, ride_at_start, ride }
 }
 
 // The rest of `run --stop-at`, from the ride as it is at that tick. It's quicker than a plain stop.
@@ -94,7 +100,9 @@ test "a sweep from the end of one circuit is that of the next from start-up" (se
   var ride = Ride.new(course)
   for circuit in 0..=2 {
     whole = sweep(course, circuit) catch _ { return }
-    expect Sweep.new(course, Recording.new(course, ride, circuit), wants_slowest: true) == whole
+    recording = Recording.new(course, ride, circuit)
+    expect Sweep.new(course, recording) == whole
+    expect count_stops(course, recording) == whole.findings
     ride = whole.ride
   }
 }
@@ -126,7 +134,7 @@ fn expect_plain_at_samples(course: Course, circuit: Int, seed: u64) {
     return
   }
 
-  slowest = swept.findings.slowest
+  slowest = swept.slowest
   var rng = random.new(seed), ride = Ride.new(course)
   marks = swept.findings.failing.flat_map(stops => [stops.ticks.first, stops.ticks.last()])
     + [slowest?.pressed_at else 0]
