@@ -3,14 +3,11 @@ import cli
 import io
 import system
 import ./course { Course }
-import ./endurance
+import ./inspection { inspect }
 import ./layout { Layout, Name }
 import ./narration
-import ./other_stops
 import ./replay { Script, Silence }
 import ./report { Subject }
-import ./silences
-import ./sweep
 import ./units { Tick }
 
 // The trains start in a queue. Most rides settle into their usual spacing in a circuit or two, but
@@ -81,77 +78,28 @@ fn load(file: cli.File, without: [Text]) -> (Course, List<Name>) {
 }
 
 fn check(file: cli.File, options: Check) -> u8 {
-  // It's safe exactly when every stop in the circuit parks, the ride then lasts for 100 more, and
-  // every other stop up to their end parks. With --sensors, so must every silence in that circuit.
+  // The exit code is the verdict of the inspection that was asked for.
   claim if succeeds {
-    (result == 0) == any sweep.sweep(_, asked) returned swept {
-      asked == options.circuit
-        and swept.findings.is_safe()
-        and any endurance.run_on(_, from, to) returned ran {
-          from == swept.ride
-            and to == options.circuit + 100
-            and any other_stops.try_all(_, checked, until) returned tried {
-              identical(checked, swept) and ran == :lasted(until) and tried.failed == 0
-            }
-        }
-        and (not options.sensors or any silences.try_all(_, first, end) returned found {
-          (first, end) == (swept.ride_at_start, swept.end)
-            and every silenced in found { silenced.tally.failed == 0 }
-        })
+    (result == 0) == any inspect(_, circuit, tries_silences) returned found {
+      (circuit, tries_silences) == (options.circuit, options.sensors) and found.verdict().is_safe
     }
   }
 
+  // The report is of that same inspection.
+  claim before report.check_lines(_, _, shown) {
+    last inspect returned found and identical(found, shown)
+  }
+
   // The stops are tried with the trains that were asked for.
-  claim before sweep.sweep(tried, _) {
+  claim before inspect(tried, _, _) {
     last load(_, names) returned loaded and names == options.without and identical(loaded.0, tried)
   }
 
-  // A ride that's already unsafe isn't run on.
-  claim before endurance.run_on(_, _, _) {
-    last sweep.sweep returned swept and swept.findings.is_safe()
-  }
-
-  // Silences are tried only if they're asked for, and the ride is safe without them.
-  claim before silences.try_all(_, _, _) {
-    options.sensors
-      and last endurance.run_on returned ran
-      and ran is :lasted(_)
-      and last other_stops.try_all returned tried
-      and tried.failed == 0
-  }
-
   (course, left_off) = load(file, options.without)
-  (subject, circuit) = (Subject { file: file.text(), left_off }, options.circuit)
-  swept = sweep.sweep(course, circuit) catch breakdown {
-    for line in report.breakdown_lines(course, subject, circuit, breakdown) { Console.print(line) }
-    return exit_unsafe
-  }
-
-  later = if swept.findings.is_safe() {
-    some(endurance.run_on(course, swept.ride, circuit + endurance.extra_circuits))
-  } else {
-    none
-  }
-
-  other = if later is some(:lasted(until)) {
-    some(other_stops.try_all(course, swept, until))
-  } else {
-    none
-  }
-
-  do_all_stops_park = other is some(tried) and tried.failed == 0
-  silenced = if options.sensors and do_all_stops_park {
-    some(silences.try_all(course, swept.ride_at_start, swept.end))
-  } else {
-    none
-  }
-
-  for line in report.sweep_lines(course, subject, circuit, swept, later, other, silenced) {
-    Console.print(line)
-  }
-
-  has_failed_silence = silenced is some(found) and not silences.every_silence_parks(found)
-  if do_all_stops_park and not has_failed_silence { exit_safe } else { exit_unsafe }
+  inspection = inspect(course, options.circuit, tries_silences: options.sensors)
+  subject = Subject { file: file.text(), left_off, circuit: options.circuit }
+  for line in report.check_lines(course, subject, inspection) { Console.print(line) }
+  if inspection.verdict().is_safe { exit_safe } else { exit_unsafe }
 }
 
 // Reads SENSOR=TICK. A device's name may have equals signs of its own.

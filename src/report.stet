@@ -2,98 +2,85 @@
 import shlex
 import system
 import ./course { Course }
-import ./endurance { Endurance, extra_circuits }
+import ./endurance { extra_circuits }
 import ./findings { FailingStops }
+import ./inspection { AllStops, Inspection, Verdict }
 import ./layout { Name, Seconds }
 import ./narration
-import ./other_stops { EarliestFailure, OtherStops }
+import ./other_stops { EarliestFailure }
 import ./ride { Breakdown }
 import ./silences { Silenced }
 import ./sweep { Sweep }
 import ./tally { Way }
 import ./tick_range { TickRange }
-import ./units { Tick }
+import ./units
 
-// What was checked: the layout's file, and the trains that were left off it, in its order.
-pub data Subject { file: Str, left_off: [Name] }
+// What was checked: the layout's file, the trains that were left off it, in its order, and which
+// circuit.
+pub data Subject { file: Str, left_off: [Name], circuit: Int }
 
 type PerHour = Decimal(1)
 
 const ticks_per_hour = 3600 * units.ticks_per_second
 
-const some_stops_fail = "UNSAFE: some emergency stops fail."
-
-// `later` is how the ride ran on, which it does only if every stop parks. The other stops are tried
-// if it lasted, and silences may be if those park too.
-pub fn sweep_lines(
-  course: Course,
-  subject: Subject,
-  circuit: Int,
-  sweep: Sweep,
-  later: Endurance?,
-  others: OtherStops?,
-  silenced: List<Silenced>?,
-) -> List<Text> {
-  proved require (later is not none) == sweep.findings.is_safe()
-  proved require (others is not none) == (later is some(:lasted(_)))
-  proved require silenced is none or others?.failed == some(0)
-
-  spec is_safe =
-    later is some(:lasted(_)) and others?.failed == some(0) and has_no_failure(silenced)
+pub fn check_lines(course: Course, subject: Subject, inspection: Inspection) -> List<Text> {
+  spec is_safe = inspection.verdict().is_safe
   claim result.last() is some(line) and line.starts_with("SAFE") == is_safe
   claim result.last() is some(line) and (line.starts_with("UNSAFE") or is_safe)
 
-  ticks = sweep.end - sweep.start
-  findings = sweep.findings
-  var lines = track_lines(course, subject) + [
-    "Circuit:     number {circuit} takes {seconds(ticks)}, from tick {sweep.start} to {sweep.end}",
+  track_lines(course, subject)
+    + stage_lines(course, subject, inspection)
+    + ["", verdict_line(inspection.verdict())]
+}
+
+table verdict_line(verdict: Verdict) -> Str {
+  :running_fails     => "UNSAFE: the ride fails in normal running."
+  :stops_fail        => "UNSAFE: some emergency stops fail."
+  :silences_fail     => "UNSAFE: a silent sensor can make the ride fail."
+  :safe_for_stops    => "SAFE: a stop at any tick of the circuit leaves every train parked."
+  :safe_for_silences => "SAFE: a stop or a silent sensor at any tick of the circuit leaves every train parked."
+}
+
+fn stage_lines(course: Course, subject: Subject, inspection: Inspection) -> List<Text> {
+  match inspection {
+    :broke_down(breakdown) =>
+      breakdown_lines(course, subject, "No stops were tried, since", subject.circuit, breakdown)
+    :stops_failed(checked) => circuit_lines(course, subject, checked)
+    :broke_down_later(checked, circuit, breakdown) => circuit_lines(course, subject, checked)
+      + breakdown_lines(course, subject, "With no stop pressed,", circuit, breakdown)
+    :other_stops_failed(stops, earliest) =>
+      all_stops_lines(course, subject, stops) + earliest_lines(course, subject, earliest)
+    :stops_parked(stops) =>
+      all_stops_lines(course, subject, stops) + ["Silences:    not tried; add --sensors"]
+    :silences_tried(stops, found) =>
+      all_stops_lines(course, subject, stops) + silence_lines(course, subject, found)
+  }
+}
+
+fn circuit_lines(course: Course, subject: Subject, checked: Sweep) -> List<Text> {
+  Sweep { start, end, findings, slowest, .. } = checked
+  ticks = end - start
+  var lines: List<Text> = [
+    "Circuit:     number {subject.circuit} takes {seconds(ticks)}, from tick {start} to {end}",
     "Throughput:  {throughput(course, circuits: 1, ticks)} trains an hour",
     "Stops:       {counts(findings.parked, findings.failed)}",
   ]
-  if sweep.slowest is some(stop) {
+  if slowest is some(stop) {
     lines.push("Slowest:     {seconds(stop.ticks_to_park)} to park, from tick {stop.pressed_at}")
   }
 
   for stops in findings.failing { lines += range_lines(course, subject, stops) }
-  lines + match later {
-    none => ["", some_stops_fail]
-    some(:lasted(until)) => {
-      tried = others else panic("the other stops are tried on a ride that lasts")
-      lasted_lines(course, circuit, sweep.end, until, tried) + match tried.earliest {
-        some(stop) => earliest_lines(course, subject, stop)
-        none => silence_lines(course, subject, silenced)
-      }
-    }
-    some(:broke_down(failed_in, breakdown)) =>
-      incomplete_lines(course, subject, "With no stop pressed,", failed_in, breakdown)
-  }
+  lines
 }
 
-pub fn breakdown_lines(
-  course: Course,
-  subject: Subject,
-  circuit: Int,
-  breakdown: Breakdown,
-) -> List<Text> {
-  claim result.last() is some(line) and line.starts_with("UNSAFE")
-
-  track_lines(course, subject)
-    + incomplete_lines(course, subject, "No stops were tried, since", circuit, breakdown)
-}
-
-fn lasted_lines(
-  course: Course,
-  circuit: Int,
-  from: Tick,
-  until: Tick,
-  others: OtherStops,
-) -> List<Text> {
-  (first, last) = (circuit + 1, circuit + extra_circuits)
-  average = throughput(course, extra_circuits, until - from)
-  [
+fn all_stops_lines(course: Course, subject: Subject, stops: AllStops) -> List<Text> {
+  AllStops { checked, until, other_stops } = stops
+  (first, last) = (subject.circuit + 1, subject.circuit + extra_circuits)
+  average = throughput(course, extra_circuits, until - checked.end)
+  circuit_lines(course, subject, checked) + [
     "Running on:  no failure in circuits {first} to {last}, to tick {until}",
     "Average:     {average} trains an hour in those circuits",
-    "Other stops: {counts(others.parked, others.failed)}",
+    "Other stops: {counts(other_stops.parked, other_stops.failed)}",
   ]
 }
 
@@ -101,19 +88,9 @@ fn earliest_lines(course: Course, subject: Subject, earliest: EarliestFailure) -
   EarliestFailure { circuit, stops } = earliest
   when = if circuit == 0 { "before circuit 1" } else { "in circuit {circuit}" }
   stop_lines(course, subject, "The earliest stop that fails is {when}.", stops)
-    + ["", some_stops_fail]
 }
 
-fn silence_lines(course: Course, subject: Subject, silenced: List<Silenced>?) -> List<Text> {
-  claim result.last() is some(line) and line.starts_with("SAFE") == has_no_failure(silenced)
-  claim result.last() is some(line) and (line.starts_with("UNSAFE") or has_no_failure(silenced))
-
-  found = silenced else return [
-    "Silences:    not tried; add --sensors",
-    "",
-    "SAFE: a stop at any tick of the circuit leaves every train parked.",
-  ]
-
+fn silence_lines(course: Course, subject: Subject, found: [Silenced]) -> List<Text> {
   (parked, failed) = (found.sum(one => one.tally.parked), found.sum(one => one.tally.failed))
   var lines: List<Text> = ["Silences:    {counts(parked, failed)}"]
   for Silenced { sensor, tally } in found {
@@ -121,16 +98,6 @@ fn silence_lines(course: Course, subject: Subject, silenced: List<Silenced>?) ->
   }
 
   lines
-    + if silences.every_silence_parks(found) {
-      ["", "SAFE: a stop or a silent sensor at any tick of the circuit leaves every train parked."]
-    } else {
-      ["", "UNSAFE: a silent sensor can make the ride fail."]
-    }
-}
-
-spec fn has_no_failure(silenced: List<Silenced>?) -> Bool {
-  found = silenced else return true
-  every one in found { one.tally.failed == 0 }
 }
 
 fn way_lines(course: Course, subject: Subject, sensor: Str, way: Way) -> List<Text> {
@@ -147,7 +114,7 @@ fn range_text(range: TickRange) -> Text {
   if range.count() == 1 { "{range.first}" } else { "{range.first} to {range.last()}" }
 }
 
-fn incomplete_lines(
+fn breakdown_lines(
   course: Course,
   subject: Subject,
   opening: Str,
@@ -159,8 +126,6 @@ fn incomplete_lines(
     "{opening} the ride doesn't complete circuit {circuit}.",
     "  {run_command(subject)} --circuit {circuit}",
     "  {narration.describe(course, breakdown.failure, breakdown.tick)}",
-    "",
-    "UNSAFE: the ride fails in normal running.",
   ]
 }
 
