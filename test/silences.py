@@ -1,14 +1,13 @@
 #!/usr/bin/env python3
 """Holds what `check --sensors` prints against real runs, and has it print the same on any cores."""
-import json
-import os
 import random
 import re
 import shlex
-import subprocess
 from collections import Counter
 
-HERE = os.path.dirname(__file__)
+from commands import coaster, ending
+from samples import read_layout, vary, write_layout
+
 SAMPLES = ["../layouts/garden.json", "../layouts/underbraked.json", "layouts/crowded.json",
            "layouts/hasty.json", "layouts/shifted.json", "layouts/lone.json"]
 LAYOUTS = 60
@@ -20,34 +19,19 @@ PARAGRAPH = re.compile(r"^A train (.*) if (.*) falls silent.\n  ticks: (.*)\n  c
 
 def any_layout(rng):
     """One of the samples, with other speeds, grips and trains."""
-    with open(os.path.join(HERE, rng.choice(SAMPLES))) as file:
-        layout = json.load(file)
-
-    for device in layout["devices"]:
-        device["speed"] = int(device["speed"] * rng.uniform(0.8, 1.2))
-        if "grip" in device:
-            device["grip"] = round(device["grip"] * rng.uniform(0.8, 1.2), 2)
-
+    layout = read_layout(rng.choice(SAMPLES))
+    vary(rng, layout["devices"], speed=(0.8, 1.2), grip=(0.8, 1.2))
     del layout["trains"][rng.randint(1, 5):]
-    for train in layout["trains"]:
-        train["loading"] = round(train["loading"] * rng.uniform(0.8, 1.2), 3)
+    vary(rng, layout["trains"], loading=(0.8, 1.2))
     return layout
-
-
-def coaster(*arguments, cores=4):
-    result = subprocess.run([os.environ["PROGRAM"], *arguments], capture_output=True, text=True,
-                            timeout=120, env={**os.environ, "STET_CORES": str(cores)})
-    has_failed = "UNSAFE" in result.stdout or "FAILED" in result.stdout
-    assert (result.returncode, result.stderr) == (int(has_failed), ""), (arguments, result.stderr)
-    return result.stdout
 
 
 def way_of_run(file, sensor, tick):
     """Returns how the run fails, such as "overruns midway", or None if it parks."""
-    ending = coaster("run", file, f"--silence={sensor}={tick}").splitlines()[-1]
-    if ending.startswith("Every train is safely parked"):
+    last_line = ending(file, f"--silence={sensor}={tick}", cores=[4])
+    if last_line.startswith("Every train is safely parked"):
         return None
-    return re.fullmatch(r"FAILED: \w+ (.*) at tick .*", ending)[1]
+    return re.fullmatch(r"FAILED: \w+ (.*) at tick .*", last_line)[1]
 
 
 def parse_ranges(text):
@@ -57,10 +41,9 @@ def parse_ranges(text):
 
 def try_layout(seed):
     """Returns the kinds of failure that the silences have, or the verdict if they have none."""
-    rng, file = random.Random(seed), f"layout{seed}.json"
+    rng = random.Random(seed)
     layout = any_layout(rng)
-    with open(file, "w") as output:
-        json.dump(layout, output)
+    file = write_layout(f"layout{seed}.json", layout)
 
     arguments = ["check", file, "--circuit", str(rng.randint(1, 4))]
     plain, check = coaster(*arguments), coaster(*arguments, "--sensors")
@@ -69,8 +52,7 @@ def try_layout(seed):
         return {"UNSAFE without"}
 
     assert check.split("Silences:")[0] == plain.split("Silences:")[0], file
-    for cores in CORES:
-        assert coaster(*arguments, "--sensors", cores=cores) == check, (file, cores)
+    assert coaster(*arguments, "--sensors", cores=CORES) == check, file
 
     sensors = [f"{device['name']}.{role}" for device in layout["devices"] for role in ["arrival", "exit"]]
     listed = {sensor: [] for sensor in sensors}

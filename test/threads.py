@@ -4,16 +4,16 @@
 The tests in src/ have one thread, and compare that with single steps. Here every other number of
 cores has to print just what one does, and runs have to bear out what each check says.
 """
-import json
-import os
 import random
 import re
-import subprocess
 from collections import Counter
 from concurrent.futures import ThreadPoolExecutor
+from functools import partial
+
+from commands import ANY_CORES, coaster, ending
+from samples import write_layout
 
 LAYOUTS = 100
-CORES = [2, 3, 4, 8]
 
 # Every stop in the first circuit of these layouts parks, and they fail in circuits 2 to 9.
 UNSETTLED_SEEDS = [36, 174, 249, 277, 456, 1034, 1199, 1466, 1933]
@@ -58,106 +58,82 @@ def any_layout(rng):
     return {"heights": heights, "devices": devices, "trains": trains}
 
 
-def coaster(*arguments, cores=CORES):
-    """Returns what the command prints, which has to be the same on any number of cores."""
-    def call(count):
-        result = subprocess.run([os.environ["PROGRAM"], *map(str, arguments)], capture_output=True,
-                                text=True, timeout=60, env={**os.environ, "STET_CORES": str(count)})
-        return result.returncode, result.stdout, result.stderr
-
-    code, printed, errors = expected = call(1)
-    assert (code, errors) == (int("UNSAFE" in printed or "FAILED" in printed), ""), (arguments, errors)
-    for count in cores:
-        assert call(count) == expected, f"{arguments} differs on {count} cores"
-    return printed
-
-
 def try_running_on(file, circuit):
     """Returns whether the check finds a failure by running on. Runs have to bear out either answer."""
-    def ending(circuits):
-        return coaster("run", file, "--circuit", circuits, cores=[]).splitlines()[-1]
-
-    check = coaster("check", file, "--circuit", circuit)
+    check = coaster("check", file, "--circuit", circuit, cores=ANY_CORES)
     failed = re.search(r"With no stop pressed.*\n  coaster run \S+ --circuit (\d+)\n  (.*)", check)
     if failed:
-        assert ending(failed[1]) == f"FAILED: {failed[2]}.", file
-        assert ending(int(failed[1]) - 1).startswith("No failure"), file
+        assert ending(file, "--circuit", failed[1]) == f"FAILED: {failed[2]}.", file
+        assert ending(file, "--circuit", int(failed[1]) - 1).startswith("No failure"), file
     elif "Running on:" in check:
         last, tick = circuit + 100, re.search(r"Running on: .* to tick (\d+)", check)[1]
-        assert ending(last) == f"No failure by the end of circuit {last}, at tick {tick}.", file
+        assert ending(file, "--circuit", last) == f"No failure by the end of circuit {last}, at tick {tick}.", file
 
     return bool(failed)
 
 
 def try_other_stops(file):
     """Runs have to bear out how many other stops there are, and which is the earliest to fail."""
-    def ending(*options):
-        return coaster("run", file, *options, cores=[]).splitlines()[-1]
-
     def end_of(circuit):
-        return int(re.search(r"at tick (\d+)", ending("--circuit", circuit))[1])
+        return int(re.search(r"at tick (\d+)", ending(file, "--circuit", circuit))[1])
 
-    check = coaster("check", file, "--sensors")
+    check = coaster("check", file, "--sensors", cores=ANY_CORES)
     assert f"Other stops: {end_of(2) + end_of(103) - end_of(3)} tried" in check, file
     assert "Silences:" not in check, file
 
     circuit, tick, failure = re.search(r"is in circuit (\d+).\n.* --stop-at (\d+)\n  (.*)", check).groups()
     circuit, tick = int(circuit), int(tick)
-    assert ending("--stop-at", tick) == f"FAILED: {failure}.", file
-    assert ending("--stop-at", tick - 1).startswith("Every train is safely parked"), file
+    assert ending(file, "--stop-at", tick) == f"FAILED: {failure}.", file
+    assert ending(file, "--stop-at", tick - 1).startswith("Every train is safely parked"), file
     assert tick < end_of(circuit) and (circuit == 1 or end_of(circuit - 1) <= tick), file
 
 
 def try_layout(file, layout, rng):
     """Returns the check's verdict."""
-    def ending(*options):
-        return coaster("run", file, *options).splitlines()[-1]
-
-    check = coaster("check", file)
+    run_ending = partial(ending, file, cores=ANY_CORES)
+    check = coaster("check", file, cores=ANY_CORES)
     try_running_on(file, rng.choice([1, 2, 7]))
     sensor = f"{rng.choice(layout['devices'])['name']}.{rng.choice(['arrival', 'exit'])}"
-    ending("--silence", f"{sensor}={rng.randrange(300_000)}")
+    run_ending("--silence", f"{sensor}={rng.randrange(300_000)}")
 
     failures = re.findall(r"^  coaster run \S+ (.*)\n  (.*)$", check, re.MULTILINE)
     assert bool(failures) == ("UNSAFE" in check), file
     for options, failure in rng.sample(failures, min(len(failures), 3)):
-        assert ending(*options.split()) == f"FAILED: {failure}.", (file, options)
+        assert run_ending(*options.split()) == f"FAILED: {failure}.", (file, options)
 
     if "No stops were tried" not in check:
         start, end = map(int, re.search(r"from tick (\d+) to (\d+)", check).groups())
-        assert ending() == f"No failure by the end of circuit 3, at tick {end}.", file
+        assert run_ending() == f"No failure by the end of circuit 3, at tick {end}.", file
         seconds, tick = re.search(r"([\d.]+) s to park, from tick (\d+)", check).groups()
         parked_at = int(tick) + round(float(seconds) * 1000)
-        assert ending("--stop-at", tick) == f"Every train is safely parked at tick {parked_at}.", file
+        assert run_ending("--stop-at", tick) == f"Every train is safely parked at tick {parked_at}.", file
 
         windows = [range(int(first), int(last) + 1)
                    for first, last in re.findall(r"any tick from (\d+) to (\d+)", check)]
         edges = rng.choice(windows or [range(start, end)])
         for tick in [edges.start - 1, edges.stop - 1, edges.stop, rng.randrange(start, end)]:
             if start <= tick < end:
-                has_failed = ending("--stop-at", tick).startswith("FAILED")
+                has_failed = run_ending("--stop-at", tick).startswith("FAILED")
                 assert has_failed == any(tick in window for window in windows), (file, tick)
 
     return check.splitlines()[-1]
 
 
-def write_layout(seed):
-    rng, name = random.Random(seed), f"layout{seed}.json"
+def seeded_layout(seed):
+    rng = random.Random(seed)
     layout = any_layout(rng)
-    with open(name, "w") as file:
-        json.dump(layout, file)
-    return name, layout, rng
+    return write_layout(f"layout{seed}.json", layout), layout, rng
 
 
 for seed in UNSETTLED_SEEDS:
-    name, _, _ = write_layout(seed)
+    name, _, _ = seeded_layout(seed)
     assert try_running_on(name, circuit=1), name
 
 for seed in OTHER_STOP_SEEDS:
-    try_other_stops(write_layout(seed)[0])
+    try_other_stops(seeded_layout(seed)[0])
 
 with ThreadPoolExecutor(4) as pool:
-    verdicts = Counter(pool.map(lambda seed: try_layout(*write_layout(seed)), range(LAYOUTS)))
+    verdicts = Counter(pool.map(lambda seed: try_layout(*seeded_layout(seed)), range(LAYOUTS)))
 
 print(verdicts)
 assert len(verdicts) == 3 and min(verdicts.values()) >= 5, "the layouts should get every verdict"

@@ -1,16 +1,15 @@
 #!/usr/bin/env python3
 """Holds `check --without` against a copy of the layout with those trains deleted."""
 import itertools
-import json
-import os
 import random
 import re
 import shlex
-import subprocess
 from collections import Counter
 from pathlib import Path
 
-HERE = Path(__file__).parent
+from commands import coaster
+from samples import read_layout, vary, write_layout
+
 SAMPLES = ["../layouts/garden.json", "../layouts/daredevil.json", "../layouts/unsettled.json",
            "../layouts/underbraked.json", "layouts/crowded.json", "layouts/shifted.json",
            "layouts/spare.json", "layouts/tall.json"]
@@ -19,45 +18,33 @@ LAYOUTS = 48
 
 def any_layout(rng):
     """One of the samples, with other grips and trains."""
-    layout = json.loads((HERE / rng.choice(SAMPLES)).read_text())
-    for device in layout["devices"]:
-        if "grip" in device:
-            device["grip"] = round(device["grip"] * rng.uniform(0.8, 1.2), 2)
-
+    layout = read_layout(rng.choice(SAMPLES))
+    vary(rng, layout["devices"], grip=(0.8, 1.2))
     if len(layout["trains"]) == 2:
         layout["trains"].insert(rng.randint(0, 2), {"name": "Ann's", "length": 500, "loading": 3})
-    for train in layout["trains"]:
-        train["length"] = int(train["length"] * rng.uniform(0.9, 1))
-        train["loading"] = round(train["loading"] * rng.uniform(0.9, 1.1), 3)
+    vary(rng, layout["trains"], length=(0.9, 1), loading=(0.9, 1.1))
     return layout
-
-
-def coaster(*arguments, cores=4):
-    result = subprocess.run([os.environ["PROGRAM"], *arguments], capture_output=True, text=True,
-                            timeout=120, env={**os.environ, "STET_CORES": str(cores)})
-    assert result.returncode in (0, 1) and not result.stderr, (arguments, result.stderr)
-    return result.returncode, result.stdout.splitlines()
 
 
 def try_line_up(rng, layout, left_off):
     """Returns how the check ends."""
     kept = [train for train in layout["trains"] if train["name"] not in left_off]
-    Path("copy.json").write_text(json.dumps({**layout, "trains": kept}))
+    write_layout("copy.json", {**layout, "trains": kept})
 
     typed = [f"--without={name}" for name in [*left_off, rng.choice(left_off)]]
     rng.shuffle(typed)
     options = ["--circuit", str(rng.randint(1, 3))] + ["--sensors"] * rng.randint(0, 1)
-    code, report = coaster("check", "ride.json", *typed, *options, cores=rng.choice([1, 3, 8]))
-    copy_code, expected = coaster("check", "copy.json", *options)
+    report = coaster("check", "ride.json", *typed, *options, cores=[rng.choice([1, 3, 8])]).splitlines()
+    expected = coaster("check", "copy.json", *options).splitlines()
     expected.insert(1, "Without:     " + ", ".join(left_off))
-    assert (code, len(report)) == (copy_code, len(expected)), (layout, typed, options)
+    assert len(report) == len(expected), (layout, typed, options)
 
     for i, (line, wanted) in enumerate(zip(report, expected)):
         if wanted.startswith("  coaster run"):
             assert line.startswith("  coaster run ride.json "), line
             ran = coaster(*shlex.split(line)[1:])
             assert ran == coaster(*shlex.split(wanted)[1:]), (layout, line)
-            assert (ran[0], ran[1][-1]) == (1, f"FAILED: {report[i + 1].strip()}."), (layout, line)
+            assert ran.splitlines()[-1] == f"FAILED: {report[i + 1].strip()}.", (layout, line)
         else:
             assert line == wanted, (layout, typed, options)
 
@@ -67,7 +54,7 @@ def try_line_up(rng, layout, left_off):
 def try_layout(seed):
     rng, file = random.Random(seed), Path("ride.json")
     layout = any_layout(rng)
-    file.write_text(json.dumps(layout))
+    write_layout(file, layout)
     saved = file.read_bytes(), file.stat().st_mtime_ns
 
     names = [train["name"] for train in layout["trains"]]
