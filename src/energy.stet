@@ -10,6 +10,8 @@
 //
 // except that the train rounds its forces, and reads them once in a tick and once in a cell. A
 // Piece solves that equation, and bounds what the three exceptions can add up to.
+//
+// SAFE rests on every number here, unless its comment says that it only affects speed.
 import ./terrain { Stretch, Terrain, noise }
 import ./train
 import ./units
@@ -65,20 +67,36 @@ pub inline fn Piece.new(terrain: Terrain, whole: Stretch, top_speed: F64) -> Pie
   }
 }
 
+// The guess at a piece's slack and margin is a share of the peak energy, and a little more for a
+// train that has almost none. These only affect speed, since a guess that's too small is found out
+// and one that's too large only widens the bounds.
+const allowance_share = 1.0 / 16.0
+const least_allowance = 0.002
+
+// The top speed allows for the peak energy, and for a tick and half a cell beyond the stretch. This
+// adds a twentieth to spare. Nothing checks the top speed later, so SAFE rests on this being at
+// least 1.
+const top_speed_headroom = 1.05
+
 // A piece for trains that begin it with up to `energy`. The slack depends on their top speed, and
 // that on the slack, so this allows for some slack and returns none if it wasn't enough.
 pub inline fn Piece.for_energy(terrain: Terrain, stretch: Stretch, energy: F64) -> Piece? {
   gain = stretch.length() * (max(-stretch.force, 0.0) + max(-stretch.last_force(), 0.0)) / 2.0
   peak = max(energy, 0.0) + gain
-  allowance = peak / 16.0 + 0.002
-  top_speed = 1.05 * ((2.0 * (peak + allowance) + terrain.strongest).sqrt() + terrain.strongest)
+  allowance = peak * allowance_share + least_allowance
+  top_speed =
+    top_speed_headroom * ((2.0 * (peak + allowance) + terrain.strongest).sqrt() + terrain.strongest)
   piece = Piece.new(terrain, stretch, top_speed)
   if top_speed <= speed_limit and piece.slack + piece.margin <= allowance { piece } else { none }
 }
 
-// A train reads its force up to (speed + 1) / 2 from the particle's place.
+// A train reads its force up to d = (speed + 1) / 2 from the particle's place. So the track on each
+// side of a place can add up to steepest * d² / 2 to the energy there, which makes a factor of 1/4
+// for the two. The rest is to spare. SAFE rests on this.
+const margin_factor = 0.3
+
 pub inline fn margin_at(terrain: Terrain, speed: F64) -> F64 {
-  0.3 * terrain.steepest * (speed + 1.0) * (speed + 1.0)
+  margin_factor * terrain.steepest * (speed + 1.0) * (speed + 1.0)
 }
 
 // The energy at the piece's end, before any slack.

@@ -31,6 +31,16 @@ pub inline fn Forecaster.top_speed(self, train: Train, ticks: Int) -> F64 {
 // For a stop with the train in this state.
 pub fn Forecaster.from(self, train: Train) -> Forecast? { @follow(train, @start(train)) }
 
+// A bound that's carried along the track needs a margin at each end. The highest branch's is
+// carried from its stop to the last state, which takes two, and then starts again from its stop,
+// which takes a third. SAFE rests on this.
+const margins_working_back = 3.0
+
+// Working back divides by the share of the energy that drag leaves. Below this share, the bounds
+// would be too wide to be of use. It only affects speed, since branches with no forecast are
+// stepped.
+const least_kept = 0.001
+
 // For a stop at any tick while the train runs from one state to another, with no halt, into the
 // next section at most. No device slows a train more than when it holds, so the first of those
 // branches has the least energy at each place, and the last has the most.
@@ -46,10 +56,11 @@ pub fn Forecaster.between(self, first: Train, last: Train, top_speed: F64) -> Fo
     piece = Piece.new(@terrain, Stretch { ..stretch, end: min(stretch.end, end) }, top_speed)
     (place, knot) = (piece.stretch.end, stretch.knot)
     (kept, gained) = (kept * piece.kept, piece.after(gained) - piece.slack)
-    if kept < 0.001 { return none }
+    if kept < least_kept { return none }
   }
 
-  start.band.high = (energy_of(last) + 3.0 * margin_at(@terrain, top_speed) - gained) / kept
+  start.band.high =
+    (energy_of(last) + margins_working_back * margin_at(@terrain, top_speed) - gained) / kept
   forecast = try @follow(first, start)
   was_released = @overrun_cell(last) + laps > @overrun_cell(first)
   if was_released and forecast.outcome is :failed(:overrun, _) { none } else { forecast }
@@ -140,13 +151,18 @@ inline fn Progress.cross(
   true
 }
 
+// A piece is made long enough for a little more than the most energy, so that it usually holds the
+// whole stop in spite of its slack. This only affects speed, since the bounds decide where the stop
+// is.
+const reach_headroom = 1.01
+
 // The forecast if the branches all slow down from here until they stop, and all with one outcome.
 fn Forecaster.stop(self, train: Train, from: Progress) -> Forecast? {
   var at = copy from, outcome: Outcome? = none, soonest = F64.infinity()
   loop {
     if at.place >= F64(@overrun_cell(train) - 1) { return none }
     var stretch = up_to_crest(@terrain.stretch(at.place, at.knot))
-    furthest = reach(1.01 * at.band.high, stretch.force, stretch.change) + 2.0
+    furthest = reach(reach_headroom * at.band.high, stretch.force, stretch.change) + 2.0
     stretch.end = min(stretch.end, min(at.place + furthest, F64(@overrun_cell(train) - 1)))
     piece = try Piece.for_energy(@terrain, stretch, at.band.high)
     at.longest += try piece.slowest_stop(@terrain)

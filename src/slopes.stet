@@ -148,17 +148,24 @@ pub inline fn SlopeTable.ramp(self, front: Int, length: Int) -> Ramp {
   found
 }
 
+// The exact pull has 73 bits more than a Fixed: 33 spare less 8 dropped from the sums, and 24 each
+// from the share and from gravity. A line keeps 32 of them, and loses these. SAFE rests on this,
+// and the proof that a leg is exact fails with any other number.
+const surplus_bits = 41
+
 // The straight line that the pull on a train follows: where it starts, and what it gains in each
 // cell. Both have 32 extra bits, and are rounded down.
 pub inline fn Ramp.pull_line(self, share: Share) -> (Int, Int) {
   claim every cell: RampCell {
-    0 <= @exact_pull(share, cell) - ((result.0 + result.1 * cell) << 41) <= max_row_cells << 41
+    0
+      <= @exact_pull(share, cell) - ((result.0 + result.1 * cell) << surplus_bits)
+      <= max_row_cells << surplus_bits
   }
 
   weight = i128(share * units.gravity)
   (start, slope) =
     (i128(@front.sum - @back.sum) * weight, i128(@front.slope - @back.slope) * weight)
-  (Int(start >> 41), Int(slope >> 41))
+  (Int(start >> surplus_bits), Int(slope >> surplus_bits))
 }
 
 // Whether the rise is the same in every cell, with no rounding, as it is on the level.
