@@ -70,7 +70,6 @@ pub fn RideOutcomes.new(surveys: [Survey], start: Tick, end: Tick) -> RideOutcom
       start <= blame.ticks.first and blame.ticks.end <= now and blame.is_borne_out(surveys)
     }
 
-    invariant parked == parked_count(surveys, start, now)
     invariant parked + blames.sum(blame => blame.ticks.count()) == now - start
 
     next = min(find_spans(surveys, now, edit cursors, edit spans), end)

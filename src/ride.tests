@@ -162,7 +162,7 @@ fn Ride.outline(self, course: Course) -> Ride {
 
 fn expect_leaps_match_steps(layout: Layout, seed: u64) {
   course = Course.new(layout)
-  var rng = random.new(seed), ride = Ride.new(course), simulation = Simulation.new(course)
+  var rng = random.new(seed), ride = Ride.new(course), simulation = Simulation.resume(course, ride)
   for round in 0..10 {
     silent = Sensors { arrival: only(rng.below(32)), exit: only(rng.below(32)) }
     until = ride.tick + 1 + rng.below(6000)

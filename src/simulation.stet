@@ -42,12 +42,6 @@ inline fn pop_first(edit trains: Trains) -> Int? {
   first
 }
 
-pub fn Simulation.new(course: Course) -> Simulation {
-  claim result.is_sound(course) and result.was_well_served
-
-  Simulation.resume(course, Ride.new(course))
-}
-
 // Every train of the ride has to be up to date, as in a snapshot.
 pub fn Simulation.resume(course: Course, ride: Ride) -> Simulation {
   claim result.ride == ride and result.is_sound(course) and result.was_well_served

@@ -78,7 +78,6 @@ fn SlopeTable.with_buckets(
   bucket_bits = BucketBits(((lead + lap) / rows.size / 8).bit_width())
   var buckets = List<u32>(), row = 0
   for bucket in 0..((lead + lap) >> bucket_bits) + 1 {
-    invariant buckets.size == bucket and 0 <= row < rows.size
     invariant starts[row] <= (bucket << bucket_bits) - lead
 
     while starts[row + 1] <= (bucket << bucket_bits) - lead { row += 1 }

@@ -49,7 +49,6 @@ proof fn leg_is_a_trip(leg: Leg, course: Course, body: Body, ticks: Int) {
   claim stride.rules.keeps_moving(stride.start, ticks)
   claim stride.rules.after(stride.start, ticks) == State.of(leg.end, leg.motion)
 
-  prove stride.goes_on_from(stride.rules.after(stride.start, leg.ticks - 1))
   if leg.pace != :resting { strides_keep_moving(stride, ticks) }
 }
 

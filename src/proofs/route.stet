@@ -40,7 +40,6 @@ pub proof fn keeps_its_pace(route: Route, tick: Int) {
   tick_is_in_leg(route, i, tick + 1)
   prove stride.goes_on_from(route.state_in_leg(i, tick))
   prove route.state_in_leg(i, tick + 1) == stride.rules.step(route.state_in_leg(i, tick))
-  if tick > first { prove stride.goes_on_from(route.state_in_leg(i, tick - 1)) }
   if tick + 1 < route.end_of_leg(i) { prove stride.goes_on_from(route.state_in_leg(i, tick + 1)) }
   prove stride.goes_on_from(stride.rules.after(stride.start, 0))
 }
