@@ -9,12 +9,12 @@ import ./units { Tick }
 
 // How far a check got, and what it found. It ends at the first stage that finds a failure.
 pub type Inspection =
-  | broke_down(Breakdown)                             // 1. Running to the checked circuit's end.
-  | stops_failed(Sweep)                               // 2. Stopping at each tick of that circuit.
-  | broke_down_later(Sweep, circuit: Int, Breakdown)  // 3. Running on.
-  | other_stops_failed(AllStops, EarliestFailure)     // 4. Stopping at each other tick.
-  | stops_parked(AllStops)                            // Those all passed, and that's all there is,
-  | silences_tried(AllStops, List<Silenced>)          // 5. unless silences were asked for.
+  | broke_down(Breakdown)  // The ride didn't get to the end of the checked circuit.
+  | stops_failed(Sweep)  // Some of that circuit's stops failed.
+  | broke_down_later(Sweep, circuit: Int, Breakdown)  // Running on found a failure.
+  | other_stops_failed(AllStops, EarliestFailure)  // Some stops in other circuits failed.
+  | stops_parked(AllStops)  // No stop failed, and silences weren't asked for.
+  | silences_tried(AllStops, List<Silenced>)  // No stop failed, but silences may have.
 
 // The stops from switching on up to `until`, which is where running on ended.
 pub data AllStops { checked: Sweep, until: Tick, other_stops: OtherStops }
