@@ -23,14 +23,13 @@
 ### Stops and silences
 - An emergency stop closes a brake even on a train that's already released. That train may still slide on into the section that was reserved for it, which isn't an overrun.
 - A train that's held while it straddles two sections is safely parked. Whether the ride could restart after a stop isn't checked.
-- A silent sensor reports nothing, which the controller can tell from a report of "no train". A sensor that lies isn't modeled.
-- A silent sensor doesn't press the emergency stop. The trains queue up behind it, and that counts as safely parked.
+- The controller can tell a silent sensor from a report of "no train". A sensor that lies isn't modeled.
 - A section whose arrival sensor is silent at start-up is never taken to be clear.
-- A run with `--stop-at` or `--silence` ignores `--circuit`, and goes on until the ride has parked or failed. `check` gives a stop or a silence that same outcome, however much later it comes.
+- `check` gives a stop or a silence the outcome that `run` does, however much later the ride parks or fails.
 - A run ends at its first failure, which may hide a later one. Of two on the same tick, the train that's first in the layout is reported.
 
 ### Reports
-- A circuit runs from one dispatch of the first train to its next. Its ticks include its start and not its end.
+- A circuit's ticks include its start and not its end.
 - Neighboring stops are reported as one range if the same train fails in the same way in the same section.
 - If the ride fails in normal running by the end of the checked circuit, `check` reports only that, with no throughput.
 - A failure that's found by running on is named for the lowest circuit whose run ends in it. So one on the very tick of the first train's dispatch is in the circuit that ends there.
